@@ -3,12 +3,24 @@ import cli
 import io
 import system
 import ./exam { Exam }
+import ./plan
+import ./shuffle
 
 // Makes shuffled versions of an exam, and scores their answer sheets in the master order.
 type Command =
   | check(exam: cli.File)  // look for mistakes in an exam
+  // shuffle an exam, and save the orders in a new plan
+  | make(exam: cli.File, plan: cli.File, Make)
+
+data Make {
+  versions: Positive = 4,  // how many versions to make
+  seed: u64?,              // make the same versions as an earlier run with this seed
+}
+
+type Positive = Size where it >= 1
 
 Command is cli.Cli
+Make is cli.Cli { versions as "-n --versions" }
 
 // A reason to stop, in words for the user.
 type Refusal { message: Text }
@@ -27,9 +39,30 @@ fn check(exam_file: cli.File) -> u8 {
   0
 }
 
+fn make(exam_file: cli.File, plan_file: cli.File, options: Make) -> u8 {
+  master = read_exam(exam_file)
+  seed = options.seed else Random.bytes(8).load_le64(0)
+  versions = shuffle.make_versions(master, options.versions, seed) catch e {
+    orders = e.possible.with_noun("order", "orders")
+    fail Refusal { message: "{exam_file.text()} has only {orders}, so ask for fewer versions" }
+  }
+
+  // Papers that were printed from a plan can't be scored without it.
+  io.save_new(
+    plan_file.path(),
+    plan.encode(master, seed, versions),
+  ) catch io.Error { reason: :exists, .. } {
+    fail Refusal { message: "{plan_file.text()} already exists, and a plan is never replaced" }
+  }
+
+  Console.print("made {versions.size.with_noun("version", "versions")} with seed {seed}")
+  0
+}
+
 fn run(command: Command) -> u8 {
   match command {
     :check(exam_file) => check(exam_file)
+    :make(exam_file, plan_file, options) => make(exam_file, plan_file, options)
   }
 }
 

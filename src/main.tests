@@ -1,7 +1,6 @@
 // These tests run the real main on a simulated machine.
-import server/scenarios { CommandResult, run_command, write_file }
-
-const sample_exam: Str = embed "../sample/exam.txt"
+import server/scenarios { CommandResult, check_concurrent, read_file, run_command, write_file }
+import ./helpers { sample_exam }
 
 fn with_tool(scene: fn()) {
   scenarios.run(main, autostart: false, files: [("exam.txt", sample_exam)], scene)
@@ -21,4 +20,33 @@ test "check describes an exam, or says what's wrong with it" with scenarios {
     expect run_command("check bad.txt")
       == refused("bad.txt: line 2: this question needs at least two options")
   })
+}
+
+test "make saves a plan, and never replaces one" with scenarios {
+  with_tool(() => {
+    expect run_command("make exam.txt plan.json -n 3 --seed 1")
+      == CommandResult { stdout: "made 3 versions with seed 1\n" }
+    saved = read_file("plan.json") else panic("no plan was saved")
+    expect plan.decode(exam.parse(sample_exam), saved).size == 3
+
+    expect run_command("make exam.txt plan.json")
+      == refused("plan.json already exists, and a plan is never replaced")
+    expect read_file("plan.json") == saved
+  })
+}
+
+test "make refuses a number of versions that's impossible" with scenarios {
+  with_tool(() => {
+    write_file("tiny.txt", "question: Is it?\n* Yes\n- No")
+    expect run_command("make tiny.txt plan.json")
+      == refused("tiny.txt has only 2 orders, so ask for fewer versions")
+    expect run_command("make exam.txt plan.json -n 0").exit_code == 2
+    expect read_file("plan.json") is none
+  })
+}
+
+test "of two runs that make one plan at once, only one succeeds" with scenarios {
+  with_tool(
+    () => check_concurrent("make exam.txt p -n 2 --seed 1", "make exam.txt p -n 2 --seed 2")
+  )
 }

@@ -1,0 +1,74 @@
+// The plan: the file that records each version's order, from printing until scoring.
+import codec
+import json { Json }
+import sha256
+import ./exam { Exam, Letter, max_options }
+import ./version { Slot, Version }
+
+// The file is for people to audit too, so it numbers questions from 1, and names options by their
+// letters in the master copy.
+data SavedSlot { question: QuestionNumber, options: Letters }
+
+data SavedPlan { exam: Text, seed: Text, versions: List<List<SavedSlot>> }
+  where versions.size > 0, "a plan has at least one version"
+
+type QuestionNumber = Size where it >= 1
+type Letters = Text where it.size <= max_options and it.bytes.all(byte => 'A' <= byte <= 'Z')
+
+SavedPlan is Json { is_saved = true }
+
+pub type BadPlan = unreadable(Text) | other_exam | unfair(code: Int)
+
+// Identifies an exam by all but its key, so that a key can be corrected after printing.
+fn fingerprint(master: Exam) -> Text {
+  var described = "title {json.quote(master.title)}\n"
+  for passage in master.passages { described.add("passage {json.quote(passage)}\n") }
+  for question in master.questions {
+    described.add("question {question.passage else -1} {json.quote(question.text)}\n")
+    for option in question.options {
+      described.add("option {option.is_fixed} {json.quote(option.text)}\n")
+    }
+  }
+
+  codec.hex(sha256.sha256(described))
+}
+
+fn to_saved(slot: Slot) -> SavedSlot {
+  var letters = ""
+  for option in slot.options { letters.push(exam.letter(option)) }
+  SavedSlot { question: slot.question + 1, options: letters }
+}
+
+fn from_saved(saved: SavedSlot) -> Slot {
+  Slot {
+    question: saved.question - 1,
+    options: saved.options.bytes.map(byte => Letter(byte - 'A')),
+  }
+}
+
+pub fn encode(master: Exam, seed: u64, versions: [Version]) -> Text {
+  saved = SavedPlan {
+    exam: fingerprint(master),
+    seed: "{seed}",
+    versions: versions.map(made => made.slots.map(slot => to_saved(slot))),
+  }
+
+  json.encode(saved) + "\n"
+}
+
+// Returns the versions in the order of their codes, which count from 1.
+pub fn decode(master: Exam, text: [u8]) -> List<Version> fails BadPlan {
+  claim if succeeds {
+    every each_one in result { version.is_fair(each_one, master) }
+  }
+
+  saved = json.decode_strict<SavedPlan>(text) catch e { fail :unreadable("{e}") }
+  if saved.exam != fingerprint(master) { fail :other_exam }
+
+  versions = saved.versions.map(slots => Version { slots: slots.map(slot => from_saved(slot)) })
+  for at, each_one in versions {
+    if not each_one.is_valid(master) { fail :unfair(code: at + 1) }
+  }
+
+  versions
+}
