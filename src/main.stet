@@ -3,21 +3,24 @@ import cli
 import io
 import system
 import ./exam { Exam }
+import ./paper
 import ./plan
 import ./shuffle
+import ./version { Version }
 
 // Makes shuffled versions of an exam, and scores their answer sheets in the master order.
 type Command =
   | check(exam: cli.File)  // look for mistakes in an exam
   // shuffle an exam, and save the orders in a new plan
   | make(exam: cli.File, plan: cli.File, Make)
+  | paper(exam: cli.File, plan: cli.File, code: Positive)  // print one version's question paper
 
 data Make {
   versions: Positive = 4,  // how many versions to make
   seed: u64?,              // make the same versions as an earlier run with this seed
 }
 
-type Positive = Size where it >= 1
+type Positive = Int where it >= 1
 
 Command is cli.Cli
 Make is cli.Cli { versions as "-n --versions" }
@@ -28,6 +31,19 @@ type Refusal { message: Text }
 fn read_exam(file: cli.File) -> Exam {
   source = io.read_text(file.path())
   exam.parse(source) catch mistake { fail Refusal { message: "{file.text()}: {mistake}" } }
+}
+
+fn read_plan(master: Exam, file: cli.File) -> List<Version> {
+  text = io.read(file.path())
+  plan.decode(master, text) catch e {
+    reason = match e {
+      :unreadable(why) => "this isn't a plan: {why}"
+      :other_exam => "this plan is for another exam, or more than the key has been edited since"
+      :unfair(code) => "version {code} is damaged"
+    }
+
+    fail Refusal { message: "{file.text()}: {reason}" }
+  }
 }
 
 fn check(exam_file: cli.File) -> u8 {
@@ -59,10 +75,21 @@ fn make(exam_file: cli.File, plan_file: cli.File, options: Make) -> u8 {
   0
 }
 
+fn print_paper(exam_file: cli.File, plan_file: cli.File, code: Positive) -> u8 {
+  master = read_exam(exam_file)
+  versions = read_plan(master, plan_file)
+  printed = versions.get(code - 1)
+    else fail Refusal { message: "{plan_file.text()}: the last version is {versions.size}" }
+
+  io.with_stdout(add => add(paper.render(master, printed, code)))
+  0
+}
+
 fn run(command: Command) -> u8 {
   match command {
     :check(exam_file) => check(exam_file)
     :make(exam_file, plan_file, options) => make(exam_file, plan_file, options)
+    :paper(exam_file, plan_file, code) => print_paper(exam_file, plan_file, code)
   }
 }
 

@@ -50,3 +50,17 @@ test "of two runs that make one plan at once, only one succeeds" with scenarios 
     () => check_concurrent("make exam.txt p -n 2 --seed 1", "make exam.txt p -n 2 --seed 2")
   )
 }
+
+test "paper prints a version of the exam that the plan was made from" with scenarios {
+  with_tool(() => {
+    _ = run_command("make exam.txt plan.json --seed 1")
+    expect run_command("paper exam.txt plan.json 4").stdout.contains("\nVersion 4. ")
+    expect run_command("paper exam.txt plan.json 5") == refused("plan.json: the last version is 4")
+    expect run_command("paper exam.txt exam.txt 1").stderr.contains("this isn't a plan")
+
+    write_file("edited.txt", sample_exam.replace("- Venus\n- Earth", "- Earth\n- Venus"))
+    expect run_command("paper edited.txt plan.json 1") == refused(
+      "plan.json: this plan is for another exam, or more than the key has been edited since"
+    )
+  })
+}
