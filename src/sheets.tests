@@ -1,0 +1,67 @@
+test "finds each sheet, and skips headers and empty lines" {
+  text = "\u{feff}Candidate,Version,Answers\r\n\r\nann,2,A-*\r\ncandidate,version,answers\nbo,,ZZZ"
+  batch = scan(text, 3, 2)
+  expect batch == Batch {
+    sheets: [
+      Sheet { line: 2, start: 32, marks_at: 38, version: 1 },
+      Sheet { line: 4, start: 69, marks_at: 73, version: none },
+    ],
+    damaged: [],
+    line_count: 5,
+  }
+
+  expect candidate_at(text, 69) == "bo".bytes
+}
+
+fn version_named(code: Str) -> Size? { scan("Zoë,{code},ABC\n", 3, 4).sheets[0].version }
+
+test version_named {
+  "1"                    => 0
+  "04"                   => 3
+  "0"                    => none
+  "5"                    => none
+  ""                     => none
+  "*"                    => none
+  "+1"                   => none
+  "1 "                   => none
+  "18446744073709551617" => none
+}
+
+fn damage_in(line: Str) -> Damage { scan(line, 3, 4).damaged[0].damage }
+
+test damage_in {
+  "ann"         => :bad_fields
+  "ann,ABC"     => :bad_fields
+  `"ann",1,ABC` => :bad_fields
+  "a\tnn,1,ABC" => :bad_fields
+  ",1,ABC"      => :no_candidate
+  "ann,1,AbC"   => :bad_mark(2)
+  "ann,1,A C"   => :bad_mark(2)
+  "ann,1,éA"    => :bad_mark(1)
+  "ann,1,ABC,"  => :bad_mark(4)
+  "ann,1,AB"    => :wrong_length(2)
+  "ann,1,ABCD"  => :wrong_length(4)
+}
+
+table Piece       | text: Str {
+  sheet           | "a,1,AB\n"
+  comma           | ","
+  mark            | "A"
+  digit           | "1"
+  newline         | "\n"
+  carriage_return | "\r"
+  quote           | `"`
+}
+
+test "every line that isn't empty is a sheet or is reported" (pieces: List<Piece>) {
+  text = pieces.map(piece => piece.text).join("")
+  batch = scan(text, 2, 1)
+  found = batch.sheets.map(sheet => sheet.line) + batch.damaged.map(damaged => damaged.line)
+
+  var expected = List<Size>()
+  for at, line in text.split('\n').list() {
+    if line != "" and line != "\r" { expected.push(at) }
+  }
+
+  expect found.sorted() == expected
+}
