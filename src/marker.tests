@@ -1,0 +1,65 @@
+import random { Rng }
+import ./helpers { any_exam }
+import ./shuffle
+
+// An exam, three versions of it, and a batch of sheets with any marks and codes.
+data Sitting { master: Exam, versions: List<Version>, text: List<u8>, batch: List<Sheet> }
+
+fn any_sitting(question_count: Size, sheet_count: Size, edit rng: Rng) -> Sitting {
+  master = any_exam(question_count, edit rng)
+  versions = shuffle.make_versions(master, 3, rng.next())
+  var text = List<u8>()
+  for candidate in 0..sheet_count {
+    text.extend("c{candidate},{rng.below(4)},")
+    for _ in 0..question_count {
+      text.push(if rng.chance(0.2) { exam.letter(rng.below(26)) } else { "ABC-*"[rng.below(5)] })
+    }
+
+    text.push('\n')
+  }
+
+  batch = sheets.scan(text, question_count, 3).sheets
+  text.grow_by(padding, 0)
+  Sitting { master, versions, text, batch }
+}
+
+fn Sitting.marks_on(self, sheet: Sheet) -> [u8] {
+  @text[sheet.marks_at..][..@master.questions.size]
+}
+
+fn expect_plain_results(sitting: Sitting) {
+  marked = Marker.new(sitting.master, sitting.versions).mark(sitting.text, sitting.batch)
+  var all_answers = List<List<u8>>()
+  for at, sheet in sitting.batch {
+    if sheet.version is some(index) {
+      answers = marks.unscramble(sitting.versions[index], sitting.marks_on(sheet))
+      expect marked.answers(at) == answers
+      expect marked.scores[at] == u32(marks.score(sitting.master, answers))
+      all_answers.push(answers)
+    } else {
+      expect marked.scores[at] is none
+    }
+  }
+
+  for at, question in sitting.master.questions {
+    outcomes = "ABCDEFGHIJKLMNOPQRSTUVWXYZ"[..question.options.size] + "-*?"
+    expected = outcomes.bytes.map(outcome => all_answers.count(answers => answers[at] == outcome))
+    expect marked.tally.counts[at] == expected and expected.sum() == all_answers.size
+  }
+}
+
+type QuestionCount = Int where 4 <= it <= 50
+
+test "a batch gets the plain version's answers, scores and counts" (
+  size: QuestionCount,
+  sheet_count: u8,
+  seed: u64,
+) {
+  var rng = random.new(seed)
+  expect_plain_results(any_sitting(size, sheet_count, edit rng))
+}
+
+test "so does one whose exam ends at the edge of a vector or of a byte's count" {
+  var rng = random.new(1)
+  expect_plain_results(any_sitting(each(15, 16, 17, 32, 33, 255, 256, 257), 150, edit rng))
+}
