@@ -1,6 +1,10 @@
-// Generates exams for the other tests.
+// Generates exams and sheets for the other tests.
 import random { Rng }
 import ./exam { Exam }
+import ./marker
+import ./sheets { Sheet }
+import ./shuffle
+import ./version { Version }
 
 pub const sample_exam: Str = embed "../sample/exam.txt"
 
@@ -32,4 +36,29 @@ pub fn any_exam_text(question_count: Size, edit rng: Rng) -> Text {
 
 pub fn any_exam(question_count: Size, edit rng: Rng) -> Exam {
   exam.parse(any_exam_text(question_count, edit rng))
+}
+
+// An exam, three versions of it, and a batch of sheets with any marks and codes.
+pub data Sitting { master: Exam, versions: List<Version>, text: List<u8>, batch: List<Sheet> }
+
+pub fn any_sitting(question_count: Size, sheet_count: Size, edit rng: Rng) -> Sitting {
+  master = any_exam(question_count, edit rng)
+  versions = shuffle.make_versions(master, 3, rng.next())
+  var text = List<u8>()
+  for candidate in 0..sheet_count {
+    text.extend("c{candidate},{rng.below(4)},")
+    for _ in 0..question_count {
+      text.push(if rng.chance(0.2) { exam.letter(rng.below(26)) } else { "ABC-*"[rng.below(5)] })
+    }
+
+    text.push('\n')
+  }
+
+  batch = sheets.scan(text, question_count, 3).sheets
+  text.grow_by(marker.padding, 0)
+  Sitting { master, versions, text, batch }
+}
+
+pub fn Sitting.marks_on(self, sheet: Sheet) -> [u8] {
+  @text[sheet.marks_at..][..@master.questions.size]
 }

@@ -6,6 +6,7 @@ import ./exam { Exam }
 import ./paper
 import ./plan
 import ./shuffle
+import ./suspects
 import ./version { Version }
 
 // Makes shuffled versions of an exam, and scores their answer sheets in the master order.
@@ -72,6 +73,14 @@ fn make(exam_file: cli.File, plan_file: cli.File, options: Make) -> u8 {
   }
 
   Console.print("made {versions.size.with_noun("version", "versions")} with seed {seed}")
+  margin = suspects.default_margin(master.questions.size)
+  if suspects.first_alike(versions.map(made => made.key(master)), margin) is some((first, second)) {
+    io.print_error(
+      "unscramble: warning: the keys of versions {first + 1} and {second + 1} are so alike that a "
+        + "sheet with one's code for the other's won't be flagged"
+    )
+  }
+
   0
 }
 

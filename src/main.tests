@@ -64,3 +64,11 @@ test "paper prints a version of the exam that the plan was made from" with scena
     )
   })
 }
+
+test "make warns of versions that a wrong code couldn't be seen between" with scenarios {
+  with_tool(() => {
+    write_file("fixed.txt", "question: One\n*! Yes\n- No\nquestion: Two\n*! Yes\n- No")
+    made = run_command("make fixed.txt plan.json -n 2")
+    expect made.exit_code == 0 and made.stderr.contains("the keys of versions 1 and 2 are so alike")
+  })
+}

@@ -2,7 +2,7 @@
 import ./exam { Exam }
 import ./marks
 import ./sheets { Sheet }
-import ./tile { Column, Starts, Table, lanes }
+import ./tile { Column, Table, lanes, starts_of }
 import ./version { Version }
 
 // The bytes that a batch's text needs after its last sheet, since marks are loaded 16 at a time.
@@ -62,17 +62,6 @@ pub fn Marked.answers(self, sheet: Size) -> [u8] {
   @rows[sheet * @row_size..][..@question_count]
 }
 
-// Returns a start for each lane. Lanes that a short tile doesn't use repeat its last sheet.
-inline fn starts_of(count: Size, start: fn(Size) -> Size) -> Starts {
-  var starts: Starts = [0; lanes]
-  for k in 0..lanes { starts[k] = start(min(k, count - 1)) }
-  starts
-}
-
-fn Marker.empty_columns(self) -> List<Column> {
-  List.filled(@master_key.size.round_up(tile.step), [u8(0); lanes])
-}
-
 simd fn Marker.count_outcomes(self, master: [Column], used: Size, edit tally: Tally) {
   for question, outcomes in @outcomes {
     tile.count_marks(master[question], used, outcomes, edit tally.counts[question])
@@ -87,7 +76,8 @@ pub fn Marker.mark(self, text: [u8], batch: [Sheet]) -> Marked {
     if sheet.version is some(index) { by_version[index].push(at) }
   }
 
-  var printed = @empty_columns(), master = @empty_columns(), tally = @empty_tally()
+  var printed = tile.columns_for(@master_key.size), master = tile.columns_for(@master_key.size)
+  var tally = @empty_tally()
   row_size = master.size
   var rows = List.filled(batch.size * row_size, u8(0)), scores = List<u32?>.filled(batch.size, none)
   for index, decoder in @decoders {

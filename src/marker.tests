@@ -1,31 +1,5 @@
-import random { Rng }
-import ./helpers { any_exam }
-import ./shuffle
-
-// An exam, three versions of it, and a batch of sheets with any marks and codes.
-data Sitting { master: Exam, versions: List<Version>, text: List<u8>, batch: List<Sheet> }
-
-fn any_sitting(question_count: Size, sheet_count: Size, edit rng: Rng) -> Sitting {
-  master = any_exam(question_count, edit rng)
-  versions = shuffle.make_versions(master, 3, rng.next())
-  var text = List<u8>()
-  for candidate in 0..sheet_count {
-    text.extend("c{candidate},{rng.below(4)},")
-    for _ in 0..question_count {
-      text.push(if rng.chance(0.2) { exam.letter(rng.below(26)) } else { "ABC-*"[rng.below(5)] })
-    }
-
-    text.push('\n')
-  }
-
-  batch = sheets.scan(text, question_count, 3).sheets
-  text.grow_by(padding, 0)
-  Sitting { master, versions, text, batch }
-}
-
-fn Sitting.marks_on(self, sheet: Sheet) -> [u8] {
-  @text[sheet.marks_at..][..@master.questions.size]
-}
+import random
+import ./helpers { Sitting, any_sitting }
 
 fn expect_plain_results(sitting: Sitting) {
   marked = Marker.new(sitting.master, sitting.versions).mark(sitting.text, sitting.batch)

@@ -23,6 +23,17 @@ pub type Table = [u8; 32]
 // Before it's transposed, vector i has 16 marks of sheet i, and then 16 of sheet i + 16.
 type Block = [Column; step]
 
+// Returns a start for each lane. Lanes that a short tile doesn't use repeat its last sheet.
+pub inline fn starts_of(sheet_count: Size, start: fn(Size) -> Size) -> Starts {
+  var starts: Starts = [0; lanes]
+  for k in 0..lanes { starts[k] = start(min(k, sheet_count - 1)) }
+  starts
+}
+
+pub fn columns_for(question_count: Size) -> List<Column> {
+  List.filled(question_count.round_up(step), [u8(0); lanes])
+}
+
 // Interleaves the bytes of vectors i and i + 8, in each half: `vpunpcklbw` and `vpunpckhbw`.
 inline fn interleave(block: Block) -> Block {
   var mixed = [[u8(0); lanes]; step]

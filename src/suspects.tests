@@ -1,0 +1,46 @@
+import random
+import ./helpers { any_sitting }
+import ./marks
+
+test default_margin {
+  1   => 1
+  2   => 2
+  4   => 3
+  12  => 6
+  100 => 15
+  101 => 16
+}
+
+test "a sheet is suspect from the margin upward" {
+  expect is_suspect(4, Fit { version: 1, score: 10 }, 6)
+  expect not is_suspect(5, Fit { version: 1, score: 10 }, 6)
+  expect not is_suspect(0, Fit { version: 0, score: 0 }, 1)
+}
+
+type QuestionCount = Int where 4 <= it <= 50
+
+test "the best fit is the first version under which the plain score is highest" (
+  size: QuestionCount,
+  sheet_count: u8,
+  seed: u64,
+) {
+  var rng = random.new(seed)
+  sitting = any_sitting(size, sheet_count, edit rng)
+  master = sitting.master
+  expected = sitting.batch.map(sheet => {
+    marked = sitting.marks_on(sheet)
+    scores = sitting.versions.map(printed => marks.score(master, marks.unscramble(printed, marked)))
+    version =
+      scores.find_where(score => scores.all(other => other <= score)) else panic("no scores")
+    Fit { version, score: u32(scores[version]) }
+  })
+
+  keys = sitting.versions.map(printed => printed.key(master))
+  expect best_fits(keys, sitting.text, sitting.batch) == expected
+}
+
+test "keys are alike if they differ in fewer places than the margin" {
+  keys = ["AAAA", "BBBB", "ABBB"].map(key => copy key.bytes)
+  expect first_alike(keys, 1) is none
+  expect first_alike(keys, 2) == (1, 2)
+}
