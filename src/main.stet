@@ -1,10 +1,12 @@
-// The command line, and all that touches files. The other modules only compute.
+// The command line, and the messages for its user.
 import cli
 import io
 import system
 import ./exam { Exam }
 import ./paper
 import ./plan
+import ./report { Reporter }
+import ./scoring
 import ./shuffle
 import ./suspects
 import ./version { Version }
@@ -15,16 +17,23 @@ type Command =
   // shuffle an exam, and save the orders in a new plan
   | make(exam: cli.File, plan: cli.File, Make)
   | paper(exam: cli.File, plan: cli.File, code: Positive)  // print one version's question paper
+  | score(exam: cli.File, plan: cli.File, sheets: cli.FileOrDash, Score)  // score the answer sheets
 
 data Make {
   versions: Positive = 4,  // how many versions to make
   seed: u64?,              // make the same versions as an earlier run with this seed
 }
 
+data Score {
+  out: cli.File,             // the folder for scores.csv, options.csv and review.csv
+  margin: suspects.Margin?,  // flag a sheet if another version gives it this many more marks
+}
+
 type Positive = Int where it >= 1
 
 Command is cli.Cli
 Make is cli.Cli { versions as "-n --versions" }
+Score is cli.Cli { out as "-o --out FOLDER" }
 
 // A reason to stop, in words for the user.
 type Refusal { message: Text }
@@ -94,11 +103,37 @@ fn print_paper(exam_file: cli.File, plan_file: cli.File, code: Positive) -> u8 {
   0
 }
 
+fn refuse_to_overwrite(input: Path, folder: Path) {
+  for name in scoring.report_names {
+    if io.is_same_file(input, "{folder}/{name}") {
+      fail Refusal { message: "the report {name} would replace an input, so choose another folder" }
+    }
+  }
+}
+
+// Returns 1 if any sheet needs review.
+fn score(exam_file: cli.File, plan_file: cli.File, sheets: cli.FileOrDash, options: Score) -> u8 {
+  master = read_exam(exam_file)
+  versions = read_plan(master, plan_file)
+  margin = options.margin else suspects.default_margin(master.questions.size)
+  reporter = Reporter.new(master, versions, margin)
+
+  folder = options.out.path()
+  refuse_to_overwrite(exam_file.path(), folder)
+  refuse_to_overwrite(plan_file.path(), folder)
+  if sheets.path() is some(path) { refuse_to_overwrite(path, folder) }
+
+  totals = scoring.save_reports(reporter, io.reader_or_stdin(sheets.path()), folder)
+  Console.print(reporter.summary(totals))
+  if totals.flagged + totals.unscored > 0 { 1 } else { 0 }
+}
+
 fn run(command: Command) -> u8 {
   match command {
     :check(exam_file) => check(exam_file)
     :make(exam_file, plan_file, options) => make(exam_file, plan_file, options)
     :paper(exam_file, plan_file, code) => print_paper(exam_file, plan_file, code)
+    :score(exam_file, plan_file, sheets, options) => score(exam_file, plan_file, sheets, options)
   }
 }
 

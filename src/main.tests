@@ -1,6 +1,7 @@
 // These tests run the real main on a simulated machine.
+import random
 import server/scenarios { CommandResult, check_concurrent, read_file, run_command, write_file }
-import ./helpers { sample_exam }
+import ./helpers { any_exam_text, sample_exam }
 
 fn with_tool(scene: fn()) {
   scenarios.run(main, autostart: false, files: [("exam.txt", sample_exam)], scene)
@@ -71,4 +72,128 @@ test "make warns of versions that a wrong code couldn't be seen between" with sc
     made = run_command("make fixed.txt plan.json -n 2")
     expect made.exit_code == 0 and made.stderr.contains("the keys of versions 1 and 2 are so alike")
   })
+}
+
+// A candidate's choice for a question: an option's number in the master copy, or one of these.
+const left_blank = -1
+const marked_twice = -2
+
+// Fills in a sheet as a candidate does, knowing nothing but the printed paper. It relies on
+// `any_exam_text` to name each question and option in its text.
+fn fill_in(printed_paper: Str, choices: [Int]) -> Text {
+  var sheet = "", question = 0
+  for line in printed_paper.lines() {
+    (label, some(text)) = line.trim().cut_text(". q") else continue
+    (question_number, option_number) = text.cut('o')
+    if option_number is some(option) {
+      if option.to_int() == choices[question] { sheet.add(label) }
+    } else {
+      question = question_number.to_int() else panic("not a question: {line}")
+      if choices[question] == left_blank { sheet.add("-") }
+      if choices[question] == marked_twice { sheet.add("*") }
+    }
+  }
+
+  sheet
+}
+
+fn lines_of(path: Str) -> List<Text> {
+  (read_file(path) else panic("{path} is missing")).lines().map(line => "{line}")
+}
+
+type QuestionCount = Int where 4 <= it <= 36
+
+test "the same choices, made on any printed paper, get the same answers and score" (
+  size: QuestionCount,
+  seed: u64,
+) with scenarios {
+  var rng = random.new(seed)
+  source = any_exam_text(size, edit rng)
+  questions = exam.parse(source).questions
+  choices = questions.map(question => rng.between(marked_twice, question.options.size - 1))
+
+  var answers = "", earned = 0
+  for at, choice in choices {
+    answers.push("*-ABCDEFGHIJKLMNOPQRSTUVWXYZ"[choice + 2])
+    if choice == questions[at].key { earned += 1 }
+  }
+
+  with_tool(() => {
+    write_file("any.txt", source)
+    expect run_command("make any.txt plan.json -n 3 --seed {seed}").exit_code == 0
+
+    var scanned = ""
+    for code in 1..=3 {
+      printed_paper = run_command("paper any.txt plan.json {code}").stdout
+      scanned.add("ann,{code},{fill_in(printed_paper, choices)}\n")
+    }
+
+    // No sheet can gain this margin, so none is flagged.
+    expect run_command("score any.txt plan.json - -o out --margin 99", input: scanned).exit_code
+      == 0
+    expect lines_of("out/scores.csv")[1..]
+      == [1, 2, 3].map(code => "ann,{code},{earned},no,{answers}")
+  })
+}
+
+// Runs a scene with the plan of the sample exam that README.md makes, and the sample's sheets.
+fn with_sample(scene: fn()) {
+  with_tool(() => {
+    _ = run_command("make exam.txt plan.json --seed 2027")
+    write_file("sheets.csv", sample_sheets)
+    write_file("one.csv", "zed,1,------------\n")
+    scene()
+  })
+}
+
+const sample_sheets: Str = embed "../sample/sheets.csv"
+
+test "the sample's wrong code is flagged, and its sheet is still scored by that code"
+    with scenarios {
+  with_sample(() => {
+    expect run_command("score exam.txt plan.json sheets.csv -o out") == CommandResult {
+      exit_code: 1,
+      stdout: "5 scored, with a mean of 8.6 out of 12\n"
+        + "1 of those flagged, as another version gives at least 6 more\n"
+        + "2 not scored\n",
+    }
+
+    expect lines_of("out/scores.csv") == [
+      "candidate,version,score,flagged,answers",
+      "ana,1,12,no,ACBBDCDBABDC",
+      "ben,2,12,no,ACBBDCDBABDC",
+      "chloe,3,9,no,ACBADC-BAB*C",
+      "dev,4,9,no,ACBADC-BAB*C",
+      "eli,3,1,yes,BDBDBDCACAAD",
+    ]
+
+    expect lines_of("out/review.csv") == [
+      "line,candidate,version,score,best_version,best_score,reason",
+      "6,eli,3,1,2,11,the version code may be wrong",
+      "7,fay,,,1,11,not scored: no version has this code",
+      "8,gus,,,,,not scored: expected 12 marks but found 4",
+    ]
+
+    expect lines_of("out/options.csv").size == 1 + 46 + 12 * 3
+  })
+}
+
+test "score changes nothing if an input is missing, or is one of the reports" with scenarios {
+  with_sample(() => {
+    expect run_command("score exam.txt plan.json one.csv -o out").exit_code == 0
+    before = lines_of("out/scores.csv")
+    expect run_command("score exam.txt plan.json x -o out") == refused("x: no such file or folder")
+    expect run_command("score exam.txt plan.json out/scores.csv -o out")
+      == refused("the report scores.csv would replace an input, so choose another folder")
+    expect lines_of("out/scores.csv") == before
+  })
+}
+
+test "two runs into one folder leave all the reports of one of them" with scenarios {
+  with_sample(
+    () => check_concurrent(
+      "score exam.txt plan.json sheets.csv -o out",
+      "score exam.txt plan.json one.csv -o out",
+    )
+  )
 }
