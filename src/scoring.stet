@@ -1,57 +1,69 @@
 // Streams a file of sheets through all cores, and saves the three reports in a folder.
+import cores
 import io
-import parallel
 import streams
 import system
-import ./report { Reporter, Totals }
+import ./report { Part, Reporter, Totals }
 
 pub const report_names = ["scores.csv", "options.csv", "review.csv"]
 
 // A piece and all that's made from it fit in one core's cache.
 pub const piece_bytes = 256 * 1024
-const pieces_at_once = 32
 
 type Input { file: io.Reader, lines: streams.LineReader }
 
-// Returns the next few runs of whole lines, or an empty list at the end.
-fn Input.next_pieces(edit self) -> List<List<u8>> {
-  var pieces = List<List<u8>>()
-  while pieces.size < pieces_at_once {
-    has_more = @lines.next(() => @file.next()) catch streams.LineTooLong(_) {
-      panic("lines have no limit")
-    }
-
-    if not has_more { break }
-    pieces.push(@lines.take_line_with_ending())
+// Returns the next run of whole lines, or none at the end.
+fn Input.next(edit self) -> List<u8>? {
+  has_more = @lines.next(() => @file.next()) catch streams.LineTooLong(_) {
+    panic("lines have no limit")
   }
 
-  pieces
+  if has_more { @lines.take_line_with_ending() } else { none }
 }
 
-fn write_rows(
-  reporter: Reporter,
-  edit input: Input,
-  add_scores: fn([u8]) fails io.Error,
-  add_review: fn([u8]) fails io.Error,
-) -> Totals {
-  add_scores(report.scores_header)
-  add_review(report.review_header)
+type Output { scores: io.File, review: io.File, totals: Totals }
 
-  var totals = reporter.empty_totals()
-  loop {
-    pieces = input.next_pieces()
-    if pieces.is_empty() { return totals }
+fn Output.add(edit self, take part: Part) {
+  @scores.add(part.score_rows)
+  @review.add(part.review_rows(@totals.lines))
+  @totals.add(part.totals)
+}
 
-    for part in parallel.map(pieces, piece => reporter.report_on(piece)) {
-      add_scores(part.score_rows)
-      add_review(part.review_rows(totals.lines))
-      totals.add(part.totals)
-    }
+// A report is written under this name until all three are complete.
+fn draft(folder: Path, name: Str) -> Path { "{folder}/.{name}.partial" }
+
+fn start_draft(folder: Path, name: Str, first_rows: Str) -> io.File {
+  io.remove(draft(folder, name))
+  file = io.create_new(draft(folder, name), replacing: "{folder}/{name}")
+  file.add(first_rows)
+  file
+}
+
+fn write_drafts(reporter: Reporter, take input: Input, folder: Path) -> Totals {
+  empty = Output {
+    scores: start_draft(folder, "scores.csv", report.scores_header),
+    review: start_draft(folder, "review.csv", report.review_header),
+    totals: reporter.empty_totals(),
   }
+
+  (output, _) = cores.fold_stream(
+    input,
+    Input.next,
+    :in_order,
+    empty,
+    (take piece) => reporter.report_on(piece),
+    Output.add,
+  )
+
+  options = start_draft(folder, "options.csv", reporter.options_csv(output.totals))
+  options.sync()
+  output.scores.sync()
+  output.review.sync()
+  output.totals
 }
 
 // The folder never has reports from two different runs, and if it has scores.csv, it has all three.
-// So the old reports go once the input has been read, and the new scores.csv is saved last.
+// So the old scores.csv is the first to go, and the new one is the last to arrive.
 pub fn save_reports(
   reporter: Reporter,
   take file: io.Reader,
@@ -61,17 +73,17 @@ pub fn save_reports(
   io.make_folders(folder)
   _lock = io.lock("{folder}/")
 
-  var input = Input { file, lines: streams.LineReader.new_batching(system.no_limit, piece_size) }
-  var totals = reporter.empty_totals()
-  io.save_with("{folder}/scores.csv", add_scores => {
-    io.save_with("{folder}/review.csv", add_review => {
-      totals = write_rows(reporter, edit input, add_scores, add_review)
-      io.remove("{folder}/scores.csv")
-      io.remove("{folder}/options.csv")
-    })
+  input = Input { file, lines: streams.LineReader.new_batching(system.no_limit, piece_size) }
+  totals = write_drafts(reporter, input, folder) catch e {
+    // The first failure is the one to report. The next run removes any draft that's left.
+    for name in report_names {
+      io.remove(draft(folder, name)) catch _ {}
+    }
 
-    io.save("{folder}/options.csv", reporter.options_csv(totals))
-  })
+    fail e
+  }
 
+  for name in report_names { io.remove("{folder}/{name}") }
+  for _, name in reverse report_names { io.rename(draft(folder, name), "{folder}/{name}") }
   totals
 }
