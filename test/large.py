@@ -1,0 +1,109 @@
+#!/usr/bin/env python3
+# Runs the built program on large sittings, and compares all three reports with a model that shares
+# no code with it. This is what tries the real vector instructions and several cores.
+import collections, csv, json, math, os, random, subprocess, time
+
+PROGRAM = os.environ["PROGRAM"]
+LETTERS = "ABCD"
+
+# The sheets repeat this many patterns, so that the model stays quick.
+PATTERNS = 2003
+
+
+def run(*arguments):
+    return subprocess.run([PROGRAM, *arguments], stdout=subprocess.DEVNULL).returncode
+
+
+def make_exam(name, questions, versions, rng):
+    key = [rng.choice(LETTERS) for _ in range(questions)]
+    with open(f"{name}.txt", "w") as exam:
+        for number, right in enumerate(key):
+            exam.write(f"question: {number}\n")
+            exam.writelines(f"{'*' if letter == right else '-'} {letter}\n" for letter in LETTERS)
+    assert run("make", f"{name}.txt", f"{name}.json", "-n", str(versions), "--seed", "1") == 0
+    with open(f"{name}.json") as plan:
+        return key, json.load(plan)["versions"]
+
+
+def to_sheet(answers, slots):
+    chosen = [(answers[slot["question"] - 1], slot["options"]) for slot in slots]
+    return "".join(LETTERS[shown.index(a)] if a in LETTERS else a for a, shown in chosen)
+
+
+def to_answers(sheet, slots):
+    answers = [None] * len(sheet)
+    for mark, slot in zip(sheet, slots):
+        is_letter = mark in LETTERS
+        answers[slot["question"] - 1] = slot["options"][LETTERS.index(mark)] if is_letter else mark
+    return "".join(answers)
+
+
+def matches(first, second):
+    return sum(a == b for a, b in zip(first, second))
+
+
+Pattern = collections.namedtuple("Pattern", "code sheet answers score best best_score is_miscoded")
+
+
+# Candidates know from 20% to 95% of the answers, and one in ten marks the wrong code.
+def make_pattern(key, plan, printed_keys, rng):
+    known = rng.uniform(0.2, 0.95)
+    chosen = [right if rng.random() < known else rng.choice(LETTERS * 5 + "-*") for right in key]
+    sat = rng.randrange(len(plan))
+    coded = (sat + 1) % len(plan) if rng.random() < 0.1 else sat
+    sheet = to_sheet(chosen, plan[sat])
+    answers = to_answers(sheet, plan[coded])
+    fits = [matches(sheet, printed) for printed in printed_keys]
+    best = fits.index(max(fits)) + 1
+    return Pattern(coded + 1, sheet, answers, matches(answers, key), best, max(fits), coded != sat)
+
+
+def check_sitting(name, questions, versions, sheets):
+    rng = random.Random(1)
+    key, plan = make_exam(name, questions, versions, rng)
+    printed_keys = [to_sheet(key, slots) for slots in plan]
+    patterns = [make_pattern(key, plan, printed_keys, rng) for _ in range(min(sheets, PATTERNS))]
+    with open(f"{name}.csv", "w") as scanned:
+        for at in range(sheets):
+            pattern = patterns[at % PATTERNS]
+            scanned.write(f"c{at},{pattern.code},{pattern.sheet}\n")
+
+    started = time.monotonic()
+    assert run("score", f"{name}.txt", f"{name}.json", f"{name}.csv", "--out", name) == 1
+    seconds = time.monotonic() - started
+
+    def is_flagged(pattern):
+        return pattern.best_score - pattern.score >= math.ceil(1.5 * math.sqrt(questions))
+
+    with open(f"{name}/scores.csv") as scores, open(f"{name}/review.csv") as review:
+        next(scores), next(review)
+        for at in range(sheets):
+            p = patterns[at % PATTERNS]
+            cells = f"c{at},{p.code},{p.score}"
+            assert next(scores) == f"{cells},{'yes' if is_flagged(p) else 'no'},{p.answers}\n", at
+            if is_flagged(p):
+                assert next(review).startswith(f"{at + 1},{cells},{p.best},{p.best_score},"), at
+        assert scores.read() == review.read() == ""
+
+    counts = collections.Counter()
+    for at, pattern in enumerate(patterns):
+        for number, answer in enumerate(pattern.answers, 1):
+            option = {"-": "blank", "*": "double"}.get(answer, answer)
+            counts[str(number), option] += len(range(at, sheets, PATTERNS))
+    with open(f"{name}/options.csv") as options:
+        rows = csv.DictReader(options)
+        found = {(row["question"], row["option"]): int(row["sheets"]) for row in rows}
+    assert {option: count for option, count in found.items() if count} == counts
+
+    # The flags have to be of use, and not just follow their rule.
+    caught = [is_flagged(pattern) for pattern in patterns if pattern.is_miscoded]
+    false_alarms = [is_flagged(pattern) for pattern in patterns if not pattern.is_miscoded]
+    print(f"{name}: {seconds:.2f} s, flagged {sum(caught)} of {len(caught)} wrong codes", end=" ")
+    print(f"and {sum(false_alarms)} of {len(false_alarms)} right ones")
+    assert sum(caught) >= 0.85 * len(caught)
+    assert sum(false_alarms) <= 0.01 * len(false_alarms)
+
+
+check_sitting("many-sheets", questions=100, versions=4, sheets=1_000_000)
+check_sitting("many-questions", questions=5_000, versions=3, sheets=200)
+check_sitting("many-versions", questions=60, versions=300, sheets=20_000)
