@@ -22,6 +22,21 @@ printf 'question: Is it?\n* Yes\n- No\n' > exam.txt
 expect_exit 0 "$PROGRAM" check exam.txt
 expect_text out '1 question'
 
+expect_exit 0 "$PROGRAM" make exam.txt plan.json --versions 2
+expect_exit 2 "$PROGRAM" make exam.txt plan.json --versions 2
+
+# A candidate answers "Yes" on each paper, and the sheets come through a pipe.
+for version in 1 2; do
+  expect_exit 0 "$PROGRAM" paper exam.txt plan.json $version
+  echo "ann,$version,$(sed -n 's/^ *\(.\)\. Yes$/\1/p' out)" >> sheets.csv
+done
+cat sheets.csv | expect_exit 0 "$PROGRAM" score exam.txt plan.json - --out results
+expect_text out '2 scored, with a mean of 1.0 out of 1'
+
+echo 'bo,3,A' >> sheets.csv
+expect_exit 1 "$PROGRAM" score exam.txt plan.json sheets.csv --out results
+expect_text results/review.csv 'no version has this code'
+
 expect_exit 2 "$PROGRAM" check missing
 expect_text err 'no such file or folder'
 
