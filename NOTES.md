@@ -17,3 +17,19 @@
    scored by the code that it carries.
 5. No sheet goes missing: each is either scored or listed for review, with the reason.
 6. Sheets are never scored against an order other than the one that was printed.
+
+## Other rules
+- A question has from 2 to 26 options, since a sheet names each by a letter.
+- Version codes count from 1, and may have leading zeros. A sheet with any other code, or with none,
+  isn't scored, and isn't in the option counts. A flagged sheet is in them, by the code it carries.
+- A line of sheets with the wrong number of marks, an unknown mark, no candidate, a quote or a
+  control character isn't scored. The other lines still are.
+- Empty lines, and the header `candidate,version,answers`, are skipped anywhere among the sheets.
+- Candidates are only labels. Two sheets with the same one are both scored, and neither is flagged
+  for that.
+- If several versions fit a sheet equally well, review.csv names the lowest code.
+- The default margin is rounded up, and is never more than the number of questions.
+- No two versions are the same, so `make` refuses to make more than the exam has orders. It prefers
+  versions whose keys differ, and warns if two are too alike for a mix-up ever to be flagged.
+- `make` never replaces an existing file. `score` replaces the three reports in its folder, unless
+  one of them is an input. If it's interrupted, scores.csv is there only if all three are.

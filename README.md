@@ -1,4 +1,84 @@
 # unscramble
 
 Makes shuffled versions of a multiple-choice exam, and maps every answer sheet back to the master
-order to score it.
+order to score it. It reports the scores, how often each option was chosen, and the sheets that may
+carry the wrong version code.
+
+    stet build -o tmp/unscramble
+
+    tmp/unscramble check sample/exam.txt
+    tmp/unscramble make sample/exam.txt tmp/plan.json --versions 4 --seed 2027
+    tmp/unscramble paper sample/exam.txt tmp/plan.json 1 > tmp/version-1.txt
+    tmp/unscramble score sample/exam.txt tmp/plan.json sample/sheets.csv --out tmp/results
+
+The last command prints:
+
+    5 scored, with a mean of 8.6 out of 12
+    1 of those flagged, as another version gives at least 6 more
+    2 not scored
+
+Leave out `--seed` for a real exam. The *plan* records each version's order, so keep it: sheets
+can't be scored without it. The exit code is 1 if any sheet needs review, and 2 if a command failed.
+
+## The exam
+    title: General Science
+
+    question: Which of these is a mammal?
+    - Shark
+    * Dolphin
+    -! None of the above
+
+    passage: Tides are caused mainly by the Moon.
+    | Most coasts have two high tides a day.
+    question: How many high tides are there in a day?
+    - One
+    * Two
+    end
+
+`*` marks the right option and `-` a wrong one, and a `!` after either makes it stay put. Questions
+between `passage:` and `end` stay together. `|` continues a passage, a question or an option, and a
+line that begins with `#` is a comment. Once there's a plan, you can still move a `*` to correct the
+key, but the plan refuses an exam whose wording, order or `!` marks have changed.
+
+## The sheets
+Each line has a candidate, a version code and a mark for each question as it was printed, as in
+`chloe,3,CBADA*C-CBBB`. A mark is a capital letter, `-` for a blank or `*` for a double mark. To read
+standard input, give `-` as the file.
+
+## The reports
+| File | Has a row for | With |
+|-|-|-|
+| scores.csv | each scored sheet | its score, whether it's flagged, and its answers in the master's order and letters |
+| options.csv | each option of each master question, and its blank, double and stray marks | how many scored sheets have it |
+| review.csv | each sheet that's flagged or couldn't be scored | its line, the reason, and the version that fits best, if its marks could be read |
+
+A *stray* mark is a letter that its question doesn't have. It shows as `?`, and earns nothing.
+
+A sheet is flagged if another version's key gives it at least 1.5 × √questions more marks (15 out of
+100), or `--margin N` more. It's still scored by the code that it carries. To change a code, edit the
+sheets and score them again. A flag is only evidence: pure guesses sometimes earn one, and a weak
+sheet with a wrong code may not.
+
+## Speed
+Byte shuffles turn 32 sheets on their side, so that one vector holds one question, and one table
+lookup puts that question's options back for all 32 (src/tile.stet). On four cores with AVX2, five
+million sheets of 100 questions in four versions (565 MB) take about 0.8 s and 18 MB of memory.
+
+## What's proved, and what's only tested
+**Proved** of the plain, one-sheet version of the marking in src/marks.stet:
+- The same choices come back as the same answers, and earn the same score, on every version.
+- A blank or a double mark never becomes an answer or earns a mark.
+
+The command marks with the vector code, and not with that version. Each lookup table is proved to
+agree with it, but the rest of the vector code is only tested against it.
+
+**Checked on every run,** by a check that's proved exact: each version that's made or read from a plan
+has every question and option once, keeps each passage together, and leaves fixed options in place.
+
+**Only tested:**
+- Reading exams and sheets, printing papers, the option counts, and the text of the reports. One test
+  fills in sheets from the printed papers alone, and test/large.py compares the reports on a million
+  sheets with an independent model's.
+- That a suspect code is flagged and never changed, and that every sheet is scored or listed.
+- That a plan refuses an edited exam, and is never replaced.
+- That a crash, or two runs at once, never leaves a folder with reports from different runs.

@@ -11,7 +11,7 @@ pub data Fit { version: Size, score: u32 }
 pub type Margin = Int where it >= 1
 
 // Returns 1.5 × √questions, rounded up. Between two keys, a sheet of pure guesses among four
-// options differs by about 0.6 × √questions, so each other version flags under one such sheet in a
+// options differs by about 0.6 × √questions, so each other version flags about one such sheet in a
 // hundred.
 pub fn default_margin(question_count: Size) -> Margin {
   require question_count >= 1
