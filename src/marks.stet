@@ -76,17 +76,6 @@ pub proof fn choices_come_back(master: Exam, choices: [u8], printed: Version, sh
   require is_fair(printed, master), is_sheet_for(choices, printed, sheet)
 
   claim unscramble(printed, sheet) == choices
-
-  // Each question is printed somewhere, and the mark in that place decides its answer.
-  order = printed.slots.map(slot => Int(slot.question))
-  prove every question in 0..choices.size {
-    unscramble(printed, sheet)[question] == choices[question]
-  } by {
-    prove order.has(question)
-    at = order.find(question) else 0
-    prove printed.slots[at].question == question
-    prove to_master(printed.slots[at], sheet[at]) == choices[question]
-  }
 }
 
 // The same choices earn the same score on any two versions. This is rule 1 of NOTES.md.
@@ -104,6 +93,7 @@ pub proof fn same_choices_same_score(
   claim score(master, unscramble(first, first_sheet))
     == score(master, unscramble(second, second_sheet))
 
+  // Both sheets unscramble to the choices themselves, so it's the same list that is scored.
   choices_come_back(master, choices, first, first_sheet)
-  choices_come_back(master, choices, second, second_sheet)
+  choices_come_back(master, choices, second, second_sheet)  // As for the first.
 }

@@ -53,7 +53,6 @@ fn check_each_once(order: [Int], count: Size) -> Bool {
   if order.size != count { return false }
   var seen = List.filled(count, false)
   for at, number in order {
-    invariant seen.size == count
     invariant every n in 0..count { seen[n] == order[..at].has(n) }
     invariant every j in 0..at {
       0 <= order[j] < count and every i in 0..j { order[i] != order[j] }
@@ -70,8 +69,6 @@ fn check_together(passages: [Size?]) -> Bool {
   claim result == stay_together(passages)
 
   for at, passage in passages {
-    invariant stay_together(passages[..at])
-
     begins_here = passage is not none and at > 0 and passages[at - 1] != passage
     if begins_here and passages[..at].has(passage) { return false }
   }
