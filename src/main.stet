@@ -16,12 +16,12 @@ type Command =
   | check(exam: cli.File)  // look for mistakes in an exam
   // shuffle an exam, and save the orders in a new plan
   | make(exam: cli.File, plan: cli.File, Make)
-  | paper(exam: cli.File, plan: cli.File, code: Positive)  // print one version's question paper
+  | paper(exam: cli.File, plan: cli.File, code: VersionCode)  // print one version's question paper
   | score(exam: cli.File, plan: cli.File, sheets: cli.FileOrDash, Score)  // score the answer sheets
 
 data Make {
-  versions: Positive = 4,  // how many versions to make
-  seed: u64?,              // make the same versions as an earlier run with this seed
+  versions: VersionCount = 4,  // how many versions to make
+  seed: u64?,                  // make the same versions as an earlier run with this seed
 }
 
 data Score {
@@ -29,7 +29,9 @@ data Score {
   margin: suspects.Margin?,  // flag a sheet if another version gives it this many more marks
 }
 
-type Positive = Int where it >= 1
+// The vector code keeps a version's number in a lane of 32 bits.
+type VersionCount = Int where 1 <= it <= 4_294_967_295
+type VersionCode = Int where it >= 1
 
 Command is cli.Cli
 Make is cli.Cli { versions as "-n --versions" }
@@ -93,7 +95,7 @@ fn make(exam_file: cli.File, plan_file: cli.File, options: Make) -> u8 {
   0
 }
 
-fn print_paper(exam_file: cli.File, plan_file: cli.File, code: Positive) -> u8 {
+fn print_paper(exam_file: cli.File, plan_file: cli.File, code: VersionCode) -> u8 {
   master = read_exam(exam_file)
   versions = read_plan(master, plan_file)
   printed = versions.get(code - 1)

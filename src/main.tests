@@ -42,6 +42,7 @@ test "make refuses a number of versions that's impossible" with scenarios {
     expect run_command("make tiny.txt plan.json")
       == refused("tiny.txt has only 2 orders, so ask for fewer versions")
     expect run_command("make exam.txt plan.json -n 0").exit_code == 2
+    expect run_command("make tiny.txt plan.json -n 92337203685477580").exit_code == 2
     expect read_file("plan.json") is none
   })
 }
