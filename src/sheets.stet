@@ -78,6 +78,8 @@ pub fn scan(text: [u8], question_count: Size, version_count: Size) -> Batch {
 
 // Returns the first field of the line at `start`, or nothing if it isn't a well-formed field.
 pub fn candidate_at(text: [u8], start: Size) -> [u8] {
+  require start <= text.size
+
   rest = text[start..]
   if field_end(rest, 0) is some(end) { rest[..end] } else { rest[..0] }
 }
