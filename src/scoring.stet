@@ -3,12 +3,15 @@ import cores
 import io
 import streams
 import system
+import tasks
 import ./report { Part, Reporter, Totals }
 
 pub const report_names = ["scores.csv", "options.csv", "review.csv"]
 
 // A piece and all that's made from it fit in one core's cache.
 pub const piece_bytes = 256 * 1024
+
+const sync_bytes = 16 * 1024 * 1024
 
 type Input { file: io.Reader, lines: streams.LineReader }
 
@@ -21,14 +24,6 @@ fn Input.next(edit self) -> List<u8>? {
   if has_more { @lines.take_line_with_ending() } else { none }
 }
 
-type Output { scores: io.File, review: io.File, totals: Totals }
-
-fn Output.add(edit self, take part: Part) {
-  @scores.add(part.score_rows)
-  @review.add(part.review_rows(@totals.lines))
-  @totals.add(part.totals)
-}
-
 // A report is written under this name until all three are complete.
 fn draft(folder: Path, name: Str) -> Path { "{folder}/.{name}.partial" }
 
@@ -39,27 +34,51 @@ fn start_draft(folder: Path, name: Str, first_rows: Str) -> io.File {
   file
 }
 
-fn write_drafts(reporter: Reporter, take input: Input, folder: Path) -> Totals {
-  empty = Output {
-    scores: start_draft(folder, "scores.csv", report.scores_header),
-    review: start_draft(folder, "review.csv", report.review_header),
-    totals: reporter.empty_totals(),
+// Syncs a file each time it has grown by `sync_bytes`, until the task is canceled. The disk then
+// works while the cores do, and the sync that counts, at the end, has little left to wait for.
+fn sync_as_it_grows(file: io.File) {
+  var synced: Size = 0
+  while tasks.sleep(2ms) is :woke {
+    size = file.size() catch _ { continue }
+    if size - synced >= sync_bytes {
+      // If this fails, so does every later write or sync of the file, and those are reported.
+      file.sync() catch _ {}
+      synced = size
+    }
   }
+}
 
-  (output, _) = cores.fold_stream(
+fn write_rows(reporter: Reporter, take input: Input, scores: io.File, review: io.File) -> Totals {
+  (totals, _) = cores.fold_stream(
     input,
     Input.next,
     :in_order,
-    empty,
+    reporter.empty_totals(),
     (take piece) => reporter.report_on(piece),
-    Output.add,
+    (edit so_far, take part) => {
+      scores.add(part.score_rows)
+      review.add(part.review_rows(so_far.lines))
+      so_far.add(part.totals)
+    },
   )
 
-  options = start_draft(folder, "options.csv", reporter.options_csv(output.totals))
+  totals
+}
+
+fn write_drafts(reporter: Reporter, take input: Input, folder: Path) -> Totals {
+  scores = start_draft(folder, "scores.csv", report.scores_header)
+  review = start_draft(folder, "review.csv", report.review_header)
+  var unread: Input? = input
+  totals = tasks.cancel_when(
+    () => write_rows(reporter, unread.take() else panic("this runs once"), scores, review),
+    () => sync_as_it_grows(scores),
+  )
+
+  options = start_draft(folder, "options.csv", reporter.options_csv(totals))
   options.sync()
-  output.scores.sync()
-  output.review.sync()
-  output.totals
+  scores.sync()
+  review.sync()
+  totals
 }
 
 // The folder never has reports from two different runs, and if it has scores.csv, it has all three.
