@@ -62,3 +62,54 @@ pub fn any_sitting(question_count: Size, sheet_count: Size, edit rng: Rng) -> Si
 pub fn Sitting.marks_on(self, sheet: Sheet) -> [u8] {
   @text[sheet.marks_at..][..@master.questions.size]
 }
+
+fn any_label(version: Size, version_count: Size, edit rng: Rng) -> Text {
+  candidate = if rng.chance(0.8) {
+    "{rng.below(100_000)}"
+  } else {
+    "é7"[..2 + rng.below(2)].repeat(rng.below(24))
+  }
+
+  code = if rng.chance(0.85) { version + 1 } else { rng.below(version_count + 2) }
+  "{candidate},{"0".repeat(if rng.chance(0.9) { 0 } else { rng.below(30) })}{code},"
+}
+
+// Bytes that mean something in a line, and the neighbors of those that a field or a mark can have.
+const odd_bytes =
+  concat([",\"\n\r\t\0\u{1f} !)+./09:@AZ[a~\u{7f}\u{feff}", [u8(0x80), 0xad, 0xc1, 0xff]])
+
+// Returns a scanner's output for candidates from weak to perfect. Some sheets have wrong codes, and
+// some lines are damaged, or begin or end in an unusual way.
+pub fn any_scan(master: Exam, versions: [Version], line_count: Size, edit rng: Rng) -> List<u8> {
+  var text = List<u8>()
+  keys = versions.map(printed => printed.key(master))
+  for _ in 0..line_count {
+    start = text.size
+    if rng.chance(0.03) { text.extend("\u{feff}") }
+    if rng.chance(0.02) { text.extend("Candidate,Version,Answers\n\n") }
+
+    version = rng.below(versions.size)
+    text.extend(any_label(version, versions.size, edit rng))
+    known = 1.2 * rng.float()
+    for right in keys[version] {
+      guess = if rng.chance(0.1) { exam.letter(rng.below(26)) } else { "ABCDE-*"[rng.below(7)] }
+      text.push(if rng.float() < known { right } else { guess })
+    }
+
+    text.extend(if rng.chance(0.1) { "\r\n" } else { "\n" })
+    at = rng.between(
+      start,
+      if rng.chance(0.5) { text.size - 1 } else { min(start + 9, text.size - 1) },
+    )
+    odd = odd_bytes[rng.below(odd_bytes.size)]
+    match rng.below(20) {
+      0 => text[at] = odd
+      1 => text.insert(at, odd)
+      2 => text.remove(at)
+      else => {}
+    }
+  }
+
+  if rng.chance(0.5) { text.pop() }
+  text
+}

@@ -1,8 +1,11 @@
+import random
 import sim
 import system { FakeDisk }
 import ./exam
-import ./helpers { sample_exam }
+import ./helpers { any_exam, any_scan, sample_exam }
+import ./plain
 import ./shuffle
+import ./version { Version }
 
 with Fs, Disk, FileInfo, FileControl = FakeDisk.new()
 
@@ -23,6 +26,44 @@ test "the reports don't depend on how the input is cut into pieces" {
   whole = save_reports(reporter, io.reader("in"), "whole")
   expect save_reports(reporter, io.reader("in"), "cut", each(1, 20, 21, 100)) == whole
   expect reports_in("cut") == reports_in("whole")
+}
+
+fn expect_plain_reports(
+  master: exam.Exam,
+  versions: [Version],
+  margin: Int,
+  text: [u8],
+  piece_size: Size,
+) {
+  Fs.files["in"] = copy text
+  _ = save_reports(Reporter.new(master, versions, margin), io.reader("in"), "out", piece_size)
+
+  expected = plain.reports_on(master, versions, margin, text)
+  expect io.read("out/scores.csv") == concat([report.scores_header, expected.scores])
+  expect io.read("out/review.csv") == concat([report.review_header, expected.review])
+  expect io.read_text("out/options.csv").lines()[1..].map(row => "{row.cut_last(',').0}")
+    == expected.option_counts(master)
+}
+
+test "the sample gets the plain version's reports" {
+  master = exam.parse(sample_exam)
+  versions = shuffle.make_versions(master, 4, 2027)
+  expect_plain_reports(master, versions, each(1, 6), sample_sheets, piece_bytes)
+}
+
+type QuestionCount = Int where 4 <= it <= 70
+
+test "any sitting gets the plain version's reports" (
+  size: QuestionCount,
+  line_count: u8,
+  seed: u64,
+) {
+  var rng = random.new(seed)
+  master = any_exam(size, edit rng)
+  versions = shuffle.make_versions(master, rng.between(1, min(size - 1, 12)), seed)
+  text = any_scan(master, versions, line_count, edit rng)
+  piece_size = if rng.chance(0.5) { piece_bytes } else { rng.between(50, 5000) }
+  expect_plain_reports(master, versions, rng.between(1, size), text, piece_size)
 }
 
 test "whatever fails, a folder never mixes two runs, or has scores without the other reports" {

@@ -1,0 +1,86 @@
+// Scores a scanner's output a line at a time, with no thought for speed. The fast code is tested
+// against this, and shares only the one-sheet marking with it.
+import ./exam { Exam }
+import ./marks
+import ./version { Version }
+
+// The rows of scores.csv and review.csv, and each scored sheet's answers in the master order.
+pub data Reports { scores: List<u8>, review: List<u8>, answers: List<List<u8>> }
+
+fn is_field(field: [u8]) -> Bool { field.all(c => c != '"' and c >= ' ' and c != 127) }
+
+fn damage_in(line: [u8], question_count: Size) -> Text? {
+  fields = line.split(',').list()
+  if fields.size < 3 or not is_field(fields[0]) or not is_field(fields[1]) {
+    return "expected three fields with no quotes or control characters"
+  }
+
+  if fields[0].is_empty() { return "the candidate is missing" }
+  sheet = line[fields[0].size + fields[1].size + 2..]
+  if sheet.find_where(c => c is not 'A'..='Z' | '-' | '*') is some(at) {
+    return "mark {at + 1} isn't a capital letter or - or *"
+  }
+
+  if sheet.size != question_count {
+    return "expected {question_count} marks but found {sheet.size}"
+  }
+
+  none
+}
+
+pub fn reports_on(master: Exam, versions: [Version], margin: Int, text: [u8]) -> Reports {
+  var reports = Reports { scores: [], review: [], answers: [] }
+  for at, whole_line in text.split('\n').list() {
+    unmarked = whole_line.strip_prefix("\u{feff}") else whole_line
+    line = unmarked.strip_suffix("\r") else unmarked
+    if line.is_empty() or line.equals_no_case_ascii("candidate,version,answers") {
+      // With an exam of seven questions, a header in capitals is a sheet too.
+      if damage_in(line, master.questions.size) is not none { continue }
+    }
+
+    fields = line.split(',').list()
+    if damage_in(line, master.questions.size) is some(damage) {
+      candidate = if fields.size > 1 and is_field(fields[0]) { fields[0] } else { line[..0] }
+      reports.review.append(concat(["{at + 1},", candidate, ",,,,,not scored: {damage}\n"]))
+      continue
+    }
+
+    label = concat([fields[0], ",", fields[1], ","])
+    scores = versions.map(printed => marks.score(master, marks.unscramble(printed, fields[2])))
+    best = scores.max() else panic("there are no versions")
+    fit = "{(scores.find(best) else 0) + 1},{best}"
+    code = fields[1].parse_digits(10) else 0
+    if not (1 <= code <= versions.size) {
+      cells = ",{fit},not scored: no version has this code\n"
+      reports.review.append(concat(["{at + 1},", label, cells]))
+      continue
+    }
+
+    score = scores[code - 1]
+    answers = marks.unscramble(versions[code - 1], fields[2])
+    flagged = if best - score >= margin { "yes" } else { "no" }
+    reports.scores.append(concat([label, "{score},{flagged},", answers, "\n"]))
+    reports.answers.push(answers)
+    if flagged == "yes" {
+      cells = "{score},{fit},the version code may be wrong\n"
+      reports.review.append(concat(["{at + 1},", label, cells]))
+    }
+  }
+
+  reports
+}
+
+// Returns the first four cells of each row of options.csv.
+pub fn Reports.option_counts(self, master: Exam) -> List<Text> {
+  var rows = List<Text>()
+  for at, question in master.questions {
+    letters = List.filled_by(question.options.size, i => exam.letter(i))
+    names = letters.map(letter => "{Char(letter)}") + ["blank", "double", "stray"]
+    for i, outcome in letters + ['-', '*', '?'] {
+      count = @answers.count(answers => answers[at] == outcome)
+      rows.push("{at + 1},{names[i]},{if i == question.key { "yes" } else { "no" }},{count}")
+    }
+  }
+
+  rows
+}
