@@ -65,3 +65,25 @@ test "every line that isn't empty is a sheet or is reported" (pieces: List<Piece
 
   expect found.sorted() == expected
 }
+
+fn scan_slowly(text: [u8], question_count: Size) -> Batch {
+  var batch = Batch { sheets: [], damaged: [], line_count: 0 }, next: Size = 0
+  while next < text.size {
+    next = scan_any_line(text, next, question_count, 4, edit batch)
+  }
+
+  batch
+}
+
+test "any one byte that's changed in a usual line is read as it is in any other line" {
+  question_count = each(1, 32, 35)
+  label = each("ann,2,", "a".repeat(28) + ",02,", "a".repeat(29) + ",02,")
+  line = label + "A".repeat(question_count) + each("\n", "\r\n")
+  for at in 0..line.size {
+    var text = concat([line, line, "\n".repeat(2 * block)])
+    for byte in 0..256 {
+      text[at] = u8(byte)
+      expect scan(text, question_count, 4) == scan_slowly(text, question_count)
+    }
+  }
+}
