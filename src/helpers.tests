@@ -1,7 +1,6 @@
 // Generates exams and sheets for the other tests.
 import random { Rng }
 import ./exam { Exam }
-import ./marker
 import ./sheets { Sheet }
 import ./shuffle
 import ./version { Version }
@@ -55,7 +54,6 @@ pub fn any_sitting(question_count: Size, sheet_count: Size, edit rng: Rng) -> Si
   }
 
   batch = sheets.scan(text, question_count, 3).sheets
-  text.grow_by(marker.padding, 0)
   Sitting { master, versions, text, batch }
 }
 

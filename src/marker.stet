@@ -2,17 +2,12 @@
 import ./exam { Exam }
 import ./marks
 import ./sheets { Sheet }
-import ./tile { Column, Table, lanes, starts_of }
+import ./tile { Place, lanes, starts_of }
 import ./version { Version }
 
-// The bytes that a batch's text needs after its last sheet, since marks are loaded 16 at a time.
-pub const padding = tile.step - 1
-
-// One version, in the form that the vector code takes. Each list has an item for each printed
-// place.
-type Decoder { questions: List<Size>, tables: List<Table> }
-
-pub type Marker { master_key: List<u8>, decoders: List<Decoder>, outcomes: List<List<u8>> }
+// `versions` has each version's places in their printed order, and `outcomes` has each master
+// question's.
+pub type Marker { versions: List<List<Place>>, outcomes: List<List<u8>> }
 
 // Returns all that an answer to the question can be: an option's letter, blank, double or stray.
 pub fn outcomes_of(question: exam.Question) -> List<u8> {
@@ -24,73 +19,106 @@ pub fn Marker.new(master: Exam, versions: [Version]) -> Marker {
   proved require every printed in versions { version.is_fair(printed, master) }
 
   Marker {
-    master_key: master.questions.map(question => exam.letter(question.key)),
-    decoders: versions.map(printed => Decoder {
-      questions: printed.slots.map(slot => slot.question),
-      tables: printed.slots.map(slot => tile.table_for(slot)),
-    }),
+    versions: versions.map(printed => printed.slots.map(slot => Place {
+      question: slot.question,
+      table: tile.table_for(slot),
+      right: exam.letter(master.questions[slot.question].key),
+    })),
     outcomes: master.questions.map(question => outcomes_of(question)),
   }
 }
 
-// How often each of `outcomes_of` came up, for each master question.
-pub data Tally { counts: List<List<Int>> }
+// How often each of `outcomes_of` came up, for one master question after another.
+pub data Tally { counts: List<Int> }
 
 pub fn Tally.add(edit self, other: Tally) {
-  for question, counts in other.counts {
-    for outcome, count in counts { @counts[question][outcome] += count }
-  }
+  for outcome, count in other.counts { @counts[outcome] += count }
 }
 
 pub fn Marker.empty_tally(self) -> Tally {
-  Tally { counts: @outcomes.map(outcomes => List.filled(outcomes.size, 0)) }
+  Tally { counts: List.filled(@outcomes.sum(outcomes => outcomes.size), 0) }
 }
 
 // The results of a batch. A sheet with no version has none.
+//
+// `answers` has a row for each master question, `stride` bytes apart. Byte i of a row is the answer
+// on sheet `order[i]`.
 pub type Marked {
   pub readonly scores: List<u32?>,
   pub readonly tally: Tally,
-  rows: List<u8>,
-  row_size: Size,
+  order: List<Size>,
+  answers: List<u8>,
+  stride: Size,
   question_count: Size,
 }
 
-// Returns a scored sheet's answers, in the master's order and with its letters.
-pub fn Marked.answers(self, sheet: Size) -> [u8] {
-  require @scores[sheet] is not none
+// Writes each scored sheet's answers at `starts[sheet]`, in the master's order and with its
+// letters. `text` has to end with room for one more sheet's, which a short tile's spare lanes are
+// put in.
+pub fn Marked.write_answers(self, starts: [Size], edit text: [u8]) {
+  for first in 0..@order.size by lanes {
+    var tile_starts: tile.Starts = [text.size - @question_count; lanes]
+    for k, member in @order[first..min(first + lanes, @order.size)] {
+      tile_starts[k] = starts[member]
+    }
 
-  @rows[sheet * @row_size..][..@question_count]
+    tile.store(@answers[first..], @stride, @question_count, tile_starts, edit text)
+  }
 }
 
-simd fn Marker.count_outcomes(self, master: [Column], used: Size, edit tally: Tally) {
-  for question, outcomes in @outcomes {
-    tile.count_marks(master[question], used, outcomes, edit tally.counts[question])
+// Returns the sheets that have a version, sorted by it, and where each version's sheets end.
+fn sort_by_version(batch: [Sheet], version_count: Size) -> (List<Size>, List<Size>) {
+  var next = List<Size>.filled(version_count, 0), total: Size = 0
+  for sheet in batch {
+    if sheet.version is some(index) { next[index] += 1 }
   }
+
+  for edit first in next { (first, total) = (total, total + first) }
+
+  var order = List<Size>.filled(total, 0)
+  for at, sheet in batch {
+    index = sheet.version else continue
+    order[next[index]] = at
+    next[index] += 1
+  }
+
+  (order, next)
 }
 
 // Unscrambles and scores each sheet by the version that its own code names, and by no other.
 pub fn Marker.mark(self, text: [u8], batch: [Sheet]) -> Marked {
   // A tile shares its lookup tables, so its sheets have to be of one version.
-  var by_version = List.filled(@decoders.size, List<Size>())
-  for at, sheet in batch {
-    if sheet.version is some(index) { by_version[index].push(at) }
-  }
+  (order, ends) = sort_by_version(batch, @versions.size)
 
-  var printed = tile.columns_for(@master_key.size), master = tile.columns_for(@master_key.size)
-  var tally = @empty_tally()
-  row_size = master.size
-  var rows = List.filled(batch.size * row_size, u8(0)), scores = List<u32?>.filled(batch.size, none)
-  for index, decoder in @decoders {
-    for members in by_version[index].chunks(lanes) {
+  // A short tile writes all of its lanes too, and the next tile writes over the spare ones. Rows
+  // are an odd number of cache lines apart, so that a tile's columns don't compete for one cache
+  // set.
+  stride = (order.size + lanes).round_up(128) + 64
+  question_count = @outcomes.size
+  var printed = tile.columns_for(question_count)
+  var answers = List.filled(question_count * stride, u8(0))
+  var scores = List<u32?>.filled(batch.size, none), done: Size = 0
+  for index, places in @versions {
+    for members in order[done..ends[index]].chunks(lanes) {
       tile.load(text, starts_of(members.size, k => batch[members[k]].marks_at), edit printed)
-      tile.unscramble(printed, decoder.questions, decoder.tables, edit master)
-      tile.store(master, starts_of(members.size, k => members[k] * row_size), edit rows)
-      @count_outcomes(master, members.size, edit tally)
-
-      totals = tile.count_matches(master, @master_key)
+      totals = tile.unscramble(printed, places, stride, edit answers[done..])
       for k, member in members { scores[member] = totals[k] }
+      done += members.size
     }
   }
 
-  Marked { scores, tally, rows, row_size, question_count: @master_key.size }
+  var tally = @empty_tally(), first: Size = 0
+  for question, outcomes in @outcomes {
+    edit row = answers[question * stride..][..order.size.round_up(lanes)]
+    row[order.size..].fill(0)
+
+    // The last outcome is counted as whatever the others leave.
+    edit counts = tally.counts[first..first + outcomes.size]
+    last = outcomes.size - 1
+    tile.count_marks(row, outcomes[..last], edit counts[..last])
+    counts[last] = order.size - counts[..last].sum()
+    first += outcomes.size
+  }
+
+  Marked { scores, tally, order, answers, stride, question_count }
 }

@@ -3,11 +3,15 @@ import ./helpers { Sitting, any_sitting }
 
 fn expect_plain_results(sitting: Sitting) {
   marked = Marker.new(sitting.master, sitting.versions).mark(sitting.text, sitting.batch)
+  size = sitting.master.questions.size
+  var written = List.filled((sitting.batch.size + 1) * size, u8(0))
+  marked.write_answers(List<Size>.filled_by(sitting.batch.size, at => at * size), edit written)
+
   var all_answers = List<List<u8>>()
   for at, sheet in sitting.batch {
     if sheet.version is some(index) {
       answers = marks.unscramble(sitting.versions[index], sitting.marks_on(sheet))
-      expect marked.answers(at) == answers
+      expect written.chunk(at, size) == answers
       expect marked.scores[at] == u32(marks.score(sitting.master, answers))
       all_answers.push(answers)
     } else {
@@ -15,11 +19,15 @@ fn expect_plain_results(sitting: Sitting) {
     }
   }
 
+  var counts = List<Int>()
   for at, question in sitting.master.questions {
     outcomes = "ABCDEFGHIJKLMNOPQRSTUVWXYZ"[..question.options.size] + "-*?"
     expected = outcomes.bytes.map(outcome => all_answers.count(answers => answers[at] == outcome))
-    expect marked.tally.counts[at] == expected and expected.sum() == all_answers.size
+    expect expected.sum() == all_answers.size
+    counts.append(expected)
   }
+
+  expect marked.tally.counts == counts
 }
 
 type QuestionCount = Int where 4 <= it <= 50

@@ -77,16 +77,17 @@ fn describe(damage: Damage, question_count: Size) -> Text {
 }
 
 // `piece` is a run of whole lines.
-pub fn Reporter.report_on(self, take piece: List<u8>) -> Part {
+pub fn Reporter.report_on(self, piece: [u8]) -> Part {
   question_count = @master.questions.size
   batch = sheets.scan(piece, question_count, @keys.size)
-  piece.grow_by(marker.padding, 0)
   marked = @marker.mark(piece, batch.sheets)
   fits = suspects.best_fits(@keys, piece, batch.sheets)
 
   var totals = Totals { lines: batch.line_count, tally: marked.tally }
-  var rows = List<u8>(), queries = List<Query>()
-  rows.reserve(piece.size + 16 * batch.sheets.size)
+  var rows = List<u8>()
+  var queries = List<Query>()
+  var answers_at = List<Size>.filled(batch.sheets.size, 0)
+  rows.reserve(piece.size + 16 * batch.sheets.size + question_count)
   for at, sheet in batch.sheets {
     score = marked.scores[at] else {
       totals.unscored += 1
@@ -105,9 +106,13 @@ pub fn Reporter.report_on(self, take piece: List<u8>) -> Part {
     rows.extend(label(piece, sheet))
     rows.extend_number(score, 10)
     rows.extend(if is_flagged { ",yes," } else { ",no," })
-    rows.extend(marked.answers(at))
-    rows.push('\n')
+    answers_at[at] = rows.size
+    rows.grow_by(question_count + 1, '\n')
   }
+
+  rows.grow_by(question_count, 0)
+  marked.write_answers(answers_at, edit rows)
+  rows.truncate(rows.size - question_count)
 
   for damaged in batch.damaged {
     totals.unscored += 1
@@ -135,14 +140,17 @@ fn average(total: Int, count: Int) -> Text {
 }
 
 pub fn Reporter.options_csv(self, totals: Totals) -> Text {
-  var csv = "question,option,right,sheets,percent\n"
+  var csv = "question,option,right,sheets,percent\n", first: Size = 0
   for at, question in @master.questions {
-    for i, outcome in marker.outcomes_of(question) {
-      count = totals.tally.counts[at][i]
+    outcomes = marker.outcomes_of(question)
+    for i, outcome in outcomes {
+      count = totals.tally.counts[first + i]
       is_right = if i == question.key { "yes" } else { "no" }
       percent = average(100 * count, totals.scored)
       csv.add("{at + 1},{outcome_name(outcome)},{is_right},{count},{percent}\n")
     }
+
+    first += outcomes.size
   }
 
   csv

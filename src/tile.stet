@@ -3,7 +3,6 @@
 //
 // Putting the questions back in order is then only a matter of where each column is stored, and
 // putting a question's options back is one table lookup for all 32 sheets.
-import masks
 import ./marks
 import ./version { Slot }
 
@@ -31,7 +30,7 @@ pub inline fn starts_of(sheet_count: Size, start: fn(Size) -> Size) -> Starts {
 }
 
 pub fn columns_for(question_count: Size) -> List<Column> {
-  List.filled(question_count.round_up(step), [u8(0); lanes])
+  List.filled(question_count, [u8(0); lanes])
 }
 
 // Interleaves the bytes of vectors i and i + 8, in each half: `vpunpcklbw` and `vpunpckhbw`.
@@ -51,12 +50,20 @@ inline fn interleave(block: Block) -> Block {
 // one number of 8 bits: each interleaving rotates that by a bit, so four of them swap the two.
 inline fn transpose(block: Block) -> Block { interleave(interleave(interleave(interleave(block)))) }
 
-// Fills the columns from 32 sheets. This reads `columns.size` bytes of each, so `text` needs some
-// padding after its last sheet, and the columns past the last question hold nothing of use.
+// Fills the columns from 32 sheets, each of which has a mark for every column.
 pub simd fn load(text: [u8], starts: Starts, edit columns: [Column]) {
-  require columns.size % step == 0
+  require every start in starts { start + columns.size <= text.size }
 
-  for first in 0..columns.size by step {
+  if columns.size < step {
+    for at, edit column in columns {
+      for k in 0..lanes { column[k] = text[starts[k] + at] }
+    }
+
+    return
+  }
+
+  for next in 0..columns.size by step {
+    first = min(next, columns.size - step)  // The last block may overlap the one before it.
     var block = [[u8(0); lanes]; step]
     for i in 0..step {
       low = text[starts[i] + first..][..step]
@@ -71,14 +78,25 @@ pub simd fn load(text: [u8], starts: Starts, edit columns: [Column]) {
   }
 }
 
-// Does the reverse of `load`, writing `columns.size` bytes at each of the starts.
-pub simd fn store(columns: [Column], starts: Starts, edit text: [u8]) {
-  require columns.size % step == 0
+// Does the reverse of `load`, for `count` columns that begin `stride` bytes apart.
+pub simd fn store(columns: [u8], stride: Size, count: Size, starts: Starts, edit text: [u8]) {
+  require every start in starts { start + count <= text.size }
 
-  for first in 0..columns.size by step {
+  if count < step {
+    for at in 0..count {
+      for k in 0..lanes { text[starts[k] + at] = columns[at * stride + k] }
+    }
+
+    return
+  }
+
+  for next in 0..count by step {
+    first = min(next, count - step)
     var block = [[u8(0); lanes]; step]
-    part = columns[first..first + step]
-    for i in 0..step { block[i] = part[i] }
+    for i in 0..step {
+      column = columns[(first + i) * stride..][..lanes]
+      for k in 0..lanes { block[i][k] = column[k] }
+    }
 
     turned = transpose(block)
     for i in 0..step {
@@ -110,55 +128,95 @@ pub fn table_for(slot: Slot) -> Table {
   table
 }
 
-// Translates each printed column by its table (`vpshufb`), and stores it as its master question's.
+// How to put one printed place back: its master question, its table and the master's right letter.
+pub data Place { question: Size, table: Table, right: u8 }
+
+// Translates each printed column by its table (`vpshufb`), and stores it as its master question's,
+// `stride` bytes after the last question's. Returns each lane's number of right answers.
 pub simd fn unscramble(
   printed: [Column],
-  questions: [Size],
-  tables: [Table],
-  edit master: [Column],
-) {
-  require tables.size == questions.size, questions.size <= printed.size
+  places: [Place],
+  stride: Size,
+  edit master: [u8],
+) -> [u32; lanes] {
+  require places.size == printed.size
 
-  for at, question in questions {
+  count_in_lanes(places.size, at => {
+    place = places[at]
     var table = [u8(0); 32], column = [u8(0); lanes]
-    for k in 0..32 { table[k] = tables[at][k] }
+    for k in 0..32 { table[k] = place.table[k] }
     for k in 0..lanes { column[k] = table[table_index(printed[at][k])] }
-    master[question] = column
+    edit stored = master[place.question * stride..][..lanes]
+    for k in 0..lanes { stored[k] = column[k] }
+    matching(column, place.right)
+  })
+}
+
+// Returns 255 in each lane that has the mark, and 0 in the others.
+inline fn matching(column: Column, mark: u8) -> Column {
+  var equal = [u8(0); lanes]
+  for k in 0..lanes {
+    equal[k] = if column[k] == mark { 255 } else { 0 }
   }
+
+  equal
+}
+
+// Returns, for each lane, how many of `matches(0)` to `matches(count - 1)` have 255 there.
+inline fn count_in_lanes(count: Size, matches: fn(Size) -> Column) -> [u32; lanes] {
+  var totals = [u32(0); lanes]
+  for first in 0..count by 255 {
+    // Taking 255 from a byte adds 1. These count to 255 at most, so they never pass it.
+    var found = [u8(0); lanes]
+    for at in first..min(first + 255, count) {
+      equal = matches(at)
+      for k in 0..lanes { found[k] = found[k] -% equal[k] }
+    }
+
+    for k in 0..lanes { totals[k] += u32(found[k]) }
+  }
+
+  totals
 }
 
 // Returns, for each lane, the number of columns in which it has the key's letter.
 pub simd fn count_matches(columns: [Column], key: [u8]) -> [u32; lanes] {
   require key.size <= columns.size
 
-  var totals = [u32(0); lanes]
-  for first in 0..key.size by 255 {
-    // These count to 255 at most, so they can't wrap.
-    var matches = [u8(0); lanes]
-    for at in first..min(first + 255, key.size) {
-      for k in 0..lanes {
-        matches[k] = matches[k] +% if columns[at][k] == key[at] { u8(1) } else { 0 }
-      }
-    }
-
-    for k in 0..lanes { totals[k] += u32(matches[k]) }
-  }
-
-  totals
+  count_in_lanes(key.size, at => matching(columns[at], key[at]))
 }
 
-// Adds to `counts[i]` the number of times that `wanted[i]` is in the column's first `used` lanes.
-pub inline fn count_marks(column: Column, used: Size, wanted: [u8], edit counts: [Int]) {
-  require used <= lanes, counts.size == wanted.size
+// Marks are counted this many at a time, which is enough for five options, blanks and doubles.
+const marks_at_once = 7
 
-  used_lanes = u32((1 << used) - 1)
-  for i, mark in wanted {
-    // Comparing in a loop of its own is what keeps this in vectors, and ten times as fast.
-    var equal = [u8(0); lanes]
-    for k in 0..lanes {
-      equal[k] = if column[k] == mark { 255 } else { 0 }
+// Adds to `counts[i]` the number of times that `wanted[i]` is among the answers.
+pub simd fn count_marks(answers: [u8], wanted: [u8], edit counts: [Int]) {
+  require answers.size % lanes == 0, counts.size == wanted.size
+
+  for first in 0..wanted.size by marks_at_once {
+    group = wanted[first..min(first + marks_at_once, wanted.size)]
+    var sought = [[u8(0); lanes]; marks_at_once]
+    for i in 0..marks_at_once {
+      mark = group[min(i, group.size - 1)]
+      for k in 0..lanes { sought[i][k] = mark }
     }
 
-    counts[i] += (masks.bitmask_x32(k => equal[k] >= 128) & used_lanes).count_ones()
+    for run in answers.chunks(255 * lanes) {
+      var found = [[u8(0); lanes]; marks_at_once]
+      for at in 0..run.size / lanes {
+        column = run[at * lanes..][..lanes]
+        for i in 0..marks_at_once {
+          for k in 0..lanes {
+            found[i][k] = found[i][k] -% if column[k] == sought[i][k] { u8(255) } else { 0 }
+          }
+        }
+      }
+
+      for i in 0..marks_at_once {
+        var total: u32 = 0
+        for k in 0..lanes { total += u32(found[i][k]) }
+        if i < group.size { counts[first + i] += total }
+      }
+    }
   }
 }

@@ -3,15 +3,16 @@ import ./exam
 
 test "load turns sheets into columns, and store turns them back" (seed: u64) {
   var rng = random.new(seed), starts: Starts = [0; lanes], apart: Starts = [0; lanes]
+  size = each(1, 15, 16, 17, 48)
   text = rng.bytes(500)
-  for k in 0..lanes { (starts[k], apart[k]) = (rng.below(500 - 47), k * 48) }
+  for k in 0..lanes { (starts[k], apart[k]) = (rng.below(501 - size), k * size) }
 
-  var columns = List.filled(48, [u8(0); lanes]), stored = List.filled(lanes * 48, u8(0))
+  var columns = columns_for(size), stored = List.filled(lanes * size, u8(0))
   load(text, starts, edit columns)
-  store(columns, apart, edit stored)
+  store(columns.flat_map(column => column[..] + [0]), lanes + 1, size, apart, edit stored)
   for k in 0..lanes {
-    expect columns.map(column => column[k]) == text[starts[k]..][..48]
-    expect stored[apart[k]..][..48] == text[starts[k]..][..48]
+    expect columns.map(column => column[k]) == text[starts[k]..][..size]
+    expect stored[apart[k]..][..size] == text[starts[k]..][..size]
   }
 }
 
@@ -21,10 +22,12 @@ test "every mark is translated as the plain version has it" (seed: u64) {
   rng.shuffle(edit options)
   slot = Slot { question: 1, options }
 
-  var column = [u8(0); lanes], master = List.filled(2, [u8(0); lanes])
+  var column = [u8(0); lanes], master = List.filled(2 * lanes, u8(0))
   column.copy_from("ABCDEFGHIJKLMNOPQRSTUVWXYZ-*JM-*")
-  unscramble([column], [1], [table_for(slot)], edit master)
-  expect master[1][..] == column.map(mark => marks.to_master(slot, mark))
+  place = Place { question: 1, table: table_for(slot), right: 'B' }
+  scores = unscramble([column], [place], lanes, edit master)
+  expect master[lanes..] == column.map(mark => marks.to_master(slot, mark))
+  expect scores[..] == master[lanes..].map(answer => u32(Int(answer == 'B')))
 }
 
 test "matches are counted past what a byte holds" {
@@ -35,9 +38,11 @@ test "matches are counted past what a byte holds" {
   expect totals[0] == size and totals[31] == size and totals[5] == 0
 }
 
-test "only the lanes in use are counted" {
-  used = each(0, 1, 31, 32)
-  var counts: List<Int> = [10, 10]
-  count_marks([u8('A'); lanes], used, "AB", edit counts)
-  expect counts == [10 + used, 10]
+test "so are marks, however many kinds are wanted" {
+  tiles = each(0, 1, 255, 256, 511)
+  wanted = "ABCDEFGHIJKLMNO"[..each(2, 7, 8, 15)]
+  answers = ("A".repeat(lanes - 1) + wanted[wanted.size - 1..]).repeat(tiles)
+  var counts = List.filled(wanted.size, 10)
+  count_marks(answers, wanted, edit counts)
+  expect counts == [10 + tiles * (lanes - 1)] + List.filled(wanted.size - 2, 10) + [10 + tiles]
 }
