@@ -3,19 +3,19 @@ import ./exam { Exam }
 import ./marker { Marker, Tally }
 import ./marks
 import ./sheets { Damage, Sheet }
-import ./suspects { Fit, Margin }
+import ./suspects { Checker, Fit, Margin }
 import ./version { Version }
 
 pub const scores_header = "candidate,version,score,flagged,answers\n"
 pub const review_header = "line,candidate,version,score,best_version,best_score,reason\n"
 
-pub type Reporter { master: Exam, marker: Marker, keys: List<List<u8>>, margin: Margin }
+pub type Reporter { master: Exam, marker: Marker, checker: Checker, version_count: Size }
 
 pub fn Reporter.new(master: Exam, versions: [Version], margin: Margin) -> Reporter {
   proved require every printed in versions { version.is_fair(printed, master) }
 
-  keys = versions.map(printed => printed.key(master))
-  Reporter { master, marker: Marker.new(master, versions), keys, margin }
+  checker = Checker.new(versions.map(printed => printed.key(master)), margin)
+  Reporter { master, marker: Marker.new(master, versions), checker, version_count: versions.size }
 }
 
 // A flagged sheet is among the scored ones too.
@@ -79,29 +79,29 @@ fn describe(damage: Damage, question_count: Size) -> Text {
 // `piece` is a run of whole lines.
 pub fn Reporter.report_on(self, piece: [u8]) -> Part {
   question_count = @master.questions.size
-  batch = sheets.scan(piece, question_count, @keys.size)
+  batch = sheets.scan(piece, question_count, @version_count)
   marked = @marker.mark(piece, batch.sheets)
-  fits = suspects.best_fits(@keys, piece, batch.sheets)
+  doubts = @checker.doubts(piece, batch.sheets, marked.scores)
 
   var totals = Totals { lines: batch.line_count, tally: marked.tally }
   var rows = List<u8>()
-  var queries = List<Query>()
+  var queries = doubts.map(
+    doubt => code_query(piece, batch.sheets[doubt.sheet], marked.scores[doubt.sheet], doubt.best)
+  )
+  var next_doubt: Size = 0
   var answers_at = List<Size>.filled(batch.sheets.size, 0)
   rows.reserve(piece.size + 16 * batch.sheets.size + question_count)
   for at, sheet in batch.sheets {
+    is_flagged = doubts.get(next_doubt)?.sheet == at
+    if is_flagged { next_doubt += 1 }
     score = marked.scores[at] else {
       totals.unscored += 1
-      queries.push(code_query(piece, sheet, none, fits[at]))
       continue
     }
 
     totals.scored += 1
     totals.marks_earned += score
-    is_flagged = suspects.is_suspect(score, fits[at], @margin)
-    if is_flagged {
-      totals.flagged += 1
-      queries.push(code_query(piece, sheet, score, fits[at]))
-    }
+    if is_flagged { totals.flagged += 1 }
 
     rows.extend(label(piece, sheet))
     rows.extend_number(score, 10)
@@ -160,6 +160,6 @@ pub fn Reporter.summary(self, totals: Totals) -> Text {
   mean =
     ", with a mean of {average(totals.marks_earned, totals.scored)} out of {@master.questions.size}"
   "{totals.scored} scored{if totals.scored > 0 { mean } else { "" }}\n"
-    + "{totals.flagged} of those flagged, as another version gives at least {@margin} more\n"
+    + "{totals.flagged} of those flagged, as another version gives at least {@checker.margin} more\n"
     + "{totals.unscored} not scored"
 }

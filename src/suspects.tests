@@ -36,7 +36,22 @@ test "the best fit is the first version under which the plain score is highest" 
   })
 
   keys = sitting.versions.map(printed => printed.key(master))
-  expect best_fits(keys, sitting.text, sitting.batch) == expected
+  unscored = List<u32?>.filled(sitting.batch.size, none)
+  doubts = Checker.new(keys, 1).doubts(sitting.text, sitting.batch, unscored)
+  expect doubts.map(doubt => doubt.best) == expected
+}
+
+test "no sheet at all is suspect from its version's safe score up" (seed: u64) {
+  var rng = random.new(seed)
+  size = rng.between(1, 5)
+  keys = List.filled_by(rng.between(1, 4), _ => List.filled_by(size, _ => "ABC"[rng.below(3)]))
+  margin = rng.between(1, size + 1)
+  safe = safe_score(keys, 0, margin)
+  for number in 0..3.pow(size) {
+    sheet = List.filled_by(size, at => "ABC"[number / 3.pow(at) % 3])
+    scores = keys.map(key => size - shuffle.key_distance(key, sheet))
+    if scores[0] >= safe { expect scores.all(other => other - scores[0] < margin) }
+  }
 }
 
 test "keys are alike if they differ in fewer places than the margin" {
