@@ -4,6 +4,7 @@ import io
 import system
 import ./exam { Exam }
 import ./paper
+import ./pieces
 import ./plan
 import ./report { Reporter }
 import ./scoring
@@ -125,7 +126,7 @@ fn score(exam_file: cli.File, plan_file: cli.File, sheets: cli.FileOrDash, optio
   refuse_to_overwrite(plan_file.path(), folder)
   if sheets.path() is some(path) { refuse_to_overwrite(path, folder) }
 
-  totals = scoring.save_reports(reporter, io.reader_or_stdin(sheets.path()), folder)
+  totals = scoring.save_reports(reporter, pieces.open(sheets.path()), folder)
   Console.print(reporter.summary(totals))
   if totals.flagged + totals.unscored > 0 { 1 } else { 0 }
 }

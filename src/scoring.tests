@@ -23,8 +23,8 @@ fn reports_in(folder: Str) -> List<List<u8>?> {
 test "the reports don't depend on how the input is cut into pieces" {
   Fs.files["in"] = copy sample_sheets.repeat(10).trim_end().bytes
   reporter = sample_reporter()
-  whole = save_reports(reporter, io.reader("in"), "whole")
-  expect save_reports(reporter, io.reader("in"), "cut", each(1, 20, 21, 100)) == whole
+  whole = save_reports(reporter, pieces.open("in"), "whole")
+  expect save_reports(reporter, pieces.open("in"), "cut", each(1, 20, 21, 100)) == whole
   expect reports_in("cut") == reports_in("whole")
 }
 
@@ -36,7 +36,7 @@ fn expect_plain_reports(
   piece_size: Size,
 ) {
   Fs.files["in"] = copy text
-  _ = save_reports(Reporter.new(master, versions, margin), io.reader("in"), "out", piece_size)
+  _ = save_reports(Reporter.new(master, versions, margin), pieces.open("in"), "out", piece_size)
 
   expected = plain.reports_on(master, versions, margin, text)
   expect io.read("out/scores.csv") == concat([report.scores_header, expected.scores])
@@ -70,8 +70,8 @@ test "whatever fails, a folder never mixes two runs, or has scores without the o
   Fs.files["old.csv"] = copy "zed,1,------------\n".bytes
   Fs.files["new.csv"] = copy sample_sheets.bytes
   reporter = sample_reporter()
-  _ = save_reports(reporter, io.reader("new.csv"), "new")
-  _ = save_reports(reporter, io.reader("old.csv"), "out")
+  _ = save_reports(reporter, pieces.open("new.csv"), "new")
+  _ = save_reports(reporter, pieces.open("old.csv"), "out")
   runs = [reports_in("out"), reports_in("new")]
 
   always(
@@ -82,7 +82,7 @@ test "whatever fails, a folder never mixes two runs, or has scores without the o
     },
     () => {
       simulate(() => sim.with_crashes(() => {
-        _ = save_reports(reporter, io.reader("new.csv"), "out") catch _ { return }
+        _ = save_reports(reporter, pieces.open("new.csv"), "out") catch _ { return }
         expect reports_in("out") == runs[1]
       }))
 

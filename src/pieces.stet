@@ -1,0 +1,99 @@
+// Cuts a scanner's output into pieces, each a run of whole lines, and works on them on all cores.
+import cores
+import io
+import streams
+import system
+
+// A piece and all that's made from it fit in one core's cache.
+pub const piece_bytes = 256 * 1024
+
+// Each core reads its own pieces of a file. Anything else, such as a pipe, is read in order.
+pub type Input = file(io.File, size: Size) | stream(io.Reader)
+
+// Opens standard input if there's no path.
+pub fn open(path: Path?) -> Input {
+  file = if path is some(named) {
+    io.open(named)
+  } else {
+    io.open_stdin() else return :stream(io.stdin())
+  }
+
+  // Some files that the system makes up as they're read say that they're empty.
+  stat = file.stat()
+  if stat.kind is :file and stat.size > 0 {
+    :file(file, stat.size)
+  } else {
+    :stream(file.into_reader())
+  }
+}
+
+type Span { at: Size, size: Size }
+
+// As with an `io.Reader`, a file that grows is read to its first size, and one that shrinks fails.
+fn read_span(file: io.File, span: Span) -> List<u8> {
+  file.read_exact(span.at, span.size) else fail file.error(:busy)
+}
+
+// Returns where the line that has the byte at `from` ends.
+fn line_end(file: io.File, file_size: Size, from: Size) -> Size {
+  var at = from, step: Size = 512
+  while at < file_size {
+    bytes = read_span(file, Span { at, size: min(step, file_size - at) })
+    if bytes.find('\n') is some(found) { return at + found + 1 }
+    at += bytes.size
+    step = min(2 * step, piece_bytes)
+  }
+
+  file_size
+}
+
+fn next_span(file: io.File, file_size: Size, piece_size: Size, edit at: Size) -> Span? {
+  if at >= file_size { return none }
+  start = at
+  at = line_end(file, file_size, start + piece_size)
+  Span { at: start, size: at - start }
+}
+
+type Stream { reader: io.Reader, lines: streams.LineReader }
+
+fn Stream.next(edit self) -> List<u8>? {
+  has_more = @lines.next(() => @reader.next()) catch streams.LineTooLong(_) {
+    panic("lines have no limit")
+  }
+
+  if has_more { @lines.take_line_with_ending() } else { none }
+}
+
+// Runs `work` on pieces of about `piece_size` bytes, and passes its results to `add` in order.
+pub inline fn fold<S: Owned, R: Copy + Owned>(
+  take input: Input,
+  piece_size: Size,
+  take initial: S,
+  work: concurrent fn([u8]) -> R,
+  add: concurrent fn(edit S, take R) fails io.Error,
+) -> S {
+  match take input {
+    :file(file, file_size) => {
+      (total, _) = cores.fold_stream(
+        Size(0),
+        (edit at) => next_span(file, file_size, piece_size, edit at),
+        :in_order,
+        initial,
+        (take span) => work(read_span(file, span)),
+        add,
+      )
+
+      total
+    }
+    :stream(reader) => {
+      stream = Stream {
+        reader,
+        lines: streams.LineReader.new_batching(system.no_limit, piece_size),
+      }
+
+      (total, _) =
+        cores.fold_stream(stream, Stream.next, :in_order, initial, (take piece) => work(piece), add)
+      total
+    }
+  }
+}
