@@ -1,7 +1,8 @@
 // Generates exams and sheets for the other tests.
 import random { Rng }
 import ./exam { Exam }
-import ./sheets { Sheet }
+import ./row
+import ./sheets { Batch, Sheet }
 import ./shuffle
 import ./version { Version }
 
@@ -11,6 +12,7 @@ pub const sample_exam: Str = embed "../sample/exam.txt"
 // The text of question 7 is "q7", and that of its option 2 is "q7o2".
 pub fn any_exam_text(question_count: Size, edit rng: Rng) -> Text {
   var source = "", left_in_passage = 0
+  is_usual = rng.chance(0.5)
   for question in 0..question_count {
     if left_in_passage == 0 and rng.chance(0.2) {
       left_in_passage = min(rng.between(1, 4), question_count - question)
@@ -18,7 +20,12 @@ pub fn any_exam_text(question_count: Size, edit rng: Rng) -> Text {
     }
 
     source.add("question: q{question}\n")
-    option_count = if rng.chance(0.1) { rng.between(15, 26) } else { rng.between(2, 5) }
+    option_count = if not is_usual and rng.chance(0.1) {
+      rng.between(6, 26)
+    } else {
+      rng.between(2, 5)
+    }
+
     key = rng.below(option_count)
     for option in 0..option_count {
       source.add(if option == key { "*" } else { "-" })
@@ -53,8 +60,10 @@ pub fn any_sitting(question_count: Size, sheet_count: Size, edit rng: Rng) -> Si
     text.push('\n')
   }
 
-  batch = sheets.scan(text, question_count, 3).sheets
-  Sitting { master, versions, text, batch }
+  var batch = Batch {}
+  _ = batch.scan<0>(text, sheet_count, question_count, 3)
+  text.grow_by(row.lanes, 'A')
+  Sitting { master, versions, text, batch: batch.sheets }
 }
 
 pub fn Sitting.marks_on(self, sheet: Sheet) -> [u8] {
@@ -65,11 +74,11 @@ fn any_label(version: Size, version_count: Size, edit rng: Rng) -> Text {
   candidate = if rng.chance(0.8) {
     "{rng.below(100_000)}"
   } else {
-    "é7"[..2 + rng.below(2)].repeat(rng.below(24))
+    "é7"[..2 + rng.below(2)].repeat(rng.below(36))
   }
 
   code = if rng.chance(0.85) { version + 1 } else { rng.below(version_count + 2) }
-  "{candidate},{"0".repeat(if rng.chance(0.9) { 0 } else { rng.below(30) })}{code},"
+  "{candidate},{"0".repeat(if rng.chance(0.9) { 0 } else { rng.below(70) })}{code},"
 }
 
 // Bytes that mean something in a line, and the neighbors of those that a field or a mark can have.

@@ -1,124 +1,185 @@
-// Marks a batch of sheets, by passing them through the vector code a tile at a time.
-import ./exam { Exam }
+// Puts a sheet's marks back in the master's order and letters, a row at a time, and counts them.
+import ./exam { Exam, letter }
 import ./marks
-import ./sheets { Sheet }
-import ./tile { Place, lanes, starts_of }
-import ./version { Version }
+import ./row { Row, lanes }
+import ./version { Slot, Version }
 
-// `versions` has each version's places in their printed order, and `outcomes` has each master
-// question's.
-pub type Marker { versions: List<List<Place>>, outcomes: List<List<u8>> }
+// The loops that are unrolled look up this many letters, so no exam looks up fewer.
+const usual_letters = 5
 
-// Returns all that an answer to the question can be: an option's letter, blank, double or stray.
-pub fn outcomes_of(question: exam.Question) -> List<u8> {
-  List.filled_by(question.options.size, i => exam.letter(i))
-    + [marks.blank, marks.double, marks.stray]
+// Each row of answers is shuffled from every row of the sheet. Past this many rows, it's quicker to
+// fetch each mark by itself.
+const most_rows_shuffled = 4
+
+// One version, in the form that the vector code takes. `places` has each master question's place on
+// the paper. For each row of the master's questions, `tables` has:
+// - the lane of each one's place
+// - the row of each one's place, which only matters if the sheet is shuffled
+// - a row for each printed letter, with what that letter means for each question
+type Decoder { places: List<Size>, tables: List<Row> }
+
+// Returns what a mark becomes if it's no option's letter.
+inline fn without_option(mark: u8) -> u8 { min(mark, marks.stray) }
+
+// The letters that have no table don't need one.
+pub proof fn later_letters_are_stray(slot: Slot, mark: u8) {
+  require mark == '-' or mark == '*' or 'A' + slot.options.size <= mark <= 'Z'
+
+  claim without_option(mark) == marks.to_master(slot, mark)
 }
+
+fn Decoder.new(printed: Version, letter_count: Size) -> Decoder {
+  size = printed.slots.size
+  var places = List<Size>.filled(size, 0)
+  for at, slot in printed.slots { places[slot.question] = at }
+
+  var kinds = [
+    row.filled_by(size, question => u8(places[question] % lanes)),
+    row.filled_by(size, question => u8.wrap(places[question] / lanes)),
+  ].list()
+  for i in 0..letter_count {
+    kinds.push(
+      row.filled_by(size, question => marks.to_master(printed.slots[places[question]], letter(i)))
+    )
+  }
+
+  var tables = List<Row>()
+  for at in 0..size.ceil_div(lanes) { tables.append(kinds.map(rows => rows[at])) }
+  Decoder { places, tables }
+}
+
+pub type Marker { question_count: Size, letter_count: Size, decoders: List<Decoder> }
 
 pub fn Marker.new(master: Exam, versions: [Version]) -> Marker {
   proved require every printed in versions { version.is_fair(printed, master) }
 
-  Marker {
-    versions: versions.map(printed => printed.slots.map(slot => Place {
-      question: slot.question,
-      table: tile.table_for(slot),
-      right: exam.letter(master.questions[slot.question].key),
-    })),
-    outcomes: master.questions.map(question => outcomes_of(question)),
-  }
+  var letter_count: Size = usual_letters
+  for question in master.questions { letter_count = max(letter_count, question.options.size) }
+  decoders = versions.map(printed => Decoder.new(printed, letter_count))
+  Marker { question_count: master.questions.size, letter_count, decoders }
 }
 
-// How often each of `outcomes_of` came up, for one master question after another.
-pub data Tally { counts: List<Int> }
+// Returns the number of rows that the hot loops may take as known, as `row.count_for` describes.
+pub fn Marker.known_rows(self) -> Size {
+  if @letter_count == usual_letters { row.count_for<0>(@question_count) } else { 0 }
+}
 
-pub fn Tally.add(edit self, other: Tally) {
-  for outcome, count in other.counts { @counts[outcome] += count }
+// A lane of `Counters` can count this many sheets.
+pub const most_counted = 255
+
+// Counts the latest sheets' answers. For each row of the master's questions, it has a row for
+// blanks, a row for double marks and a row for each letter. Stray marks are whatever is left.
+pub type Counters { rows: List<Row> }
+
+// The same for any number of sheets.
+pub type Tally { counts: List<Int> }
+
+fn Marker.counter_count(self) -> Size { row.count_for<0>(@question_count) * (2 + @letter_count) }
+
+pub fn Marker.empty_counters(self) -> Counters {
+  Counters { rows: List.filled(@counter_count(), [u8(0); lanes]) }
 }
 
 pub fn Marker.empty_tally(self) -> Tally {
-  Tally { counts: List.filled(@outcomes.sum(outcomes => outcomes.size), 0) }
+  Tally { counts: List.filled(@counter_count() * lanes, 0) }
 }
 
-// The results of a batch. A sheet with no version has none.
-//
-// `answers` has a row for each master question, `stride` bytes apart. Byte i of a row is the answer
-// on sheet `order[i]`.
-pub type Marked {
-  pub readonly scores: List<u32?>,
-  pub readonly tally: Tally,
-  order: List<Size>,
-  answers: List<u8>,
-  stride: Size,
-  question_count: Size,
+// Adds the counters to the tally, and clears them.
+pub simd fn Tally.drain(edit self, edit counters: Counters) {
+  for at, edit counter in counters.rows {
+    edit counts = @counts[at * lanes..][..lanes]
+    for k in 0..lanes { counts[k] += counter[k] }
+    counter = [0; lanes]
+  }
 }
 
-// Writes each scored sheet's answers at `starts[sheet]`, in the master's order and with its
-// letters. `text` has to end with room for one more sheet's, which a short tile's spare lanes are
-// put in.
-pub fn Marked.write_answers(self, starts: [Size], edit text: [u8]) {
-  for first in 0..@order.size by lanes {
-    var tile_starts: tile.Starts = [text.size - @question_count; lanes]
-    for k, member in @order[first..min(first + lanes, @order.size)] {
-      tile_starts[k] = starts[member]
+pub simd fn Tally.add(edit self, other: Tally) {
+  require other.counts.size == @counts.size
+
+  for at, count in other.counts { @counts[at] += count }
+}
+
+// Returns all that an answer to the question can be: an option's letter, blank, double or stray.
+pub fn outcomes_of(question: exam.Question) -> List<u8> {
+  List.filled_by(question.options.size, i => letter(i)) + [marks.blank, marks.double, marks.stray]
+}
+
+// Returns how often each of `outcomes_of` came up for master question `at`, among `sheet_count`.
+pub fn Marker.counts_of(
+  self,
+  tally: Tally,
+  at: Size,
+  option_count: Size,
+  sheet_count: Int,
+) -> List<Int> {
+  first = at / lanes * (2 + @letter_count)
+  found = List.filled_by(2 + option_count, i => tally.counts[(first + i) * lanes + at % lanes])
+  found[2..] + found[..2] + [sheet_count - found.sum()]
+}
+
+inline fn count(edit counter: Row, answers: Row, wanted: u8) {
+  for k in 0..lanes {
+    counter[k] = counter[k] -% if answers[k] == wanted { u8(255) } else { 0 }
+  }
+}
+
+// Returns the marks for row `at` of the master's questions, still in the paper's letters.
+inline fn Decoder.gather(
+  self,
+  sheet: [u8],
+  row_count: Size,
+  at: Size,
+  lane_of: Row,
+  row_of: Row,
+) -> Row {
+  require row_count >= 1, sheet.size == row_count * lanes
+
+  if row_count > most_rows_shuffled {
+    var fetched = [u8(0); lanes]
+    for k, place in @places[at * lanes..].first_items(lanes) { fetched[k] = sheet[place] }
+    return fetched
+  }
+
+  var gathered = row.shuffle(row.load(sheet, 0), lane_of)
+  for from in 1..row_count {
+    row.blend(edit gathered, row.shuffle(row.load(sheet, from * lanes), lane_of), row_of, u8(from))
+  }
+
+  gathered
+}
+
+// Unscrambles a sheet by the given version, and counts its answers. It reads and writes whole rows,
+// so both slices need room after the last question, and what it leaves there is of no use.
+pub inline fn Marker.unscramble<known>(
+  self,
+  version: Size,
+  sheet: [u8],
+  edit answers: [u8],
+  edit counters: Counters,
+) {
+  row_count = row.count_for<known>(@question_count)
+  letter_count = if known > 0 { usual_letters } else { @letter_count }
+  group = 2 + letter_count
+  decoder = @decoders[version]
+  all_tables = decoder.tables[..row_count * group]
+  edit all_counters = counters.rows[..row_count * group]
+  printed = sheet[..row_count * lanes]
+  edit written = answers[..row_count * lanes]
+  for at in 0..row_count {
+    tables = all_tables[at * group..][..group]
+    gathered = decoder.gather(printed, row_count, at, tables[0], tables[1])
+
+    var translated = [u8(0); lanes]
+    for k in 0..lanes { translated[k] = without_option(gathered[k]) }
+    for i in 0..letter_count {
+      row.blend(edit translated, tables[2 + i], gathered, letter(i))
     }
 
-    tile.store(@answers[first..], @stride, @question_count, tile_starts, edit text)
+    row.store(translated, edit written, at * lanes)
+
+    edit counted = all_counters[at * group..][..group]
+    count(edit counted[0], translated, marks.blank)
+    count(edit counted[1], translated, marks.double)
+    for i in 0..letter_count { count(edit counted[2 + i], translated, letter(i)) }
   }
-}
-
-// Returns the sheets that have a version, sorted by it, and where each version's sheets end.
-fn sort_by_version(batch: [Sheet], version_count: Size) -> (List<Size>, List<Size>) {
-  var next = List<Size>.filled(version_count, 0), total: Size = 0
-  for sheet in batch {
-    if sheet.version is some(index) { next[index] += 1 }
-  }
-
-  for edit first in next { (first, total) = (total, total + first) }
-
-  var order = List<Size>.filled(total, 0)
-  for at, sheet in batch {
-    index = sheet.version else continue
-    order[next[index]] = at
-    next[index] += 1
-  }
-
-  (order, next)
-}
-
-// Unscrambles and scores each sheet by the version that its own code names, and by no other.
-pub fn Marker.mark(self, text: [u8], batch: [Sheet]) -> Marked {
-  // A tile shares its lookup tables, so its sheets have to be of one version.
-  (order, ends) = sort_by_version(batch, @versions.size)
-
-  // A short tile writes all of its lanes too, and the next tile writes over the spare ones. Rows
-  // are an odd number of cache lines apart, so that a tile's columns don't compete for one cache
-  // set.
-  stride = (order.size + lanes).round_up(128) + 64
-  question_count = @outcomes.size
-  var printed = tile.columns_for(question_count)
-  var answers = List.filled(question_count * stride, u8(0))
-  var scores = List<u32?>.filled(batch.size, none), done: Size = 0
-  for index, places in @versions {
-    for members in order[done..ends[index]].chunks(lanes) {
-      tile.load(text, starts_of(members.size, k => batch[members[k]].marks_at), edit printed)
-      totals = tile.unscramble(printed, places, stride, edit answers[done..])
-      for k, member in members { scores[member] = totals[k] }
-      done += members.size
-    }
-  }
-
-  var tally = @empty_tally(), first: Size = 0
-  for question, outcomes in @outcomes {
-    edit row = answers[question * stride..][..order.size.round_up(lanes)]
-    row[order.size..].fill(0)
-
-    // The last outcome is counted as whatever the others leave.
-    edit counts = tally.counts[first..first + outcomes.size]
-    last = outcomes.size - 1
-    tile.count_marks(row, outcomes[..last], edit counts[..last])
-    counts[last] = order.size - counts[..last].sum()
-    first += outcomes.size
-  }
-
-  Marked { scores, tally, order, answers, stride, question_count }
 }

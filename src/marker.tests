@@ -1,33 +1,36 @@
 import random
 import ./helpers { Sitting, any_sitting }
+import ./keys { Keys }
 
 fn expect_plain_results(sitting: Sitting) {
-  marked = Marker.new(sitting.master, sitting.versions).mark(sitting.text, sitting.batch)
+  marker = Marker.new(sitting.master, sitting.versions)
+  all_keys = Keys.new(sitting.versions.map(printed => printed.key(sitting.master)))
+  scores = all_keys.scores<0>(sitting.text, sitting.batch)
   size = sitting.master.questions.size
-  var written = List.filled((sitting.batch.size + 1) * size, u8(0))
-  marked.write_answers(List<Size>.filled_by(sitting.batch.size, at => at * size), edit written)
 
-  var all_answers = List<List<u8>>()
+  var counters = marker.empty_counters(), all_answers = List<List<u8>>()
   for at, sheet in sitting.batch {
     if sheet.version is some(index) {
+      var written = List.filled(size + lanes, u8(0))
+      marker.unscramble<0>(index, sitting.text[sheet.marks_at..], edit written, edit counters)
       answers = marks.unscramble(sitting.versions[index], sitting.marks_on(sheet))
-      expect written.chunk(at, size) == answers
-      expect marked.scores[at] == u32(marks.score(sitting.master, answers))
+      expect written[..size] == answers
+      expect scores[at] == marks.score(sitting.master, answers)
       all_answers.push(answers)
     } else {
-      expect marked.scores[at] is none
+      expect scores[at] == 0
     }
   }
 
-  var counts = List<Int>()
+  var tally = marker.empty_tally()
+  tally.drain(edit counters)
+  expect counters == marker.empty_counters()
   for at, question in sitting.master.questions {
     outcomes = "ABCDEFGHIJKLMNOPQRSTUVWXYZ"[..question.options.size] + "-*?"
     expected = outcomes.bytes.map(outcome => all_answers.count(answers => answers[at] == outcome))
     expect expected.sum() == all_answers.size
-    counts.append(expected)
+    expect marker.counts_of(tally, at, question.options.size, all_answers.size) == expected
   }
-
-  expect marked.tally.counts == counts
 }
 
 type QuestionCount = Int where 4 <= it <= 50
@@ -43,5 +46,22 @@ test "a batch gets the plain version's answers, scores and counts" (
 
 test "so does one whose exam ends at the edge of a vector or of a byte's count" {
   var rng = random.new(1)
-  expect_plain_results(any_sitting(each(15, 16, 17, 32, 33, 255, 256, 257), 150, edit rng))
+  expect_plain_results(
+    any_sitting(each(15, 16, 17, 32, 33, 63, 64, 65, 128, 129, 255, 256, 257), 150, edit rng)
+  )
+}
+
+test "every mark is translated as the plain version has it" (seed: u64) {
+  var rng = random.new(seed)
+  var options = List<exam.Letter>.filled_by(rng.between(2, 26), i => i)
+  rng.shuffle(edit options)
+  slot = Slot { question: 0, options }
+  master = exam.parse("question: One\n* a\n" + "- b\n".repeat(options.size - 1))
+  marker = Marker.new(master, [Version { slots: [slot] }])
+
+  var written = [u8(0); lanes], counters = marker.empty_counters()
+  for mark in "ABCDEFGHIJKLMNOPQRSTUVWXYZ-*".bytes {
+    marker.unscramble<0>(0, [mark; lanes], edit written, edit counters)
+    expect written[0] == marks.to_master(slot, mark)
+  }
 }

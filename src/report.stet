@@ -1,21 +1,53 @@
 // Turns pieces of a scanner's output into the rows of the three reports.
+import cpu/simd512
 import ./exam { Exam }
-import ./marker { Marker, Tally }
+import ./keys { Fit, Keys }
+import ./marker { Counters, Marker, Tally }
 import ./marks
-import ./sheets { Damage, Sheet }
-import ./suspects { Checker, Fit, Margin }
+import ./row { lanes }
+import ./sheets { Batch, Damage, Sheet }
+import ./suspects { Checker, Margin }
 import ./version { Version }
 
 pub const scores_header = "candidate,version,score,flagged,answers\n"
 pub const review_header = "line,candidate,version,score,best_version,best_score,reason\n"
 
-pub type Reporter { master: Exam, marker: Marker, checker: Checker, version_count: Size }
+// The bytes that a piece needs after its last line, since it's read a row at a time.
+pub const padding = lanes
+
+// A batch's lines and its rows of scores.csv stay in a core's nearest cache.
+const batch_lines = 128
+
+// The score and flag cells of a row, such as `87,no,`. They're always copied as 32 bytes.
+type Cells { bytes: [u8; 32], size: u8 }
+
+fn Cells.new(score: Size, is_flagged: Bool) -> Cells {
+  text = "{score},{if is_flagged { "yes" } else { "no" }},"
+  var bytes = [u8(0); 32]
+  bytes[..text.size].copy_from(text)
+  Cells { bytes, size: u8(text.size) }
+}
+
+// `cells` has those for each score, first without a flag and then with one.
+pub type Reporter {
+  master: Exam,
+  marker: Marker,
+  all_keys: Keys,
+  checker: Checker,
+  cells: List<Cells>,
+}
 
 pub fn Reporter.new(master: Exam, versions: [Version], margin: Margin) -> Reporter {
   proved require every printed in versions { version.is_fair(printed, master) }
 
-  checker = Checker.new(versions.map(printed => printed.key(master)), margin)
-  Reporter { master, marker: Marker.new(master, versions), checker, version_count: versions.size }
+  keys = versions.map(printed => printed.key(master))
+  Reporter {
+    master,
+    marker: Marker.new(master, versions),
+    all_keys: Keys.new(keys),
+    checker: Checker.new(keys, margin),
+    cells: List.filled_by(2 * master.questions.size + 2, i => Cells.new(i / 2, i % 2 == 1)),
+  }
 }
 
 // A flagged sheet is among the scored ones too.
@@ -56,7 +88,7 @@ pub fn Part.review_rows(self, lines_before: Int) -> List<u8> {
 // Returns the sheet's candidate and version code just as they were scanned, each with its comma.
 fn label(text: [u8], sheet: Sheet) -> [u8] { text[sheet.start..sheet.marks_at] }
 
-fn code_query(text: [u8], sheet: Sheet, score: u32?, best: Fit) -> Query {
+fn code_query(text: [u8], sheet: Sheet, score: Size?, best: Fit) -> Query {
   fit = "{best.version + 1},{best.score}"
   cells = if score is some(earned) {
     "{earned},{fit},the version code may be wrong"
@@ -76,53 +108,100 @@ fn describe(damage: Damage, question_count: Size) -> Text {
   }
 }
 
-// `piece` is a run of whole lines.
-pub fn Reporter.report_on(self, piece: [u8]) -> Part {
-  question_count = @master.questions.size
-  batch = sheets.scan(piece, question_count, @version_count)
-  marked = @marker.mark(piece, batch.sheets)
-  doubts = @checker.doubts(piece, batch.sheets, marked.scores)
+// Writes a row of scores.csv for each sheet that has a version, and returns the size of those rows.
+// Each part of a row is copied in whole vectors, and the next part is written over the excess.
+simd fn Reporter.write_rows<known>(
+  self,
+  text: [u8],
+  batch: [Sheet],
+  scores: [Size],
+  flags: [Bool],
+  edit rows: [u8],
+  edit counters: Counters,
+) -> Size {
+  require scores.size == batch.size, flags.size == batch.size, batch.size <= marker.most_counted
 
-  var totals = Totals { lines: batch.line_count, tally: marked.tally }
-  var rows = List<u8>()
-  var queries = doubts.map(
-    doubt => code_query(piece, batch.sheets[doubt.sheet], marked.scores[doubt.sheet], doubt.best)
-  )
-  var next_doubt: Size = 0
-  var answers_at = List<Size>.filled(batch.sheets.size, 0)
-  rows.reserve(piece.size + 16 * batch.sheets.size + question_count)
-  for at, sheet in batch.sheets {
-    is_flagged = doubts.get(next_doubt)?.sheet == at
-    if is_flagged { next_doubt += 1 }
-    score = marked.scores[at] else {
-      totals.unscored += 1
-      continue
+  simd512.enable()
+  question_count = @master.questions.size
+  var end: Size = 0
+  for at, sheet in batch {
+    index = sheet.version else continue
+    label_size = sheet.marks_at - sheet.start
+    if label_size <= lanes {
+      row.store(row.load(text, sheet.start), edit rows, end)
+    } else {
+      rows[end..][..label_size].copy_from(label(text, sheet))
     }
 
-    totals.scored += 1
-    totals.marks_earned += score
-    if is_flagged { totals.flagged += 1 }
+    end += label_size
 
-    rows.extend(label(piece, sheet))
-    rows.extend_number(score, 10)
-    rows.extend(if is_flagged { ",yes," } else { ",no," })
-    answers_at[at] = rows.size
-    rows.grow_by(question_count + 1, '\n')
+    cells = @cells[2 * scores[at] + Int(flags[at])]
+    rows[end..][..32].copy_from(cells.bytes)
+    end += cells.size
+
+    @marker.unscramble<known>(index, text[sheet.marks_at..], edit rows[end..], edit counters)
+    rows[end + question_count] = '\n'
+    end += question_count + 1
   }
 
-  rows.grow_by(question_count, 0)
-  marked.write_answers(answers_at, edit rows)
-  rows.truncate(rows.size - question_count)
+  end
+}
 
-  for damaged in batch.damaged {
-    totals.unscored += 1
-    cells = ",,,,,not scored: {describe(damaged.damage, question_count)}"
-    other_cells = concat([sheets.candidate_at(piece, damaged.start), cells])
-    queries.push(Query { line: damaged.line, other_cells })
+fn Reporter.report_with<known>(self, piece: [u8]) -> Part {
+  question_count = @master.questions.size
+  lines = piece[..piece.size - padding]
+
+  // A sheet has at least four bytes besides its marks, and gains its cells and perhaps a newline.
+  most_growth = Int(@cells[2 * question_count + 1].size) + 1
+  room = lines.size + lines.size / (question_count + 4) * most_growth + 2 * lanes
+  var rows = List.filled(room, u8(0)), size: Size = 0
+  var totals = @empty_totals(), counters = @marker.empty_counters()
+  var queries = List<Query>(), batch = Batch {}
+  while batch.scan<known>(lines, batch_lines, question_count, @all_keys.version_count) {
+    scores = @all_keys.scores<known>(piece, batch.sheets)
+    totals.marks_earned += scores.sum()
+    totals.scored += batch.sheets.size
+
+    var flags = List.filled(batch.sheets.size, false)
+    for doubt in @checker.doubts<known>(@all_keys, piece, batch.sheets, scores) {
+      sheet = batch.sheets[doubt.sheet]
+      if sheet.version is none {
+        totals.scored -= 1
+        totals.unscored += 1
+        queries.push(code_query(piece, sheet, none, doubt.best))
+      } else {
+        flags[doubt.sheet] = true
+        totals.flagged += 1
+        queries.push(code_query(piece, sheet, scores[doubt.sheet], doubt.best))
+      }
+    }
+
+    size += @write_rows<known>(piece, batch.sheets, scores, flags, edit rows[size..], edit counters)
+    totals.tally.drain(edit counters)
+
+    for damaged in batch.damaged {
+      totals.unscored += 1
+      cells = ",,,,,not scored: {describe(damaged.damage, question_count)}"
+      other_cells = concat([sheets.candidate_at(lines, damaged.start), cells])
+      queries.push(Query { line: damaged.line, other_cells })
+    }
   }
 
+  rows.truncate(size)
+  totals.lines = batch.line_count
   queries.sort_by_int(query => query.line)
   Part { score_rows: rows, totals, queries }
+}
+
+// `piece` is a run of whole lines, and then `padding` bytes of anything.
+pub fn Reporter.report_on(self, piece: [u8]) -> Part {
+  require piece.size >= padding
+
+  match @marker.known_rows() {
+    1 => @report_with<1>(piece)
+    2 => @report_with<2>(piece)
+    else => @report_with<0>(piece)
+  }
 }
 
 fn outcome_name(outcome: u8) -> Text {
@@ -140,17 +219,15 @@ fn average(total: Int, count: Int) -> Text {
 }
 
 pub fn Reporter.options_csv(self, totals: Totals) -> Text {
-  var csv = "question,option,right,sheets,percent\n", first: Size = 0
+  var csv = "question,option,right,sheets,percent\n"
   for at, question in @master.questions {
-    outcomes = marker.outcomes_of(question)
-    for i, outcome in outcomes {
-      count = totals.tally.counts[first + i]
+    counts = @marker.counts_of(totals.tally, at, question.options.size, totals.scored)
+    for i, outcome in marker.outcomes_of(question) {
+      count = counts[i]
       is_right = if i == question.key { "yes" } else { "no" }
       percent = average(100 * count, totals.scored)
       csv.add("{at + 1},{outcome_name(outcome)},{is_right},{count},{percent}\n")
     }
-
-    first += outcomes.size
   }
 
   csv

@@ -15,10 +15,14 @@ fn small_reporter(margin: Margin) -> Reporter {
   Reporter.new(master, versions, margin)
 }
 
+fn Reporter.report_on_lines(self, lines: [u8]) -> Part {
+  @report_on(concat([lines, "A".repeat(padding)]))
+}
+
 const scanned = "ann,1,AC\nbo,02,AB\ncy,1,AB\ndi,1,A\ned,7,AB\nflo,2,*-\ngus,2,CC\n\"hal\",1,AC\n"
 
 test "a flagged sheet keeps its code and that code's score" {
-  expect small_reporter(1).report_on(scanned.bytes).score_rows.utf8_lossy() == """
+  expect small_reporter(1).report_on_lines(scanned.bytes).score_rows.utf8_lossy() == """
     ann,1,2,no,AC
     bo,02,2,no,AC
     cy,1,1,yes,AB
@@ -29,7 +33,7 @@ test "a flagged sheet keeps its code and that code's score" {
 }
 
 test "review has each flagged or unscored sheet, in order, with its line" {
-  expect small_reporter(1).report_on(scanned.bytes).review_rows(100).utf8_lossy() == """
+  expect small_reporter(1).report_on_lines(scanned.bytes).review_rows(100).utf8_lossy() == """
     103,cy,1,1,2,2,the version code may be wrong
     104,di,,,,,not scored: expected 2 marks but found 1
     105,ed,7,,2,2,not scored: no version has this code
@@ -42,8 +46,8 @@ test "review has each flagged or unscored sheet, in order, with its line" {
 test "options and totals count the scored sheets of every piece" {
   reporter = small_reporter(2)
   var totals = reporter.empty_totals()
-  totals.add(reporter.report_on(scanned.bytes).totals)
-  totals.add(reporter.report_on("ivy,1,BA".bytes).totals)
+  totals.add(reporter.report_on_lines(scanned.bytes).totals)
+  totals.add(reporter.report_on_lines("ivy,1,BA".bytes).totals)
   expect totals.lines == 9
   expect reporter.options_csv(totals) == """
     question,option,right,sheets,percent
@@ -70,7 +74,7 @@ test "options and totals count the scored sheets of every piece" {
 
 test "no sheets give no percentages and no mean" {
   reporter = small_reporter(1)
-  totals = reporter.report_on([]).totals
+  totals = reporter.report_on_lines([]).totals
   expect reporter.options_csv(totals).contains("\n1,A,yes,0,\n")
   expect reporter.summary(totals).starts_with("0 scored\n")
 }

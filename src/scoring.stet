@@ -43,7 +43,7 @@ fn write_rows(
     input,
     piece_size,
     reporter.empty_totals(),
-    piece => reporter.report_on(piece),
+    piece => reporter.report_on(piece + List.filled(report.padding, u8(0))),
     (edit so_far, take part) => {
       scores.add(part.score_rows)
       review.add(part.review_rows(so_far.lines))

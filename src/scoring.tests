@@ -66,6 +66,19 @@ test "any sitting gets the plain version's reports" (
   expect_plain_reports(master, versions, rng.between(1, size), text, piece_size)
 }
 
+test "so does one whose exam ends at the edge of a row" {
+  var rng = random.new(each(1, 2, 3, 4))
+  master = any_exam(each(63, 64, 65, 128, 129, 256, 257), edit rng)
+  versions = shuffle.make_versions(master, 3, 1)
+  expect_plain_reports(master, versions, 15, any_scan(master, versions, 300, edit rng), piece_bytes)
+}
+
+test "so do the shortest lines, whose rows grow the most, and all with the same answer" {
+  master = exam.parse("question: Is it?\n* Yes\n- No")
+  text = "a,{each(1, 2)},A\n".repeat(1000)
+  expect_plain_reports(master, shuffle.make_versions(master, 2, 1), 1, text.trim_end(), piece_bytes)
+}
+
 test "whatever fails, a folder never mixes two runs, or has scores without the other reports" {
   Fs.files["old.csv"] = copy "zed,1,------------\n".bytes
   Fs.files["new.csv"] = copy sample_sheets.bytes

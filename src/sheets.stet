@@ -1,6 +1,7 @@
 // Finds the answer sheets in a scanner's output, which has a line such as `c104,2,BA-D*C` for each.
-import masks
+import cpu/simd512
 import ./marks
+import ./row { ByteSet, lanes }
 
 const header = "candidate,version,answers"
 const byte_order_mark = "\u{feff}"
@@ -11,7 +12,7 @@ const mark_bytes = ascii_set_where(c => c is 'A'..='Z' or c == marks.blank or c 
 // quote.
 const field_ends = ascii_set_where(c => c is ',' | '"' or c < ' ' or c == 127)
 
-// A sheet's place in its batch. The candidate and the code are from `start` to `marks_at`, with a
+// A sheet's place in its text. The candidate and the code are from `start` to `marks_at`, with a
 // comma after each. `version` counts from 0, and is none if the code isn't any version's.
 pub data Sheet { line: Size, start: Size, marks_at: Size, version: Size? }
 
@@ -19,8 +20,14 @@ pub type Damage = bad_fields | no_candidate | bad_mark(place: Int) | wrong_lengt
 
 pub data DamagedLine { line: Size, start: Size, damage: Damage }
 
-// What a run of whole lines holds. Lines count from 0, at the start of that run.
-pub data Batch { sheets: List<Sheet>, damaged: List<DamagedLine>, line_count: Size }
+// What some lines of a text hold. `line_count` is the number of the text's lines that have been
+// read, and `next` is where the next one starts. Lines count from 0, at the start of the text.
+pub data Batch {
+  sheets: List<Sheet> = [],
+  damaged: List<DamagedLine> = [],
+  line_count: Size = 0,
+  next: Size = 0,
+}
 
 // Returns the position of the comma that ends the field at `from`.
 fn field_end(line: [u8], from: Size) -> Size? {
@@ -55,71 +62,54 @@ fn read_line(line: [u8], question_count: Size, version_count: Size) -> (Size, Si
   (marks_at, version_for(line[candidate_end + 1..code_end], version_count))
 }
 
-// The bytes that one vector holds.
-const block = 32
+const mark_set = ByteSet.of(mark_bytes)
+const field_end_set = ByteSet.of(field_ends)
 
-// Returns a bit for each of a block's bytes that's in the set.
-inline fn bits_where(bytes: [u8], is_in_set: fn(u8) -> Bool) -> u32 {
-  require bytes.size == block
-
-  // Testing in a loop of its own is what keeps this in vectors.
-  var found = [u8(0); block]
-  for k in 0..block {
-    found[k] = if is_in_set(bytes[k]) { 255 } else { 0 }
-  }
-
-  masks.bitmask_x32(k => found[k] >= 128)
-}
-
-inline fn is_mark(c: u8) -> Bool { (c -% 'A' < 26) | (c == marks.blank) | (c == marks.double) }
-
-// Whether the first `count` bytes are all marks. It reads up to a block past them.
-inline fn are_marks(bytes: [u8], count: Size) -> Bool {
-  require bytes.size >= count + block
-
-  var others: u32 = 0, at: Size = 0
-  while at + block <= count {
-    others |= ~bits_where(bytes[at..at + block], is_mark)
-    at += block
-  }
-
-  first_other = (~bits_where(bytes[at..at + block], is_mark)).trailing_zeros()
-  others == 0 and first_other >= count - at
-}
-
-// Adds the usual lines from `from` on to the batch, and returns where the first other line starts.
-// A usual line is an undamaged sheet whose candidate and code fit in one block, that has no byte
-// order mark, and that isn't at the very end of the text.
-simd fn scan_usual_lines(
+// Adds the usual lines from `from` on to the batch, and returns where it stopped, which is at
+// another kind of line, or once the text has had `last_line` lines. A usual line is an undamaged
+// sheet whose candidate and code fit in one row, that has no byte order mark, and that isn't at the
+// very end of the text.
+simd fn scan_usual_lines<known>(
   text: [u8],
   from: Size,
+  last_line: Size,
   question_count: Size,
   version_count: Size,
   edit batch: Batch,
 ) -> Size {
   claim result >= from
 
-  var start = from
-  while start + question_count + 2 * block <= text.size {
-    line = text[start..][..question_count + 2 * block]
-    ends = bits_where(line[..block], c => (c < ' ') | (c == ',') | (c == '"') | (c == 127))
+  simd512.enable()
+  row_count = row.count_for<known>(question_count)
+  reach = (row_count + 1) * lanes + 2
+  last_lanes = row.last_lanes(question_count)
+  var start = from, line_count = batch.line_count
+  while line_count < last_line and start + reach <= text.size {
+    line = text[start..][..reach]
+    ends = field_end_set.bits_in(row.load(line, 0))
     candidate_end = ends.trailing_zeros()
     code_end = (ends & (ends -% 1)).trailing_zeros()
-    if code_end == block or line[candidate_end] != ',' or line[code_end] != ',' { break }
+    if code_end == lanes or line[candidate_end] != ',' or line[code_end] != ',' { break }
     if candidate_end == 0 or line[0] == byte_order_mark[0] { break }
 
     marks_at = code_end + 1
-    if not are_marks(line[marks_at..], question_count) { break }
+    var others: u64 = 0
+    for at in 0..row_count {
+      used = if at == row_count - 1 { last_lanes } else { ~u64(0) }
+      others |= ~mark_set.bits_in(row.load(line, marks_at + at * lanes)) & used
+    }
+
     var end = marks_at + question_count
     if line[end] == '\r' { end += 1 }
-    if line[end] != '\n' { break }
+    if others != 0 or line[end] != '\n' { break }
 
     version = version_for(line[candidate_end + 1..code_end], version_count)
-    batch.sheets.push(Sheet { line: batch.line_count, start, marks_at: start + marks_at, version })
-    batch.line_count += 1
+    batch.sheets.push(Sheet { line: line_count, start, marks_at: start + marks_at, version })
+    line_count += 1
     start += end + 1
   }
 
+  batch.line_count = line_count
   start
 }
 
@@ -151,17 +141,27 @@ fn scan_any_line(
   end + 1
 }
 
-// Empty lines and headers are skipped wherever they are, so that files can be joined end to end.
-pub fn scan(text: [u8], question_count: Size, version_count: Size) -> Batch {
-  var batch = Batch { sheets: [], damaged: [], line_count: 0 }, next: Size = 0
-  while next < text.size {
-    next = scan_usual_lines(text, next, question_count, version_count, edit batch)
-    if next < text.size {
-      next = scan_any_line(text, next, question_count, version_count, edit batch)
-    }
-  }
+// Replaces the batch's lines with the text's next `most_lines`, and returns false if there are
+// none. Empty lines and headers are skipped wherever they are, so that files can be joined end to
+// end.
+pub fn Batch.scan<known>(
+  edit self,
+  text: [u8],
+  most_lines: Size,
+  question_count: Size,
+  version_count: Size,
+) -> Bool {
+  @sheets.clear()
+  @damaged.clear()
+  if @next >= text.size { return false }
 
-  batch
+  last_line = @line_count + most_lines
+  loop {
+    @next =
+      scan_usual_lines<known>(text, @next, last_line, question_count, version_count, edit self)
+    if @line_count >= last_line or @next >= text.size { return true }
+    @next = scan_any_line(text, @next, question_count, version_count, edit self)
+  }
 }
 
 // Returns the first field of the line at `start`, or nothing if it isn't a well-formed field.

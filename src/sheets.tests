@@ -1,3 +1,10 @@
+// Reads all of a text as one batch.
+fn scan(text: [u8], question_count: Size, version_count: Size) -> Batch {
+  var batch = Batch {}
+  _ = batch.scan<0>(text, text.size, question_count, version_count)
+  batch
+}
+
 test "finds each sheet, and skips headers and empty lines" {
   text = "\u{feff}Candidate,Version,Answers\r\n\r\nann,2,A-*\r\ncandidate,version,answers\nbo,,ZZZ"
   batch = scan(text, 3, 2)
@@ -8,6 +15,7 @@ test "finds each sheet, and skips headers and empty lines" {
     ],
     damaged: [],
     line_count: 5,
+    next: text.size + 1,
   }
 
   expect candidate_at(text, 69) == "bo".bytes
@@ -67,20 +75,20 @@ test "every line that isn't empty is a sheet or is reported" (pieces: List<Piece
 }
 
 fn scan_slowly(text: [u8], question_count: Size) -> Batch {
-  var batch = Batch { sheets: [], damaged: [], line_count: 0 }, next: Size = 0
-  while next < text.size {
-    next = scan_any_line(text, next, question_count, 4, edit batch)
+  var batch = Batch {}
+  while batch.next < text.size {
+    batch.next = scan_any_line(text, batch.next, question_count, 4, edit batch)
   }
 
   batch
 }
 
 test "any one byte that's changed in a usual line is read as it is in any other line" {
-  question_count = each(1, 32, 35)
-  label = each("ann,2,", "a".repeat(28) + ",02,", "a".repeat(29) + ",02,")
+  question_count = each(1, 64, 67)
+  label = each("ann,2,", "a".repeat(60) + ",02,", "a".repeat(61) + ",02,")
   line = label + "A".repeat(question_count) + each("\n", "\r\n")
   for at in 0..line.size {
-    var text = concat([line, line, "\n".repeat(2 * block)])
+    var text = concat([line, line, "#".repeat(3 * lanes)])
     for byte in 0..256 {
       text[at] = u8(byte)
       expect scan(text, question_count, 4) == scan_slowly(text, question_count)

@@ -1,11 +1,9 @@
 // Looks for sheets that may carry the wrong version code. Marking takes nothing from this module,
 // so a suspicion can't change a score.
+import cpu/simd512
+import ./keys { Fit, Keys }
 import ./sheets { Sheet }
 import ./shuffle
-import ./tile { Column, lanes }
-
-// The version whose key gives a sheet the most marks, or the first of those that tie.
-pub data Fit { version: Size, score: u32 }
 
 // How many more marks another version has to give a sheet for its code to be in doubt.
 pub type Margin = Int where it >= 1
@@ -21,9 +19,7 @@ pub fn default_margin(question_count: Size) -> Margin {
   margin
 }
 
-pub fn is_suspect(score: u32, best: Fit, margin: Margin) -> Bool {
-  Int(best.score) - Int(score) >= margin
-}
+pub fn is_suspect(score: Size, best: Fit, margin: Margin) -> Bool { best.score - score >= margin }
 
 // Returns the lowest score from which no sheet with this version's code can be suspect.
 //
@@ -41,65 +37,45 @@ fn safe_score(keys: [List<u8>], version: Size, margin: Margin) -> Int {
   (agreeing + questions - margin).floor_div(2) + 1
 }
 
-// `keys` has each version's printed key, and `safe_scores` has its `safe_score`.
-pub type Checker { pub readonly margin: Margin, keys: List<List<u8>>, safe_scores: List<Int> }
+// `safe_scores` has each version's `safe_score`.
+pub type Checker { pub readonly margin: Margin, safe_scores: List<Int> }
 
-pub fn Checker.new(take keys: List<List<u8>>, margin: Margin) -> Checker {
+pub fn Checker.new(keys: [List<u8>], margin: Margin) -> Checker {
   safe_scores = List.filled_by(keys.size, version => safe_score(keys, version, margin))
-  Checker { margin, keys, safe_scores }
+  Checker { margin, safe_scores }
 }
 
 // A sheet, by its place in the batch, whose code is suspect or isn't any version's.
 pub data Doubt { sheet: Size, best: Fit }
 
-// Returns the sheets that have no score, or one that's low enough for another version to gain on.
-fn Checker.worth_checking(self, batch: [Sheet], scores: [u32?]) -> List<Size> {
+// Returns the doubts about a batch, in its order. `scores` has what each sheet's own code gave it.
+pub simd fn Checker.doubts<known>(
+  self,
+  all_keys: Keys,
+  text: [u8],
+  batch: [Sheet],
+  scores: [Size],
+) -> List<Doubt> {
   require scores.size == batch.size
 
-  var chosen = List<Size>.filled(batch.size, 0), count: Size = 0
+  simd512.enable()
+
+  // Whether a score is safe can't be predicted, so the others are listed first, with no branch.
+  var unsafe = List<Size>.filled(batch.size, 0), count: Size = 0
   for at, sheet in batch {
-    // Whether a score is safe can't be predicted, so this counts and doesn't branch.
-    chosen[count] = at
-    count += if sheet.version is some(index) and scores[at] is some(score) {
-      Int(score < @safe_scores[index])
-    } else {
-      1
-    }
+    unsafe[count] = at
+    count += if sheet.version is some(index) { Int(scores[at] < @safe_scores[index]) } else { 1 }
   }
 
-  chosen.truncate(count)
-  chosen
-}
-
-// Returns the doubts about a batch, in its order. `scores` has what each sheet's own code gave it.
-pub fn Checker.doubts(self, text: [u8], batch: [Sheet], scores: [u32?]) -> List<Doubt> {
-  var doubts = List<Doubt>(), printed = tile.columns_for(@keys[0].size)
-  for members in @worth_checking(batch, scores).chunks(lanes) {
-    tile.load(text, tile.starts_of(members.size, k => batch[members[k]].marks_at), edit printed)
-    (versions, best_scores) = best_fits(@keys, printed)
-    for k, sheet in members {
-      best = Fit { version: versions[k], score: best_scores[k] }
-      if scores[sheet] is some(score) and not is_suspect(score, best, @margin) { continue }
-      doubts.push(Doubt { sheet, best })
+  var doubts = List<Doubt>()
+  for at in unsafe[..count] {
+    best = all_keys.best_fit<known>(text[batch[at].marks_at..])
+    if batch[at].version is none or is_suspect(scores[at], best, @margin) {
+      doubts.push(Doubt { sheet: at, best })
     }
   }
 
   doubts
-}
-
-// Tries every version's printed key on a tile, and returns each lane's best version and its score.
-simd fn best_fits(keys: [List<u8>], printed: [Column]) -> ([u32; lanes], [u32; lanes]) {
-  var best_scores = [u32(0); lanes], best_versions = [u32(0); lanes]
-  for index, key in keys {
-    scores = tile.count_matches(printed, key)
-    version = u32(index)
-    for k in 0..lanes {
-      best_versions[k] = if scores[k] > best_scores[k] { version } else { best_versions[k] }
-      best_scores[k] = max(best_scores[k], scores[k])
-    }
-  }
-
-  (best_versions, best_scores)
 }
 
 // Returns two versions whose keys differ in too few places for any sheet to gain the margin.

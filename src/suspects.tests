@@ -32,12 +32,13 @@ test "the best fit is the first version under which the plain score is highest" 
     scores = sitting.versions.map(printed => marks.score(master, marks.unscramble(printed, marked)))
     version =
       scores.find_where(score => scores.all(other => other <= score)) else panic("no scores")
-    Fit { version, score: u32(scores[version]) }
+    Fit { version, score: scores[version] }
   })
 
   keys = sitting.versions.map(printed => printed.key(master))
-  unscored = List<u32?>.filled(sitting.batch.size, none)
-  doubts = Checker.new(keys, 1).doubts(sitting.text, sitting.batch, unscored)
+  uncoded = sitting.batch.map(sheet => Sheet { ..sheet, version: none })
+  scores = List<Size>.filled(uncoded.size, 0)
+  doubts = Checker.new(keys, 1).doubts<0>(Keys.new(keys), sitting.text, uncoded, scores)
   expect doubts.map(doubt => doubt.best) == expected
 }
 
