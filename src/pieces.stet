@@ -3,6 +3,7 @@ import cores
 import io
 import streams
 import system
+import ./spares { Spares }
 
 // A piece and all that's made from it fit in one core's cache.
 pub const piece_bytes = 256 * 1024
@@ -30,15 +31,16 @@ pub fn open(path: Path?) -> Input {
 type Span { at: Size, size: Size }
 
 // As with an `io.Reader`, a file that grows is read to its first size, and one that shrinks fails.
-fn read_span(file: io.File, span: Span) -> List<u8> {
-  file.read_exact(span.at, span.size) else fail file.error(:busy)
+fn read_fully(file: io.File, at: Size, edit into: [u8]) {
+  if file.read_at(at, edit into) < into.size { fail file.error(:busy) }
 }
 
 // Returns where the line that has the byte at `from` ends.
 fn line_end(file: io.File, file_size: Size, from: Size) -> Size {
   var at = from, step: Size = 512
   while at < file_size {
-    bytes = read_span(file, Span { at, size: min(step, file_size - at) })
+    var bytes = List.filled(min(step, file_size - at), u8(0))
+    read_fully(file, at, edit bytes)
     if bytes.find('\n') is some(found) { return at + found + 1 }
     at += bytes.size
     step = min(2 * step, piece_bytes)
@@ -64,35 +66,52 @@ fn Stream.next(edit self) -> List<u8>? {
   if has_more { @lines.take_line_with_ending() } else { none }
 }
 
-// Runs `work` on pieces of about `piece_size` bytes, and passes its results to `add` in order.
+locked port Texts = Spares
+
+// Runs `work` on pieces of about `piece_size` bytes, and passes its results to `add` in order. Each
+// piece is followed by `padding` bytes, which may hold anything.
 pub inline fn fold<S: Owned, R: Copy + Owned>(
   take input: Input,
   piece_size: Size,
+  padding: Size,
   take initial: S,
   work: concurrent fn([u8]) -> R,
   add: concurrent fn(edit S, take R) fails io.Error,
 ) -> S {
   match take input {
-    :file(file, file_size) => {
+    :file(file, file_size) => with Texts = Spares.new() {
       (total, _) = cores.fold_stream(
         Size(0),
         (edit at) => next_span(file, file_size, piece_size, edit at),
         :in_order,
         initial,
-        (take span) => work(read_span(file, span)),
+        (take span) => {
+          var text = Texts.get()
+          spares.resize(edit text, span.size + padding)
+          read_fully(file, span.at, edit text[..span.size])
+          done = work(text)
+          Texts.put_back(text)
+          done
+        },
         add,
       )
 
       total
     }
     :stream(reader) => {
-      stream = Stream {
-        reader,
-        lines: streams.LineReader.new_batching(system.no_limit, piece_size),
-      }
+      lines = streams.LineReader.new_batching(system.no_limit, piece_size)
+      (total, _) = cores.fold_stream(
+        Stream { reader, lines },
+        Stream.next,
+        :in_order,
+        initial,
+        (take text) => {
+          text.grow_by(padding, 0)
+          work(text)
+        },
+        add,
+      )
 
-      (total, _) =
-        cores.fold_stream(stream, Stream.next, :in_order, initial, (take piece) => work(piece), add)
       total
     }
   }

@@ -6,8 +6,9 @@ fn pieces_of(take input: Input, piece_size: Size) -> List<List<u8>> {
   fold(
     input,
     piece_size,
+    3,
     List<List<u8>>(),
-    piece => copy piece,
+    piece => copy piece[..piece.size - 3],
     (edit all, take piece) => all.push(piece),
   )
 }

@@ -6,6 +6,7 @@ import ./marker { Counters, Marker, Tally }
 import ./marks
 import ./row { lanes }
 import ./sheets { Batch, Damage, Sheet }
+import ./spares
 import ./suspects { Checker, Margin }
 import ./version { Version }
 
@@ -75,11 +76,7 @@ pub fn Totals.add(edit self, other: Totals) {
 type Query { line: Size, other_cells: List<u8> }
 
 // What one piece of the input adds to the reports.
-pub type Part {
-  pub readonly score_rows: List<u8>,
-  pub readonly totals: Totals,
-  queries: List<Query>,
-}
+pub type Part { pub score_rows: List<u8>, pub readonly totals: Totals, queries: List<Query> }
 
 pub fn Part.review_rows(self, lines_before: Int) -> List<u8> {
   @queries.flat_map(query => concat(["{lines_before + query.line + 1},", query.other_cells, "\n"]))
@@ -147,14 +144,16 @@ simd fn Reporter.write_rows<known>(
   end
 }
 
-fn Reporter.report_with<known>(self, piece: [u8]) -> Part {
+fn Reporter.report_with<known>(self, piece: [u8], take rows: List<u8>) -> Part {
   question_count = @master.questions.size
   lines = piece[..piece.size - padding]
 
   // A sheet has at least four bytes besides its marks, and gains its cells and perhaps a newline.
   most_growth = Int(@cells[2 * question_count + 1].size) + 1
   room = lines.size + lines.size / (question_count + 4) * most_growth + 2 * lanes
-  var rows = List.filled(room, u8(0)), size: Size = 0
+  spares.resize(edit rows, room)
+
+  var size: Size = 0
   var totals = @empty_totals(), counters = @marker.empty_counters()
   var queries = List<Query>(), batch = Batch {}
   while batch.scan<known>(lines, batch_lines, question_count, @all_keys.version_count) {
@@ -193,14 +192,15 @@ fn Reporter.report_with<known>(self, piece: [u8]) -> Part {
   Part { score_rows: rows, totals, queries }
 }
 
-// `piece` is a run of whole lines, and then `padding` bytes of anything.
-pub fn Reporter.report_on(self, piece: [u8]) -> Part {
+// `piece` is a run of whole lines, and then `padding` bytes of anything. `rows` is a buffer to use
+// again.
+pub fn Reporter.report_on(self, piece: [u8], take rows: List<u8>) -> Part {
   require piece.size >= padding
 
   match @marker.known_rows() {
-    1 => @report_with<1>(piece)
-    2 => @report_with<2>(piece)
-    else => @report_with<0>(piece)
+    1 => @report_with<1>(piece, rows)
+    2 => @report_with<2>(piece, rows)
+    else => @report_with<0>(piece, rows)
   }
 }
 

@@ -16,7 +16,7 @@ fn small_reporter(margin: Margin) -> Reporter {
 }
 
 fn Reporter.report_on_lines(self, lines: [u8]) -> Part {
-  @report_on(concat([lines, "A".repeat(padding)]))
+  @report_on(concat([lines, "A".repeat(padding)]), "old rows".bytes.list())
 }
 
 const scanned = "ann,1,AC\nbo,02,AB\ncy,1,AB\ndi,1,A\ned,7,AB\nflo,2,*-\ngus,2,CC\n\"hal\",1,AC\n"

@@ -3,6 +3,7 @@ import io
 import tasks
 import ./pieces { Input, piece_bytes }
 import ./report { Part, Reporter, Totals }
+import ./spares { Spares }
 
 pub const report_names = ["scores.csv", "options.csv", "review.csv"]
 
@@ -32,6 +33,8 @@ fn sync_as_it_grows(file: io.File) {
   }
 }
 
+locked port Rows = Spares
+
 fn write_rows(
   reporter: Reporter,
   take input: Input,
@@ -39,17 +42,21 @@ fn write_rows(
   scores: io.File,
   review: io.File,
 ) -> Totals {
-  pieces.fold(
-    input,
-    piece_size,
-    reporter.empty_totals(),
-    piece => reporter.report_on(piece + List.filled(report.padding, u8(0))),
-    (edit so_far, take part) => {
-      scores.add(part.score_rows)
-      review.add(part.review_rows(so_far.lines))
-      so_far.add(part.totals)
-    },
-  )
+  with Rows = Spares.new() {
+    pieces.fold(
+      input,
+      piece_size,
+      report.padding,
+      reporter.empty_totals(),
+      piece => reporter.report_on(piece, Rows.get()),
+      (edit so_far, take part) => {
+        scores.add(part.score_rows)
+        review.add(part.review_rows(so_far.lines))
+        so_far.add(part.totals)
+        Rows.put_back(take part.score_rows)
+      },
+    )
+  }
 }
 
 fn write_drafts(reporter: Reporter, take input: Input, piece_size: Size, folder: Path) -> Totals {

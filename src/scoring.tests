@@ -28,6 +28,16 @@ test "the reports don't depend on how the input is cut into pieces" {
   expect reports_in("cut") == reports_in("whole")
 }
 
+test "nor on the order in which cores take pieces and reuse each other's buffers" {
+  Fs.files["in"] = copy sample_sheets.repeat(2).bytes
+  reporter = sample_reporter()
+  _ = save_reports(reporter, pieces.open("in"), "whole")
+  simulate(() => {
+    _ = save_reports(reporter, pieces.open("in"), "cut", 30) catch _ { return }
+    expect reports_in("cut") == reports_in("whole")
+  })
+}
+
 fn expect_plain_reports(
   master: exam.Exam,
   versions: [Version],
