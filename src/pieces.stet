@@ -5,8 +5,9 @@ import streams
 import system
 import ./spares { Spares }
 
-// A piece and all that's made from it fit in one core's cache.
-pub const piece_bytes = 256 * 1024
+// Smaller pieces take a tenth longer, as they're written one at a time, and larger ones gain
+// nothing.
+pub const piece_bytes = 512 * 1024
 
 // Each core reads its own pieces of a file. Anything else, such as a pipe, is read in order.
 pub type Input = file(io.File, size: Size) | stream(io.Reader)

@@ -79,7 +79,15 @@ type Query { line: Size, other_cells: List<u8> }
 pub type Part { pub score_rows: List<u8>, pub readonly totals: Totals, queries: List<Query> }
 
 pub fn Part.review_rows(self, lines_before: Int) -> List<u8> {
-  @queries.flat_map(query => concat(["{lines_before + query.line + 1},", query.other_cells, "\n"]))
+  var rows = List<u8>()
+  for query in @queries {
+    rows.extend_number(lines_before + query.line + 1, 10)
+    rows.push(',')
+    rows.extend(query.other_cells)
+    rows.push('\n')
+  }
+
+  rows
 }
 
 // Returns the sheet's candidate and version code just as they were scanned, each with its comma.

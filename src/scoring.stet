@@ -1,22 +1,22 @@
 // Streams a file of sheets through all cores, and saves the three reports in a folder.
 import io
 import tasks
+import ./blocks { Blocks }
 import ./pieces { Input, piece_bytes }
 import ./report { Part, Reporter, Totals }
 import ./spares { Spares }
 
 pub const report_names = ["scores.csv", "options.csv", "review.csv"]
 
-const sync_bytes = 16 * 1024 * 1024
+const block_bytes = 64 * 1024
+const sync_bytes = 4 * 1024 * 1024
 
 // A report is written under this name until all three are complete.
 fn draft(folder: Path, name: Str) -> Path { "{folder}/.{name}.partial" }
 
-fn start_draft(folder: Path, name: Str, first_rows: Str) -> io.File {
+fn start_draft(folder: Path, name: Str) -> io.File {
   io.remove(draft(folder, name))
-  file = io.create_new(draft(folder, name), replacing: "{folder}/{name}")
-  file.add(first_rows)
-  file
+  io.create_new(draft(folder, name), replacing: "{folder}/{name}")
 }
 
 // Syncs a file each time it has grown by `sync_bytes`, until the task is canceled. The disk then
@@ -35,6 +35,12 @@ fn sync_as_it_grows(file: io.File) {
 
 locked port Rows = Spares
 
+type Output { scores: Blocks, review: Blocks, totals: Totals }
+
+fn write(file: io.File, edit blocks: Blocks, bytes: [u8]) {
+  blocks.add(bytes, (at, block) => file.write_at(at, block))
+}
+
 fn write_rows(
   reporter: Reporter,
   take input: Input,
@@ -42,26 +48,38 @@ fn write_rows(
   scores: io.File,
   review: io.File,
 ) -> Totals {
-  with Rows = Spares.new() {
+  var empty = Output {
+    scores: Blocks.new(block_bytes),
+    review: Blocks.new(block_bytes),
+    totals: reporter.empty_totals(),
+  }
+
+  write(scores, edit empty.scores, report.scores_header)
+  write(review, edit empty.review, report.review_header)
+
+  var output = with Rows = Spares.new() {
     pieces.fold(
       input,
       piece_size,
       report.padding,
-      reporter.empty_totals(),
+      empty,
       piece => reporter.report_on(piece, Rows.get()),
       (edit so_far, take part) => {
-        scores.add(part.score_rows)
-        review.add(part.review_rows(so_far.lines))
-        so_far.add(part.totals)
+        write(scores, edit so_far.scores, part.score_rows)
+        write(review, edit so_far.review, part.review_rows(so_far.totals.lines))
+        so_far.totals.add(part.totals)
         Rows.put_back(take part.score_rows)
       },
     )
   }
+
+  output.scores.flush((at, rest) => scores.write_at(at, rest))
+  output.review.flush((at, rest) => review.write_at(at, rest))
+  output.totals
 }
 
 fn write_drafts(reporter: Reporter, take input: Input, piece_size: Size, folder: Path) -> Totals {
-  scores = start_draft(folder, "scores.csv", report.scores_header)
-  review = start_draft(folder, "review.csv", report.review_header)
+  (scores, review) = (start_draft(folder, "scores.csv"), start_draft(folder, "review.csv"))
   var unread: Input? = input
   totals = tasks.cancel_when(
     () => write_rows(
@@ -74,7 +92,8 @@ fn write_drafts(reporter: Reporter, take input: Input, piece_size: Size, folder:
     () => sync_as_it_grows(scores),
   )
 
-  options = start_draft(folder, "options.csv", reporter.options_csv(totals))
+  options = start_draft(folder, "options.csv")
+  options.add(reporter.options_csv(totals))
   options.sync()
   scores.sync()
   review.sync()
