@@ -3,6 +3,7 @@ import cores
 import io
 import streams
 import system
+import tasks
 import ./spares { Spares }
 
 // Smaller pieces take a tenth longer, as they're written one at a time, and larger ones gain
@@ -67,6 +68,53 @@ fn Stream.next(edit self) -> List<u8>? {
   if has_more { @lines.take_line_with_ending() } else { none }
 }
 
+// Counts how many more pieces may be started before an earlier one has been added.
+type Room { free: Size, freed: tasks.Notify }
+
+fn Room.try_enter(edit self) -> Bool {
+  if @free == 0 { return false }
+  @free -= 1
+  true
+}
+
+fn Room.leave(edit self) {
+  @free += 1
+  @freed.wake_all()
+}
+
+locked port InProgress = Room { try_enter, leave }
+
+// Like `cores.fold_stream`, which would keep four items for each core. Adding is the slowest stage,
+// so those would only take up memory as they waited.
+inline fn fold_with_few_waiting<T: Owned, Q: Owned, S: Owned, R: Copy + Owned>(
+  take source: Q,
+  next: concurrent fn(edit Q) -> T? fails io.Error,
+  take initial: S,
+  work: concurrent fn(take T) -> R fails io.Error,
+  add: concurrent fn(edit S, take R) fails io.Error,
+) -> S {
+  freed = tasks.Notify.new()
+  (total, _) = with InProgress = Room { free: cores.count() + 2, freed } {
+    cores.fold_stream(
+      source,
+      (edit rest) => {
+        // If the wait is canceled, the fold is failing, and one more piece does no harm.
+        _ = freed.wait_until(test: () => InProgress.try_enter())
+        next(edit rest)
+      },
+      :in_order,
+      initial,
+      work,
+      (edit so_far, take done) => {
+        add(edit so_far, done)
+        InProgress.leave()
+      },
+    )
+  }
+
+  total
+}
+
 locked port Texts = Spares
 
 // Runs `work` on pieces of about `piece_size` bytes, and passes its results to `add` in order. Each
@@ -81,10 +129,9 @@ pub inline fn fold<S: Owned, R: Copy + Owned>(
 ) -> S {
   match take input {
     :file(file, file_size) => with Texts = Spares.new() {
-      (total, _) = cores.fold_stream(
+      fold_with_few_waiting(
         Size(0),
         (edit at) => next_span(file, file_size, piece_size, edit at),
-        :in_order,
         initial,
         (take span) => {
           var text = Texts.get()
@@ -96,24 +143,13 @@ pub inline fn fold<S: Owned, R: Copy + Owned>(
         },
         add,
       )
-
-      total
     }
     :stream(reader) => {
       lines = streams.LineReader.new_batching(system.no_limit, piece_size)
-      (total, _) = cores.fold_stream(
-        Stream { reader, lines },
-        Stream.next,
-        :in_order,
-        initial,
-        (take text) => {
-          text.grow_by(padding, 0)
-          work(text)
-        },
-        add,
-      )
-
-      total
+      fold_with_few_waiting(Stream { reader, lines }, Stream.next, initial, (take text) => {
+        text.grow_by(padding, 0)
+        work(text)
+      }, add)
     }
   }
 }
