@@ -10,6 +10,9 @@ import ./spares { Spares }
 // nothing.
 pub const piece_bytes = 512 * 1024
 
+// A piece is read and worked on in runs of lines of about this size, to need less memory.
+const run_bytes = 64 * 1024
+
 // Each core reads its own pieces of a file. Anything else, such as a pipe, is read in order.
 pub type Input = file(io.File, size: Size) | stream(io.Reader)
 
@@ -56,6 +59,26 @@ fn next_span(file: io.File, file_size: Size, piece_size: Size, edit at: Size) ->
   start = at
   at = line_end(file, file_size, start + piece_size)
   Span { at: start, size: at - start }
+}
+
+// Passes a span to `work` in runs of whole lines, each followed by `padding` bytes of `buffer`.
+fn each_run(file: io.File, span: Span, padding: Size, edit buffer: List<u8>, work: fn([u8])) {
+  end = span.at + span.size
+  var at = span.at, most: Size = run_bytes
+  while at < end {
+    read_size = min(most, end - at)
+    buffer.grow_to(read_size + padding, 0)
+    read_fully(file, at, edit buffer[..read_size])
+
+    // A line that's cut short is read again, with the next run.
+    last = if at + read_size == end { read_size - 1 } else { buffer[..read_size].find_last('\n') }
+    if last is some(found) {
+      work(buffer[..found + 1 + padding])
+      at += found + 1
+    } else {
+      most *= 2
+    }
+  }
 }
 
 type Stream { reader: io.Reader, lines: streams.LineReader }
@@ -117,28 +140,28 @@ inline fn fold_with_few_waiting<T: Owned, Q: Owned, S: Owned, R: Copy + Owned>(
 
 locked port Texts = Spares
 
-// Runs `work` on pieces of about `piece_size` bytes, and passes its results to `add` in order. Each
-// piece is followed by `padding` bytes, which may hold anything.
+// Makes a result for each piece of about `piece_size` bytes, and passes those to `add` in order. A
+// result begins as `start()`, and `work` adds each of the piece's runs of whole lines to it. A run
+// is followed by `padding` bytes, which may hold anything.
 pub inline fn fold<S: Owned, R: Copy + Owned>(
   take input: Input,
   piece_size: Size,
   padding: Size,
   take initial: S,
-  work: concurrent fn([u8]) -> R,
+  start: concurrent fn() -> R,
+  work: concurrent fn(edit R, [u8]),
   add: concurrent fn(edit S, take R) fails io.Error,
 ) -> S {
   match take input {
-    :file(file, file_size) => with Texts = Spares.new() {
+    :file(file, file_size) => with Texts = Spares.new(run_bytes + padding) {
       fold_with_few_waiting(
         Size(0),
         (edit at) => next_span(file, file_size, piece_size, edit at),
         initial,
         (take span) => {
-          var text = Texts.get()
-          spares.resize(edit text, span.size + padding)
-          read_fully(file, span.at, edit text[..span.size])
-          done = work(text)
-          Texts.put_back(text)
+          var done = start(), buffer = Texts.get()
+          each_run(file, span, padding, edit buffer, run => work(edit done, run))
+          Texts.put_back(buffer)
           done
         },
         add,
@@ -147,8 +170,10 @@ pub inline fn fold<S: Owned, R: Copy + Owned>(
     :stream(reader) => {
       lines = streams.LineReader.new_batching(system.no_limit, piece_size)
       fold_with_few_waiting(Stream { reader, lines }, Stream.next, initial, (take text) => {
+        var done = start()
         text.grow_by(padding, 0)
-        work(text)
+        work(edit done, text)
+        done
       }, add)
     }
   }

@@ -6,14 +6,13 @@ import ./marker { Counters, Marker, Tally }
 import ./marks
 import ./row { lanes }
 import ./sheets { Batch, Damage, Sheet }
-import ./spares
 import ./suspects { Checker, Margin }
 import ./version { Version }
 
 pub const scores_header = "candidate,version,score,flagged,answers\n"
 pub const review_header = "line,candidate,version,score,best_version,best_score,reason\n"
 
-// The bytes that a piece needs after its last line, since it's read a row at a time.
+// The bytes that have to follow a text's last line, since lines are read a row at a time.
 pub const padding = lanes
 
 // A batch's lines and its rows of scores.csv stay in a core's nearest cache.
@@ -75,8 +74,23 @@ pub fn Totals.add(edit self, other: Totals) {
 // A row of review.csv. Its line counts from its piece's start, as pieces are read side by side.
 type Query { line: Size, other_cells: List<u8> }
 
-// What one piece of the input adds to the reports.
-pub type Part { pub score_rows: List<u8>, pub readonly totals: Totals, queries: List<Query> }
+// What one piece of the input adds to the reports. Its rows of scores.csv are the first `rows_size`
+// bytes of `buffer`.
+pub type Part {
+  pub readonly totals: Totals,
+  queries: List<Query>,
+  buffer: List<u8>,
+  rows_size: Size,
+}
+
+// `buffer` is one to use again, and may hold anything.
+pub fn Reporter.empty_part(self, take buffer: List<u8>) -> Part {
+  Part { totals: @empty_totals(), queries: [], buffer, rows_size: 0 }
+}
+
+pub fn Part.into_buffer(take self) -> List<u8> { take @buffer }
+
+pub fn Part.score_rows(self) -> [u8] { @buffer[..@rows_size] }
 
 pub fn Part.review_rows(self, lines_before: Int) -> List<u8> {
   var rows = List<u8>()
@@ -152,63 +166,81 @@ simd fn Reporter.write_rows<known>(
   end
 }
 
-fn Reporter.report_with<known>(self, piece: [u8], take rows: List<u8>) -> Part {
-  question_count = @master.questions.size
-  lines = piece[..piece.size - padding]
+// Adds the totals and the reviews of a batch to the part, and returns which sheets are flagged.
+fn Reporter.review<known>(
+  self,
+  text: [u8],
+  batch: Batch,
+  scores: [Size],
+  edit part: Part,
+) -> List<Bool> {
+  edit totals = part.totals
+  totals.marks_earned += scores.sum()
+  totals.scored += batch.sheets.size
+  totals.unscored += batch.damaged.size
 
-  // A sheet has at least four bytes besides its marks, and gains its cells and perhaps a newline.
-  most_growth = Int(@cells[2 * question_count + 1].size) + 1
-  room = lines.size + lines.size / (question_count + 4) * most_growth + 2 * lanes
-  spares.resize(edit rows, room)
-
-  var size: Size = 0
-  var totals = @empty_totals(), counters = @marker.empty_counters()
-  var queries = List<Query>(), batch = Batch {}
-  while batch.scan<known>(lines, batch_lines, question_count, @all_keys.version_count) {
-    scores = @all_keys.scores<known>(piece, batch.sheets)
-    totals.marks_earned += scores.sum()
-    totals.scored += batch.sheets.size
-
-    var flags = List.filled(batch.sheets.size, false)
-    for doubt in @checker.doubts<known>(@all_keys, piece, batch.sheets, scores) {
-      sheet = batch.sheets[doubt.sheet]
-      if sheet.version is none {
-        totals.scored -= 1
-        totals.unscored += 1
-        queries.push(code_query(piece, sheet, none, doubt.best))
-      } else {
-        flags[doubt.sheet] = true
-        totals.flagged += 1
-        queries.push(code_query(piece, sheet, scores[doubt.sheet], doubt.best))
-      }
-    }
-
-    size += @write_rows<known>(piece, batch.sheets, scores, flags, edit rows[size..], edit counters)
-    totals.tally.drain(edit counters)
-
-    for damaged in batch.damaged {
+  var flags = List.filled(batch.sheets.size, false)
+  earlier = part.queries.size
+  for doubt in @checker.doubts<known>(@all_keys, text, batch.sheets, scores) {
+    sheet = batch.sheets[doubt.sheet]
+    if sheet.version is none {
+      totals.scored -= 1
       totals.unscored += 1
-      cells = ",,,,,not scored: {describe(damaged.damage, question_count)}"
-      other_cells = concat([sheets.candidate_at(lines, damaged.start), cells])
-      queries.push(Query { line: damaged.line, other_cells })
+      part.queries.push(code_query(text, sheet, none, doubt.best))
+    } else {
+      flags[doubt.sheet] = true
+      totals.flagged += 1
+      part.queries.push(code_query(text, sheet, scores[doubt.sheet], doubt.best))
     }
   }
 
-  rows.truncate(size)
-  totals.lines = batch.line_count
-  queries.sort_by_int(query => query.line)
-  Part { score_rows: rows, totals, queries }
+  for damaged in batch.damaged {
+    cells = ",,,,,not scored: {describe(damaged.damage, @master.questions.size)}"
+    other_cells = concat([sheets.candidate_at(text[..text.size - padding], damaged.start), cells])
+    part.queries.push(Query { line: damaged.line, other_cells })
+  }
+
+  part.queries[earlier..].sort_by(query => query.line)
+  flags
 }
 
-// `piece` is a run of whole lines, and then `padding` bytes of anything. `rows` is a buffer to use
-// again.
-pub fn Reporter.report_on(self, piece: [u8], take rows: List<u8>) -> Part {
-  require piece.size >= padding
+fn Reporter.report_with<known>(self, text: [u8], edit part: Part) {
+  question_count = @master.questions.size
+  lines = text[..text.size - padding]
+
+  // A sheet has at least four bytes besides its marks, and gains its cells and perhaps a newline.
+  most_growth = Int(@cells[2 * question_count + 1].size) + 1
+  room = lines.size + lines.size / (question_count + 4) * most_growth + lanes
+  part.buffer.grow_to(part.rows_size + room, 0)
+
+  var batch = Batch { line_count: part.totals.lines }, counters = @marker.empty_counters()
+  while batch.scan<known>(lines, batch_lines, question_count, @all_keys.version_count) {
+    scores = @all_keys.scores<known>(text, batch.sheets)
+    flags = @review<known>(text, batch, scores, edit part)
+    edit rows = part.buffer[part.rows_size..]
+    part.rows_size += @write_rows<known>(
+      text,
+      batch.sheets,
+      scores,
+      flags,
+      edit rows,
+      edit counters,
+    )
+    part.totals.tally.drain(edit counters)
+  }
+
+  part.totals.lines = batch.line_count
+}
+
+// Adds a piece's next lines to its part. `text` has whole lines, and then `padding` bytes of
+// anything.
+pub fn Reporter.report_on(self, text: [u8], edit part: Part) {
+  require text.size >= padding
 
   match @marker.known_rows() {
-    1 => @report_with<1>(piece, rows)
-    2 => @report_with<2>(piece, rows)
-    else => @report_with<0>(piece, rows)
+    1 => @report_with<1>(text, edit part)
+    2 => @report_with<2>(text, edit part)
+    else => @report_with<0>(text, edit part)
   }
 }
 

@@ -16,13 +16,15 @@ fn small_reporter(margin: Margin) -> Reporter {
 }
 
 fn Reporter.report_on_lines(self, lines: [u8]) -> Part {
-  @report_on(concat([lines, "A".repeat(padding)]), "old rows".bytes.list())
+  var part = @empty_part("old rows".bytes.list())
+  @report_on(concat([lines, "A".repeat(padding)]), edit part)
+  part
 }
 
 const scanned = "ann,1,AC\nbo,02,AB\ncy,1,AB\ndi,1,A\ned,7,AB\nflo,2,*-\ngus,2,CC\n\"hal\",1,AC\n"
 
 test "a flagged sheet keeps its code and that code's score" {
-  expect small_reporter(1).report_on_lines(scanned.bytes).score_rows.utf8_lossy() == """
+  expect small_reporter(1).report_on_lines(scanned.bytes).score_rows().utf8_lossy() == """
     ann,1,2,no,AC
     bo,02,2,no,AC
     cy,1,1,yes,AB
@@ -41,6 +43,18 @@ test "review has each flagged or unscored sheet, in order, with its line" {
     108,,,,,,not scored: expected three fields with no quotes or control characters
 
     """
+}
+
+test "a piece's part doesn't depend on how its lines are cut into runs" {
+  reporter = small_reporter(1)
+  var part = reporter.empty_part([])
+  for line in scanned.lines() {
+    reporter.report_on("{line}\n{"A".repeat(padding)}", edit part)
+  }
+
+  whole = reporter.report_on_lines(scanned)
+  expect part.score_rows() == whole.score_rows() and part.totals == whole.totals
+  expect part.review_rows(0) == whole.review_rows(0)
 }
 
 test "options and totals count the scored sheets of every piece" {

@@ -57,18 +57,19 @@ fn write_rows(
   write(scores, edit empty.scores, report.scores_header)
   write(review, edit empty.review, report.review_header)
 
-  var output = with Rows = Spares.new() {
+  var output = with Rows = Spares.new(2 * piece_size) {
     pieces.fold(
       input,
       piece_size,
       report.padding,
       empty,
-      piece => reporter.report_on(piece, Rows.get()),
+      () => reporter.empty_part(Rows.get()),
+      (edit part, text) => reporter.report_on(text, edit part),
       (edit so_far, take part) => {
-        write(scores, edit so_far.scores, part.score_rows)
+        write(scores, edit so_far.scores, part.score_rows())
         write(review, edit so_far.review, part.review_rows(so_far.totals.lines))
         so_far.totals.add(part.totals)
-        Rows.put_back(take part.score_rows)
+        Rows.put_back(part.into_buffer())
       },
     )
   }

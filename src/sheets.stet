@@ -21,7 +21,7 @@ pub type Damage = bad_fields | no_candidate | bad_mark(place: Int) | wrong_lengt
 pub data DamagedLine { line: Size, start: Size, damage: Damage }
 
 // What some lines of a text hold. `line_count` is the number of the text's lines that have been
-// read, and `next` is where the next one starts. Lines count from 0, at the start of the text.
+// read, and `next` is where the next one starts. Lines count from where `line_count` began.
 pub data Batch {
   sheets: List<Sheet> = [],
   damaged: List<DamagedLine> = [],
