@@ -76,7 +76,7 @@ fn each_run(file: io.File, span: Span, padding: Size, edit buffer: List<u8>, wor
       work(buffer[..found + 1 + padding])
       at += found + 1
     } else {
-      most *= 2
+      most = span.size  // This line is longer than a run.
     }
   }
 }

@@ -12,4 +12,7 @@ pub fn Spares.get(edit self) -> List<u8> {
   buffer
 }
 
-pub fn Spares.put_back(edit self, take buffer: List<u8>) { @buffers.push(buffer) }
+// A buffer that a huge line has stretched isn't kept.
+pub fn Spares.put_back(edit self, take buffer: List<u8>) {
+  if buffer.size <= 4 * @capacity { @buffers.push(buffer) }
+}

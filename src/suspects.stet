@@ -21,12 +21,17 @@ pub fn default_margin(question_count: Size) -> Margin {
 
 pub fn is_suspect(score: Size, best: Fit, margin: Margin) -> Bool { best.score - score >= margin }
 
-// Returns the lowest score from which no sheet with this version's code can be suspect.
+// Comparing every pair of keys takes a few milliseconds with this many, and too long with far more.
+const most_keys_compared = 500
+
+// Returns a score from which no sheet with this version's code can be suspect.
 //
 // Another key can only match a sheet's right answers where the two keys agree. So it gives at most
 // `agreeing + questions - score` marks, and gains at most `agreeing + questions - 2 * score`.
 fn safe_score(keys: [List<u8>], version: Size, margin: Margin) -> Int {
   questions = keys[version].size
+  if keys.size > most_keys_compared { return questions - margin + 1 }
+
   var agreeing = 0
   for other, key in keys {
     if other != version {

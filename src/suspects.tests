@@ -55,6 +55,11 @@ test "no sheet at all is suspect from its version's safe score up" (seed: u64) {
   }
 }
 
+test "with too many keys to compare, a score is safe if even full marks wouldn't gain the margin" {
+  keys = List.filled(most_keys_compared + 1, "ABCDABCDAB".bytes.list())
+  expect safe_score(keys, 0, 3) == 8
+}
+
 test "keys are alike if they differ in fewer places than the margin" {
   keys = ["AAAA", "BBBB", "ABBB"].map(key => copy key.bytes)
   expect first_alike(keys, 1) is none
