@@ -30,7 +30,7 @@ data Score {
   margin: suspects.Margin?,  // flag a sheet if another version gives it this many more marks
 }
 
-// The vector code keeps a version's number in a lane of 32 bits.
+// No plan that fits in memory has more versions than this.
 type VersionCount = Int where 1 <= it <= 4_294_967_295
 type VersionCode = Int where it >= 1
 

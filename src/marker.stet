@@ -29,13 +29,26 @@ pub proof fn later_letters_are_stray(slot: Slot, mark: u8) {
 }
 
 fn Decoder.new(printed: Version, letter_count: Size) -> Decoder {
+  proved require every slot in printed.slots { slot.question < printed.slots.size }
+  proved require every j in 0..printed.slots.size {
+    every i in 0..j { printed.slots[i].question != printed.slots[j].question }
+  }
+
+  tested claim every slot in printed.slots {
+    every i in 0..letter_count {
+      result.tables[slot.question / lanes * (2 + letter_count) + 2 + i][slot.question % lanes]
+        == marks.to_master(slot, letter(i))
+    }
+  }
+
   size = printed.slots.size
   var places = List<Size>.filled(size, 0)
   for at, slot in printed.slots { places[slot.question] = at }
 
+  is_shuffled = size <= most_rows_shuffled * lanes
   var kinds = [
     row.filled_by(size, question => u8(places[question] % lanes)),
-    row.filled_by(size, question => u8.wrap(places[question] / lanes)),
+    row.filled_by(size, question => if is_shuffled { u8(places[question] / lanes) } else { 0 }),
   ].list()
   for i in 0..letter_count {
     kinds.push(
@@ -117,6 +130,7 @@ pub fn Marker.counts_of(
   found[2..] + found[..2] + [sheet_count - found.sum()]
 }
 
+// Taking 255 from a byte adds 1, and 255 is what a vector comparison gives.
 inline fn count(edit counter: Row, answers: Row, wanted: u8) {
   for k in 0..lanes {
     counter[k] = counter[k] -% if answers[k] == wanted { u8(255) } else { 0 }

@@ -89,6 +89,15 @@ test "so do the shortest lines, whose rows grow the most, and all with the same 
   expect_plain_reports(master, shuffle.make_versions(master, 2, 1), 1, text.trim_end(), piece_bytes)
 }
 
+test "a file is synced once it has grown enough, and not again until it grows" {
+  file = io.create_new("draft", replacing: none)
+  for size in [sync_bytes - 1, sync_bytes] {
+    file.resize(size)
+    _ = tasks.within(1s, () => sync_as_it_grows(file))
+    expect Disk.sync_yielding.calls.size == size / sync_bytes
+  }
+}
+
 test "whatever fails, a folder never mixes two runs, or has scores without the other reports" {
   Fs.files["old.csv"] = copy "zed,1,------------\n".bytes
   Fs.files["new.csv"] = copy sample_sheets.bytes
