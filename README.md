@@ -60,25 +60,33 @@ sheets and score them again. A flag is only evidence: pure guesses sometimes ear
 sheet with a wrong code may not.
 
 ## Speed
-Byte shuffles turn 32 sheets on their side, so that one vector holds one question, and one table
-lookup puts that question's options back for all 32 (src/tile.stet). On four cores with AVX2, five
-million sheets of 100 questions in four versions (565 MB) take about 0.8 s and 18 MB of memory.
+A sheet is taken 64 marks at a time. Byte shuffles put its questions back in order, and lookups put
+the options back, straight into its row of scores.csv (src/marker.stet). Other versions' keys are
+only tried on sheets whose score leaves room for a flag. Every core reads its own pieces of a file,
+and scores.csv is synced as it grows.
+
+On four cores with AVX-512, 20 million sheets of 120 questions in eight versions (2.7 GB, in the
+system's cache) take about 0.9 s and 9 MB of memory. That's about as long as the system takes to write
+the 2.8 GB of reports. With only AVX2 it takes about 1.1 s. `slow/national.py FOLDER PROGRAM` makes
+that sitting and times it.
 
 ## What's proved, and what's only tested
 **Proved** of the plain, one-sheet version of the marking in src/marks.stet:
 - The same choices come back as the same answers, and earn the same score, on every version.
 - A blank or a double mark never becomes an answer or earns a mark.
 
-The command marks with the vector code, and not with that version. Each lookup table is proved to
-agree with it, but the rest of the vector code is only tested against it.
+The command marks with the vector code, and not with that version. The vector code and its lookup
+tables are only tested against it.
 
 **Checked on every run,** by a check that's proved exact: each version that's made or read from a plan
 has every question and option once, keeps each passage together, and leaves fixed options in place.
 
 **Only tested:**
 - Reading exams and sheets, printing papers, the option counts, and the text of the reports. One test
-  fills in sheets from the printed papers alone, and test/large.py compares the reports on a million
-  sheets with an independent model's.
-- That a suspect code is flagged and never changed, and that every sheet is scored or listed.
+  fills in sheets from the printed papers alone. Others compare the reports on generated and damaged
+  sheets with a plain line-by-line version's (src/plain.tests), and test/large.py compares those on a
+  million sheets with an independent model's.
+- That a suspect code is flagged and never changed, that no sheet which is passed over for its high
+  score could have been flagged, and that every sheet is scored or listed.
 - That a plan refuses an edited exam, and is never replaced.
 - That a crash, or two runs at once, never leaves a folder with reports from different runs.
