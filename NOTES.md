@@ -1,6 +1,9 @@
 # Notes
 
 ## Open questions
+- **Should a sheet say which plan its paper came from?** It has only a version code, so rule 6 rests
+  on the user giving `score` the plan that was printed. An edited plan is refused, but a second plan of
+  the same exam can't be. That would take a new field on the sheets, or codes that differ by plan.
 - **When is a version code suspect?** The spec doesn't say. A sheet is flagged if another version's
   key gives it at least 1.5 × √questions more marks. That's a judgment, so `--margin` changes it.
 - **May a passage's questions change places among themselves?** The spec only says that they stay

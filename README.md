@@ -40,6 +40,18 @@ between `passage:` and `end` stay together. `|` continues a passage, a question 
 line that begins with `#` is a comment. Once there's a plan, you can still move a `*` to correct the
 key, but the plan refuses an exam whose wording, order or `!` marks have changed.
 
+## The plan
+`paper` and `score` refuse a plan that has been changed since `make` wrote it, as when two versions
+have been swapped. There are limits to what they can tell:
+- **A second plan of the same exam is accepted.** A sheet has only a version code, so nothing in the
+  inputs says which plan its paper came from. With `--seed 1` in place of the plan above, the sample's
+  mean falls from 8.6 to 2.6, and no sheet is flagged. So keep one plan for each exam, and before you
+  score, compare what `paper` prints with a paper that was handed out.
+- The plan's checksum catches mistakes, and isn't a signature. Someone who works it out again can
+  change the plan.
+- A plan from an earlier release has no checksum. Each of its versions has to be among the 16 or so
+  that its seed draws for that code, which may miss a change if the exam has very few possible orders.
+
 ## The sheets
 Each line has a candidate, a version code and a mark for each question as it was printed, as in
 `chloe,3,CBADA*C-CBBB`. A mark is a capital letter, `-` for a blank or `*` for a double mark. To read

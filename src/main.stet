@@ -53,6 +53,7 @@ fn read_plan(master: Exam, file: cli.File) -> List<Version> {
       :unreadable(why) => "this isn't a plan: {why}"
       :other_exam => "this plan is for another exam, or more than the key has been edited since"
       :unfair(code) => "version {code} is damaged"
+      :edited => "this plan has been changed since it was made"
     }
 
     fail Refusal { message: "{file.text()}: {reason}" }

@@ -179,6 +179,30 @@ test "the sample's wrong code is flagged, and its sheet is still scored by that 
   })
 }
 
+test "a plan whose first two versions were swapped gives no paper and no scores" with scenarios {
+  with_sample(() => {
+    made = read_file("plan.json") else panic("no plan was saved")
+    (head, some(rest)) = made.cut_text("[[") else panic("a plan lists its versions")
+    var versions = rest.split_text("],[").list()
+    versions.swap(0, 1)
+    write_file("swapped.json", "{head}[[{versions.join("],[")}")
+
+    expected = refused("swapped.json: this plan has been changed since it was made")
+    expect run_command("paper exam.txt swapped.json 1") == expected
+    expect run_command("score exam.txt swapped.json sheets.csv -o out") == expected
+    expect read_file("out/scores.csv") is none
+  })
+}
+
+// README.md gives this limit.
+test "nothing on a sheet shows that a second plan of its exam is the wrong one" with scenarios {
+  with_sample(() => {
+    _ = run_command("make exam.txt second.json --seed 1")
+    expect run_command("score exam.txt second.json sheets.csv -o out").stdout
+      .starts_with("5 scored, with a mean of 2.6 out of 12\n0 of those flagged")
+  })
+}
+
 test "score changes nothing if an input is missing, or is one of the reports" with scenarios {
   with_sample(() => {
     expect run_command("score exam.txt plan.json one.csv -o out").exit_code == 0

@@ -3,13 +3,15 @@ import codec
 import json { Json }
 import sha256
 import ./exam { Exam, Letter, max_options }
+import ./shuffle
 import ./version { Slot, Version }
 
 // The file is for people to audit too, so it numbers questions from 1, and names options by their
 // letters in the master copy.
 data SavedSlot { question: QuestionNumber, options: Letters }
 
-data SavedPlan { exam: Text, seed: Text, versions: List<List<SavedSlot>> }
+// Plans from earlier releases have no checksum.
+data SavedPlan { exam: Text, seed: Text, versions: List<List<SavedSlot>>, checksum: Text? = none }
   where versions.size > 0, "a plan has at least one version"
 
 type QuestionNumber = Size where it >= 1
@@ -17,7 +19,7 @@ type Letters = Text where it.size <= max_options and it.bytes.all(byte => 'A' <=
 
 SavedPlan is Json { is_saved = true }
 
-pub type BadPlan = unreadable(Text) | other_exam | unfair(code: Int)
+pub type BadPlan = unreadable(Text) | other_exam | unfair(code: Int) | edited
 
 // Identifies an exam by all but its key, so that a key can be corrected after printing.
 fn fingerprint(master: Exam) -> Text {
@@ -31,6 +33,26 @@ fn fingerprint(master: Exam) -> Text {
   }
 
   codec.hex(sha256.sha256(described))
+}
+
+// Covers all that the plan says, but not how its JSON is laid out.
+fn checksum_of(saved: SavedPlan) -> Text {
+  var described = "exam {saved.exam}\nseed {json.quote(saved.seed)}"
+  for slots in saved.versions {
+    described.add("\nversion")
+    for slot in slots { described.add(" {slot.question}{slot.options}") }
+  }
+
+  codec.hex(sha256.sha256(described))
+}
+
+// Whether the plan is still what `make` wrote. Fair versions aren't enough, since two could have
+// changed places after the papers were printed.
+fn is_as_made(saved: SavedPlan, master: Exam, versions: [Version]) -> Bool {
+  proved require every listed in versions { version.is_fair(listed, master) }
+
+  if saved.checksum is some(checksum) { return checksum == checksum_of(saved) }
+  saved.seed.to_u64() is some(seed) and shuffle.could_have_made(master, versions, seed)
 }
 
 fn to_saved(slot: Slot) -> SavedSlot {
@@ -47,12 +69,13 @@ fn from_saved(saved: SavedSlot) -> Slot {
 }
 
 pub fn encode(master: Exam, seed: u64, versions: [Version]) -> Text {
-  saved = SavedPlan {
+  var saved = SavedPlan {
     exam: fingerprint(master),
     seed: "{seed}",
     versions: versions.map(made => made.slots.map(slot => to_saved(slot))),
   }
 
+  saved.checksum = checksum_of(saved)
   json.encode(saved) + "\n"
 }
 
@@ -70,5 +93,6 @@ pub fn decode(master: Exam, text: [u8]) -> List<Version> fails BadPlan {
     if not each_one.is_valid(master) { fail :unfair(code: at + 1) }
   }
 
+  if not is_as_made(saved, master, versions) { fail :edited }
   versions
 }

@@ -78,21 +78,53 @@ pub simd fn key_distance(first: [u8], second: [u8]) -> Int {
   distance
 }
 
+// Passes `consider` each draw that the next version is chosen from: at least one, and none that's
+// among the earlier versions. Which draws those are doesn't depend on the exam's key.
+fn each_new_draw(master: Exam, earlier: Set<Version>, edit rng: Rng, consider: fn(take Version)) {
+  var draws = 0, has_new = false
+  while draws < draws_per_version or not has_new {
+    draws += 1
+    drawn = draw(master, edit rng)
+    if not earlier.has(drawn) {
+      has_new = true
+      consider(drawn)
+    }
+  }
+}
+
 // Draws a version that isn't among the earlier ones, and whose key is far from all of theirs. Keys
 // that differ are what make copying useless, and a wrong version code visible.
 fn draw_unlike(master: Exam, earlier: Set<Version>, keys: [List<u8>], edit rng: Rng) -> Version {
-  var best: Version? = none, best_distance = -1, draws = 0
-  loop {
-    if draws >= draws_per_version and best is some(chosen) { return chosen }
-    draws += 1
-
-    drawn = draw(master, edit rng)
+  var best: Version? = none, best_distance = -1
+  each_new_draw(master, earlier, edit rng, (take drawn) => {
     key = drawn.key(master)
     distance = keys.map(other => key_distance(key, other)).min() else key.size
-    if distance > best_distance and not earlier.has(drawn) {
-      (best, best_distance) = (drawn, distance)
-    }
+    if distance > best_distance { (best, best_distance) = (drawn, distance) }
+  })
+
+  best else panic("there's always a new draw")
+}
+
+// Whether `make_versions` could have chosen these versions, in this order, whatever the key was at
+// the time. Plans that have no checksum rely on this, so what a seed draws must never change.
+pub fn could_have_made(master: Exam, versions: [Version], seed: u64) -> Bool {
+  proved require every listed in versions { version.is_fair(listed, master) }
+
+  var rng = random.new(seed), earlier = Set<Version>()
+  for listed in versions {
+    // If a version is repeated, the exam may have no new order left to draw.
+    if earlier.has(listed) { return false }
+
+    var was_drawn = false
+    each_new_draw(master, earlier, edit rng, (take drawn) => {
+      if drawn == listed { was_drawn = true }
+    })
+
+    if not was_drawn { return false }
+    earlier.add(listed)
   }
+
+  true
 }
 
 // Returns `count` different versions. The same seed always gives the same ones.

@@ -50,3 +50,25 @@ test "keys are further apart than chance would put them" {
     }
   }
 }
+
+test "versions are traced to their seed, however the key has changed" (
+  size: QuestionCount,
+  seed: u64,
+) {
+  var rng = random.new(seed)
+  var master = any_exam(size, edit rng)
+  versions = make_versions(master, 4, seed)
+  for edit question in master.questions { question.key = rng.below(question.options.size) }
+  expect could_have_made(master, versions, seed)
+}
+
+test "so are those that took extra draws, as the exam ran out of orders" (seed: u64) {
+  master = exam.parse("question: Q\n* a\n- b\n- c\n- d")
+  expect could_have_made(master, make_versions(master, 24, seed), seed)
+}
+
+test "more versions than the exam has orders are refused, and not drawn for ever" {
+  master = exam.parse("question: Is it?\n* Yes\n- No")
+  versions = make_versions(master, 2, 1)
+  expect not could_have_made(master, versions + versions, 1)
+}
