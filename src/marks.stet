@@ -1,7 +1,7 @@
 // What the marks on one sheet mean, in the plainest terms. The vector code builds its lookup tables
 // from `to_master`, and is tested against `unscramble` and `score`.
 import ./exam { Exam, letter }
-import ./version { Slot, Version, is_fair }
+import ./version { Slot, Version, is_fair, is_key }
 
 pub const blank: u8 = '-'
 pub const double: u8 = '*'
@@ -24,6 +24,15 @@ pub fn to_master(slot: Slot, mark: u8) -> u8 {
   letter(option)
 }
 
+// Whether each mark on the sheet is among the answers, at its master question and in its letters.
+pub spec fn are_answers_on(answers: [u8], printed: Version, sheet: [u8]) -> Bool {
+  sheet.size == printed.slots.size
+    and answers.size == sheet.size
+    and every at, slot in printed.slots {
+      slot.question < answers.size and answers[slot.question] == to_master(slot, sheet[at])
+    }
+}
+
 // Returns a sheet's answers in the master's order, and with the master's letters.
 pub fn unscramble(printed: Version, sheet: [u8]) -> List<u8> {
   require sheet.size == printed.slots.size
@@ -33,27 +42,80 @@ pub fn unscramble(printed: Version, sheet: [u8]) -> List<u8> {
   }
 
   claim never panics
-  claim result.size == sheet.size
-  claim every at, slot in printed.slots { result[slot.question] == to_master(slot, sheet[at]) }
+  claim are_answers_on(result, printed, sheet)
 
   var answers = List.filled(sheet.size, blank)
   for at, slot in printed.slots { answers[slot.question] = to_master(slot, sheet[at]) }
   answers
 }
 
+// The number of master questions whose answer is the right option.
+pub spec fn right_count(master: Exam, answers: [u8]) -> Int {
+  range_list(0, answers.size).count(at => is_right(master, answers, at))
+}
+
+spec fn is_right(master: Exam, answers: [u8], at: Int) -> Bool {
+  0 <= at < answers.size
+    and at < master.questions.size
+    and answers[at] == 'A' + master.questions[at].key
+}
+
+// The number of a key's places at which the sheet has the key's letter.
+pub spec fn matches(key: [u8], sheet: [u8]) -> Int {
+  range_list(0, key.size).count(at => key.get(at) == sheet.get(at))
+}
+
 // Returns the marks that answers in the master order earn.
 pub fn score(master: Exam, answers: [u8]) -> Int {
   require answers.size == master.questions.size
+
+  claim result == right_count(master, answers)
 
   // Blank and double marks earn nothing.
   claim result <= answers.count(answer => answer != '-' and answer != '*')
 
   var total = 0
   for at, answer in answers {
+    invariant total == range_list(0, at).count(i => is_right(master, answers, i))
+
     if answer == letter(master.questions[at].key) { total += 1 }
   }
 
   total
+}
+
+// Comparing a sheet with its printed key, as the command does, counts its right answers.
+pub proof fn key_counts_right_answers(
+  master: Exam,
+  printed: Version,
+  key: [u8],
+  sheet: [u8],
+  answers: [u8],
+) {
+  require is_fair(printed, master), is_key(key, printed, master)
+  require are_answers_on(answers, printed, sheet)
+
+  claim matches(key, sheet) == right_count(master, answers)
+
+  spec order = printed.slots.map(slot => Int(slot.question))
+  prove every at, slot in printed.slots {
+    (key[at] == sheet[at]) == is_right(master, answers, order[at])
+  } by {
+    one_letter_for_each_option(slot, master.questions[slot.question], key[at], sheet[at])
+  }
+
+  prove every n in 0..=key.size {
+    range_list(0, n).count(at => key.get(at) == sheet.get(at))
+      == order[..n].count(at => is_right(master, answers, at))
+  }
+
+  version.each_once_is_permutation(order, key.size)
+}
+
+proof fn one_letter_for_each_option(slot: Slot, question: exam.Question, key: u8, mark: u8) {
+  require version.shows_fairly(slot, question), 'A' <= key < 'A' + slot.options.size
+
+  claim (mark == key) == (to_master(slot, mark) == 'A' + slot.options[key - 'A'])
 }
 
 // Whether a candidate who sat this version, and made these choices, would hand in this sheet. The

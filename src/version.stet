@@ -17,6 +17,30 @@ pub spec fn has_each_once(order: [Int], count: Int) -> Bool {
     })
 }
 
+pub proof fn each_once_is_permutation(order: [Int], count: Int) {
+  require has_each_once(order, count)
+
+  claim is_permutation(order, range_list(0, count))
+
+  prove every number in 0..count {
+    order.count_of(number) == range_list(0, count).count_of(number)
+  } by {
+    counted_once(order, number)
+    counted_once(range_list(0, count), number)
+    prove range_list(0, count)[number] == number
+  }
+}
+
+proof fn counted_once(order: [Int], number: Int) {
+  require every j in 0..order.size {
+    every i in 0..j { order[i] != order[j] }
+  }
+
+  claim order.count_of(number) == Int(order.has(number))
+
+  if order.size > 0 { counted_once(order[..order.size - 1], number) }
+}
+
 // Whether nothing comes between two questions that share a passage. `passages` has each question's
 // passage, in the printed order.
 pub spec fn stay_together(passages: [Size?]) -> Bool {
@@ -99,8 +123,19 @@ pub fn Version.is_valid(self, master: Exam) -> Bool {
     and check_together(@slots.map(slot => master.questions.get(slot.question)?.passage))
 }
 
+// Whether each letter of `key` is the one that's printed beside the right option in its place.
+pub spec fn is_key(key: [u8], printed: Version, master: Exam) -> Bool {
+  key.size == printed.slots.size and every at, slot in printed.slots {
+    slot.question < master.questions.size
+      and 'A' <= key[at] < 'A' + slot.options.size
+      and slot.options[key[at] - 'A'] == master.questions[slot.question].key
+  }
+}
+
 // Returns the letter that's printed beside the right option of each question, in the printed order.
 pub fn Version.key(self, master: Exam) -> List<u8> {
+  claim is_key(result, self, master)
+
   @slots.map(slot => {
     printed = slot.options.find(master.questions[slot.question].key)
     exam.letter(printed else panic("a valid version prints every option"))
