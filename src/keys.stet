@@ -1,5 +1,6 @@
 // Scores a sheet by comparing it, just as it was printed, with a version's printed key.
 import cpu/simd512
+import ./marks { matches }
 import ./row { Row, lanes }
 import ./sheets { Sheet }
 
@@ -7,30 +8,111 @@ import ./sheets { Sheet }
 pub data Fit { version: Size, score: Size }
 
 // `rows` has one version's key after another.
-pub type Keys { question_count: Size, pub readonly version_count: Size, rows: List<Row> }
+pub type Keys {
+  pub readonly question_count: Size,
+  pub readonly version_count: Size,
+  pub readonly printed: ProofOnly<List<List<u8>>>,
+  rows: List<Row>,
+}
+  claim @printed.size == @version_count and @version_count > 0
+  claim every key in @printed { key.size == @question_count }
+  claim @rows.size == @version_count * row.needed_for(@question_count)
+  claim every version, key in @printed {
+    row.hold(
+      @rows[version * row.needed_for(@question_count)..][..row.needed_for(@question_count)],
+      key,
+    )
+  }
 
 pub fn Keys.new(keys: [List<u8>]) -> Keys {
-  rows = keys.flat_map(key => row.filled_by(key.size, at => key[at]))
-  Keys { question_count: keys[0].size, version_count: keys.size, rows }
+  proved require every key in keys { key.size == keys[0].size }
+
+  claim result.printed == keys
+
+  question_count = keys[0].size
+  spec row_count = row.needed_for(question_count)
+  var rows = List<Row>()
+  for done, key in keys {
+    invariant rows.size == done * row_count
+    invariant every version in 0..done {
+      row.hold(rows[version * row_count..][..row_count], keys[version])
+    }
+
+    rows.append(row.filled_by(key.size, at => key[at]))
+  }
+
+  Keys { question_count, version_count: keys.size, printed: proof_only(keys), rows }
 }
 
 // This reads whole rows of `sheet`, so it needs room after the last question.
 pub inline fn Keys.score<known>(self, version: Size, sheet: [u8]) -> Size {
+  proved require row.suits(known, @question_count), version < @version_count
+
+  claim result == matches(@printed[version], sheet)
+
   row_count = row.count_for<known>(@question_count)
   key = @rows[version * row_count..][..row_count]
   printed = sheet[..row_count * lanes]
+  spec letters = @printed[version]
+  prove row.hold(key, letters)
   var score: Size = 0
   for at in 0..row_count {
+    invariant score == matches_before(min(at * lanes, letters.size), letters, sheet)
+
     used = if at == row_count - 1 { row.last_lanes(@question_count) } else { ~u64(0) }
-    score += (row.equal_bits(row.load(printed, at * lanes), key[at]) & used).count_ones()
+    equal = row.equal_bits(row.load(printed, at * lanes), key[at])
+    prove every k in 0..lanes { has_bit(used, k) == (at * lanes + k < letters.size) }
+    proof row_adds_its_matches(letters, sheet, at * lanes, equal & used)
+    score += (equal & used).count_ones()
   }
 
   score
 }
 
+spec fn matches_before(end: Int, key: [u8], sheet: [u8]) -> Int {
+  range_list(0, end).count(at => key.get(at) == sheet.get(at))
+}
+
+proof fn row_adds_its_matches(key: [u8], sheet: [u8], from: Int, bits: u64) {
+  require 0 <= from <= key.size
+  require every k in 0..lanes {
+    has_bit(bits, k) == (from + k < key.size and key.get(from + k) == sheet.get(from + k))
+  }
+
+  claim matches_before(min(from + lanes, key.size), key, sheet)
+    == matches_before(from, key, sheet) + bits.count_ones()
+
+  prove every n in 0..=lanes {
+    matches_before(min(from + n, key.size), key, sheet)
+      == matches_before(from, key, sheet) + range_list(0, n).count(k => has_bit(bits, k))
+  }
+
+  row.ones_are_counted(bits)
+}
+
+pub spec fn is_best_fit(fit: Fit, keys: [List<u8>], sheet: [u8]) -> Bool {
+  fit.version < keys.size
+    and fit.score == matches(keys[fit.version], sheet)
+    and (every key in keys { matches(key, sheet) <= fit.score })
+    and (every earlier in 0..fit.version { matches(keys[earlier], sheet) < fit.score })
+}
+
 pub inline fn Keys.best_fit<known>(self, sheet: [u8]) -> Fit {
+  proved require row.suits(known, @question_count)
+
+  claim is_best_fit(result, @printed, sheet)
+
   var best_version: Size = 0, best_score: Size = 0
   for version in 0..@version_count {
+    invariant if version == 0 {
+      best_version == 0 and best_score == 0
+    } else {
+      best_version < version and best_score == matches(@printed[best_version], sheet)
+    }
+
+    invariant every other in 0..version { matches(@printed[other], sheet) <= best_score }
+    invariant every other in 0..best_version { matches(@printed[other], sheet) < best_score }
+
     score = @score<known>(version, sheet)
     best_version = if score > best_score { version } else { best_version }
     best_score = max(best_score, score)
@@ -39,8 +121,14 @@ pub inline fn Keys.best_fit<known>(self, sheet: [u8]) -> Fit {
   Fit { version: best_version, score: best_score }
 }
 
-// Scores each sheet by the version that its own code names, and by no other. One with none gets 0.
 pub simd fn Keys.scores<known>(self, text: [u8], batch: [Sheet]) -> List<Size> {
+  proved require row.suits(known, @question_count)
+  proved require sheets.have_known_versions(batch, @version_count)
+
+  // Each sheet is scored by the version that its own code names, and by no other. One with none
+  // gets 0.
+  claim are_scores(result, @printed, text, batch)
+
   simd512.enable()
   var scores = List<Size>.filled(batch.size, 0)
   for at, sheet in batch {
@@ -48,4 +136,16 @@ pub simd fn Keys.scores<known>(self, text: [u8], batch: [Sheet]) -> List<Size> {
   }
 
   scores
+}
+
+pub spec fn are_scores(scores: [Size], keys: [List<u8>], text: [u8], batch: [Sheet]) -> Bool {
+  scores.size == batch.size and every at, sheet in batch {
+    if sheet.version is some(index) {
+      index < keys.size
+        and sheet.marks_at <= text.size
+        and scores[at] == matches(keys[index], text[sheet.marks_at..])
+    } else {
+      scores[at] == 0
+    }
+  }
 }

@@ -61,10 +61,12 @@ fn Decoder.new(printed: Version, letter_count: Size) -> Decoder {
   Decoder { places, tables }
 }
 
-pub type Marker { question_count: Size, letter_count: Size, decoders: List<Decoder> }
+pub type Marker { pub readonly question_count: Size, letter_count: Size, decoders: List<Decoder> }
 
 pub fn Marker.new(master: Exam, versions: [Version]) -> Marker {
   proved require every printed in versions { version.is_fair(printed, master) }
+
+  claim result.question_count == master.questions.size
 
   var letter_count: Size = usual_letters
   for question in master.questions { letter_count = max(letter_count, question.options.size) }
@@ -74,6 +76,8 @@ pub fn Marker.new(master: Exam, versions: [Version]) -> Marker {
 
 // Returns the number of rows that the hot loops may take as known, as `row.count_for` describes.
 pub fn Marker.known_rows(self) -> Size {
+  claim row.suits(result, @question_count)
+
   if @letter_count == usual_letters { row.count_for<0>(@question_count) } else { 0 }
 }
 

@@ -31,11 +31,17 @@ fn Cells.new(score: Size, is_flagged: Bool) -> Cells {
 // `cells` has those for each score, first without a flag and then with one.
 pub type Reporter {
   master: Exam,
+  versions: ProofOnly<List<Version>>,
   marker: Marker,
   all_keys: Keys,
   checker: Checker,
   cells: List<Cells>,
 }
+  claim every printed in @versions { version.is_fair(printed, @master) }
+  claim @all_keys.printed.size == @versions.size
+  claim every at, key in @all_keys.printed { version.is_key(key, @versions[at], @master) }
+  claim @all_keys.question_count == @master.questions.size
+  claim @marker.question_count == @master.questions.size
 
 pub fn Reporter.new(master: Exam, versions: [Version], margin: Margin) -> Reporter {
   proved require every printed in versions { version.is_fair(printed, master) }
@@ -43,6 +49,7 @@ pub fn Reporter.new(master: Exam, versions: [Version], margin: Margin) -> Report
   keys = versions.map(printed => printed.key(master))
   Reporter {
     master,
+    versions: proof_only(versions),
     marker: Marker.new(master, versions),
     all_keys: Keys.new(keys),
     checker: Checker.new(keys, margin),
@@ -174,6 +181,8 @@ fn Reporter.review<known>(
   scores: [Size],
   edit part: Part,
 ) -> List<Bool> {
+  proved require row.suits(known, @master.questions.size)
+
   edit totals = part.totals
   totals.marks_earned += scores.sum()
   totals.scored += batch.sheets.size
@@ -205,6 +214,8 @@ fn Reporter.review<known>(
 }
 
 fn Reporter.report_with<known>(self, text: [u8], edit part: Part) {
+  proved require row.suits(known, @master.questions.size)
+
   question_count = @master.questions.size
   lines = text[..text.size - padding]
 

@@ -6,14 +6,33 @@ pub const lanes = 64
 
 pub type Row = [u8; lanes]
 
+pub spec fn needed_for(size: Int) -> Int { (size + lanes - 1) / lanes }
+
+// Whether the loops that were compiled for `known` can take this exam.
+pub spec fn suits(known: Int, question_count: Int) -> Bool {
+  known == 0 or known == needed_for(question_count)
+}
+
+// Whether the rows hold these bytes, and have no row to spare.
+pub spec fn hold(rows: [Row], bytes: [u8]) -> Bool {
+  rows.size == needed_for(bytes.size)
+    and every at, byte in bytes { rows[at / lanes][at % lanes] == byte }
+}
+
 // Returns the number of rows that a sheet takes. The hot loops are compiled once for each of the
 // usual numbers, given as `known`, which unrolls them. With 0 for `known`, they take any exam.
 pub inline fn count_for<known>(question_count: Size) -> Size {
+  claim if suits(known, question_count) { result == needed_for(question_count) }
+
   if known > 0 { known } else { question_count.ceil_div(lanes) }
 }
 
 // Returns a bit for each lane of a sheet's last row that has a mark.
 pub inline fn last_lanes(question_count: Size) -> u64 {
+  claim every k in 0..lanes {
+    has_bit(result, k) == ((needed_for(question_count) - 1) * lanes + k < question_count)
+  }
+
   ~u64(0) >> (-question_count).floor_mod(lanes)
 }
 
@@ -26,6 +45,8 @@ pub fn filled_by(size: Size, byte: fn(Size) -> u8) -> List<Row> {
 
 pub inline fn load(bytes: [u8], at: Size) -> Row {
   require at + lanes <= bytes.size
+
+  claim every k in 0..lanes { result[k] == bytes[at + k] }
 
   var row = [u8(0); lanes]
   for k in 0..lanes { row[k] = bytes[at + k] }
@@ -40,6 +61,8 @@ pub inline fn store(row: Row, edit bytes: [u8], at: Size) {
 
 // Returns a bit for each lane in which the rows are the same.
 pub inline fn equal_bits(first: Row, second: Row) -> u64 {
+  claim every k in 0..lanes { has_bit(result, k) == (first[k] == second[k]) }
+
   // Comparing in a loop of its own is what keeps this in vectors.
   var equal = [u8(0); lanes]
   for k in 0..lanes {
@@ -47,6 +70,10 @@ pub inline fn equal_bits(first: Row, second: Row) -> u64 {
   }
 
   masks.bitmask_x64(k => equal[k] >= 128)
+}
+
+pub proof fn ones_are_counted(bits: u64) {
+  claim bits.count_ones() == range_list(0, lanes).count(k => has_bit(bits, k))
 }
 
 // Returns the bytes of `table` that the low six bits of each index name: `vpermb`.

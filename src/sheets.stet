@@ -29,6 +29,12 @@ pub data Batch {
   next: Size = 0,
 }
 
+pub spec fn have_known_versions(batch: [Sheet], version_count: Int) -> Bool {
+  every sheet in batch {
+    if sheet.version is some(index) { index < version_count }
+  }
+}
+
 // Returns the position of the comma that ends the field at `from`.
 fn field_end(line: [u8], from: Size) -> Size? {
   end = from + try line[from..].find_in(field_ends)
@@ -77,7 +83,9 @@ simd fn scan_usual_lines<known>(
   version_count: Size,
   edit batch: Batch,
 ) -> Size {
-  claim result >= from
+  proved require have_known_versions(batch.sheets, version_count)
+
+  claim result >= from and have_known_versions(batch.sheets, version_count)
 
   simd512.enable()
   row_count = row.count_for<known>(question_count)
@@ -121,7 +129,9 @@ fn scan_any_line(
   version_count: Size,
   edit batch: Batch,
 ) -> Size {
-  claim result > from
+  proved require have_known_versions(batch.sheets, version_count)
+
+  claim result > from and have_known_versions(batch.sheets, version_count)
 
   line = batch.line_count
   batch.line_count += 1
@@ -151,6 +161,8 @@ pub fn Batch.scan<known>(
   question_count: Size,
   version_count: Size,
 ) -> Bool {
+  claim have_known_versions(@sheets, version_count)
+
   @sheets.clear()
   @damaged.clear()
   if @next >= text.size { return false }

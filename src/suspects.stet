@@ -2,6 +2,7 @@
 // so a suspicion can't change a score.
 import cpu/simd512
 import ./keys { Fit, Keys }
+import ./row
 import ./sheets { Sheet }
 import ./shuffle
 
@@ -62,6 +63,7 @@ pub simd fn Checker.doubts<known>(
   scores: [Size],
 ) -> List<Doubt> {
   require scores.size == batch.size
+  proved require row.suits(known, all_keys.question_count)
 
   simd512.enable()
 
