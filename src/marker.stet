@@ -1,5 +1,5 @@
 // Puts a sheet's marks back in the master's order and letters, a row at a time, and counts them.
-import ./exam { Exam, letter }
+import ./exam { Exam, letter, max_options }
 import ./marks
 import ./row { Row, lanes }
 import ./version { Slot, Version }
@@ -28,13 +28,58 @@ pub proof fn later_letters_are_stray(slot: Slot, mark: u8) {
   claim without_option(mark) == marks.to_master(slot, mark)
 }
 
+// Whether these are the tables for row `at` of the master's questions.
+spec fn are_tables_for(tables: [Row], at: Int, printed: Version, places: [Size]) -> Bool {
+  2 <= tables.size <= 2 + max_options and every k in 0..lanes {
+    if places.get(at * lanes + k) is some(place) {
+      place < printed.slots.size
+        and tables[0][k] == place % lanes
+        and (tables[1][k] == place / lanes or places.size > most_rows_shuffled * lanes)
+        and every i in 0..tables.size - 2 {
+          tables[2 + i][k] == marks.to_master(printed.slots[place], letter(i))
+        }
+    }
+  }
+}
+
+spec fn Decoder.is_for(self, printed: Version, letter_count: Size) -> Bool {
+  group = 2 + letter_count
+  @places.size == printed.slots.size
+    and (every at, slot in printed.slots { @places.get(slot.question) == at })
+    and @tables.size == row.needed_for(@places.size) * group
+    and every at in 0..row.needed_for(@places.size) {
+      are_tables_for(@tables[at * group..][..group], at, printed, @places)
+    }
+}
+
+fn tables_for(at: Size, printed: Version, places: [Size], letter_count: Size) -> List<Row> {
+  proved require letter_count <= max_options, every place in places { place < printed.slots.size }
+
+  claim result.size == 2 + letter_count and are_tables_for(result, at, printed, places)
+
+  var tables = List.filled(2 + letter_count, [u8(0); lanes])
+  for k, place in places[at * lanes..].first_items(lanes) {
+    tables[0][k] = u8(place % lanes)
+    if places.size <= most_rows_shuffled * lanes { tables[1][k] = u8(place / lanes) }
+    for i in 0..letter_count {
+      tables[2 + i][k] = marks.to_master(printed.slots[place], letter(i))
+    }
+  }
+
+  tables
+}
+
 fn Decoder.new(printed: Version, letter_count: Size) -> Decoder {
+  proved require letter_count <= max_options
   proved require every slot in printed.slots { slot.question < printed.slots.size }
   proved require every j in 0..printed.slots.size {
     every i in 0..j { printed.slots[i].question != printed.slots[j].question }
   }
 
-  tested claim every slot in printed.slots {
+  claim result.is_for(printed, letter_count)
+
+  // Each lookup table agrees with the plain marking.
+  claim every slot in printed.slots {
     every i in 0..letter_count {
       result.tables[slot.question / lanes * (2 + letter_count) + 2 + i][slot.question % lanes]
         == marks.to_master(slot, letter(i))
@@ -45,19 +90,29 @@ fn Decoder.new(printed: Version, letter_count: Size) -> Decoder {
   var places = List<Size>.filled(size, 0)
   for at, slot in printed.slots { places[slot.question] = at }
 
-  is_shuffled = size <= most_rows_shuffled * lanes
-  var kinds = [
-    row.filled_by(size, question => u8(places[question] % lanes)),
-    row.filled_by(size, question => if is_shuffled { u8(places[question] / lanes) } else { 0 }),
-  ].list()
-  for i in 0..letter_count {
-    kinds.push(
-      row.filled_by(size, question => marks.to_master(printed.slots[places[question]], letter(i)))
-    )
+  spec group = 2 + letter_count
+  var tables = List<Row>()
+  for at in 0..size.ceil_div(lanes) {
+    invariant tables.size == at * group
+    invariant every done in 0..at {
+      are_tables_for(tables[done * group..][..group], done, printed, places)
+    }
+
+    tables.append(tables_for(at, printed, places, letter_count))
   }
 
-  var tables = List<Row>()
-  for at in 0..size.ceil_div(lanes) { tables.append(kinds.map(rows => rows[at])) }
+  prove every slot in printed.slots {
+    every i in 0..letter_count {
+      tables[slot.question / lanes * group + 2 + i][slot.question % lanes]
+        == marks.to_master(slot, letter(i))
+    }
+  } by {
+    spec own = tables[slot.question / lanes * group..][..group]
+    prove are_tables_for(own, slot.question / lanes, printed, places)
+    prove own[2 + i][slot.question % lanes]
+      == marks.to_master(printed.slots[places[slot.question]], letter(i))
+  }
+
   Decoder { places, tables }
 }
 
