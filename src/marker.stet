@@ -116,22 +116,54 @@ fn Decoder.new(printed: Version, letter_count: Size) -> Decoder {
   Decoder { places, tables }
 }
 
-pub type Marker { pub readonly question_count: Size, letter_count: Size, decoders: List<Decoder> }
+pub type Marker {
+  pub readonly question_count: Size,
+  pub readonly versions: ProofOnly<List<Version>>,
+  letter_count: Size,
+  decoders: List<Decoder>,
+}
+  claim @decoders.size == @versions.size and @letter_count <= max_options
+  claim every printed in @versions {
+    printed.slots.size == @question_count
+      and every slot in printed.slots { slot.options.size <= @letter_count }
+  }
+  claim every at, decoder in @decoders { decoder.is_for(@versions[at], @letter_count) }
 
 pub fn Marker.new(master: Exam, versions: [Version]) -> Marker {
   proved require every printed in versions { version.is_fair(printed, master) }
 
-  claim result.question_count == master.questions.size
+  claim result.question_count == master.questions.size and result.versions == versions
 
   var letter_count: Size = usual_letters
-  for question in master.questions { letter_count = max(letter_count, question.options.size) }
+  for at, question in master.questions {
+    invariant every done in 0..at { master.questions[done].options.size <= letter_count }
+
+    letter_count = max(letter_count, question.options.size)
+  }
+
+  prove every printed in versions {
+    every slot in printed.slots { slot.options.size <= letter_count }
+  } by {
+    prove version.shows_fairly(slot, master.questions[slot.question])
+  }
+
   decoders = versions.map(printed => Decoder.new(printed, letter_count))
-  Marker { question_count: master.questions.size, letter_count, decoders }
+  Marker {
+    question_count: master.questions.size,
+    versions: proof_only(versions),
+    letter_count,
+    decoders,
+  }
+}
+
+// Whether the loops that were compiled for `known` have the right numbers of rows and letters.
+pub spec fn Marker.suits(self, known: Int) -> Bool {
+  row.suits(known, @question_count) and (known == 0 or @letter_count == usual_letters)
 }
 
 // Returns the number of rows that the hot loops may take as known, as `row.count_for` describes.
 pub fn Marker.known_rows(self) -> Size {
-  claim row.suits(result, @question_count)
+  claim @suits(result)
 
   if @letter_count == usual_letters { row.count_for<0>(@question_count) } else { 0 }
 }
@@ -206,6 +238,17 @@ inline fn Decoder.gather(
   row_of: Row,
 ) -> Row {
   require row_count >= 1, sheet.size == row_count * lanes
+  proved require every k in 0..lanes {
+    if @places.get(at * lanes + k) is some(place) {
+      place < sheet.size
+        and lane_of[k] == place % lanes
+        and (row_of[k] == place / lanes or row_count > most_rows_shuffled)
+    }
+  }
+
+  claim every k in 0..lanes {
+    if @places.get(at * lanes + k) is some(place) { result[k] == sheet[place] }
+  }
 
   if row_count > most_rows_shuffled {
     var fetched = [u8(0); lanes]
@@ -215,10 +258,47 @@ inline fn Decoder.gather(
 
   var gathered = row.shuffle(row.load(sheet, 0), lane_of)
   for from in 1..row_count {
+    invariant every k in 0..lanes {
+      if row_of[k] < from { gathered[k] == sheet[row_of[k] * lanes + lane_of[k] % lanes] }
+    }
+
     row.blend(edit gathered, row.shuffle(row.load(sheet, from * lanes), lane_of), row_of, u8(from))
   }
 
   gathered
+}
+
+// Turns a row's marks from the paper's letters into the master's.
+inline fn translate(gathered: Row, tables: [Row], letter_count: Size) -> Row {
+  require tables.size == 2 + letter_count
+
+  claim every k in 0..lanes { result[k] == looked_up(gathered[k], k, tables, letter_count) }
+
+  var translated = [u8(0); lanes]
+  for k in 0..lanes { translated[k] = without_option(gathered[k]) }
+  for i in 0..letter_count {
+    invariant every k in 0..lanes { translated[k] == looked_up(gathered[k], k, tables, i) }
+
+    row.blend(edit translated, tables[2 + i], gathered, letter(i))
+  }
+
+  translated
+}
+
+spec fn looked_up(mark: u8, lane: Int, tables: [Row], letter_count: Int) -> u8 {
+  require 0 <= lane < lanes, 2 + letter_count <= tables.size
+
+  if 'A' <= mark < 'A' + letter_count {
+    tables[2 + (mark - 'A')][lane]
+  } else {
+    without_option(mark)
+  }
+}
+
+spec fn is_answer_at(place: Size, answer: u8, slots: [Slot], sheet: [u8]) -> Bool {
+  place < slots.size
+    and place < sheet.size
+    and if marks.is_mark(sheet[place]) { answer == marks.to_master(slots[place], sheet[place]) }
 }
 
 // Unscrambles a sheet by the given version, and counts its answers. It reads and writes whole rows,
@@ -230,22 +310,35 @@ pub inline fn Marker.unscramble<known>(
   edit answers: [u8],
   edit counters: Counters,
 ) {
+  proved require @suits(known)
+
+  claim if marks.are_marks(sheet[..@question_count]) {
+    marks.are_answers_on(answers[..@question_count], @versions[version], sheet[..@question_count])
+  }
+
   row_count = row.count_for<known>(@question_count)
   letter_count = if known > 0 { usual_letters } else { @letter_count }
   group = 2 + letter_count
   decoder = @decoders[version]
+  spec slots = @versions[version].slots
   all_tables = decoder.tables[..row_count * group]
   edit all_counters = counters.rows[..row_count * group]
   printed = sheet[..row_count * lanes]
   edit written = answers[..row_count * lanes]
   for at in 0..row_count {
-    tables = all_tables[at * group..][..group]
-    gathered = decoder.gather(printed, row_count, at, tables[0], tables[1])
+    invariant every question, place in decoder.places {
+      if question < at * lanes { is_answer_at(place, written[question], slots, sheet) }
+    }
 
-    var translated = [u8(0); lanes]
-    for k in 0..lanes { translated[k] = without_option(gathered[k]) }
-    for i in 0..letter_count {
-      row.blend(edit translated, tables[2 + i], gathered, letter(i))
+    tables = all_tables[at * group..][..group]
+    prove tables == decoder.tables[at * group..][..group]
+    prove are_tables_for(tables, at, @versions[version], decoder.places)
+    gathered = decoder.gather(printed, row_count, at, tables[0], tables[1])
+    translated = translate(gathered, tables, letter_count)
+    prove every k in 0..lanes {
+      if decoder.places.get(at * lanes + k) is some(place) {
+        is_answer_at(place, translated[k], slots, sheet)
+      }
     }
 
     row.store(translated, edit written, at * lanes)

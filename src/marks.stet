@@ -9,6 +9,13 @@ pub const double: u8 = '*'
 // What a letter becomes if its question has no such option, as with E where there are four.
 pub const stray: u8 = '?'
 
+// Whether these are all marks that a sheet can have.
+pub spec fn are_marks(sheet: [u8]) -> Bool {
+  every mark in sheet { is_mark(mark) }
+}
+
+pub spec fn is_mark(byte: u8) -> Bool { 'A' <= byte <= 'Z' or byte == '-' or byte == '*' }
+
 // Returns what a mark in this place on the paper is called in the master copy.
 pub fn to_master(slot: Slot, mark: u8) -> u8 {
   claim if mark == '-' or mark == '*' { result == mark }

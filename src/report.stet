@@ -41,7 +41,7 @@ pub type Reporter {
   claim @all_keys.printed.size == @versions.size
   claim every at, key in @all_keys.printed { version.is_key(key, @versions[at], @master) }
   claim @all_keys.question_count == @master.questions.size
-  claim @marker.question_count == @master.questions.size
+  claim @marker.question_count == @master.questions.size and @marker.versions == @versions
 
 pub fn Reporter.new(master: Exam, versions: [Version], margin: Margin) -> Reporter {
   proved require every printed in versions { version.is_fair(printed, master) }
@@ -146,6 +146,7 @@ simd fn Reporter.write_rows<known>(
   edit counters: Counters,
 ) -> Size {
   require scores.size == batch.size, flags.size == batch.size, batch.size <= marker.most_counted
+  proved require @marker.suits(known)
 
   simd512.enable()
   question_count = @master.questions.size
@@ -181,7 +182,7 @@ fn Reporter.review<known>(
   scores: [Size],
   edit part: Part,
 ) -> List<Bool> {
-  proved require row.suits(known, @master.questions.size)
+  proved require @marker.suits(known)
 
   edit totals = part.totals
   totals.marks_earned += scores.sum()
@@ -214,7 +215,7 @@ fn Reporter.review<known>(
 }
 
 fn Reporter.report_with<known>(self, text: [u8], edit part: Part) {
-  proved require row.suits(known, @master.questions.size)
+  proved require @marker.suits(known)
 
   question_count = @master.questions.size
   lines = text[..text.size - padding]

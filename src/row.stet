@@ -56,6 +56,10 @@ pub inline fn load(bytes: [u8], at: Size) -> Row {
 pub inline fn store(row: Row, edit bytes: [u8], at: Size) {
   require at + lanes <= bytes.size
 
+  claim every i, byte in bytes {
+    byte == if at <= i < at + lanes { row[i - at] } else { (old bytes)[i] }
+  }
+
   for k in 0..lanes { bytes[at + k] = row[k] }
 }
 
@@ -78,6 +82,8 @@ pub proof fn ones_are_counted(bits: u64) {
 
 // Returns the bytes of `table` that the low six bits of each index name: `vpermb`.
 pub inline fn shuffle(table: Row, indexes: Row) -> Row {
+  claim every k in 0..lanes { result[k] == table[indexes[k] % lanes] }
+
   var held = [u8(0); lanes], shuffled = [u8(0); lanes]
   for k in 0..lanes { held[k] = table[k] }
   for k in 0..lanes { shuffled[k] = held[Int(indexes[k] & 63)] }
@@ -86,6 +92,10 @@ pub inline fn shuffle(table: Row, indexes: Row) -> Row {
 
 // Copies `other` to `row`, in the lanes where `selector` has `wanted`.
 pub inline fn blend(edit row: Row, other: Row, selector: Row, wanted: u8) {
+  claim every k in 0..lanes {
+    row[k] == if selector[k] == wanted { other[k] } else { (old row)[k] }
+  }
+
   for k in 0..lanes {
     row[k] = if selector[k] == wanted { other[k] } else { row[k] }
   }
