@@ -47,6 +47,10 @@ fn read_exam(file: cli.File) -> Exam {
 }
 
 fn read_plan(master: Exam, file: cli.File) -> List<Version> {
+  claim if succeeds {
+    every printed in result { version.is_fair(printed, master) }
+  }
+
   text = io.read(file.path())
   plan.decode(master, text) catch e {
     reason = match e {

@@ -41,6 +41,7 @@ pub type Reporter {
   claim @all_keys.printed.size == @versions.size
   claim every at, key in @all_keys.printed { version.is_key(key, @versions[at], @master) }
   claim @all_keys.question_count == @master.questions.size
+  claim @checker.printed == @all_keys.printed
   claim @marker.question_count == @master.questions.size and @marker.versions == @versions
 
 pub fn Reporter.new(master: Exam, versions: [Version], margin: Margin) -> Reporter {
@@ -183,6 +184,7 @@ fn Reporter.review<known>(
   edit part: Part,
 ) -> List<Bool> {
   proved require @marker.suits(known)
+  proved require keys.are_scores(scores, @all_keys.printed, text, batch.sheets)
 
   edit totals = part.totals
   totals.marks_earned += scores.sum()

@@ -69,9 +69,15 @@ fn draw(master: Exam, edit rng: Rng) -> Version {
   Version { slots }
 }
 
-// Returns the number of places at which two keys have different letters.
+// The number of places at which two keys have different letters.
+pub spec fn differences(first: [u8], second: [u8]) -> Int {
+  range_list(0, first.size).count(at => first.get(at) != second.get(at))
+}
+
 pub simd fn key_distance(first: [u8], second: [u8]) -> Int {
   require first.size == second.size
+
+  claim result == differences(first, second)
 
   var distance = 0
   for at, letter in first { distance += Int(letter != second[at]) }

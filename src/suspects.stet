@@ -2,6 +2,7 @@
 // so a suspicion can't change a score.
 import cpu/simd512
 import ./keys { Fit, Keys }
+import ./marks { matches }
 import ./row
 import ./sheets { Sheet }
 import ./shuffle
@@ -25,16 +26,45 @@ pub fn is_suspect(score: Size, best: Fit, margin: Margin) -> Bool { best.score -
 // Comparing every pair of keys takes a few milliseconds with this many, and too long with far more.
 const most_keys_compared = 500
 
-// Returns a score from which no sheet with this version's code can be suspect.
-//
 // Another key can only match a sheet's right answers where the two keys agree. So it gives at most
-// `agreeing + questions - score` marks, and gains at most `agreeing + questions - 2 * score`.
+// `agreeing + questions - score` marks, and never more than full marks.
+spec fn most_gain(own: [u8], other: [u8], score: Int) -> Int {
+  agreeing = own.size - shuffle.differences(own, other)
+  min(agreeing + own.size - score, own.size) - score
+}
+
+proof fn gain_is_limited(own: [u8], other: [u8], sheet: [u8]) {
+  require own.size == other.size
+
+  claim matches(other, sheet) - matches(own, sheet) <= most_gain(own, other, matches(own, sheet))
+
+  prove every n in 0..=own.size {
+    range_list(0, n).count(at => other.get(at) == sheet.get(at))
+        + range_list(0, n).count(at => own.get(at) == sheet.get(at))
+        + range_list(0, n).count(at => own.get(at) != other.get(at))
+      <= 2 * n
+  }
+}
+
+spec fn is_safe(score: Int, keys: [List<u8>], version: Int, margin: Margin) -> Bool {
+  0 <= version < keys.size and every other, key in keys {
+    other == version or most_gain(keys[version], key, score) < margin
+  }
+}
+
+// Returns a score from which no sheet with this version's code can be suspect.
 fn safe_score(keys: [List<u8>], version: Size, margin: Margin) -> Int {
+  claim is_safe(result, keys, version, margin)
+
   questions = keys[version].size
   if keys.size > most_keys_compared { return questions - margin + 1 }
 
   var agreeing = 0
   for other, key in keys {
+    invariant every done in 0..other {
+      done == version or questions - shuffle.differences(keys[version], keys[done]) <= agreeing
+    }
+
     if other != version {
       agreeing = max(agreeing, questions - shuffle.key_distance(keys[version], key))
     }
@@ -44,15 +74,56 @@ fn safe_score(keys: [List<u8>], version: Size, margin: Margin) -> Int {
 }
 
 // `safe_scores` has each version's `safe_score`.
-pub type Checker { pub readonly margin: Margin, safe_scores: List<Int> }
+pub type Checker {
+  pub readonly margin: Margin,
+  pub readonly printed: ProofOnly<List<List<u8>>>,
+  safe_scores: List<Int>,
+}
+  claim every version, score in @safe_scores { is_safe(score, @printed, version, @margin) }
 
 pub fn Checker.new(keys: [List<u8>], margin: Margin) -> Checker {
+  claim result.printed == keys and result.margin == margin
+
   safe_scores = List.filled_by(keys.size, version => safe_score(keys, version, margin))
-  Checker { margin, safe_scores }
+  Checker { margin, printed: proof_only(keys), safe_scores }
 }
 
 // A sheet, by its place in the batch, whose code is suspect or isn't any version's.
 pub data Doubt { sheet: Size, best: Fit }
+
+// Whether the sheet's code isn't any version's, or another key gives it the margin more than its
+// own.
+pub spec fn is_in_doubt(sheet: Sheet, text: [u8], keys: [List<u8>], margin: Margin) -> Bool {
+  index = sheet.version else return true
+  marked = text[min(sheet.marks_at, text.size)..]
+  index < keys.size and any key in keys {
+    matches(key, marked) - matches(keys[index], marked) >= margin
+  }
+}
+
+proof fn safe_sheet_is_not_in_doubt(
+  sheet: Sheet,
+  text: [u8],
+  keys: [List<u8>],
+  margin: Margin,
+  index: Size,
+  safe: Int,
+) {
+  require sheet.version == index, sheet.marks_at <= text.size, is_safe(safe, keys, index, margin)
+  require every key in keys { key.size == keys[index].size }
+
+  claim if matches(keys[index], text[sheet.marks_at..]) >= safe {
+    not is_in_doubt(sheet, text, keys, margin)
+  }
+
+  spec marked = text[sheet.marks_at..]
+  spec score = matches(keys[index], marked)
+  prove every key in keys {
+    matches(key, marked) - score <= most_gain(keys[index], key, score)
+  } by {
+    gain_is_limited(keys[index], key, marked)
+  }
+}
 
 // Returns the doubts about a batch, in its order. `scores` has what each sheet's own code gave it.
 pub simd fn Checker.doubts<known>(
@@ -63,20 +134,69 @@ pub simd fn Checker.doubts<known>(
   scores: [Size],
 ) -> List<Doubt> {
   require scores.size == batch.size
-  proved require row.suits(known, all_keys.question_count)
+  proved require row.suits(known, all_keys.question_count), @printed == all_keys.printed
+  proved require keys.are_scores(scores, @printed, text, batch)
+
+  // Every sheet that's in doubt is listed, however high its score, and no other sheet is.
+  claim every at, sheet in batch {
+    is_in_doubt(sheet, text, @printed, @margin) == any doubt in result { doubt.sheet == at }
+  }
+
+  claim every j in 0..result.size {
+    every i in 0..j { result[i].sheet < result[j].sheet }
+  }
+
+  claim every doubt in result {
+    doubt.sheet < batch.size
+      and keys.is_best_fit(doubt.best, @printed, text[batch[doubt.sheet].marks_at..])
+  }
 
   simd512.enable()
 
   // Whether a score is safe can't be predicted, so the others are listed first, with no branch.
   var unsafe = List<Size>.filled(batch.size, 0), count: Size = 0
   for at, sheet in batch {
+    invariant count <= at and every j in 0..count {
+      unsafe[j] < at and every i in 0..j { unsafe[i] < unsafe[j] }
+    }
+
+    invariant every done in 0..at {
+      if is_in_doubt(batch[done], text, @printed, @margin) {
+        any i in 0..count { unsafe[i] == done }
+      }
+    }
+
+    proof if sheet.version is some(index) and index < @safe_scores.size {
+      safe_sheet_is_not_in_doubt(sheet, text, @printed, @margin, index, @safe_scores[index])
+    }
+
     unsafe[count] = at
     count += if sheet.version is some(index) { Int(scores[at] < @safe_scores[index]) } else { 1 }
   }
 
   var doubts = List<Doubt>()
-  for at in unsafe[..count] {
+  for done, at in unsafe[..count] {
+    invariant every doubt in doubts {
+      doubt.sheet < batch.size
+        and batch[doubt.sheet].marks_at <= text.size
+        and is_in_doubt(batch[doubt.sheet], text, @printed, @margin)
+        and keys.is_best_fit(doubt.best, @printed, text[batch[doubt.sheet].marks_at..])
+        and (done == count or doubt.sheet < unsafe[done])
+    }
+
+    invariant every j in 0..doubts.size {
+      every i in 0..j { doubts[i].sheet < doubts[j].sheet }
+    }
+
+    invariant every i in 0..done {
+      if is_in_doubt(batch[unsafe[i]], text, @printed, @margin) {
+        any doubt in doubts { doubt.sheet == unsafe[i] }
+      }
+    }
+
     best = all_keys.best_fit<known>(text[batch[at].marks_at..])
+    prove is_in_doubt(batch[at], text, @printed, @margin)
+      == (batch[at].version is none or is_suspect(scores[at], best, @margin))
     if batch[at].version is none or is_suspect(scores[at], best, @margin) {
       doubts.push(Doubt { sheet: at, best })
     }
