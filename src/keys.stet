@@ -123,7 +123,9 @@ pub inline fn Keys.best_fit<known>(self, sheet: [u8]) -> Fit {
 
 pub simd fn Keys.scores<known>(self, text: [u8], batch: [Sheet]) -> List<Size> {
   proved require row.suits(known, @question_count)
-  proved require sheets.have_known_versions(batch, @version_count)
+  proved require every sheet in batch {
+    if sheet.version is some(index) { index < @version_count }
+  }
 
   // Each sheet is scored by the version that its own code names, and by no other. One with none
   // gets 0.

@@ -6,6 +6,7 @@ import ./marker { Counters, Marker, Tally }
 import ./marks
 import ./row { lanes }
 import ./sheets { Batch, Damage, Sheet }
+import ./source { Source }
 import ./suspects { Checker, Margin }
 import ./version { Version }
 
@@ -227,8 +228,19 @@ fn Reporter.report_with<known>(self, text: [u8], edit part: Part) {
   room = lines.size + lines.size / (question_count + 4) * most_growth + lanes
   part.buffer.grow_to(part.rows_size + room, 0)
 
-  var batch = Batch { line_count: part.totals.lines }, counters = @marker.empty_counters()
+  first_line = Size(part.totals.lines)
+  spec scanned = Source {
+    text: lines,
+    first_line,
+    question_count,
+    version_count: @all_keys.version_count,
+  }
+
+  var batch = Batch { first_line, from_line: first_line, line_count: first_line }
+  var counters = @marker.empty_counters()
   while batch.scan<known>(lines, batch_lines, question_count, @all_keys.version_count) {
+    invariant batch.is_from(scanned)
+
     scores = @all_keys.scores<known>(text, batch.sheets)
     flags = @review<known>(text, batch, scores, edit part)
     edit rows = part.buffer[part.rows_size..]

@@ -117,5 +117,11 @@ pub fn ByteSet.of(members: AsciiSet) -> ByteSet {
   ByteSet { by_low_bits }
 }
 
+pub spec fn ByteSet.has(self, byte: u8) -> Bool { @by_low_bits[byte % lanes] == byte }
+
 // Returns a bit for each lane that's in the set.
-pub inline fn ByteSet.bits_in(self, row: Row) -> u64 { equal_bits(shuffle(@by_low_bits, row), row) }
+pub inline fn ByteSet.bits_in(self, row: Row) -> u64 {
+  claim every k in 0..lanes { has_bit(result, k) == @has(row[k]) }
+
+  equal_bits(shuffle(@by_low_bits, row), row)
+}

@@ -76,9 +76,7 @@ test "every line that isn't empty is a sheet or is reported" (pieces: List<Piece
 
 fn scan_slowly(text: [u8], question_count: Size) -> Batch {
   var batch = Batch {}
-  while batch.next < text.size {
-    batch.next = scan_any_line(text, batch.next, question_count, 4, edit batch)
-  }
+  while batch.next < text.size { scan_any_line(text, question_count, 4, edit batch) }
 
   batch
 }
