@@ -56,6 +56,12 @@ pub fn unscramble(printed: Version, sheet: [u8]) -> List<u8> {
   answers
 }
 
+pub proof fn answers_are_unique(master: Exam, printed: Version, sheet: [u8], answers: [u8]) {
+  require is_fair(printed, master), are_answers_on(answers, printed, sheet)
+
+  claim unscramble(printed, sheet) == answers
+}
+
 // The number of master questions whose answer is the right option.
 pub spec fn right_count(master: Exam, answers: [u8]) -> Int {
   range_list(0, answers.size).count(at => is_right(master, answers, at))
@@ -127,7 +133,7 @@ proof fn one_letter_for_each_option(slot: Slot, question: exam.Question, key: u8
 
 // Whether a candidate who sat this version, and made these choices, would hand in this sheet. The
 // choices are in the master's terms, so they're the same whichever version was sat.
-spec fn is_sheet_for(choices: [u8], printed: Version, sheet: [u8]) -> Bool {
+pub spec fn is_sheet_for(choices: [u8], printed: Version, sheet: [u8]) -> Bool {
   sheet.size == printed.slots.size
     and choices.size == sheet.size
     and every at, slot in printed.slots {

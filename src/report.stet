@@ -22,7 +22,17 @@ const batch_lines = 128
 // The score and flag cells of a row, such as `87,no,`. They're always copied as 32 bytes.
 type Cells { bytes: [u8; 32], size: u8 }
 
+spec fn cells_for(score: Int, is_flagged: Bool) -> [u8] {
+  signed_decimal(score) + if is_flagged { ",yes,".bytes } else { ",no,".bytes }
+}
+
+spec fn Cells.show(self, score: Int, is_flagged: Bool) -> Bool {
+  @size <= 32 and @bytes[..@size] == cells_for(score, is_flagged)
+}
+
 fn Cells.new(score: Size, is_flagged: Bool) -> Cells {
+  claim result.show(score, is_flagged)
+
   text = "{score},{if is_flagged { "yes" } else { "no" }},"
   var bytes = [u8(0); 32]
   bytes[..text.size].copy_from(text)
@@ -42,6 +52,7 @@ pub type Reporter {
   claim @all_keys.printed.size == @versions.size
   claim every at, key in @all_keys.printed { version.is_key(key, @versions[at], @master) }
   claim @all_keys.question_count == @master.questions.size
+  claim every i, cells in @cells { cells.show(i / 2, i % 2 == 1) }
   claim @checker.printed == @all_keys.printed
   claim @marker.question_count == @master.questions.size and @marker.versions == @versions
 
@@ -59,9 +70,61 @@ pub fn Reporter.new(master: Exam, versions: [Version], margin: Margin) -> Report
   }
 }
 
+spec fn Reporter.can_read(self, text: [u8], sheet: Sheet) -> Bool {
+  source.is_readable(sheet, text, @master.questions.size, @all_keys.version_count)
+}
+
+spec fn Reporter.doubts(self, text: [u8], sheet: Sheet) -> Bool {
+  suspects.is_in_doubt(sheet, text, @all_keys.printed, @checker.margin)
+}
+
+// A sheet's row of scores.csv. Its candidate and code are as they were scanned, and its score and
+// answers are the plain marking's, by that code alone. A doubt changes nothing but the flag.
+spec fn Reporter.row_for(self, text: [u8], sheet: Sheet) -> List<u8> {
+  opaque
+
+  index = sheet.version else return []
+  if not @can_read(text, sheet) { return [] }
+  answers = marks.unscramble(@versions[index], text[sheet.marks_at..][..@master.questions.size])
+  cells = cells_for(marks.right_count(@master, answers), @doubts(text, sheet))
+  text[sheet.start..sheet.marks_at] + cells + answers + ['\n']
+}
+
+// Whichever version a candidate sat, their row has just what they chose, and what that earns. This
+// is rules 1 and 3 of NOTES.md, as a choice may be a blank or a double mark.
+pub proof fn row_depends_only_on_choices(
+  reporter: Reporter,
+  text: [u8],
+  sheet: Sheet,
+  sat: Size,
+  choices: [u8],
+) {
+  spec master = reporter.master
+
+  require sheet.version == sat, reporter.can_read(text, sheet)
+  require marks.is_sheet_for(
+    choices,
+    reporter.versions[sat],
+    text[sheet.marks_at..][..master.questions.size],
+  )
+
+  claim reporter.row_for(text, sheet)
+    == text[sheet.start..sheet.marks_at]
+      + cells_for(marks.right_count(master, choices), reporter.doubts(text, sheet))
+      + choices
+      + ['\n']
+
+  marks.choices_come_back(
+    master,
+    choices,
+    reporter.versions[sat],
+    text[sheet.marks_at..][..master.questions.size],
+  )
+}
+
 // A flagged sheet is among the scored ones too.
 pub data Totals {
-  lines: Int = 0,
+  lines: Size = 0,
   scored: Int = 0,
   flagged: Int = 0,
   unscored: Int = 0,
@@ -91,6 +154,7 @@ pub type Part {
   buffer: List<u8>,
   rows_size: Size,
 }
+  claim @rows_size <= @buffer.size
 
 // `buffer` is one to use again, and may hold anything.
 pub fn Reporter.empty_part(self, take buffer: List<u8>) -> Part {
@@ -136,8 +200,64 @@ fn describe(damage: Damage, question_count: Size) -> Text {
   }
 }
 
-// Writes a row of scores.csv for each sheet that has a version, and returns the size of those rows.
-// Each part of a row is copied in whole vectors, and the next part is written over the excess.
+// Writes a sheet's row of scores.csv at `from`, and returns where it ends. Each part of the row is
+// copied in whole vectors, and the next part is written over the excess.
+inline fn Reporter.write_row<known>(
+  self,
+  text: [u8],
+  sheet: Sheet,
+  index: Size,
+  cells: Cells,
+  from: Size,
+  edit rows: [u8],
+  edit counters: Counters,
+) -> Size {
+  proved require @marker.suits(known), sheet.version == index, @can_read(text, sheet)
+  proved require cells.show(
+    marks.matches(@all_keys.printed[index], text[sheet.marks_at..]),
+    @doubts(text, sheet),
+  )
+
+  claim result <= rows.size and rows[..result] == (old rows)[..from] + @row_for(text, sheet)
+
+  spec earlier = rows[..min(from, rows.size)]
+  question_count = @master.questions.size
+  label_size = sheet.marks_at - sheet.start
+  if label_size <= lanes {
+    row.store(row.load(text, sheet.start), edit rows, from)
+  } else {
+    rows[from..][..label_size].copy_from(label(text, sheet))
+  }
+
+  cells_at = from + label_size
+  prove rows[..cells_at] == earlier + text[sheet.start..sheet.marks_at]
+  spec labeled = rows[..cells_at]
+  rows[cells_at..][..32].copy_from(cells.bytes)
+
+  answers_at = cells_at + cells.size
+  prove rows[..answers_at] == labeled + cells.bytes[..cells.size]
+  spec scored = rows[..answers_at]
+  @marker.unscramble<known>(index, text[sheet.marks_at..], edit rows[answers_at..], edit counters)
+
+  spec marked = text[sheet.marks_at..][..question_count]
+  spec answers = rows[answers_at..][..question_count]
+  prove marks.are_marks(marked)
+  proof marks.answers_are_unique(@master, @versions[index], marked, answers)
+  proof marks.key_counts_right_answers(
+    @master,
+    @versions[index],
+    @all_keys.printed[index],
+    marked,
+    answers,
+  )
+  prove marks.matches(@all_keys.printed[index], marked)
+    == marks.matches(@all_keys.printed[index], text[sheet.marks_at..])
+  rows[answers_at + question_count] = '\n'
+  prove rows[..answers_at + question_count + 1] == scored + answers + ['\n']
+  answers_at + question_count + 1
+}
+
+// Writes a row for each sheet that has a version, and returns the size of those rows.
 simd fn Reporter.write_rows<known>(
   self,
   text: [u8],
@@ -148,35 +268,27 @@ simd fn Reporter.write_rows<known>(
   edit counters: Counters,
 ) -> Size {
   require scores.size == batch.size, flags.size == batch.size, batch.size <= marker.most_counted
-  proved require @marker.suits(known)
+  proved require @marker.suits(known), keys.are_scores(scores, @all_keys.printed, text, batch)
+  proved require every at, sheet in batch {
+    @can_read(text, sheet) and flags[at] == @doubts(text, sheet)
+  }
+
+  claim result <= rows.size and rows[..result] == batch.flat_map(sheet => @row_for(text, sheet))
 
   simd512.enable()
-  question_count = @master.questions.size
   var end: Size = 0
   for at, sheet in batch {
+    invariant end <= rows.size and rows[..end] == batch[..at].flat_map(done => @row_for(text, done))
+
     index = sheet.version else continue
-    label_size = sheet.marks_at - sheet.start
-    if label_size <= lanes {
-      row.store(row.load(text, sheet.start), edit rows, end)
-    } else {
-      rows[end..][..label_size].copy_from(label(text, sheet))
-    }
-
-    end += label_size
-
     cells = @cells[2 * scores[at] + Int(flags[at])]
-    rows[end..][..32].copy_from(cells.bytes)
-    end += cells.size
-
-    @marker.unscramble<known>(index, text[sheet.marks_at..], edit rows[end..], edit counters)
-    rows[end + question_count] = '\n'
-    end += question_count + 1
+    end = @write_row<known>(text, sheet, index, cells, end, edit rows, edit counters)
   }
 
   end
 }
 
-// Adds the totals and the reviews of a batch to the part, and returns which sheets are flagged.
+// Adds the totals and the reviews of a batch to the part, and returns which sheets are in doubt.
 fn Reporter.review<known>(
   self,
   text: [u8],
@@ -187,6 +299,10 @@ fn Reporter.review<known>(
   proved require @marker.suits(known)
   proved require keys.are_scores(scores, @all_keys.printed, text, batch.sheets)
 
+  claim result.size == batch.sheets.size
+  claim every at, sheet in batch.sheets { result[at] == @doubts(text, sheet) }
+  claim part.buffer == old part.buffer and part.rows_size == old part.rows_size
+
   edit totals = part.totals
   totals.marks_earned += scores.sum()
   totals.scored += batch.sheets.size
@@ -194,14 +310,19 @@ fn Reporter.review<known>(
 
   var flags = List.filled(batch.sheets.size, false)
   earlier = part.queries.size
-  for doubt in @checker.doubts<known>(@all_keys, text, batch.sheets, scores) {
+  doubts = @checker.doubts<known>(@all_keys, text, batch.sheets, scores)
+  for done, doubt in doubts {
+    invariant every at, flag in flags {
+      flag == any i in 0..done { doubts[i].sheet == at }
+    }
+
+    flags[doubt.sheet] = true
     sheet = batch.sheets[doubt.sheet]
     if sheet.version is none {
       totals.scored -= 1
       totals.unscored += 1
       part.queries.push(code_query(text, sheet, none, doubt.best))
     } else {
-      flags[doubt.sheet] = true
       totals.flagged += 1
       part.queries.push(code_query(text, sheet, scores[doubt.sheet], doubt.best))
     }
@@ -217,8 +338,38 @@ fn Reporter.review<known>(
   flags
 }
 
+// The lines of a text that ends in padding, numbered from `first_line`.
+spec fn Reporter.lines_in(self, text: [u8], first_line: Size) -> Source {
+  require padding <= text.size <= 1 << 56
+
+  Source {
+    text: text[..text.size - padding],
+    first_line,
+    question_count: @master.questions.size,
+    version_count: @all_keys.version_count,
+  }
+}
+
+// Whether a part has gained just what the text's lines before `line_count` call for.
+spec fn Reporter.has_added(self, text: [u8], line_count: Size, was: Part, now: Part) -> Bool {
+  require padding <= text.size <= 1 << 56
+
+  found = @lines_in(text, was.totals.lines).sheets(was.totals.lines, line_count)
+  now.score_rows() == was.score_rows() + found.flat_map(sheet => @row_for(text, sheet))
+}
+
+// The same, for all of its lines.
+spec fn Reporter.has_reported(self, text: [u8], was: Part, now: Part) -> Bool {
+  require padding <= text.size <= 1 << 56
+
+  @lines_in(text, was.totals.lines).start_of(now.totals.lines) >= text.size - padding
+    and @has_added(text, now.totals.lines, was, now)
+}
+
 fn Reporter.report_with<known>(self, text: [u8], edit part: Part) {
-  proved require @marker.suits(known)
+  proved require @marker.suits(known), text.size >= padding
+
+  claim @has_reported(text, old part, part)
 
   question_count = @master.questions.size
   lines = text[..text.size - padding]
@@ -228,19 +379,16 @@ fn Reporter.report_with<known>(self, text: [u8], edit part: Part) {
   room = lines.size + lines.size / (question_count + 4) * most_growth + lanes
   part.buffer.grow_to(part.rows_size + room, 0)
 
-  first_line = Size(part.totals.lines)
-  spec scanned = Source {
-    text: lines,
-    first_line,
-    question_count,
-    version_count: @all_keys.version_count,
-  }
-
+  first_line = part.totals.lines
+  spec scanned = @lines_in(text, first_line)
   var batch = Batch { first_line, from_line: first_line, line_count: first_line }
   var counters = @marker.empty_counters()
   while batch.scan<known>(lines, batch_lines, question_count, @all_keys.version_count) {
-    invariant batch.is_from(scanned)
+    invariant batch.is_from(scanned) and @has_added(text, batch.line_count, old part, part)
 
+    proof source.lines_join(scanned, first_line, batch.from_line, batch.line_count)
+    prove every sheet in batch.sheets { @can_read(text, sheet) }
+    spec earlier = part.score_rows()
     scores = @all_keys.scores<known>(text, batch.sheets)
     flags = @review<known>(text, batch, scores, edit part)
     edit rows = part.buffer[part.rows_size..]
@@ -252,6 +400,7 @@ fn Reporter.report_with<known>(self, text: [u8], edit part: Part) {
       edit rows,
       edit counters,
     )
+    prove part.score_rows() == earlier + batch.sheets.flat_map(sheet => @row_for(text, sheet))
     part.totals.tally.drain(edit counters)
   }
 
@@ -262,6 +411,8 @@ fn Reporter.report_with<known>(self, text: [u8], edit part: Part) {
 // anything.
 pub fn Reporter.report_on(self, text: [u8], edit part: Part) {
   require text.size >= padding
+
+  claim @has_reported(text, old part, part)
 
   match @marker.known_rows() {
     1 => @report_with<1>(text, edit part)

@@ -125,3 +125,14 @@ pub spec fn Source.damaged_lines(self, from: Size, to: Size) -> List<Size> {
     earlier
   }
 }
+
+pub proof fn lines_join(scanned: Source, from: Size, middle: Size, to: Size) {
+  require from <= middle <= to
+  decreases to
+
+  claim scanned.sheets(from, to) == scanned.sheets(from, middle) + scanned.sheets(middle, to)
+  claim scanned.damaged_lines(from, to)
+    == scanned.damaged_lines(from, middle) + scanned.damaged_lines(middle, to)
+
+  if middle < to { lines_join(scanned, from, middle, to - 1) }
+}
