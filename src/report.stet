@@ -5,9 +5,9 @@ import ./keys { Fit, Keys }
 import ./marker { Counters, Marker, Tally }
 import ./marks
 import ./row { lanes }
-import ./sheets { Batch, Damage, Sheet }
+import ./sheets { Batch, Damage, DamagedLine, Sheet }
 import ./source { Source }
-import ./suspects { Checker, Margin }
+import ./suspects { Checker, Doubt, Margin }
 import ./version { Version }
 
 pub const scores_header = "candidate,version,score,flagged,answers\n"
@@ -165,7 +165,15 @@ pub fn Part.into_buffer(take self) -> List<u8> { take @buffer }
 
 pub fn Part.score_rows(self) -> [u8] { @buffer[..@rows_size] }
 
+spec fn is_listed(line: Size, queries: [Query]) -> Bool {
+  any query in queries { query.line == line }
+}
+
 pub fn Part.review_rows(self, lines_before: Int) -> List<u8> {
+  claim result == @queries.flat_map(
+    query => signed_decimal(lines_before + query.line + 1) + [','] + query.other_cells + ['\n']
+  )
+
   var rows = List<u8>()
   for query in @queries {
     rows.extend_number(lines_before + query.line + 1, 10)
@@ -181,6 +189,8 @@ pub fn Part.review_rows(self, lines_before: Int) -> List<u8> {
 fn label(text: [u8], sheet: Sheet) -> [u8] { text[sheet.start..sheet.marks_at] }
 
 fn code_query(text: [u8], sheet: Sheet, score: Size?, best: Fit) -> Query {
+  claim result.line == sheet.line
+
   fit = "{best.version + 1},{best.score}"
   cells = if score is some(earned) {
     "{earned},{fit},the version code may be wrong"
@@ -198,6 +208,14 @@ fn describe(damage: Damage, question_count: Size) -> Text {
     :bad_mark(place) => "mark {place} isn't a capital letter or - or *"
     :wrong_length(count) => "expected {question_count} marks but found {count}"
   }
+}
+
+fn damage_query(text: [u8], damaged: DamagedLine, question_count: Size) -> Query {
+  claim result.line == damaged.line
+
+  candidate = sheets.candidate_at(text[..text.size - padding], damaged.start)
+  cells = ",,,,,not scored: {describe(damaged.damage, question_count)}"
+  Query { line: damaged.line, other_cells: concat([candidate, cells]) }
 }
 
 // Writes a sheet's row of scores.csv at `from`, and returns where it ends. Each part of the row is
@@ -288,6 +306,66 @@ simd fn Reporter.write_rows<known>(
   end
 }
 
+// Returns the rows of review.csv for a batch, in the order of their lines.
+fn Reporter.queries_for(
+  self,
+  text: [u8],
+  batch: Batch,
+  scores: [Size],
+  doubts: [Doubt],
+) -> List<Query> {
+  proved require every doubt in doubts { doubt.sheet < batch.sheets.size }
+
+  claim result.size == doubts.size + batch.damaged.size
+  claim every line: Size {
+    is_listed(line, result)
+      == (doubts.any(doubt => batch.sheets[doubt.sheet].line == line)
+        or batch.damaged.any(damaged => damaged.line == line))
+  }
+
+  var queries = doubts.map(doubt => {
+    sheet = batch.sheets[doubt.sheet]
+    code_query(text, sheet, sheet.version.map(_ => scores[doubt.sheet]), doubt.best)
+  })
+
+  queries.append(batch.damaged.map(damaged => damage_query(text, damaged, @master.questions.size)))
+  queries.sort_by(query => query.line)
+  queries
+}
+
+// Whether the totals have grown by just these sheets and this many damaged lines.
+spec fn Reporter.has_counted(
+  self,
+  text: [u8],
+  found: [Sheet],
+  damaged_count: Int,
+  was: Totals,
+  now: Totals,
+) -> Bool {
+  uncoded = found.count(sheet => sheet.version is none)
+  now.scored == was.scored + found.size - uncoded
+    and now.unscored == was.unscored + uncoded + damaged_count
+    and now.flagged == was.flagged + found.count(sheet => @doubts(text, sheet)) - uncoded
+}
+
+// Whether review.csv has gained just the damaged lines, and the lines of the sheets in doubt.
+spec fn Reporter.has_listed(
+  self,
+  text: [u8],
+  found: [Sheet],
+  damaged: [Size],
+  was: [Query],
+  now: [Query],
+) -> Bool {
+  now.size == was.size + found.count(sheet => @doubts(text, sheet)) + damaged.size
+    and every line: Size {
+      is_listed(line, now)
+        == (is_listed(line, was)
+          or damaged.has(line)
+          or any sheet in found { sheet.line == line and @doubts(text, sheet) })
+    }
+}
+
 // Adds the totals and the reviews of a batch to the part, and returns which sheets are in doubt.
 fn Reporter.review<known>(
   self,
@@ -302,40 +380,59 @@ fn Reporter.review<known>(
   claim result.size == batch.sheets.size
   claim every at, sheet in batch.sheets { result[at] == @doubts(text, sheet) }
   claim part.buffer == old part.buffer and part.rows_size == old part.rows_size
+  claim @has_counted(text, batch.sheets, batch.damaged.size, old part.totals, part.totals)
+  claim @has_listed(
+    text,
+    batch.sheets,
+    batch.damaged.map(found => found.line),
+    old part.queries,
+    part.queries,
+  )
 
-  edit totals = part.totals
-  totals.marks_earned += scores.sum()
-  totals.scored += batch.sheets.size
-  totals.unscored += batch.damaged.size
-
-  var flags = List.filled(batch.sheets.size, false)
-  earlier = part.queries.size
   doubts = @checker.doubts<known>(@all_keys, text, batch.sheets, scores)
+  var flags = List.filled(batch.sheets.size, false), uncoded = 0
   for done, doubt in doubts {
     invariant every at, flag in flags {
       flag == any i in 0..done { doubts[i].sheet == at }
     }
 
+    invariant flags.count(flag => flag) == done
+    invariant uncoded == flagged_uncoded(flags, batch.sheets, batch.sheets.size)
+
+    proof one_more_flag(flags, batch.sheets, doubt.sheet, batch.sheets.size)
     flags[doubt.sheet] = true
-    sheet = batch.sheets[doubt.sheet]
-    if sheet.version is none {
-      totals.scored -= 1
-      totals.unscored += 1
-      part.queries.push(code_query(text, sheet, none, doubt.best))
-    } else {
-      totals.flagged += 1
-      part.queries.push(code_query(text, sheet, scores[doubt.sheet], doubt.best))
-    }
+    if batch.sheets[doubt.sheet].version is none { uncoded += 1 }
   }
 
-  for damaged in batch.damaged {
-    cells = ",,,,,not scored: {describe(damaged.damage, @master.questions.size)}"
-    other_cells = concat([sheets.candidate_at(text[..text.size - padding], damaged.start), cells])
-    part.queries.push(Query { line: damaged.line, other_cells })
+  prove flags == batch.sheets.map(sheet => @doubts(text, sheet))
+  prove doubts.size == batch.sheets.count(sheet => @doubts(text, sheet))
+  prove every n in 0..=batch.sheets.size {
+    flagged_uncoded(flags, batch.sheets, n)
+      == batch.sheets[..n].count(sheet => sheet.version is none)
   }
 
-  part.queries[earlier..].sort_by(query => query.line)
+  edit totals = part.totals
+  totals.marks_earned += scores.sum()
+  totals.scored += batch.sheets.size - uncoded
+  totals.flagged += doubts.size - uncoded
+  totals.unscored += uncoded + batch.damaged.size
+  part.queries.append(@queries_for(text, batch, scores, doubts))
   flags
+}
+
+spec fn flagged_uncoded(flags: [Bool], batch: [Sheet], end: Int) -> Int {
+  range_list(0, end)
+    .count(at => flags.get(at) == true and batch.get(at) is some(sheet) and sheet.version is none)
+}
+
+proof fn one_more_flag(flags: [Bool], batch: [Sheet], at: Size, end: Size) {
+  require at < flags.size, flags.size == batch.size, not flags[at]
+  decreases end
+
+  claim flagged_uncoded(flags.with_item_at(at, true), batch, end)
+    == flagged_uncoded(flags, batch, end) + Int(at < end and batch[at].version is none)
+
+  if end > 0 { one_more_flag(flags, batch, at, end - 1) }
 }
 
 // The lines of a text that ends in padding, numbered from `first_line`.
@@ -355,7 +452,10 @@ spec fn Reporter.has_added(self, text: [u8], line_count: Size, was: Part, now: P
   require padding <= text.size <= 1 << 56
 
   found = @lines_in(text, was.totals.lines).sheets(was.totals.lines, line_count)
+  damaged = @lines_in(text, was.totals.lines).damaged_lines(was.totals.lines, line_count)
   now.score_rows() == was.score_rows() + found.flat_map(sheet => @row_for(text, sheet))
+    and @has_listed(text, found, damaged, was.queries, now.queries)
+    and @has_counted(text, found, damaged.size, was.totals, now.totals)
 }
 
 // The same, for all of its lines.
