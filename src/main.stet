@@ -102,12 +102,21 @@ fn make(exam_file: cli.File, plan_file: cli.File, options: Make) -> u8 {
 }
 
 fn print_paper(exam_file: cli.File, plan_file: cli.File, code: VersionCode) -> u8 {
+  // What's printed is the version that the plan has for this code, with that code at its top.
+  claim if succeeds {
+    any read_plan(master, _) returned versions {
+      versions.get(code - 1) is some(printed)
+        and io.printed() == paper.showing(master, printed, code)
+    }
+  }
+
   master = read_exam(exam_file)
   versions = read_plan(master, plan_file)
   printed = versions.get(code - 1)
     else fail Refusal { message: "{plan_file.text()}: the last version is {versions.size}" }
 
-  io.with_stdout(add => add(paper.render(master, printed, code)))
+  page = paper.render(master, printed, code)
+  io.with_stdout(add => add(page))
   0
 }
 
