@@ -51,6 +51,10 @@ fn read_plan(master: Exam, file: cli.File) -> List<Version> {
     every printed in result { version.is_fair(printed, master) }
   }
 
+  claim if succeeds {
+    any plan.decode(given, _) returned versions { given == master and versions == result }
+  }
+
   text = io.read(file.path())
   plan.decode(master, text) catch e {
     reason = match e {
@@ -130,6 +134,15 @@ fn refuse_to_overwrite(input: Path, folder: Path) {
 
 // Returns 1 if any sheet needs review.
 fn score(exam_file: cli.File, plan_file: cli.File, sheets: cli.FileOrDash, options: Score) -> u8 {
+  // Sheets are only scored against the versions of a plan that was accepted for this exam.
+  claim before Reporter.new(master, versions, _) {
+    any read_plan(given, _) returned listed { given == master and listed == versions }
+  }
+
+  claim before scoring.save_reports(used, _, _, _) {
+    any Reporter.new(_, _, _) returned made { identical(made, used) }
+  }
+
   master = read_exam(exam_file)
   versions = read_plan(master, plan_file)
   margin = options.margin else suspects.default_margin(master.questions.size)

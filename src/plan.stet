@@ -85,6 +85,15 @@ pub fn decode(master: Exam, text: [u8]) -> List<Version> fails BadPlan {
     every each_one in result { version.is_fair(each_one, master) }
   }
 
+  // They're the file's, in its order, and it's for this exam and has the right checksum, if any.
+  claim if succeeds {
+    json.decode_strict<SavedPlan>(text) returns listed
+      and result
+        == listed.versions.map(slots => Version { slots: slots.map(slot => from_saved(slot)) })
+      and listed.exam == fingerprint(master)
+      and (listed.checksum is none or listed.checksum == checksum_of(listed))
+  }
+
   saved = json.decode_strict<SavedPlan>(text) catch e { fail :unreadable("{e}") }
   if saved.exam != fingerprint(master) { fail :other_exam }
 

@@ -59,6 +59,8 @@ pub type Reporter {
 pub fn Reporter.new(master: Exam, versions: [Version], margin: Margin) -> Reporter {
   proved require every printed in versions { version.is_fair(printed, master) }
 
+  claim result.master == master and result.versions == versions and result.checker.margin == margin
+
   keys = versions.map(printed => printed.key(master))
   Reporter {
     master,
