@@ -179,6 +179,24 @@ test "the sample's wrong code is flagged, and its sheet is still scored by that 
   })
 }
 
+test "each kind of sheet that needs review gives exit code 1 by itself" with scenarios {
+  line = each("eli,3,DBDBBAABDCAA", "fay,,ACBBCBDABDCD", "gus,4,ABCA")
+  with_sample(() => {
+    scanned = "ana,1,ACBBCBDABDBD\n{line}"
+    expect run_command("score exam.txt plan.json - -o out", input: scanned).exit_code == 1
+    expect lines_of("out/review.csv").size == 2
+  })
+}
+
+test "a plan with an unfair version gives no scores" with scenarios {
+  with_sample(() => {
+    made = read_file("plan.json") else panic("no plan was saved")
+    write_file("bad.json", made.replace(`"question":1,`, `"question":2,`))
+    expect run_command("score exam.txt bad.json sheets.csv -o out")
+      == refused("bad.json: version 1 is damaged")
+  })
+}
+
 test "a plan whose first two versions were swapped gives no paper and no scores" with scenarios {
   with_sample(() => {
     made = read_file("plan.json") else panic("no plan was saved")

@@ -43,6 +43,21 @@ test "any other change to the exam is refused" {
   expect decode(exam.parse(changed), small_plan()) fails :other_exam
 }
 
+test "so is a change to its title, a passage, an option or the order of its questions" {
+  (first, second) = ("question: One\n* a\n- b\n", "question: Two\n* a\n- b\n")
+  whole = "title: T\npassage: P\n{first}{second}end\n"
+  changed = each(
+    whole.replace("title: T", "title: U"),
+    whole.replace("passage: P", "passage: Q"),
+    whole.replace("- b", "- c"),
+    whole.replace(first + second, second + first),
+    whole.replace("{second}end\n", "end\n{second}"),
+  )
+
+  made = encode(exam.parse(whole), 1, shuffle.make_versions(exam.parse(whole), 2, 1))
+  expect decode(exam.parse(changed), made) fails :other_exam
+}
+
 test "a damaged plan is refused" {
   master = exam.parse(source)
   expect decode(master, small_plan().replace("BAC", "BBC")) fails :unfair(1)

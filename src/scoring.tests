@@ -3,6 +3,7 @@ import sim
 import system { FakeDisk }
 import ./exam
 import ./helpers { any_exam, any_scan, sample_exam }
+import ./marks
 import ./plain
 import ./shuffle
 import ./version { Version }
@@ -46,13 +47,24 @@ fn expect_plain_reports(
   piece_size: Size,
 ) {
   Fs.files["in"] = copy text
-  _ = save_reports(Reporter.new(master, versions, margin), pieces.open("in"), "out", piece_size)
+  reporter = Reporter.new(master, versions, margin)
+  totals = save_reports(reporter, pieces.open("in"), "out", piece_size)
+
+  // A pipe's pieces are cut by other code than a file's.
+  expect save_reports(reporter, :stream(io.reader("in")), "piped", piece_size) == totals
+  expect reports_in("piped") == reports_in("out")
 
   expected = plain.reports_on(master, versions, margin, text)
   expect io.read("out/scores.csv") == concat([report.scores_header, expected.scores])
   expect io.read("out/review.csv") == concat([report.review_header, expected.review])
   expect io.read_text("out/options.csv").lines()[1..].map(row => "{row.cut_last(',').0}")
     == expected.option_counts(master)
+
+  listed = expected.review.utf8_lossy()
+  expect totals.scored == expected.answers.size
+  expect totals.flagged == listed.count(",the version code may be wrong\n")
+  expect totals.unscored == listed.count(",not scored: ")
+  expect totals.marks_earned == expected.answers.sum(answers => marks.score(master, answers))
 }
 
 test "the sample gets the plain version's reports" {
@@ -87,6 +99,20 @@ test "so do the shortest lines, whose rows grow the most, and all with the same 
   master = exam.parse("question: Is it?\n* Yes\n- No")
   text = "a,{each(1, 2)},A\n".repeat(1000)
   expect_plain_reports(master, shuffle.make_versions(master, 2, 1), 1, text.trim_end(), piece_bytes)
+}
+
+test "so does one with too many versions to compare their keys" {
+  var rng = random.new(1)
+  master = any_exam(8, edit rng)
+  versions = shuffle.make_versions(master, 501, 1)
+  expect_plain_reports(master, versions, 3, any_scan(master, versions, 60, edit rng), piece_bytes)
+}
+
+test "so does one with a line that's longer than a run, whether it's a sheet or damaged" {
+  master = exam.parse(sample_exam)
+  long_line = "c".repeat(70_000) + each(",1,ACBBCBDABDBD", ",1,ACBB", "")
+  text = "{sample_sheets}{long_line}\n{sample_sheets}{long_line}"
+  expect_plain_reports(master, shuffle.make_versions(master, 4, 2027), 6, text, piece_bytes)
 }
 
 test "a file is synced once it has grown enough, and not again until it grows" {

@@ -1,7 +1,7 @@
 #!/usr/bin/env python3
 # Runs the built program on large sittings, and compares all three reports with a model that shares
 # no code with it. This is what tries the real vector instructions and several cores.
-import collections, csv, json, math, os, random, subprocess, time
+import collections, csv, filecmp, json, math, os, random, subprocess, time
 
 PROGRAM = os.environ["PROGRAM"]
 LETTERS = "ABCD"
@@ -10,8 +10,8 @@ LETTERS = "ABCD"
 PATTERNS = 2003
 
 
-def run(*arguments):
-    return subprocess.run([PROGRAM, *arguments], stdout=subprocess.DEVNULL).returncode
+def run(*arguments, piped=None):
+    return subprocess.run([PROGRAM, *arguments], input=piped, stdout=subprocess.DEVNULL).returncode
 
 
 def make_exam(name, questions, versions, rng):
@@ -71,6 +71,12 @@ def check_sitting(name, questions, versions, sheets):
     started = time.monotonic()
     assert run("score", f"{name}.txt", f"{name}.json", f"{name}.csv", "--out", name) == 1
     seconds = time.monotonic() - started
+
+    with open(f"{name}.csv", "rb") as scanned:
+        piped = scanned.read()
+    assert run("score", f"{name}.txt", f"{name}.json", "-", "--out", "piped", piped=piped) == 1
+    for report in ["scores.csv", "options.csv", "review.csv"]:
+        assert filecmp.cmp(f"{name}/{report}", f"piped/{report}", shallow=False), report
 
     def is_flagged(pattern):
         return pattern.best_score - pattern.score >= math.ceil(1.5 * math.sqrt(questions))
