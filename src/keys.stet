@@ -61,7 +61,6 @@ pub inline fn Keys.score<known>(self, version: Size, sheet: [u8]) -> Size {
 
     used = if at == row_count - 1 { row.last_lanes(@question_count) } else { ~u64(0) }
     equal = row.equal_bits(row.load(printed, at * lanes), key[at])
-    prove every k in 0..lanes { has_bit(used, k) == (at * lanes + k < letters.size) }
     proof row_adds_its_matches(letters, sheet, at * lanes, equal & used)
     score += (equal & used).count_ones()
   }
@@ -109,9 +108,6 @@ pub inline fn Keys.best_fit<known>(self, sheet: [u8]) -> Fit {
     } else {
       best_version < version and best_score == matches(@printed[best_version], sheet)
     }
-
-    invariant every other in 0..version { matches(@printed[other], sheet) <= best_score }
-    invariant every other in 0..best_version { matches(@printed[other], sheet) < best_score }
 
     score = @score<known>(version, sheet)
     best_version = if score > best_score { version } else { best_version }

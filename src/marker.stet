@@ -109,8 +109,6 @@ fn Decoder.new(printed: Version, letter_count: Size) -> Decoder {
   } by {
     spec own = tables[slot.question / lanes * group..][..group]
     prove are_tables_for(own, slot.question / lanes, printed, places)
-    prove own[2 + i][slot.question % lanes]
-      == marks.to_master(printed.slots[places[slot.question]], letter(i))
   }
 
   Decoder { places, tables }
@@ -139,12 +137,6 @@ pub fn Marker.new(master: Exam, versions: [Version]) -> Marker {
     invariant every done in 0..at { master.questions[done].options.size <= letter_count }
 
     letter_count = max(letter_count, question.options.size)
-  }
-
-  prove every printed in versions {
-    every slot in printed.slots { slot.options.size <= letter_count }
-  } by {
-    prove version.shows_fairly(slot, master.questions[slot.question])
   }
 
   decoders = versions.map(printed => Decoder.new(printed, letter_count))
@@ -277,8 +269,6 @@ inline fn translate(gathered: Row, tables: [Row], letter_count: Size) -> Row {
   var translated = [u8(0); lanes]
   for k in 0..lanes { translated[k] = without_option(gathered[k]) }
   for i in 0..letter_count {
-    invariant every k in 0..lanes { translated[k] == looked_up(gathered[k], k, tables, i) }
-
     row.blend(edit translated, tables[2 + i], gathered, letter(i))
   }
 

@@ -89,8 +89,6 @@ pub fn score(master: Exam, answers: [u8]) -> Int {
 
   var total = 0
   for at, answer in answers {
-    invariant total == range_list(0, at).count(i => is_right(master, answers, i))
-
     if answer == letter(master.questions[at].key) { total += 1 }
   }
 

@@ -48,7 +48,6 @@ fn field_end(line: [u8], from: Size) -> Size? {
     == (source.find_from(line, from, ',') < line.size
       and every at in from..source.find_from(line, from, ',') { can_be_in_field(line[at]) })
 
-  proof sets_are_right()
   end = from + try line[from..].find_in(field_ends)
   if line[end] == ',' { end } else { none }
 }
@@ -76,7 +75,6 @@ fn read_line(line: [u8], question_count: Size, version_count: Size) -> (Size, Si
         == source.version_named(line[first_comma(line) + 1..second_comma(line)], version_count)
   }
 
-  proof sets_are_right()
   candidate_end = field_end(line, 0) else fail :bad_fields
   code_end = field_end(line, candidate_end + 1) else fail :bad_fields
   if candidate_end == 0 { fail :no_candidate }
@@ -92,13 +90,6 @@ fn read_line(line: [u8], question_count: Size, version_count: Size) -> (Size, Si
 const mark_set = ByteSet.of(mark_bytes)
 const field_end_set = ByteSet.of(field_ends)
 
-proof fn sets_are_right() {
-  claim every byte: u8 { mark_bytes.has(byte) == marks.is_mark(byte) }
-  claim every byte: u8 { mark_set.has(byte) == marks.is_mark(byte) }
-  claim every byte: u8 { field_ends.has(byte) != can_be_in_field(byte) }
-  claim every byte: u8 { field_end_set.has(byte) != can_be_in_field(byte) }
-}
-
 // Returns the positions of the first two bytes that can't be in a field. One that isn't in the
 // line's first row is given as `lanes`.
 inline fn first_field_ends(line: [u8]) -> (Size, Size) {
@@ -110,7 +101,6 @@ inline fn first_field_ends(line: [u8]) -> (Size, Size) {
   }
 
   ends = field_end_set.bits_in(row.load(line, 0))
-  proof sets_are_right()
   proof lowest_two_bits(ends)
   (ends.trailing_zeros(), (ends & (ends -% 1)).trailing_zeros())
 }
@@ -136,7 +126,6 @@ inline fn non_marks(line: [u8], marks_at: Size, row_count: Size, last_lanes: u64
     }
   }
 
-  proof sets_are_right()
   var others: u64 = 0
   for at in 0..row_count {
     invariant if others == 0 {
@@ -149,23 +138,8 @@ inline fn non_marks(line: [u8], marks_at: Size, row_count: Size, last_lanes: u64
 
     used = if at == row_count - 1 { last_lanes } else { ~u64(0) }
     found = mark_set.bits_in(row.load(line, marks_at + at * lanes))
-    prove every k in 0..lanes {
-      has_bit(found, k) == marks.is_mark(line[marks_at + at * lanes + k])
-    }
 
-    prove if others | (~found & used) == 0 {
-      others == 0 and every k in 0..64 {
-        if has_bit(used, k) { has_bit(found, k) }
-      }
-    } by bits
-
-    prove every k in 0..64 { has_bit(~u64(0), k) }
     others |= ~found & used
-    prove every done in at * lanes..(at + 1) * lanes {
-      if others == 0 and has_bit(used, done % lanes) {
-        has_bit(found, done % lanes) and marks.is_mark(line[marks_at + done])
-      }
-    }
   }
 
   others
@@ -201,22 +175,9 @@ proof fn usual_line_is_sheet(
   ) == sheet
 
   spec found = line[..size]
-  prove every at in code_end + 1..size { marks.is_mark(line[at]) } by {
-    prove marks.is_mark(line[code_end + 1 + (at - code_end - 1)])
-  }
 
-  prove every at in 0..size { line[at] != '\n' and line[at] != '\r' }
-  prove every at in sheet.start..sheet.start + end {
-    text[at] == line[at - sheet.start] and text[at] != '\n'
-  }
-
-  prove source.find_from(text, sheet.start, '\n') == sheet.start + end
   prove source.content_start(text, sheet.start) == sheet.start
-  prove source.content(text, sheet.start) == found
-  prove found[candidate_end] == ',' and first_comma(found) == candidate_end
   prove found[code_end] == ',' and second_comma(found) == code_end
-  prove source.is_sheet(found, scanned.question_count)
-  prove found[candidate_end + 1..code_end] == line[candidate_end + 1..code_end]
 }
 
 // Adds the usual lines that come next to the batch. It stops at another kind of line, or once the
@@ -241,11 +202,6 @@ simd fn scan_usual_lines<known>(
   last_lanes = row.last_lanes(question_count)
   var start = batch.next, line_count = batch.line_count
   while line_count < last_line and start + reach <= text.size {
-    invariant line_count >= batch.line_count and start == scanned.start_of(line_count)
-    invariant batch.sheets == scanned.sheets(batch.from_line, line_count)
-    invariant scanned.damaged_lines(batch.from_line, line_count)
-      == scanned.damaged_lines(batch.from_line, batch.line_count)
-
     line = text[start..][..reach]
     (candidate_end, code_end) = first_field_ends(line)
     if code_end == lanes or line[candidate_end] != ',' or line[code_end] != ',' { break }
@@ -284,9 +240,7 @@ fn scan_any_line(text: [u8], question_count: Size, version_count: Size, edit bat
 
   content = text[start..end].strip_suffix("\r") else text[start..end]
   prove start == source.content_start(text, from)
-  prove every at in from..end { text[at] != '\n' }
   prove end == source.find_from(text, from, '\n')
-  prove content == source.content(text, from)
   (marks_at, version) = read_line(content, question_count, version_count) catch damage {
     prove source.sheet_at(text, from, line, question_count, version_count) is none
     if not content.is_empty() and not content.equals_no_case_ascii(header) {
@@ -325,8 +279,6 @@ pub fn Batch.scan<known>(
 
   last_line = @line_count + most_lines
   loop {
-    invariant @is_from(scanned) and @from_line == old @line_count
-
     scan_usual_lines<known>(text, last_line, question_count, version_count, edit self)
     if @line_count >= last_line or @next >= text.size { return true }
     scan_any_line(text, question_count, version_count, edit self)

@@ -38,6 +38,7 @@ proof fn gain_is_limited(own: [u8], other: [u8], sheet: [u8]) {
 
   claim matches(other, sheet) - matches(own, sheet) <= most_gain(own, other, matches(own, sheet))
 
+  // Where the keys differ, a mark matches at most one of them.
   prove every n in 0..=own.size {
     range_list(0, n).count(at => other.get(at) == sheet.get(at))
         + range_list(0, n).count(at => own.get(at) == sheet.get(at))
@@ -61,10 +62,6 @@ fn safe_score(keys: [List<u8>], version: Size, margin: Margin) -> Int {
 
   var agreeing = 0
   for other, key in keys {
-    invariant every done in 0..other {
-      done == version or questions - shuffle.differences(keys[version], keys[done]) <= agreeing
-    }
-
     if other != version {
       agreeing = max(agreeing, questions - shuffle.key_distance(keys[version], key))
     }
@@ -118,10 +115,12 @@ proof fn safe_sheet_is_not_in_doubt(
 
   spec marked = text[sheet.marks_at..]
   spec score = matches(keys[index], marked)
+
+  // No key gains more than its limit, and a higher score only lowers that.
   prove every key in keys {
     matches(key, marked) - score <= most_gain(keys[index], key, score)
   } by {
-    gain_is_limited(keys[index], key, marked)
+    gain_is_limited(keys[index], key, marked)  // This is why `most_gain` is a limit.
   }
 }
 
@@ -184,10 +183,6 @@ pub simd fn Checker.doubts<known>(
         and (done == count or doubt.sheet < unsafe[done])
     }
 
-    invariant every j in 0..doubts.size {
-      every i in 0..j { doubts[i].sheet < doubts[j].sheet }
-    }
-
     invariant every i in 0..done {
       if is_in_doubt(batch[unsafe[i]], text, @printed, @margin) {
         any doubt in doubts { doubt.sheet == unsafe[i] }
@@ -195,8 +190,6 @@ pub simd fn Checker.doubts<known>(
     }
 
     best = all_keys.best_fit<known>(text[batch[at].marks_at..])
-    prove is_in_doubt(batch[at], text, @printed, @margin)
-      == (batch[at].version is none or is_suspect(scores[at], best, @margin))
     if batch[at].version is none or is_suspect(scores[at], best, @margin) {
       doubts.push(Doubt { sheet: at, best })
     }

@@ -24,21 +24,7 @@ pub proof fn each_once_is_permutation(order: [Int], count: Int) {
 
   prove every number in 0..count {
     order.count_of(number) == range_list(0, count).count_of(number)
-  } by {
-    counted_once(order, number)
-    counted_once(range_list(0, count), number)
-    prove range_list(0, count)[number] == number
   }
-}
-
-proof fn counted_once(order: [Int], number: Int) {
-  require every j in 0..order.size {
-    every i in 0..j { order[i] != order[j] }
-  }
-
-  claim order.count_of(number) == Int(order.has(number))
-
-  if order.size > 0 { counted_once(order[..order.size - 1], number) }
 }
 
 // Whether nothing comes between two questions that share a passage. `passages` has each question's
