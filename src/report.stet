@@ -1,4 +1,6 @@
 // Turns pieces of a scanner's output into the rows of the three reports.
+part report_rules
+
 import cpu/simd512
 import ./exam { Exam }
 import ./keys { Fit, Keys }
@@ -21,10 +23,6 @@ const batch_lines = 128
 
 // The score and flag cells of a row, such as `87,no,`. They're always copied as 32 bytes.
 type Cells { bytes: [u8; 32], size: u8 }
-
-spec fn cells_for(score: Int, is_flagged: Bool) -> [u8] {
-  signed_decimal(score) + if is_flagged { ",yes,".bytes } else { ",no,".bytes }
-}
 
 spec fn Cells.show(self, score: Int, is_flagged: Bool) -> Bool {
   @size <= 32 and @bytes[..@size] == cells_for(score, is_flagged)
@@ -72,58 +70,6 @@ pub fn Reporter.new(master: Exam, versions: [Version], margin: Margin) -> Report
   }
 }
 
-spec fn Reporter.can_read(self, text: [u8], sheet: Sheet) -> Bool {
-  source.is_readable(sheet, text, @master.questions.size, @all_keys.version_count)
-}
-
-spec fn Reporter.doubts(self, text: [u8], sheet: Sheet) -> Bool {
-  suspects.is_in_doubt(sheet, text, @all_keys.printed, @checker.margin)
-}
-
-// A sheet's row of scores.csv. Its candidate and code are as they were scanned, and its score and
-// answers are the plain marking's, by that code alone. A doubt changes nothing but the flag.
-spec fn Reporter.row_for(self, text: [u8], sheet: Sheet) -> List<u8> {
-  opaque
-
-  index = sheet.version else return []
-  if not @can_read(text, sheet) { return [] }
-  answers = marks.unscramble(@versions[index], text[sheet.marks_at..][..@master.questions.size])
-  cells = cells_for(marks.right_count(@master, answers), @doubts(text, sheet))
-  text[sheet.start..sheet.marks_at] + cells + answers + ['\n']
-}
-
-// Whichever version a candidate sat, their row has just what they chose, and what that earns. This
-// is rules 1 and 3 of NOTES.md, as a choice may be a blank or a double mark.
-pub proof fn row_depends_only_on_choices(
-  reporter: Reporter,
-  text: [u8],
-  sheet: Sheet,
-  sat: Size,
-  choices: [u8],
-) {
-  spec master = reporter.master
-
-  require sheet.version == sat, reporter.can_read(text, sheet)
-  require marks.is_sheet_for(
-    choices,
-    reporter.versions[sat],
-    text[sheet.marks_at..][..master.questions.size],
-  )
-
-  claim reporter.row_for(text, sheet)
-    == text[sheet.start..sheet.marks_at]
-      + cells_for(marks.right_count(master, choices), reporter.doubts(text, sheet))
-      + choices
-      + ['\n']
-
-  marks.choices_come_back(
-    master,
-    choices,
-    reporter.versions[sat],
-    text[sheet.marks_at..][..master.questions.size],
-  )
-}
-
 // A flagged sheet is among the scored ones too.
 pub data Totals {
   lines: Size = 0,
@@ -166,10 +112,6 @@ pub fn Reporter.empty_part(self, take buffer: List<u8>) -> Part {
 pub fn Part.into_buffer(take self) -> List<u8> { take @buffer }
 
 pub fn Part.score_rows(self) -> [u8] { @buffer[..@rows_size] }
-
-spec fn is_listed(line: Size, queries: [Query]) -> Bool {
-  any query in queries { query.line == line }
-}
 
 pub fn Part.review_rows(self, lines_before: Int) -> List<u8> {
   claim result == @queries.flat_map(
@@ -335,39 +277,6 @@ fn Reporter.queries_for(
   queries
 }
 
-// Whether the totals have grown by just these sheets and this many damaged lines.
-spec fn Reporter.has_counted(
-  self,
-  text: [u8],
-  found: [Sheet],
-  damaged_count: Int,
-  was: Totals,
-  now: Totals,
-) -> Bool {
-  uncoded = found.count(sheet => sheet.version is none)
-  now.scored == was.scored + found.size - uncoded
-    and now.unscored == was.unscored + uncoded + damaged_count
-    and now.flagged == was.flagged + found.count(sheet => @doubts(text, sheet)) - uncoded
-}
-
-// Whether review.csv has gained just the damaged lines, and the lines of the sheets in doubt.
-spec fn Reporter.has_listed(
-  self,
-  text: [u8],
-  found: [Sheet],
-  damaged: [Size],
-  was: [Query],
-  now: [Query],
-) -> Bool {
-  now.size == was.size + found.count(sheet => @doubts(text, sheet)) + damaged.size
-    and every line: Size {
-      is_listed(line, now)
-        == (is_listed(line, was)
-          or damaged.has(line)
-          or any sheet in found { sheet.line == line and @doubts(text, sheet) })
-    }
-}
-
 // Adds the totals and the reviews of a batch to the part, and returns which sheets are in doubt.
 fn Reporter.review<known>(
   self,
@@ -422,6 +331,7 @@ fn Reporter.review<known>(
   flags
 }
 
+// The number of sheets before `end` that have their flag set, and no version.
 spec fn flagged_uncoded(flags: [Bool], batch: [Sheet], end: Int) -> Int {
   range_list(0, end)
     .count(at => flags.get(at) == true and batch.get(at) is some(sheet) and sheet.version is none)
@@ -435,37 +345,6 @@ proof fn one_more_flag(flags: [Bool], batch: [Sheet], at: Size, end: Size) {
     == flagged_uncoded(flags, batch, end) + Int(at < end and batch[at].version is none)
 
   if end > 0 { one_more_flag(flags, batch, at, end - 1) }
-}
-
-// The lines of a text that ends in padding, numbered from `first_line`.
-spec fn Reporter.lines_in(self, text: [u8], first_line: Size) -> Source {
-  require padding <= text.size <= 1 << 56
-
-  Source {
-    text: text[..text.size - padding],
-    first_line,
-    question_count: @master.questions.size,
-    version_count: @all_keys.version_count,
-  }
-}
-
-// Whether a part has gained just what the text's lines before `line_count` call for.
-spec fn Reporter.has_added(self, text: [u8], line_count: Size, was: Part, now: Part) -> Bool {
-  require padding <= text.size <= 1 << 56
-
-  found = @lines_in(text, was.totals.lines).sheets(was.totals.lines, line_count)
-  damaged = @lines_in(text, was.totals.lines).damaged_lines(was.totals.lines, line_count)
-  now.score_rows() == was.score_rows() + found.flat_map(sheet => @row_for(text, sheet))
-    and @has_listed(text, found, damaged, was.queries, now.queries)
-    and @has_counted(text, found, damaged.size, was.totals, now.totals)
-}
-
-// The same, for all of its lines.
-spec fn Reporter.has_reported(self, text: [u8], was: Part, now: Part) -> Bool {
-  require padding <= text.size <= 1 << 56
-
-  @lines_in(text, was.totals.lines).start_of(now.totals.lines) >= text.size - padding
-    and @has_added(text, now.totals.lines, was, now)
 }
 
 fn Reporter.report_with<known>(self, text: [u8], edit part: Part) {

@@ -138,7 +138,6 @@ inline fn non_marks(line: [u8], marks_at: Size, row_count: Size, last_lanes: u64
 
     used = if at == row_count - 1 { last_lanes } else { ~u64(0) }
     found = mark_set.bits_in(row.load(line, marks_at + at * lanes))
-
     others |= ~found & used
   }
 

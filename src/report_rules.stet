@@ -1,0 +1,141 @@
+// What the reports have to say about a run of lines. `Reporter.report_on` claims `has_reported`,
+// and the lemmas at the end say what that means for a candidate.
+part of report
+
+spec fn Reporter.can_read(self, text: [u8], sheet: Sheet) -> Bool {
+  source.is_readable(sheet, text, @master.questions.size, @all_keys.version_count)
+}
+
+spec fn Reporter.doubts(self, text: [u8], sheet: Sheet) -> Bool {
+  suspects.is_in_doubt(sheet, text, @all_keys.printed, @checker.margin)
+}
+
+spec fn cells_for(score: Int, is_flagged: Bool) -> [u8] {
+  signed_decimal(score) + if is_flagged { ",yes,".bytes } else { ",no,".bytes }
+}
+
+// A sheet's row of scores.csv. Its candidate and code are as they were scanned, and its score and
+// answers are the plain marking's, by that code alone. A doubt changes nothing but the flag.
+spec fn Reporter.row_for(self, text: [u8], sheet: Sheet) -> List<u8> {
+  opaque
+
+  index = sheet.version else return []
+  if not @can_read(text, sheet) { return [] }
+  answers = marks.unscramble(@versions[index], text[sheet.marks_at..][..@master.questions.size])
+  cells = cells_for(marks.right_count(@master, answers), @doubts(text, sheet))
+  text[sheet.start..sheet.marks_at] + cells + answers + ['\n']
+}
+
+spec fn is_listed(line: Size, queries: [Query]) -> Bool {
+  any query in queries { query.line == line }
+}
+
+// Whether review.csv has gained just the damaged lines, and the lines of the sheets in doubt.
+spec fn Reporter.has_listed(
+  self,
+  text: [u8],
+  found: [Sheet],
+  damaged: [Size],
+  was: [Query],
+  now: [Query],
+) -> Bool {
+  now.size == was.size + found.count(sheet => @doubts(text, sheet)) + damaged.size
+    and every line: Size {
+      is_listed(line, now)
+        == (is_listed(line, was)
+          or damaged.has(line)
+          or any sheet in found { sheet.line == line and @doubts(text, sheet) })
+    }
+}
+
+// Whether the totals have grown by just these sheets and this many damaged lines.
+spec fn Reporter.has_counted(
+  self,
+  text: [u8],
+  found: [Sheet],
+  damaged_count: Int,
+  was: Totals,
+  now: Totals,
+) -> Bool {
+  uncoded = found.count(sheet => sheet.version is none)
+  now.scored == was.scored + found.size - uncoded
+    and now.unscored == was.unscored + uncoded + damaged_count
+    and now.flagged == was.flagged + found.count(sheet => @doubts(text, sheet)) - uncoded
+}
+
+// The lines of a text that ends in padding, numbered from `first_line`.
+spec fn Reporter.lines_in(self, text: [u8], first_line: Size) -> Source {
+  require padding <= text.size <= 1 << 56
+
+  Source {
+    text: text[..text.size - padding],
+    first_line,
+    question_count: @master.questions.size,
+    version_count: @all_keys.version_count,
+  }
+}
+
+// Whether a part has gained just what the text's lines before `line_count` call for.
+spec fn Reporter.has_added(self, text: [u8], line_count: Size, was: Part, now: Part) -> Bool {
+  require padding <= text.size <= 1 << 56
+
+  found = @lines_in(text, was.totals.lines).sheets(was.totals.lines, line_count)
+  damaged = @lines_in(text, was.totals.lines).damaged_lines(was.totals.lines, line_count)
+  now.score_rows() == was.score_rows() + found.flat_map(sheet => @row_for(text, sheet))
+    and @has_listed(text, found, damaged, was.queries, now.queries)
+    and @has_counted(text, found, damaged.size, was.totals, now.totals)
+}
+
+// The same, for all of its lines.
+spec fn Reporter.has_reported(self, text: [u8], was: Part, now: Part) -> Bool {
+  require padding <= text.size <= 1 << 56
+
+  @lines_in(text, was.totals.lines).start_of(now.totals.lines) >= text.size - padding
+    and @has_added(text, now.totals.lines, was, now)
+}
+
+// Whichever version a candidate sat, their row has just what they chose, and what that earns. This
+// is rules 1 and 3 of NOTES.md, as a choice may be a blank or a double mark.
+pub proof fn row_depends_only_on_choices(
+  reporter: Reporter,
+  text: [u8],
+  sheet: Sheet,
+  sat: Size,
+  choices: [u8],
+) {
+  spec master = reporter.master
+
+  require sheet.version == sat, reporter.can_read(text, sheet)
+  require marks.is_sheet_for(
+    choices,
+    reporter.versions[sat],
+    text[sheet.marks_at..][..master.questions.size],
+  )
+
+  claim reporter.row_for(text, sheet)
+    == text[sheet.start..sheet.marks_at]
+      + cells_for(marks.right_count(master, choices), reporter.doubts(text, sheet))
+      + choices
+      + ['\n']
+
+  marks.choices_come_back(
+    master,
+    choices,
+    reporter.versions[sat],
+    text[sheet.marks_at..][..master.questions.size],
+  )
+}
+
+// Every sheet has a row or is in doubt, and so is listed. This is rule 5 of NOTES.md.
+pub proof fn no_sheet_goes_missing(reporter: Reporter, text: [u8], from: Size, to: Size) {
+  require padding <= text.size <= 1 << 56
+
+  claim every sheet in reporter.lines_in(text, from).sheets(from, to) {
+    reporter.can_read(text, sheet)
+      and if sheet.version is none {
+        reporter.doubts(text, sheet)
+      } else {
+        reporter.row_for(text, sheet).size > 0
+      }
+  }
+}
