@@ -27,7 +27,9 @@
   isn't scored, and isn't in the option counts. A flagged sheet is in them, by the code it carries.
 - A line of sheets with the wrong number of marks, an unknown mark, no candidate, a quote or a
   control character isn't scored. The other lines still are.
-- Empty lines, and the header `candidate,version,answers`, are skipped anywhere among the sheets.
+- Empty lines, and the header `candidate,version,answers`, are skipped anywhere among the sheets. The
+  header may be in any case, but with exactly seven questions, `ANSWERS` reads as seven marks, so that
+  line is listed as a sheet with an unknown code.
 - Candidates are only labels. Two sheets with the same one are both scored, and neither is flagged
   for that.
 - If several versions fit a sheet equally well, review.csv names the lowest code.

@@ -83,22 +83,43 @@ the 2.8 GB of reports. With only AVX2 it takes about 1.1 s. `slow/national.py FO
 that sitting and times it.
 
 ## What's proved, and what's only tested
-**Proved** of the plain, one-sheet version of the marking in src/marks.stet:
-- The same choices come back as the same answers, and earn the same score, on every version.
-- A blank or a double mark never becomes an answer or earns a mark.
+The numbers are those of the rules in NOTES.md. The proofs are about the code that the command runs,
+vector code included. They cover the calls that return, and don't show that it never panics or hangs.
 
-The command marks with the vector code, and not with that version. The vector code and its lookup
-tables are only tested against it.
+**Proved of scoring** any run of whole lines (`Reporter.report_on`, against src/report_rules.stet and
+src/source.stet):
+- (1, 3) A sheet's row of scores.csv has just what the candidate chose, whichever version they sat, and
+  its score is the number of right answers. A blank or a double mark stays one, and earns nothing. Each
+  lookup table agrees with the plain marking in src/marks.stet.
+- (4) A row has the candidate and the code as they were scanned, and is marked by that code alone. It's
+  flagged exactly when another version's key gives it at least the margin more. So no sheet that's
+  passed over for its high score could have been flagged.
+- (5) Each sheet with a version's code gets one row, in order. Each other line is listed for review,
+  unless it's empty or a header. So is each flagged sheet, and no other line. The run's counts of scored,
+  flagged and unscored sheets are exact.
 
-**Checked on every run,** by a check that's proved exact: each version that's made or read from a plan
-has every question and option once, keeps each passage together, and leaves fixed options in place.
+That proof stops at one run of lines, in memory. Cutting the input into runs, adding up their counts and
+writing their rows to the files are only tested. Of review.csv, only which lines it lists is proved, and
+not their order, their numbers in the whole file, or the reasons and other cells.
 
-**Only tested:**
-- Reading exams and sheets, printing papers, the option counts, and the text of the reports. One test
-  fills in sheets from the printed papers alone. Others compare the reports on generated and damaged
-  sheets with a plain line-by-line version's (src/plain.tests), and test/large.py compares those on a
-  million sheets with an independent model's.
-- That a suspect code is flagged and never changed, that no sheet which is passed over for its high
-  score could have been flagged, and that every sheet is scored or listed.
-- That a plan refuses an edited exam, and is never replaced.
+**Proved of printing** (2): `paper` prints the code that was asked for, and then that version's
+questions in its order, with each passage above the first of its questions. Beside each letter is the
+option that a mark of that letter is scored as. An empty text would print nothing, and that the exam
+has none is only tested.
+
+**Proved of plans** (6, in part): sheets are only scored against the versions that a plan lists, in its
+order, and only if it has this exam's fingerprint and any checksum in it is right. That an edit changes
+the fingerprint or the checksum is only tested, and so is the check of a plan that has no checksum.
+Nothing shows that it's the plan that was printed (see "The plan").
+
+**Checked on every run** (2), by a check that's proved exact: each version that's made or read from a
+plan has every question and option once, keeps each passage together, and leaves fixed options in place.
+
+**Only tested,** besides the above:
+- Reading exams, saving plans, options.csv, the mean, the default margin and the exit code.
+- That versions differ, and that a plan is never replaced.
 - That a crash, or two runs at once, never leaves a folder with reports from different runs.
+
+One test fills in sheets from the printed papers alone. Others compare the reports on generated and
+damaged sheets, from a file and from a pipe, with a plain line-by-line version's (src/plain.tests).
+test/large.py compares those on a million sheets with an independent model's.
