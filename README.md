@@ -51,6 +51,7 @@ have been swapped. There are limits to what they can tell:
   change the plan.
 - A plan from an earlier release has no checksum. Each of its versions has to be among the 16 or so
   that its seed draws for that code, which may miss a change if the exam has very few possible orders.
+  Drawing them again adds about 0.3 s for 2,000 versions of 120 questions.
 
 ## The sheets
 Each line has a candidate, a version code and a mark for each question as it was printed, as in
