@@ -37,6 +37,13 @@ echo 'bo,3,A' >> sheets.csv
 expect_exit 1 "$PROGRAM" score exam.txt plan.json sheets.csv --out results
 expect_text results/review.csv 'no version has this code'
 
+# The sheets have a report's name, and are given as standard input.
+mkdir scans
+cp sheets.csv scans/scores.csv
+expect_exit 2 "$PROGRAM" score exam.txt plan.json - --out scans < scans/scores.csv
+expect_text err 'would replace an input'
+cmp sheets.csv scans/scores.csv
+
 expect_exit 2 "$PROGRAM" check missing
 expect_text err 'no such file or folder'
 
