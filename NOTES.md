@@ -37,4 +37,5 @@
 - No two versions are the same, so `make` refuses to make more than the exam has orders. It prefers
   versions whose keys differ, and warns if two are too alike for a mix-up ever to be flagged.
 - `make` never replaces an existing file. `score` replaces the three reports in its folder, unless
-  one of them is an input. If it's interrupted, scores.csv is there only if all three are.
+  one of them, or its draft, is an input. That covers `< FILE`, but not a file that another program
+  pipes in. If it's interrupted, scores.csv is there only if all three are.

@@ -125,10 +125,8 @@ fn print_paper(exam_file: cli.File, plan_file: cli.File, code: VersionCode) -> u
 }
 
 fn refuse_to_overwrite(input: Path, folder: Path) {
-  for name in scoring.report_names {
-    if io.is_same_file(input, "{folder}/{name}") {
-      fail Refusal { message: "the report {name} would replace an input, so choose another folder" }
-    }
+  if scoring.report_replacing(input, folder) is some(name) {
+    fail Refusal { message: "the report {name} would replace an input, so choose another folder" }
   }
 }
 
@@ -151,7 +149,7 @@ fn score(exam_file: cli.File, plan_file: cli.File, sheets: cli.FileOrDash, optio
   folder = options.out.path()
   refuse_to_overwrite(exam_file.path(), folder)
   refuse_to_overwrite(plan_file.path(), folder)
-  if sheets.path() is some(path) { refuse_to_overwrite(path, folder) }
+  refuse_to_overwrite(sheets.path() else "/dev/stdin", folder)
 
   totals = scoring.save_reports(reporter, pieces.open(sheets.path()), folder)
   Console.print(reporter.summary(totals))

@@ -6,13 +6,24 @@ import ./pieces { Input, piece_bytes }
 import ./report { Part, Reporter, Totals }
 import ./spares { Spares }
 
-pub const report_names = ["scores.csv", "options.csv", "review.csv"]
+const report_names = ["scores.csv", "options.csv", "review.csv"]
 
 const block_bytes = 64 * 1024
 const sync_bytes = 4 * 1024 * 1024
 
 // A report is written under this name until all three are complete.
 fn draft(folder: Path, name: Str) -> Path { "{folder}/.{name}.partial" }
+
+// Returns the report, if any, that would replace this file, either itself or with its draft.
+pub fn report_replacing(file: Path, folder: Path) -> Text? {
+  for name in report_names {
+    if io.is_same_file(file, "{folder}/{name}") or io.is_same_file(file, draft(folder, name)) {
+      return "{name}"
+    }
+  }
+
+  none
+}
 
 fn start_draft(folder: Path, name: Str) -> io.File {
   io.remove(draft(folder, name))
