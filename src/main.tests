@@ -47,6 +47,22 @@ test "make refuses a number of versions that's impossible" with scenarios {
   })
 }
 
+// Makes plan.json, and returns the seed that `make` prints.
+fn printed_seed(exam_name: Str, options: Str) -> Text {
+  printed = run_command("make {exam_name} plan.json {options}").stdout
+  (_, some(seed)) = printed.cut_text(" with seed ") else panic("no seed was printed")
+  "{seed.trim()}"
+}
+
+test "a printed seed doesn't make other versions once the key has been corrected" with scenarios {
+  with_tool(() => {
+    seed = printed_seed("exam.txt", "--seed 2027")
+    write_file("exam.txt", sample_exam.replace("* Mercury\n- Venus", "- Mercury\n* Venus"))
+    _ = run_command("make exam.txt again.json --seed {seed}")
+    expect read_file("again.json") is none or read_file("again.json") == read_file("plan.json")
+  })
+}
+
 test "of two runs that make one plan at once, only one succeeds" with scenarios {
   with_tool(
     () => check_concurrent("make exam.txt p -n 2 --seed 1", "make exam.txt p -n 2 --seed 2")
