@@ -120,6 +120,54 @@ fn lines_of(path: Str) -> List<Text> {
 
 type QuestionCount = Int where 4 <= it <= 36
 
+type ExamEdit = comment | move_key | fix_option | add_option | add_question | reword
+
+fn edited(source: Str, change: ExamEdit, question: Int) -> Text {
+  asked = "question: q{question}\n"
+  (before, some(rest)) = source.cut_text(asked) else panic("there's no such question")
+  before + asked + match change {
+    :comment => "# Checked\n{rest}"
+    :move_key => replace_first(replace_first(rest, "*", "+"), "-", "*").replace("+", "-")
+    :fix_option => replace_first(rest, " ", "! ").replace("!!", "")
+    :add_option => "- more\n{rest}"
+    :add_question => "* yes\n- no\nquestion: more\n{rest}"
+    :reword => "| more\n{rest}"
+  }
+}
+
+fn replace_first(text: Str, from: Str, to: Str) -> Text {
+  (before, some(after)) = text.cut_text(from) else panic("there's no {from}")
+  "{before}{to}{after}"
+}
+
+fn versions_in(plan_name: Str, source: Str) -> List<Version> {
+  plan.decode(exam.parse(source), read_file(plan_name) else panic("{plan_name} is missing"))
+}
+
+test "a printed seed makes the same versions or none, whatever has been done to the exam" (
+  size: QuestionCount,
+  change: ExamEdit,
+  chosen_seed: u64?,
+  seed: u64,
+) with scenarios {
+  var rng = random.new(seed)
+  source = any_exam_text(size, edit rng)
+  changed = edited(source, change, rng.below(size))
+  with_tool(() => {
+    write_file("any.txt", source)
+    printed = printed_seed("any.txt", chosen_seed.map(n => "-n 3 --seed {n}") else "-n 3")
+
+    // Asking for more versions leaves the first ones as they were.
+    write_file("any.txt", changed)
+    again = run_command("make any.txt again.json -n 4 --seed {printed}")
+    if again.exit_code == 0 {
+      expect versions_in("again.json", changed)[..3] == versions_in("plan.json", source)
+    } else {
+      expect change is not :comment and again.exit_code == 2 and read_file("again.json") is none
+    }
+  })
+}
+
 test "the same choices, made on any printed paper, get the same answers and score" (
   size: QuestionCount,
   seed: u64,
