@@ -36,6 +36,7 @@
 - The default margin is rounded up, and is never more than the number of questions.
 - No two versions are the same, so `make` refuses to make more than the exam has orders. It prefers
   versions whose keys differ, and warns if two are too alike for a mix-up ever to be flagged.
+- With the same seed, asking for more versions leaves the first ones as they were.
 - `make` never replaces an existing file. `score` replaces the three reports in its folder, unless
   one of them, or its draft, is an input. That covers `< FILE`, but not a file that another program
   pipes in. If it's interrupted, scores.csv is there only if all three are.

@@ -47,6 +47,10 @@ have been swapped. There are limits to what they can tell:
   inputs says which plan its paper came from. With `--seed 1` in place of the plan above, the sample's
   mean falls from 8.6 to 2.6, and no sheet is flagged. So keep one plan for each exam, and before you
   score, compare what `paper` prints with a paper that was handed out.
+- **To make a plan again, give `--seed` the whole seed that `make` printed,** such as `2027-867f2f6c`.
+  The versions depend on the key too, so `make` refuses that seed if the exam or its key has changed.
+  Put the `*` back, make the plan, and correct the key again. A bare number, such as the one in the
+  plan's file, has no such check, and usually makes other versions once a `*` has moved.
 - The plan's checksum catches mistakes, and isn't a signature. Someone who works it out again can
   change the plan.
 - A plan from an earlier release has no checksum. Each of its versions has to be among the 16 or so
@@ -118,7 +122,8 @@ plan has every question and option once, keeps each passage together, and leaves
 
 **Only tested,** besides the above:
 - Reading exams, saving plans, options.csv, the mean, the default margin and the exit code.
-- That versions differ, and that a plan is never replaced.
+- That versions differ, that a printed seed makes the same ones or none, and that a plan or an input is
+  never replaced.
 - That a crash, or two runs at once, never leaves a folder with reports from different runs.
 
 One test fills in sheets from the printed papers alone. Others compare the reports on generated and

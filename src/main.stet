@@ -8,6 +8,7 @@ import ./pieces
 import ./plan
 import ./report { Reporter }
 import ./scoring
+import ./seeds { Seed }
 import ./shuffle
 import ./suspects
 import ./version { Version }
@@ -22,7 +23,7 @@ type Command =
 
 data Make {
   versions: VersionCount = 4,  // how many versions to make
-  seed: u64?,                  // make the same versions as an earlier run with this seed
+  seed: Seed?,                 // the whole seed that a run printed, to repeat it, or any number
 }
 
 data Score {
@@ -79,8 +80,12 @@ fn check(exam_file: cli.File) -> u8 {
 
 fn make(exam_file: cli.File, plan_file: cli.File, options: Make) -> u8 {
   master = read_exam(exam_file)
-  seed = options.seed else Random.bytes(8).load_le64(0)
-  versions = shuffle.make_versions(master, options.versions, seed) catch e {
+  if options.seed is some(given) and not given.suits(master) {
+    fail Refusal { message: "seed {given} is for another exam, or the exam or its key has changed" }
+  }
+
+  seed = Seed.new(options.seed?.number else Random.bytes(8).load_le64(0), master)
+  versions = shuffle.make_versions(master, options.versions, seed.number) catch e {
     orders = e.possible.with_noun("order", "orders")
     fail Refusal { message: "{exam_file.text()} has only {orders}, so ask for fewer versions" }
   }
@@ -88,7 +93,7 @@ fn make(exam_file: cli.File, plan_file: cli.File, options: Make) -> u8 {
   // Papers that were printed from a plan can't be scored without it.
   io.save_new(
     plan_file.path(),
-    plan.encode(master, seed, versions),
+    plan.encode(master, seed.number, versions),
   ) catch io.Error { reason: :exists, .. } {
     fail Refusal { message: "{plan_file.text()} already exists, and a plan is never replaced" }
   }

@@ -25,8 +25,9 @@ test "check describes an exam, or says what's wrong with it" with scenarios {
 
 test "make saves a plan, and never replaces one" with scenarios {
   with_tool(() => {
+    // If the seed's check changes, seeds that were printed earlier can no longer be used.
     expect run_command("make exam.txt plan.json -n 3 --seed 1")
-      == CommandResult { stdout: "made 3 versions with seed 1\n" }
+      == CommandResult { stdout: "made 3 versions with seed 1-0e41426d\n" }
     saved = read_file("plan.json") else panic("no plan was saved")
     expect plan.decode(exam.parse(sample_exam), saved).size == 3
 
@@ -58,8 +59,9 @@ test "a printed seed doesn't make other versions once the key has been corrected
   with_tool(() => {
     seed = printed_seed("exam.txt", "--seed 2027")
     write_file("exam.txt", sample_exam.replace("* Mercury\n- Venus", "- Mercury\n* Venus"))
-    _ = run_command("make exam.txt again.json --seed {seed}")
-    expect read_file("again.json") is none or read_file("again.json") == read_file("plan.json")
+    expect run_command("make exam.txt again.json --seed {seed}")
+      == refused("seed {seed} is for another exam, or the exam or its key has changed")
+    expect read_file("again.json") is none
   })
 }
 

@@ -22,7 +22,7 @@ SavedPlan is Json { is_saved = true }
 pub type BadPlan = unreadable(Text) | other_exam | unfair(code: Int) | edited
 
 // Identifies an exam by all but its key, so that a key can be corrected after printing.
-fn fingerprint(master: Exam) -> Text {
+pub fn fingerprint(master: Exam) -> Text {
   var described = "title {json.quote(master.title)}\n"
   for passage in master.passages { described.add("passage {json.quote(passage)}\n") }
   for question in master.questions {
