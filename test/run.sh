@@ -44,6 +44,14 @@ expect_exit 2 "$PROGRAM" score exam.txt plan.json - --out scans < scans/scores.c
 expect_text err 'would replace an input'
 cmp sheets.csv scans/scores.csv
 
+# A command whose output is lost has failed, whether or not any sheet needs review.
+for command in 'check exam.txt' 'make exam.txt other.json -n 2' 'paper exam.txt plan.json 1' \
+  'score exam.txt plan.json sheets.csv -o results' 'score exam.txt plan.json /dev/null -o results'
+do
+  expect_exit 2 sh -c "\"\$PROGRAM\" $command > /dev/full"
+  expect_text err 'standard output'
+done
+
 expect_exit 2 "$PROGRAM" check missing
 expect_text err 'no such file or folder'
 
