@@ -42,6 +42,9 @@ Score is cli.Cli { out as "-o --out FOLDER" }
 // A reason to stop, in words for the user.
 type Refusal { message: Text }
 
+// Unlike `Console.print`, this fails if the output is lost.
+fn print(lines: Str) { io.write_stdout("{lines}\n") }
+
 fn read_exam(file: cli.File) -> Exam {
   source = io.read_text(file.path())
   exam.parse(source) catch mistake { fail Refusal { message: "{file.text()}: {mistake}" } }
@@ -74,7 +77,7 @@ fn check(exam_file: cli.File) -> u8 {
   questions = master.questions.size.with_noun("question", "questions")
   passages = master.passages.size.with_noun("passage", "passages")
   fixed = master.questions.sum(question => question.options.count(option => option.is_fixed))
-  Console.print("{questions}, {passages}, {fixed.with_noun("fixed option", "fixed options")}")
+  print("{questions}, {passages}, {fixed.with_noun("fixed option", "fixed options")}")
   0
 }
 
@@ -98,7 +101,6 @@ fn make(exam_file: cli.File, plan_file: cli.File, options: Make) -> u8 {
     fail Refusal { message: "{plan_file.text()} already exists, and a plan is never replaced" }
   }
 
-  Console.print("made {versions.size.with_noun("version", "versions")} with seed {seed}")
   margin = suspects.default_margin(master.questions.size)
   if suspects.first_alike(versions.map(made => made.key(master)), margin) is some((first, second)) {
     io.print_error(
@@ -107,6 +109,7 @@ fn make(exam_file: cli.File, plan_file: cli.File, options: Make) -> u8 {
     )
   }
 
+  print("made {versions.size.with_noun("version", "versions")} with seed {seed}")
   0
 }
 
@@ -157,7 +160,7 @@ fn score(exam_file: cli.File, plan_file: cli.File, sheets: cli.FileOrDash, optio
   refuse_to_overwrite(sheets.path() else "/dev/stdin", folder)
 
   totals = scoring.save_reports(reporter, pieces.open(sheets.path()), folder)
-  Console.print(reporter.summary(totals))
+  print(reporter.summary(totals))
   if totals.flagged + totals.unscored > 0 { 1 } else { 0 }
 }
 
