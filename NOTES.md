@@ -4,6 +4,16 @@
 - **Should a sheet say which plan its paper came from?** It has only a version code, so rule 6 rests
   on the user giving `score` the plan that was printed. An edited plan is refused, but a second plan of
   the same exam can't be. That would take a new field on the sheets, or codes that differ by plan.
+- **Should a bare number still be a seed?** It can't be checked as a printed seed is, so after a key
+  correction it's a way to make that second plan by mistake. Refusing it would end seeds that people
+  choose, and those that earlier releases printed.
+- **Should a repeated candidate be listed for review?** Sheets that are scanned twice are scored and
+  counted twice, with no warning. Finding them would take memory for every candidate.
+- **Should sheets that share a line be told apart?** That happens if lines end in a lone CR, or a file
+  with no final newline is joined to another. The line is listed for review and counted once, under
+  its first candidate, so the others are named in no report.
+- **Should an exam be refused if two of a question's options have the same text?** They're taken as
+  different options, so if one is right, a candidate who picks the other earns nothing.
 - **When is a version code suspect?** The spec doesn't say. A sheet is flagged if another version's
   key gives it at least 1.5 × √questions more marks. That's a judgment, so `--margin` changes it.
 - **May a passage's questions change places among themselves?** The spec only says that they stay

@@ -54,8 +54,9 @@ have been swapped. There are limits to what they can tell:
 - The plan's checksum catches mistakes, and isn't a signature. Someone who works it out again can
   change the plan.
 - A plan from an earlier release has no checksum. Each of its versions has to be among the 16 or so
-  that its seed draws for that code, which may miss a change if the exam has very few possible orders.
-  Drawing them again adds about 0.3 s for 2,000 versions of 120 questions.
+  that its seed draws for that code, which may miss a change if the exam has very few possible orders,
+  and doesn't notice if the last versions were removed. Drawing them again adds about 0.3 s for 2,000
+  versions of 120 questions.
 
 ## The sheets
 Each line has a candidate, a version code and a mark for each question as it was printed, as in
@@ -87,6 +88,9 @@ system's cache) take about 0.9 s and 9 MB of memory. That's about as long as the
 the 2.8 GB of reports. With only AVX2 it takes about 1.1 s. `slow/national.py FOLDER PROGRAM` makes
 that sitting and times it.
 
+`make` compares each version with all the earlier ones. With 120 questions, 2,000 versions take about
+2 s, and 20,000 take about 85 s.
+
 ## What's proved, and what's only tested
 The numbers are those of the rules in NOTES.md. The proofs are about the code that the command runs,
 vector code included. They cover the calls that return, and don't show that it never panics or hangs.
@@ -115,13 +119,15 @@ has none is only tested.
 **Proved of plans** (6, in part): sheets are only scored against the versions that a plan lists, in its
 order, and only if it has this exam's fingerprint and any checksum in it is right. That an edit changes
 the fingerprint or the checksum is only tested, and so is the check of a plan that has no checksum.
-Nothing shows that it's the plan that was printed (see "The plan").
+Nothing shows that it's the plan that was printed (see "The plan"). That a good plan is accepted, and
+that its numbers and letters are read as `make` meant them, are only tested too.
 
 **Checked on every run** (2), by a check that's proved exact: each version that's made or read from a
 plan has every question and option once, keeps each passage together, and leaves fixed options in place.
 
 **Only tested,** besides the above:
-- Reading exams, saving plans, options.csv, the mean, the default margin and the exit code.
+- Reading exams, including which options stay put and which questions share a passage.
+- Saving plans, options.csv, the mean, the exit code, and that the margin is `--margin` or the default.
 - That versions differ, that a printed seed makes the same ones or none, and that a plan or an input is
   never replaced.
 - That a crash, or two runs at once, never leaves a folder with reports from different runs.
