@@ -306,3 +306,13 @@ test "two runs into one folder leave all the reports of one of them" with scenar
     )
   )
 }
+
+test "with seven questions, a header in capitals isn't taken for a sheet" with scenarios {
+  with_tool(() => {
+    write_file("seven.txt", "question: Is it?\n*! Yes\n-! No\n".repeat(7))
+    _ = run_command("make seven.txt plan.json -n 1")
+    scanned = "CANDIDATE,VERSION,ANSWERS\nana,1,AAAAAAA\n"
+    expect run_command("score seven.txt plan.json - -o out", input: scanned).exit_code == 0
+    expect lines_of("out/review.csv").size == 1
+  })
+}
