@@ -33,10 +33,7 @@ pub fn reports_on(master: Exam, versions: [Version], margin: Int, text: [u8]) ->
   for at, whole_line in text.split('\n').list() {
     unmarked = whole_line.strip_prefix("\u{feff}") else whole_line
     line = unmarked.strip_suffix("\r") else unmarked
-    if line.is_empty() or line.equals_no_case_ascii("candidate,version,answers") {
-      // With an exam of seven questions, a header in capitals is a sheet too.
-      if damage_in(line, master.questions.size) is not none { continue }
-    }
+    if line.is_empty() or line.equals_no_case_ascii("candidate,version,answers") { continue }
 
     fields = line.split(',').list()
     if damage_in(line, master.questions.size) is some(damage) {

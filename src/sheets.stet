@@ -68,7 +68,7 @@ inline fn version_for(code: [u8], version_count: Size) -> Size? {
 fn read_line(line: [u8], question_count: Size, version_count: Size) -> (Size, Size?) fails Damage {
   claim if succeeds { result.0 + question_count == line.size }
   claim if succeeds and result.1 is some(index) { index < version_count }
-  claim succeeds == source.is_sheet(line, question_count)
+  claim succeeds == source.has_sheet_fields(line, question_count)
   claim if succeeds {
     result.0 == second_comma(line) + 1
       and result.1

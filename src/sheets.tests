@@ -93,3 +93,20 @@ test "any one byte that's changed in a usual line is read as it is in any other 
     }
   }
 }
+
+test "a header is skipped in any case, wherever it is, and whatever the number of questions" (
+  capitals: u32,
+) {
+  question_count = each(1..10)
+  var line = each("candidate,version,answers", "candidate,version,ANSWERS").bytes.list()
+  for at, edit byte in line {
+    if (capitals >> at) & 1 == 1 { byte = byte.upper_ascii() }
+  }
+
+  // Only the header itself is skipped. Lines near the end aren't read by the vector code.
+  sheet = "CANDIDATE,VERSION2,{"A".repeat(question_count)}\n"
+  ending = each("\n", "\r\n")
+  batch = scan(concat([line, ending, sheet.repeat(9), line]), question_count, 4)
+  expect batch.sheets.map(found => found.line) == [1, 2, 3, 4, 5, 6, 7, 8, 9]
+  expect batch.damaged.is_empty()
+}

@@ -22,18 +22,23 @@ pub spec fn can_be_in_field(byte: u8) -> Bool {
 pub spec fn first_comma(line: [u8]) -> Int { find_from(line, 0, ',') }
 pub spec fn second_comma(line: [u8]) -> Int { find_from(line, first_comma(line) + 1, ',') }
 
+pub spec fn is_header(line: [u8]) -> Bool { line.equals_no_case_ascii("candidate,version,answers") }
+
 // Whether the line has a candidate, any code, and a mark for each question.
-pub spec fn is_sheet(line: [u8], question_count: Int) -> Bool {
+pub spec fn has_sheet_fields(line: [u8], question_count: Int) -> Bool {
   0 < first_comma(line) < second_comma(line) < line.size
     and (every at in 0..second_comma(line) { at == first_comma(line) or can_be_in_field(line[at]) })
     and second_comma(line) + 1 + question_count == line.size
     and are_marks(line[second_comma(line) + 1..])
 }
 
+// A header can have a sheet's fields, as `ANSWERS` reads as seven marks.
+pub spec fn is_sheet(line: [u8], question_count: Int) -> Bool {
+  has_sheet_fields(line, question_count) and not is_header(line)
+}
+
 pub spec fn is_damaged(line: [u8], question_count: Int) -> Bool {
-  not is_sheet(line, question_count)
-    and line.size > 0
-    and not line.equals_no_case_ascii("candidate,version,answers")
+  not is_sheet(line, question_count) and line.size > 0 and not is_header(line)
 }
 
 // The version, counted from 0, that a code names.
