@@ -30,8 +30,7 @@ None.
 - A line of sheets with the wrong number of marks, an unknown mark, no candidate, a quote or a
   control character isn't scored. The other lines still are.
 - Empty lines, and the header `candidate,version,answers`, are skipped anywhere among the sheets. The
-  header may be in any case, but with exactly seven questions, `ANSWERS` reads as seven marks, so that
-  line is listed as a sheet with an unknown code.
+  header may be in any case.
 - A repeat is a scored sheet whose candidate is, byte for byte, that of an earlier scored sheet. A
   byte order mark at the start of a line isn't part of its candidate. A repeat is scored and counted,
   is listed in repeats.csv, and makes the exit code 1. It isn't flagged or put in review.csv for that.

@@ -163,6 +163,7 @@ proof fn usual_line_is_sheet(
   require end == size or (end == size + 1 and line[size] == '\r')
   require every at in 0..code_end { at == candidate_end or can_be_in_field(line[at]) }
   require every at in 0..scanned.question_count { marks.is_mark(line[code_end + 1 + at]) }
+  require not source.is_header(line[..size])
   require sheet.marks_at == sheet.start + code_end + 1
   require sheet.version
     == source.version_named(line[candidate_end + 1..code_end], scanned.version_count)
@@ -211,6 +212,7 @@ simd fn scan_usual_lines<known>(
     var end = marks_at + question_count
     if line[end] == '\r' { end += 1 }
     if others != 0 or line[end] != '\n' { break }
+    if line[..marks_at + question_count].equals_no_case_ascii(header) { break }
 
     version = version_for(line[candidate_end + 1..code_end], version_count)
     sheet = Sheet { line: line_count, start, marks_at: start + marks_at, version }
@@ -240,12 +242,11 @@ fn scan_any_line(text: [u8], question_count: Size, version_count: Size, edit bat
   content = text[start..end].strip_suffix("\r") else text[start..end]
   prove start == source.content_start(text, from)
   prove end == source.find_from(text, from, '\n')
+  if content.is_empty() or content.equals_no_case_ascii(header) { return }
+
   (marks_at, version) = read_line(content, question_count, version_count) catch damage {
     prove source.sheet_at(text, from, line, question_count, version_count) is none
-    if not content.is_empty() and not content.equals_no_case_ascii(header) {
-      batch.damaged.push(DamagedLine { line, start, damage })
-    }
-
+    batch.damaged.push(DamagedLine { line, start, damage })
     return
   }
 
