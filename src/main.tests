@@ -316,3 +316,13 @@ test "with seven questions, a header in capitals isn't taken for a sheet" with s
     expect lines_of("out/review.csv").size == 1
   })
 }
+
+test "a line that two sheets share is listed once, as one that may hold several" with scenarios {
+  scanned = "ana,1,ACBBCBDABDBD{each("", "\r")}ben,2,DBCBBAABDCAA\n"
+  with_sample(() => {
+    scored = run_command("score exam.txt plan.json - -o out", input: scanned)
+    expect scored.exit_code == 1 and scored.stdout.ends_with("\n1 not scored\n")
+    expect lines_of("out/review.csv")[1..]
+      == ["1,ana,,,,,not scored: this line may hold several sheets"]
+  })
+}
