@@ -11,6 +11,7 @@ fn is_field(field: [u8]) -> Bool { field.all(c => c != '"' and c >= ' ' and c !=
 
 fn damage_in(line: [u8], question_count: Size) -> Text? {
   fields = line.split(',').list()
+  if fields.size >= 5 { return "this line may hold several sheets" }
   if fields.size < 3 or not is_field(fields[0]) or not is_field(fields[1]) {
     return "expected three fields with no quotes or control characters"
   }

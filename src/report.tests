@@ -92,3 +92,26 @@ test "no sheets give no percentages and no mean" {
   expect reporter.options_csv(totals).contains("\n1,A,yes,0,\n")
   expect reporter.summary(totals).starts_with("0 scored\n")
 }
+
+// Each of these has a sheet's two commas, and most have something else wrong.
+table Joined   | text: Str {
+  sheet        | "ann,1,AC"
+  header       | "candidate,version,answers"
+  no_candidate | ",1,AC"
+  quoted       | `"ann",1,AC`
+  no_code      | "ann,,AC"
+  bad_mark     | "ann,1,a"
+  no_marks     | "ann,1,"
+  empty        | ",,"
+}
+
+test "sheets that share a line never hide behind the first, whatever else is wrong with them" (
+  first: Joined,
+  second: Joined,
+  others: List<Joined>,
+) {
+  line = ([first, second].list() + others).map(joined => joined.text).join(each("", "\r", " "))
+  part = small_reporter(1).report_on_lines("{line}\n")
+  expect part.totals.scored == 0 and part.totals.unscored == 1
+  expect part.review_rows(0).ends_with(",not scored: this line may hold several sheets\n")
+}
