@@ -63,6 +63,11 @@ Each line has a candidate, a version code and a mark for each question as it was
 `chloe,3,CBADA*C-CBBB`. A mark is a capital letter, `-` for a blank or `*` for a double mark. To read
 standard input, give `-` as the file.
 
+Sheets share a line if files were joined with no final newline, or if lines end in a lone carriage
+return. A line with four or more commas is listed as `not scored: this line may hold several sheets`.
+It's still one row, under its first candidate, and is counted once. So look at the line itself to see
+who else is on it.
+
 ## The reports
 | File | Has a row for | With |
 |-|-|-|

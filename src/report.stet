@@ -147,6 +147,7 @@ fn code_query(text: [u8], sheet: Sheet, score: Size?, best: Fit) -> Query {
 
 fn describe(damage: Damage, question_count: Size) -> Text {
   match damage {
+    :shared_line => "this line may hold several sheets"
     :bad_fields => "expected three fields with no quotes or control characters"
     :no_candidate => "the candidate is missing"
     :bad_mark(place) => "mark {place} isn't a capital letter or - or *"

@@ -17,7 +17,12 @@ const field_ends = ascii_set_where(c => c is ',' | '"' or c < ' ' or c == 127)
 // comma after each. `version` counts from 0, and is none if the code isn't any version's.
 pub data Sheet { line: Size, start: Size, marks_at: Size, version: Size? }
 
-pub type Damage = bad_fields | no_candidate | bad_mark(place: Int) | wrong_length(marks: Int)
+pub type Damage =
+  | shared_line
+  | bad_fields
+  | no_candidate
+  | bad_mark(place: Int)
+  | wrong_length(marks: Int)
 
 pub data DamagedLine { line: Size, start: Size, damage: Damage }
 
@@ -86,6 +91,9 @@ fn read_line(line: [u8], question_count: Size, version_count: Size) -> (Size, Si
 
   (marks_at, version_for(line[candidate_end + 1..code_end], version_count))
 }
+
+// A sheet has two commas. Sheets share a line if a newline was lost, or lines end in a lone CR.
+fn may_hold_several(line: [u8]) -> Bool { line.count(byte => byte == ',') >= 4 }
 
 const mark_set = ByteSet.of(mark_bytes)
 const field_end_set = ByteSet.of(field_ends)
@@ -244,8 +252,9 @@ fn scan_any_line(text: [u8], question_count: Size, version_count: Size, edit bat
   prove end == source.find_from(text, from, '\n')
   if content.is_empty() or content.equals_no_case_ascii(header) { return }
 
-  (marks_at, version) = read_line(content, question_count, version_count) catch damage {
+  (marks_at, version) = read_line(content, question_count, version_count) catch first_fault {
     prove source.sheet_at(text, from, line, question_count, version_count) is none
+    damage = if may_hold_several(content) { Damage.shared_line } else { first_fault }
     batch.damaged.push(DamagedLine { line, start, damage })
     return
   }

@@ -47,6 +47,7 @@ test damage_in {
   "ann,1,A C"   => :bad_mark(2)
   "ann,1,éA"    => :bad_mark(1)
   "ann,1,ABC,"  => :bad_mark(4)
+  "ann,1,ABC,," => :shared_line
   "ann,1,AB"    => :wrong_length(2)
   "ann,1,ABCD"  => :wrong_length(4)
 }
