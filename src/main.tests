@@ -326,3 +326,36 @@ test "a line that two sheets share is listed once, as one that may hold several"
       == ["1,ana,,,,,not scored: this line may hold several sheets"]
   })
 }
+
+const sums = "title: Sums\nquestion: What is 2 + 2?\n* 4\n- 5\n- 4\n"
+
+test "check and make refuse two options with the same text, and name the later one" with scenarios {
+  with_tool(() => {
+    write_file("sums.txt", sums)
+    expect run_command(each("check sums.txt", "make sums.txt plan.json -n 1")) == refused(
+      "sums.txt: line 5: this option has the same text as an earlier one in its question"
+    )
+    expect read_file("plan.json") is none
+  })
+}
+
+test "such an exam is still printed and scored, by the plan that an earlier release made"
+    with scenarios {
+  with_tool(() => {
+    write_file("sums.txt", sums)
+    write_file(
+      "plan.json",
+      `{"exam":"e625b4de84fcea36925a8f846beb03341a52ed13b3a872ec21ea96302409f558","seed":"1",`
+        + `"versions":[[{"question":1,"options":"ABC"}]],`
+        + `"checksum":"2d84bccd6a4457984aae0b7937f033d45ecaab719251595e954a7cc8a17960f8"}`,
+    )
+
+    printed = run_command("paper sums.txt plan.json 1")
+    expect printed.exit_code == 0 and printed.stdout.contains("C. 4\n")
+    expect run_command("score sums.txt plan.json - -o out", input: "ana,1,A\n") == CommandResult {
+      stdout: "1 scored, with a mean of 1.0 out of 1\n"
+        + "0 of those flagged, as another version gives at least 1 more\n"
+        + "0 not scored\n",
+    }
+  })
+}
