@@ -359,3 +359,46 @@ test "such an exam is still printed and scored, by the plan that an earlier rele
     }
   })
 }
+
+// The first two are one text, and all the others differ.
+table Wording | written: Str {
+  plain       | "Co"
+  spaced      | "  Co "
+  capitals    | "CO"
+  longer      | "Co2"
+  continued   | "Co\n| balt"
+  otherwise   | "Co\n| pper"
+}
+
+data Written { wording: Wording, is_fixed: Bool }
+type WrittenOptions = List<Written> where 2 <= it.size <= 4
+
+test "an exam is refused just if a question has a text twice, at the first line that repeats one" (
+  first: WrittenOptions,
+  second: WrittenOptions,
+  key: u8,
+) with scenarios {
+  var source = "", repeat_lines = List<Int>()
+  for options in [first, second] {
+    source.add("question: Co\n")
+    texts = options.map(option => option.wording.written.trim())
+    for at, option in options {
+      source.add("# A comment\n")
+      if texts[..at].has(texts[at]) { repeat_lines.push(source.count("\n") + 1) }
+      marker = if at == Int(key) % options.size { "*" } else { "-" }
+      source.add("{marker}{if option.is_fixed { "!" } else { "" }} {option.wording.written}\n")
+    }
+  }
+
+  with_tool(() => {
+    write_file("any.txt", source)
+    for command in ["check any.txt", "make any.txt plan.json -n 1"] {
+      ended = run_command(command)
+      if repeat_lines.first() is some(line) {
+        expect ended.exit_code == 2 and ended.stderr.contains(": line {line}: this option has the")
+      } else {
+        expect ended.exit_code == 0
+      }
+    }
+  })
+}
