@@ -20,6 +20,9 @@ None.
 ## Other rules
 - A question has from 2 to 26 options, since a sheet names each by a letter. It has one right
   option, and earns one mark or nothing.
+- Options' texts are compared as they're read: with their `|` lines, and without the spaces around
+  them or any `!`. Only the first option that repeats a text is named, once the exam has no other
+  mistake. `make` refuses such an exam even with a seed that an earlier release printed for it.
 - A passage's questions change places among themselves, so one mustn't refer to "the previous question".
 - A sheet doesn't say which plan its paper came from, so rule 6 rests on the user giving `score` the
   plan that was printed. `score` warns, and exits with 1, if at least five sheets are scored and their

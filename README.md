@@ -40,6 +40,9 @@ between `passage:` and `end` stay together. `|` continues a passage, a question 
 line that begins with `#` is a comment. Once there's a plan, you can still move a `*` to correct the
 key, but the plan refuses an exam whose wording, order or `!` marks have changed.
 
+`check` and `make` refuse a question with two options of exactly the same text (`Co` and `CO` differ).
+`paper` and `score` accept one, as it may be printed already. Only the option with the `*` earns a mark.
+
 ## The plan
 `paper` and `score` refuse a plan that has been changed since `make` wrote it, as when two versions
 have been swapped. There are limits to what they can tell:

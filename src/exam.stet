@@ -29,6 +29,7 @@ pub table Problem  | message: Str {
   too_few_options  | "this question needs at least two options"
   too_many_options | "this question has more options than the letters A to Z"
   not_one_key      | "this question needs exactly one right option, marked with *"
+  repeated_option  | "this option has the same text as an earlier one in its question"
   no_questions     | "the exam has no questions"
 }
 
@@ -130,5 +131,23 @@ pub fn parse(source: Str) -> Exam fails Mistake {
 
   if passage is not none { fail Mistake { line: passage_line, problem: :open_passage } }
   if exam.questions.is_empty() { fail Mistake { line: 1, problem: :no_questions } }
+  exam
+}
+
+// Reads an exam that has yet to be printed. `parse` lets two of a question's options have the same
+// text, since papers that were printed with them still have to be scored.
+pub fn parse_new(source: Str) -> Exam fails Mistake {
+  exam = parse(source)
+  var earlier = List<Text>()
+  for entry in read_entries(source) {
+    if entry.kind is not :option(_, _) {
+      earlier.clear()
+    } else if earlier.has(entry.text) {
+      fail Mistake { line: entry.line, problem: :repeated_option }
+    } else {
+      earlier.push(entry.text)
+    }
+  }
+
   exam
 }

@@ -45,9 +45,9 @@ type Refusal { message: Text }
 // Unlike `Console.print`, this fails if the output is lost.
 fn print(lines: Str) { io.write_stdout("{lines}\n") }
 
-fn read_exam(file: cli.File) -> Exam {
+fn read_exam(file: cli.File, parse: fn(Str) -> Exam fails exam.Mistake) -> Exam {
   source = io.read_text(file.path())
-  exam.parse(source) catch mistake { fail Refusal { message: "{file.text()}: {mistake}" } }
+  parse(source) catch mistake { fail Refusal { message: "{file.text()}: {mistake}" } }
 }
 
 fn read_plan(master: Exam, file: cli.File) -> List<Version> {
@@ -73,7 +73,7 @@ fn read_plan(master: Exam, file: cli.File) -> List<Version> {
 }
 
 fn check(exam_file: cli.File) -> u8 {
-  master = read_exam(exam_file)
+  master = read_exam(exam_file, exam.parse_new)
   questions = master.questions.size.with_noun("question", "questions")
   passages = master.passages.size.with_noun("passage", "passages")
   fixed = master.questions.sum(question => question.options.count(option => option.is_fixed))
@@ -82,7 +82,7 @@ fn check(exam_file: cli.File) -> u8 {
 }
 
 fn make(exam_file: cli.File, plan_file: cli.File, options: Make) -> u8 {
-  master = read_exam(exam_file)
+  master = read_exam(exam_file, exam.parse_new)
   if options.seed is some(given) and not given.suits(master) {
     fail Refusal { message: "seed {given} is for another exam, or the exam or its key has changed" }
   }
@@ -122,7 +122,7 @@ fn print_paper(exam_file: cli.File, plan_file: cli.File, code: VersionCode) -> u
     }
   }
 
-  master = read_exam(exam_file)
+  master = read_exam(exam_file, exam.parse)
   versions = read_plan(master, plan_file)
   printed = versions.get(code - 1)
     else fail Refusal { message: "{plan_file.text()}: the last version is {versions.size}" }
@@ -149,7 +149,7 @@ fn score(exam_file: cli.File, plan_file: cli.File, sheets: cli.FileOrDash, optio
     any Reporter.new(_, _, _) returned made { identical(made, used) }
   }
 
-  master = read_exam(exam_file)
+  master = read_exam(exam_file, exam.parse)
   versions = read_plan(master, plan_file)
   margin = options.margin else suspects.default_margin(master.questions.size)
   reporter = Reporter.new(master, versions, margin)
