@@ -18,7 +18,8 @@ The last command prints:
     2 not scored
 
 Leave out `--seed` for a real exam. The *plan* records each version's order, so keep it: sheets
-can't be scored without it. The exit code is 1 if any sheet needs review, and 2 if a command failed.
+can't be scored without it. The exit code is 1 if any sheet needs review or the scores are close to
+guessing, and 2 if a command failed.
 
 ## The exam
     title: General Science
@@ -50,6 +51,11 @@ have been swapped. There are limits to what they can tell:
   inputs says which plan its paper came from. With `--seed 1` in place of the plan above, the sample's
   mean falls from 8.6 to 2.6, and no sheet is flagged. So keep one plan for each exam, and before you
   score, compare what `paper` prints with a paper that was handed out.
+- **`score` warns if the scores are close to guessing,** as they are then. The *guessing score* is the
+  sum, over the questions, of 1 divided by the number of options. If at least five sheets are scored, and
+  their exact mean is less than a fifth of the way from that to full marks (under 5.0 for the sample),
+  it warns on standard error and exits with 1. It still writes the reports and prints the summary. A
+  weak class can set it off, and a few sheets from another plan won't.
 - **To make a plan again, give `--seed` the whole seed that `make` printed,** such as `2027-867f2f6c`.
   The versions depend on the key too, so `make` refuses that seed if the exam or its key has changed.
   Put the `*` back, make the plan, and correct the key again. A bare number, such as the one in the

@@ -3,6 +3,7 @@ import cli
 import io
 import system
 import ./exam { Exam }
+import ./guessing
 import ./paper
 import ./pieces
 import ./plan
@@ -138,7 +139,7 @@ fn refuse_to_overwrite(input: Path, folder: Path) {
   }
 }
 
-// Returns 1 if any sheet needs review.
+// Returns 1 if any sheet needs review, or the plan may be the wrong one.
 fn score(exam_file: cli.File, plan_file: cli.File, sheets: cli.FileOrDash, options: Score) -> u8 {
   // Sheets are only scored against the versions of a plan that was accepted for this exam.
   claim before Reporter.new(master, versions, _) {
@@ -160,8 +161,16 @@ fn score(exam_file: cli.File, plan_file: cli.File, sheets: cli.FileOrDash, optio
   refuse_to_overwrite(sheets.path() else "/dev/stdin", folder)
 
   totals = scoring.save_reports(reporter, pieces.open(sheets.path()), folder)
+  doubts_plan = guessing.is_close(master, totals.scored, totals.marks_earned)
+  if doubts_plan {
+    io.print_error(
+      "unscramble: warning: the scores are close to guessing, so the plan may not be the one that "
+        + "was printed"
+    )
+  }
+
   print(reporter.summary(totals))
-  if totals.flagged + totals.unscored > 0 { 1 } else { 0 }
+  if doubts_plan or totals.flagged + totals.unscored > 0 { 1 } else { 0 }
 }
 
 fn run(command: Command) -> u8 {

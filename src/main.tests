@@ -278,12 +278,38 @@ test "a plan whose first two versions were swapped gives no paper and no scores"
   })
 }
 
-// README.md gives this limit.
-test "nothing on a sheet shows that a second plan of its exam is the wrong one" with scenarios {
+const guessing_warning = "unscramble: warning: the scores are close to guessing, so the plan may "
+  + "not be the one that was printed\n"
+
+// The summary of sheets of the sample exam, if none is flagged.
+fn summary(scored: Int, mean: Str, unscored: Int = 0) -> Text {
+  "{scored} scored, with a mean of {mean} out of 12\n"
+    + "0 of those flagged, as another version gives at least 6 more\n"
+    + "{unscored} not scored\n"
+}
+
+test "a second plan of the exam gets a warning, and its reports are still written" with scenarios {
   with_sample(() => {
     _ = run_command("make exam.txt second.json --seed 1")
-    expect run_command("score exam.txt second.json sheets.csv -o out").stdout
-      .starts_with("5 scored, with a mean of 2.6 out of 12\n0 of those flagged")
+    write_file("five.csv", sample_sheets.lines()[..6].join("\n"))
+    expect run_command("score exam.txt second.json five.csv -o out")
+      == CommandResult { exit_code: 1, stdout: summary(5, "2.6"), stderr: guessing_warning }
+    expect lines_of("out/scores.csv").size == 6
+  })
+}
+
+test "the sample warns of a mean under 5.0, if five sheets were scored" with scenarios {
+  four = "ana,1,ACBBC-------\nben,2,DBCB--------\ncy,1,ACBBCB------\ndi,2,DBCBB-------\n"
+  command = "score exam.txt plan.json - -o out"
+  with_sample(() => {
+    expect run_command(command, input: "{four}ed,1,ACBBC-------\n")
+      == CommandResult { stdout: summary(5, "5.0") }
+    expect run_command(command, input: "{four}ed,1,ACBB--------\n")
+      == CommandResult { exit_code: 1, stdout: summary(5, "4.8"), stderr: guessing_warning }
+
+    // A sheet that isn't scored doesn't make up the five.
+    expect run_command(command, input: "{four.replace(",A", ",-")}ed,9,------------\n")
+      == CommandResult { exit_code: 1, stdout: summary(4, "4.5", unscored: 1) }
   })
 }
 
