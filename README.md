@@ -18,8 +18,8 @@ The last command prints:
     2 not scored
 
 Leave out `--seed` for a real exam. The *plan* records each version's order, so keep it: sheets
-can't be scored without it. The exit code is 1 if any sheet needs review or the scores are close to
-guessing, and 2 if a command failed.
+can't be scored without it. The exit code is 1 if any sheet needs review or is a repeat, or if the
+scores are close to guessing. It's 2 if a command failed.
 
 ## The exam
     title: General Science
@@ -83,6 +83,7 @@ who else is on it.
 | scores.csv | each scored sheet | its score, whether it's flagged, and its answers in the master's order and letters |
 | options.csv | each option of each master question, and its blank, double and stray marks | how many scored sheets have it |
 | review.csv | each sheet that's flagged or couldn't be scored | its line, the reason, and the version that fits best, if its marks could be read |
+| repeats.csv | each repeat | its line, its candidate, and the line of that candidate's first scored sheet |
 
 A *stray* mark is a letter that its question doesn't have. It shows as `?`, and earns nothing.
 
@@ -90,6 +91,11 @@ A sheet is flagged if another version's key gives it at least 1.5 × √question
 100), or `--margin N` more. It's still scored by the code that it carries. To change a code, edit the
 sheets and score them again. A flag is only evidence: pure guesses sometimes earn one, and a weak
 sheet with a wrong code may not.
+
+A *repeat* is a scored sheet whose candidate is, byte for byte, that of an earlier scored sheet, as when
+a jammed batch is fed again. Codes and marks needn't match. Repeats are still scored and counted, since a
+person must choose which sheet stands. If there are any, the summary ends with a line such as
+`2 repeated`.
 
 ## Speed
 A sheet is taken 64 marks at a time. Byte shuffles put its questions back in order, and lookups put

@@ -28,7 +28,7 @@ data Make {
 }
 
 data Score {
-  out: cli.File,             // the folder for scores.csv, options.csv and review.csv
+  out: cli.File,             // the folder for scores.csv, options.csv, review.csv and repeats.csv
   margin: suspects.Margin?,  // flag a sheet if another version gives it this many more marks
 }
 
@@ -139,7 +139,7 @@ fn refuse_to_overwrite(input: Path, folder: Path) {
   }
 }
 
-// Returns 1 if any sheet needs review, or the plan may be the wrong one.
+// Returns 1 if any sheet needs review or is a repeat, or the plan may be the wrong one.
 fn score(exam_file: cli.File, plan_file: cli.File, sheets: cli.FileOrDash, options: Score) -> u8 {
   // Sheets are only scored against the versions of a plan that was accepted for this exam.
   claim before Reporter.new(master, versions, _) {
@@ -170,7 +170,7 @@ fn score(exam_file: cli.File, plan_file: cli.File, sheets: cli.FileOrDash, optio
   }
 
   print(reporter.summary(totals))
-  if doubts_plan or totals.flagged + totals.unscored > 0 { 1 } else { 0 }
+  if doubts_plan or totals.flagged + totals.unscored + totals.repeated > 0 { 1 } else { 0 }
 }
 
 fn run(command: Command) -> u8 {

@@ -192,14 +192,14 @@ test "the same choices, made on any printed paper, get the same answers and scor
     var scanned = ""
     for code in 1..=3 {
       printed_paper = run_command("paper any.txt plan.json {code}").stdout
-      scanned.add("ann,{code},{fill_in(printed_paper, choices)}\n")
+      scanned.add("ann{code},{code},{fill_in(printed_paper, choices)}\n")
     }
 
     // No sheet can gain this margin, so none is flagged.
     expect run_command("score any.txt plan.json - -o out --margin 99", input: scanned).exit_code
       == 0
     expect lines_of("out/scores.csv")[1..]
-      == [1, 2, 3].map(code => "ann,{code},{earned},no,{answers}")
+      == [1, 2, 3].map(code => "ann{code},{code},{earned},no,{answers}")
   })
 }
 
@@ -242,6 +242,7 @@ test "the sample's wrong code is flagged, and its sheet is still scored by that 
     ]
 
     expect lines_of("out/options.csv").size == 1 + 46 + 12 * 3
+    expect read_file("out/repeats.csv") == "line,candidate,first_line\n"
   })
 }
 
@@ -310,6 +311,29 @@ test "the sample warns of a mean under 5.0, if five sheets were scored" with sce
     // A sheet that isn't scored doesn't make up the five.
     expect run_command(command, input: "{four.replace(",A", ",-")}ed,9,------------\n")
       == CommandResult { exit_code: 1, stdout: summary(4, "4.5", unscored: 1) }
+  })
+}
+
+const rescanned = "candidate,version,answers\nana,1,ACBBCBDABDBD\nben,9,DBCBBAABDCAA\n"
+  + "Ana,1,ACBBCBDA----\n\nben,2,DBCBBAABDCAA\nana,2,DBCBBAABDC--\nana,1,ACBBCBDABDBD\n"
+
+test "repeats are listed with their candidate's first scored line, and are still scored"
+    with scenarios {
+  with_sample(() => {
+    write_file("again.csv", rescanned)
+    expect run_command("score exam.txt plan.json {each("again.csv", "-")} -o out", input: rescanned)
+      == CommandResult { exit_code: 1, stdout: summary(5, "10.8", unscored: 1) + "2 repeated\n" }
+    expect read_file("out/repeats.csv") == "line,candidate,first_line\n7,ana,2\n8,ana,2\n"
+    expect lines_of("out/scores.csv")[1..].map(row => "{row.cut_text(",no,").0}")
+      == ["ana,1,12", "Ana,1,8", "ben,2,12", "ana,2,10", "ana,1,12"]
+  })
+}
+
+test "a repeat gives exit code 1 by itself" with scenarios {
+  with_sample(() => {
+    expect run_command("score exam.txt plan.json - -o out", input: "ana,1,ACBBCBDABDBD\n".repeat(2))
+      == CommandResult { exit_code: 1, stdout: summary(2, "12.0") + "1 repeated\n" }
+    expect lines_of("out/review.csv").size == 1
   })
 }
 

@@ -4,8 +4,8 @@ import ./exam { Exam }
 import ./marks
 import ./version { Version }
 
-// The rows of scores.csv and review.csv, and each scored sheet's answers in the master order.
-pub data Reports { scores: List<u8>, review: List<u8>, answers: List<List<u8>> }
+// The rows of three reports, and each scored sheet's answers in the master order.
+pub data Reports { scores: List<u8>, review: List<u8>, repeats: List<u8>, answers: List<List<u8>> }
 
 fn is_field(field: [u8]) -> Bool { field.all(c => c != '"' and c >= ' ' and c != 127) }
 
@@ -30,7 +30,8 @@ fn damage_in(line: [u8], question_count: Size) -> Text? {
 }
 
 pub fn reports_on(master: Exam, versions: [Version], margin: Int, text: [u8]) -> Reports {
-  var reports = Reports { scores: [], review: [], answers: [] }
+  var reports = Reports { scores: [], review: [], repeats: [], answers: [] }
+  var first_lines = Map<[u8], Int>()
   for at, whole_line in text.split('\n').list() {
     unmarked = whole_line.strip_prefix("\u{feff}") else whole_line
     line = unmarked.strip_suffix("\r") else unmarked
@@ -52,6 +53,12 @@ pub fn reports_on(master: Exam, versions: [Version], margin: Int, text: [u8]) ->
       cells = ",{fit},not scored: no version has this code\n"
       reports.review.append(concat(["{at + 1},", label, cells]))
       continue
+    }
+
+    if first_lines.get(fields[0]) is some(first_line) {
+      reports.repeats.append(concat(["{at + 1},", fields[0], ",{first_line}\n"]))
+    } else {
+      first_lines[fields[0]] = at + 1
     }
 
     score = scores[code - 1]

@@ -59,3 +59,15 @@ pub fn Register.repeats(self) -> List<Repeat> {
   found.sort_by_int(repeat => repeat.line)
   found
 }
+
+pub const header = "line,candidate,first_line\n"
+
+// Adds its row of repeats.csv, where lines count from 1.
+pub fn Repeat.add_row(self, edit rows: List<u8>) {
+  rows.extend_number(@line + 1, 10)
+  rows.push(',')
+  rows.extend(@candidate)
+  rows.push(',')
+  rows.extend_number(@first_line + 1, 10)
+  rows.push('\n')
+}

@@ -1,4 +1,4 @@
-// Turns pieces of a scanner's output into the rows of the three reports.
+// Turns pieces of a scanner's output into the rows of the reports.
 part report_rules
 
 import cpu/simd512
@@ -6,6 +6,7 @@ import ./exam { Exam }
 import ./keys { Fit, Keys }
 import ./marker { Counters, Marker, Tally }
 import ./marks
+import ./repeats { Roll }
 import ./row { lanes }
 import ./sheets { Batch, Damage, DamagedLine, Sheet }
 import ./source { Source }
@@ -70,12 +71,13 @@ pub fn Reporter.new(master: Exam, versions: [Version], margin: Margin) -> Report
   }
 }
 
-// A flagged sheet is among the scored ones too.
+// Flagged and repeated sheets are among the scored ones too. Repeats are only counted at the end.
 pub data Totals {
   lines: Size = 0,
   scored: Int = 0,
   flagged: Int = 0,
   unscored: Int = 0,
+  repeated: Int = 0,
   marks_earned: Int = 0,
   tally: Tally,
 }
@@ -87,6 +89,7 @@ pub fn Totals.add(edit self, other: Totals) {
   @scored += other.scored
   @flagged += other.flagged
   @unscored += other.unscored
+  @repeated += other.repeated
   @marks_earned += other.marks_earned
   @tally.add(other.tally)
 }
@@ -95,9 +98,10 @@ pub fn Totals.add(edit self, other: Totals) {
 type Query { line: Size, other_cells: List<u8> }
 
 // What one piece of the input adds to the reports. Its rows of scores.csv are the first `rows_size`
-// bytes of `buffer`.
+// bytes of `buffer`, and `roll` has its scored sheets.
 pub type Part {
   pub readonly totals: Totals,
+  pub readonly roll: Roll,
   queries: List<Query>,
   buffer: List<u8>,
   rows_size: Size,
@@ -106,7 +110,7 @@ pub type Part {
 
 // `buffer` is one to use again, and may hold anything.
 pub fn Reporter.empty_part(self, take buffer: List<u8>) -> Part {
-  Part { totals: @empty_totals(), queries: [], buffer, rows_size: 0 }
+  Part { totals: @empty_totals(), roll: Roll.new(), queries: [], buffer, rows_size: 0 }
 }
 
 pub fn Part.into_buffer(take self) -> List<u8> { take @buffer }
@@ -348,6 +352,13 @@ proof fn one_more_flag(flags: [Bool], batch: [Sheet], at: Size, end: Size) {
   if end > 0 { one_more_flag(flags, batch, at, end - 1) }
 }
 
+// Adds the sheets that are scored to the roll.
+fn enroll(text: [u8], batch: [Sheet], edit roll: Roll) {
+  for sheet in batch {
+    if sheet.version is not none { roll.add(sheet.line, label(text, sheet).cut(',').0) }
+  }
+}
+
 fn Reporter.report_with<known>(self, text: [u8], edit part: Part) {
   proved require @marker.suits(known), text.size >= padding
 
@@ -384,6 +395,7 @@ fn Reporter.report_with<known>(self, text: [u8], edit part: Part) {
     )
     prove part.score_rows() == earlier + batch.sheets.flat_map(sheet => @row_for(text, sheet))
     part.totals.tally.drain(edit counters)
+    enroll(text, batch.sheets, edit part.roll)
   }
 
   part.totals.lines = batch.line_count
@@ -438,4 +450,5 @@ pub fn Reporter.summary(self, totals: Totals) -> Text {
   "{totals.scored} scored{if totals.scored > 0 { mean } else { "" }}\n"
     + "{totals.flagged} of those flagged, as another version gives at least {@checker.margin} more\n"
     + "{totals.unscored} not scored"
+    + if totals.repeated > 0 { "\n{totals.repeated} repeated" } else { "" }
 }

@@ -54,6 +54,7 @@ test "a piece's part doesn't depend on how its lines are cut into runs" {
 
   whole = reporter.report_on_lines(scanned)
   expect part.score_rows() == whole.score_rows() and part.totals == whole.totals
+  expect part.roll == whole.roll
   expect part.review_rows(0) == whole.review_rows(0)
 }
 

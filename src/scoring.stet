@@ -1,17 +1,18 @@
-// Streams a file of sheets through all cores, and saves the three reports in a folder.
+// Streams a file of sheets through all cores, and saves the reports in a folder.
 import io
 import tasks
 import ./blocks { Blocks }
 import ./pieces { Input, piece_bytes }
+import ./repeats { Register }
 import ./report { Part, Reporter, Totals }
 import ./spares { Spares }
 
-const report_names = ["scores.csv", "options.csv", "review.csv"]
+const report_names = ["scores.csv", "options.csv", "review.csv", "repeats.csv"]
 
 const block_bytes = 64 * 1024
 const sync_bytes = 4 * 1024 * 1024
 
-// A report is written under this name until all three are complete.
+// A report is written under this name until all of them are complete.
 fn draft(folder: Path, name: Str) -> Path { "{folder}/.{name}.partial" }
 
 // Returns the report, if any, that would replace this file, either itself or with its draft.
@@ -46,7 +47,7 @@ fn sync_as_it_grows(file: io.File) {
 
 locked port Rows = Spares
 
-type Output { scores: Blocks, review: Blocks, totals: Totals }
+type Output { scores: Blocks, review: Blocks, totals: Totals, register: Register }
 
 fn write(file: io.File, edit blocks: Blocks, bytes: [u8]) {
   blocks.add(bytes, (at, block) => file.write_at(at, block))
@@ -58,11 +59,12 @@ fn write_rows(
   piece_size: Size,
   scores: io.File,
   review: io.File,
-) -> Totals {
+) -> Output {
   var empty = Output {
     scores: Blocks.new(block_bytes),
     review: Blocks.new(block_bytes),
     totals: reporter.empty_totals(),
+    register: Register.new(),
   }
 
   write(scores, edit empty.scores, report.scores_header)
@@ -79,6 +81,7 @@ fn write_rows(
       (edit so_far, take part) => {
         write(scores, edit so_far.scores, part.score_rows())
         write(review, edit so_far.review, part.review_rows(so_far.totals.lines))
+        so_far.register.add(part.roll, so_far.totals.lines)
         so_far.totals.add(part.totals)
         Rows.put_back(part.into_buffer())
       },
@@ -87,13 +90,27 @@ fn write_rows(
 
   output.scores.flush((at, rest) => scores.write_at(at, rest))
   output.review.flush((at, rest) => review.write_at(at, rest))
-  output.totals
+  output
+}
+
+// Returns the number of repeats.
+fn write_repeats(register: Register, file: io.File) -> Size {
+  found = register.repeats()
+  file.add(repeats.header)
+  for chunk in found.chunks(4096) {
+    var rows = List<u8>()
+    for repeat in chunk { repeat.add_row(edit rows) }
+    file.add(rows)
+  }
+
+  file.sync()
+  found.size
 }
 
 fn write_drafts(reporter: Reporter, take input: Input, piece_size: Size, folder: Path) -> Totals {
   (scores, review) = (start_draft(folder, "scores.csv"), start_draft(folder, "review.csv"))
   var unread: Input? = input
-  totals = tasks.cancel_when(
+  output = tasks.cancel_when(
     () => write_rows(
       reporter,
       unread.take() else panic("this runs once"),
@@ -104,6 +121,8 @@ fn write_drafts(reporter: Reporter, take input: Input, piece_size: Size, folder:
     () => sync_as_it_grows(scores),
   )
 
+  repeated = write_repeats(output.register, start_draft(folder, "repeats.csv"))
+  totals = Totals { ..output.totals, repeated }
   options = start_draft(folder, "options.csv")
   options.add(reporter.options_csv(totals))
   options.sync()
@@ -112,7 +131,7 @@ fn write_drafts(reporter: Reporter, take input: Input, piece_size: Size, folder:
   totals
 }
 
-// The folder never has reports from two different runs, and if it has scores.csv, it has all three.
+// The folder never has reports from two different runs, and if it has scores.csv, it has them all.
 // So the old scores.csv is the first to go, and the new one is the last to arrive.
 pub fn save_reports(
   reporter: Reporter,

@@ -57,6 +57,7 @@ fn expect_plain_reports(
   expected = plain.reports_on(master, versions, margin, text)
   expect io.read("out/scores.csv") == concat([report.scores_header, expected.scores])
   expect io.read("out/review.csv") == concat([report.review_header, expected.review])
+  expect io.read("out/repeats.csv") == concat([repeats.header, expected.repeats])
   expect io.read_text("out/options.csv").lines()[1..].map(row => "{row.cut_last(',').0}")
     == expected.option_counts(master)
 
@@ -64,6 +65,7 @@ fn expect_plain_reports(
   expect totals.scored == expected.answers.size
   expect totals.flagged == listed.count(",the version code may be wrong\n")
   expect totals.unscored == listed.count(",not scored: ")
+  expect totals.repeated == expected.repeats.count(byte => byte == '\n')
   expect totals.marks_earned == expected.answers.sum(answers => marks.score(master, answers))
 }
 
@@ -86,6 +88,16 @@ test "any sitting gets the plain version's reports" (
   text = any_scan(master, versions, line_count, edit rng)
   piece_size = if rng.chance(0.5) { piece_bytes } else { rng.between(50, 5000) }
   expect_plain_reports(master, versions, rng.between(1, size), text, piece_size)
+}
+
+test "so does one that has a batch fed again" (piece_size: u8, seed: u64) {
+  var rng = random.new(seed)
+  master = exam.parse(sample_exam)
+  versions = shuffle.make_versions(master, 4, 2027)
+  (jammed, other) =
+    (any_scan(master, versions, 20, edit rng), any_scan(master, versions, 9, edit rng))
+  text = concat([jammed, "\n", other, "\n", jammed[rng.below(jammed.size)..]])
+  expect_plain_reports(master, versions, 6, text, 50 + Int(piece_size))
 }
 
 test "so does one whose exam ends at the edge of a row" {
@@ -126,7 +138,7 @@ test "a file is synced once it has grown enough, and not again until it grows" {
 
 test "whatever fails, a folder never mixes two runs, or has scores without the other reports" {
   Fs.files["old.csv"] = copy "zed,1,------------\n".bytes
-  Fs.files["new.csv"] = copy sample_sheets.bytes
+  Fs.files["new.csv"] = copy sample_sheets.repeat(2).bytes
   reporter = sample_reporter()
   _ = save_reports(reporter, pieces.open("new.csv"), "new")
   _ = save_reports(reporter, pieces.open("old.csv"), "out")
@@ -135,7 +147,8 @@ test "whatever fails, a folder never mixes two runs, or has scores without the o
   always(
     () => {
       found = reports_in("out")
-      is_from_one_run = runs.any(run => [0, 1, 2].all(i => found[i] is none or found[i] == run[i]))
+      is_from_one_run =
+        runs.any(run => [0, 1, 2, 3].all(i => found[i] is none or found[i] == run[i]))
       is_from_one_run and (found[0] is none or not found.has(none))
     },
     () => {

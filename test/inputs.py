@@ -4,7 +4,7 @@
 import itertools, os, pathlib, subprocess, tempfile
 
 PROGRAM = os.environ["PROGRAM"]
-REPORTS = ["scores.csv", "options.csv", "review.csv"]
+REPORTS = ["scores.csv", "options.csv", "review.csv", "repeats.csv"]
 WRITTEN = REPORTS + [f".{name}.partial" for name in REPORTS]
 INPUTS = ["exam", "plan", "sheets"]
 

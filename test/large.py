@@ -1,5 +1,5 @@
 #!/usr/bin/env python3
-# Runs the built program on large sittings, and compares all three reports with a model that shares
+# Runs the built program on large sittings, and compares all four reports with a model that shares
 # no code with it. This is what tries the real vector instructions and several cores.
 import collections, csv, filecmp, json, math, os, random, subprocess, time
 
@@ -58,15 +58,21 @@ def make_pattern(key, plan, printed_keys, rng):
     return Pattern(coded + 1, sheet, answers, matches(answers, key), best, max(fits), coded != sat)
 
 
+# One sheet in seven has a candidate from anywhere among the earlier ones.
+def make_candidates(sheets, rng):
+    return [f"c{rng.randrange(at) if at % 7 == 6 else at}" for at in range(sheets)]
+
+
 def check_sitting(name, questions, versions, sheets):
     rng = random.Random(1)
     key, plan = make_exam(name, questions, versions, rng)
     printed_keys = [to_sheet(key, slots) for slots in plan]
     patterns = [make_pattern(key, plan, printed_keys, rng) for _ in range(min(sheets, PATTERNS))]
+    candidates = make_candidates(sheets, rng)
     with open(f"{name}.csv", "w") as scanned:
         for at in range(sheets):
             pattern = patterns[at % PATTERNS]
-            scanned.write(f"c{at},{pattern.code},{pattern.sheet}\n")
+            scanned.write(f"{candidates[at]},{pattern.code},{pattern.sheet}\n")
 
     started = time.monotonic()
     assert run("score", f"{name}.txt", f"{name}.json", f"{name}.csv", "--out", name) == 1
@@ -75,7 +81,7 @@ def check_sitting(name, questions, versions, sheets):
     with open(f"{name}.csv", "rb") as scanned:
         piped = scanned.read()
     assert run("score", f"{name}.txt", f"{name}.json", "-", "--out", "piped", piped=piped) == 1
-    for report in ["scores.csv", "options.csv", "review.csv"]:
+    for report in ["scores.csv", "options.csv", "review.csv", "repeats.csv"]:
         assert filecmp.cmp(f"{name}/{report}", f"piped/{report}", shallow=False), report
 
     def is_flagged(pattern):
@@ -85,11 +91,19 @@ def check_sitting(name, questions, versions, sheets):
         next(scores), next(review)
         for at in range(sheets):
             p = patterns[at % PATTERNS]
-            cells = f"c{at},{p.code},{p.score}"
+            cells = f"{candidates[at]},{p.code},{p.score}"
             assert next(scores) == f"{cells},{'yes' if is_flagged(p) else 'no'},{p.answers}\n", at
             if is_flagged(p):
                 assert next(review).startswith(f"{at + 1},{cells},{p.best},{p.best_score},"), at
         assert scores.read() == review.read() == ""
+
+    first_lines = {}
+    with open(f"{name}/repeats.csv") as repeats:
+        assert next(repeats) == "line,candidate,first_line\n"
+        for line, candidate in enumerate(candidates, 1):
+            if first_lines.setdefault(candidate, line) != line:
+                assert next(repeats) == f"{line},{candidate},{first_lines[candidate]}\n", line
+        assert repeats.read() == ""
 
     counts = collections.Counter()
     for at, pattern in enumerate(patterns):

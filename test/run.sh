@@ -28,7 +28,7 @@ expect_exit 2 "$PROGRAM" make exam.txt plan.json --versions 2
 # A candidate answers "Yes" on each paper, and the sheets come through a pipe.
 for version in 1 2; do
   expect_exit 0 "$PROGRAM" paper exam.txt plan.json $version
-  echo "ann,$version,$(sed -n 's/^ *\(.\)\. Yes$/\1/p' out)" >> sheets.csv
+  echo "ann$version,$version,$(sed -n 's/^ *\(.\)\. Yes$/\1/p' out)" >> sheets.csv
 done
 cat sheets.csv | expect_exit 0 "$PROGRAM" score exam.txt plan.json - --out results
 expect_text out '2 scored, with a mean of 1.0 out of 1'
