@@ -95,7 +95,7 @@ sheet with a wrong code may not.
 A *repeat* is a scored sheet whose candidate is, byte for byte, that of an earlier scored sheet, as when
 a jammed batch is fed again. Codes and marks needn't match. Repeats are still scored and counted, since a
 person must choose which sheet stands. If there are any, the summary ends with a line such as
-`2 repeated`.
+`2 repeated`. `--allow-repeats` skips the search, and leaves no repeats.csv in the folder.
 
 ## Speed
 A sheet is taken 64 marks at a time. Byte shuffles put its questions back in order, and lookups put

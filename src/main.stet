@@ -30,6 +30,7 @@ data Make {
 data Score {
   out: cli.File,             // the folder for scores.csv, options.csv, review.csv and repeats.csv
   margin: suspects.Margin?,  // flag a sheet if another version gives it this many more marks
+  allow_repeats: Bool,       // don't look for repeated candidates, and leave no repeats.csv
 }
 
 // No plan that fits in memory has more versions than this.
@@ -142,18 +143,18 @@ fn refuse_to_overwrite(input: Path, folder: Path) {
 // Returns 1 if any sheet needs review or is a repeat, or the plan may be the wrong one.
 fn score(exam_file: cli.File, plan_file: cli.File, sheets: cli.FileOrDash, options: Score) -> u8 {
   // Sheets are only scored against the versions of a plan that was accepted for this exam.
-  claim before Reporter.new(master, versions, _) {
+  claim before Reporter.new(master, versions, _, _) {
     any read_plan(given, _) returned listed { given == master and listed == versions }
   }
 
   claim before scoring.save_reports(used, _, _, _) {
-    any Reporter.new(_, _, _) returned made { identical(made, used) }
+    any Reporter.new(_, _, _, _) returned made { identical(made, used) }
   }
 
   master = read_exam(exam_file, exam.parse)
   versions = read_plan(master, plan_file)
   margin = options.margin else suspects.default_margin(master.questions.size)
-  reporter = Reporter.new(master, versions, margin)
+  reporter = Reporter.new(master, versions, margin, finds_repeats: not options.allow_repeats)
 
   folder = options.out.path()
   refuse_to_overwrite(exam_file.path(), folder)

@@ -337,6 +337,17 @@ test "a repeat gives exit code 1 by itself" with scenarios {
   })
 }
 
+test "--allow-repeats scores repeats with no notice, and leaves no repeats.csv" with scenarios {
+  scanned = "ana,1,AC----------\n".repeat(4)
+  with_sample(() => {
+    _ = run_command("score exam.txt plan.json - -o out", input: scanned)
+    write_file("out/.repeats.csv.partial", "left by a crash")
+    expect run_command("score exam.txt plan.json - -o out --allow-repeats", input: scanned)
+      == CommandResult { stdout: summary(4, "2.0") }
+    expect read_file("out/repeats.csv") is none and read_file("out/.repeats.csv.partial") is none
+  })
+}
+
 test "score changes nothing if an input is missing, or is one of the reports" with scenarios {
   with_sample(() => {
     expect run_command("score exam.txt plan.json one.csv -o out").exit_code == 0

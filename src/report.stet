@@ -46,6 +46,7 @@ pub type Reporter {
   all_keys: Keys,
   checker: Checker,
   cells: List<Cells>,
+  pub readonly finds_repeats: Bool,
 }
   claim every printed in @versions { version.is_fair(printed, @master) }
   claim @all_keys.printed.size == @versions.size
@@ -55,7 +56,12 @@ pub type Reporter {
   claim @checker.printed == @all_keys.printed
   claim @marker.question_count == @master.questions.size and @marker.versions == @versions
 
-pub fn Reporter.new(master: Exam, versions: [Version], margin: Margin) -> Reporter {
+pub fn Reporter.new(
+  master: Exam,
+  versions: [Version],
+  margin: Margin,
+  finds_repeats: Bool = true,
+) -> Reporter {
   proved require every printed in versions { version.is_fair(printed, master) }
 
   claim result.master == master and result.versions == versions and result.checker.margin == margin
@@ -68,6 +74,7 @@ pub fn Reporter.new(master: Exam, versions: [Version], margin: Margin) -> Report
     all_keys: Keys.new(keys),
     checker: Checker.new(keys, margin),
     cells: List.filled_by(2 * master.questions.size + 2, i => Cells.new(i / 2, i % 2 == 1)),
+    finds_repeats,
   }
 }
 
@@ -98,7 +105,7 @@ pub fn Totals.add(edit self, other: Totals) {
 type Query { line: Size, other_cells: List<u8> }
 
 // What one piece of the input adds to the reports. Its rows of scores.csv are the first `rows_size`
-// bytes of `buffer`, and `roll` has its scored sheets.
+// bytes of `buffer`, and `roll` has its scored sheets, if the reporter finds repeats.
 pub type Part {
   pub readonly totals: Totals,
   pub readonly roll: Roll,
@@ -395,7 +402,7 @@ fn Reporter.report_with<known>(self, text: [u8], edit part: Part) {
     )
     prove part.score_rows() == earlier + batch.sheets.flat_map(sheet => @row_for(text, sheet))
     part.totals.tally.drain(edit counters)
-    enroll(text, batch.sheets, edit part.roll)
+    if @finds_repeats { enroll(text, batch.sheets, edit part.roll) }
   }
 
   part.totals.lines = batch.line_count

@@ -1,7 +1,7 @@
 import ./version { Slot }
 
 // The master key is AC. Version 1 is the master copy, and version 2's key is AB.
-fn small_reporter(margin: Margin) -> Reporter {
+fn small_reporter(margin: Margin, finds_repeats: Bool = true) -> Reporter {
   master = exam.parse("question: One\n* a\n- b\nquestion: Two\n- c\n- d\n* e")
   versions = [
     Version {
@@ -12,7 +12,7 @@ fn small_reporter(margin: Margin) -> Reporter {
     },
   ]
 
-  Reporter.new(master, versions, margin)
+  Reporter.new(master, versions, margin, finds_repeats)
 }
 
 fn Reporter.report_on_lines(self, lines: [u8]) -> Part {
@@ -56,6 +56,10 @@ test "a piece's part doesn't depend on how its lines are cut into runs" {
   expect part.score_rows() == whole.score_rows() and part.totals == whole.totals
   expect part.roll == whole.roll
   expect part.review_rows(0) == whole.review_rows(0)
+}
+
+test "no candidate is kept unless repeats are looked for" {
+  expect small_reporter(1, finds_repeats: false).report_on_lines(scanned).roll == Roll.new()
 }
 
 test "options and totals count the scored sheets of every piece" {

@@ -121,8 +121,13 @@ fn write_drafts(reporter: Reporter, take input: Input, piece_size: Size, folder:
     () => sync_as_it_grows(scores),
   )
 
-  repeated = write_repeats(output.register, start_draft(folder, "repeats.csv"))
-  totals = Totals { ..output.totals, repeated }
+  var totals = output.totals
+  if reporter.finds_repeats {
+    totals.repeated = write_repeats(output.register, start_draft(folder, "repeats.csv"))
+  } else {
+    io.remove(draft(folder, "repeats.csv"))  // An interrupted run may have left one.
+  }
+
   options = start_draft(folder, "options.csv")
   options.add(reporter.options_csv(totals))
   options.sync()
@@ -152,6 +157,10 @@ pub fn save_reports(
   }
 
   for name in report_names { io.remove("{folder}/{name}") }
-  for _, name in reverse report_names { io.rename(draft(folder, name), "{folder}/{name}") }
+  for _, name in reverse report_names {
+    if name == "repeats.csv" and not reporter.finds_repeats { continue }
+    io.rename(draft(folder, name), "{folder}/{name}")
+  }
+
   totals
 }

@@ -10,9 +10,9 @@ import ./version { Version }
 
 with Fs, Disk, FileInfo, FileControl = FakeDisk.new()
 
-fn sample_reporter() -> Reporter {
+fn sample_reporter(finds_repeats: Bool = true) -> Reporter {
   master = exam.parse(sample_exam)
-  Reporter.new(master, shuffle.make_versions(master, 4, 2027), 6)
+  Reporter.new(master, shuffle.make_versions(master, 4, 2027), 6, finds_repeats)
 }
 
 const sample_sheets: Str = embed "../sample/sheets.csv"
@@ -53,6 +53,12 @@ fn expect_plain_reports(
   // A pipe's pieces are cut by other code than a file's.
   expect save_reports(reporter, :stream(io.reader("in")), "piped", piece_size) == totals
   expect reports_in("piped") == reports_in("out")
+
+  // Looking for repeats changes no other report.
+  unsearched = Reporter.new(master, versions, margin, finds_repeats: false)
+  expect save_reports(unsearched, pieces.open("in"), "piped", piece_size)
+    == Totals { ..totals, repeated: 0 }
+  expect reports_in("piped") == reports_in("out")[..3] + [none]
 
   expected = plain.reports_on(master, versions, margin, text)
   expect io.read("out/scores.csv") == concat([report.scores_header, expected.scores])
@@ -139,9 +145,9 @@ test "a file is synced once it has grown enough, and not again until it grows" {
 test "whatever fails, a folder never mixes two runs, or has scores without the other reports" {
   Fs.files["old.csv"] = copy "zed,1,------------\n".bytes
   Fs.files["new.csv"] = copy sample_sheets.repeat(2).bytes
-  reporter = sample_reporter()
+  reporter = sample_reporter(finds_repeats: each(true, false))
   _ = save_reports(reporter, pieces.open("new.csv"), "new")
-  _ = save_reports(reporter, pieces.open("old.csv"), "out")
+  _ = save_reports(sample_reporter(), pieces.open("old.csv"), "out")
   runs = [reports_in("out"), reports_in("new")]
 
   always(
@@ -149,7 +155,7 @@ test "whatever fails, a folder never mixes two runs, or has scores without the o
       found = reports_in("out")
       is_from_one_run =
         runs.any(run => [0, 1, 2, 3].all(i => found[i] is none or found[i] == run[i]))
-      is_from_one_run and (found[0] is none or not found.has(none))
+      is_from_one_run and (found[0] is none or runs.has(found))
     },
     () => {
       simulate(() => sim.with_crashes(() => {

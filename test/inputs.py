@@ -22,7 +22,7 @@ def operand(way, path):
     return {"name": (path, 0), "stdin": ("-", 0), "rest of stdin": ("-", 26)}[way]
 
 
-def find_fault(moved, name, way):
+def find_fault(moved, name, way, flags):
     path = pathlib.Path(tempfile.mkdtemp(dir="."), name)
     before = pathlib.Path(moved).read_bytes()
     path.write_bytes(before)
@@ -30,7 +30,7 @@ def find_fault(moved, name, way):
     operands = [given if each == moved else each for each in INPUTS]
     with open(path if given == "-" else os.devnull, "rb", buffering=0) as stdin:
         stdin.read(skipped)
-        command = [PROGRAM, "score", *operands, "--out", path.parent]
+        command = [PROGRAM, "score", *operands, "--out", path.parent, *flags]
         ended = subprocess.run(command, stdin=stdin, capture_output=True, text=True)
 
     if not path.exists() or path.read_bytes() != before:
@@ -45,9 +45,10 @@ def find_fault(moved, name, way):
 ways = list(itertools.product(INPUTS, ["name", "link"]))
 ways += [("sheets", "stdin"), ("sheets", "rest of stdin")]
 faults = [
-    f"{moved} as {name}, by {way}: {fault}"
+    f"{moved} as {name}, by {way}, with {flags}: {fault}"
     for name in WRITTEN + ["other.csv"]
     for moved, way in ways
-    if (fault := find_fault(moved, name, way))
+    for flags in [[], ["--allow-repeats"]]
+    if (fault := find_fault(moved, name, way, flags))
 ]
 assert not faults, "\n".join(faults)
