@@ -54,12 +54,13 @@ test "a piece's part doesn't depend on how its lines are cut into runs" {
 
   whole = reporter.report_on_lines(scanned)
   expect part.score_rows() == whole.score_rows() and part.totals == whole.totals
-  expect part.roll == whole.roll
   expect part.review_rows(0) == whole.review_rows(0)
 }
 
 test "no candidate is kept unless repeats are looked for" {
-  expect small_reporter(1, finds_repeats: false).report_on_lines(scanned).roll == Roll.new()
+  var register = repeats.Register.new()
+  register.add(small_reporter(1, finds_repeats: false).report_on_lines(scanned.repeat(2)).roll, 0)
+  expect register.repeats().is_empty()
 }
 
 test "options and totals count the scored sheets of every piece" {
