@@ -6,7 +6,7 @@ import ./exam { Exam }
 import ./keys { Fit, Keys }
 import ./marker { Counters, Marker, Tally }
 import ./marks
-import ./repeats { Roll }
+import ./repeats { Roll, Scored }
 import ./row { lanes }
 import ./sheets { Batch, Damage, DamagedLine, Sheet }
 import ./source { Source }
@@ -142,6 +142,12 @@ pub fn Part.review_rows(self, lines_before: Int) -> List<u8> {
 
 // Returns the sheet's candidate and version code just as they were scanned, each with its comma.
 fn label(text: [u8], sheet: Sheet) -> [u8] { text[sheet.start..sheet.marks_at] }
+
+fn candidate_on(text: [u8], sheet: Sheet) -> [u8] {
+  claim result == text[sheet.start..source.find_from(text, sheet.start, ',')]
+
+  text[sheet.start..].cut(',').0
+}
 
 fn code_query(text: [u8], sheet: Sheet, score: Size?, best: Fit) -> Query {
   claim result.line == sheet.line
@@ -303,6 +309,7 @@ fn Reporter.review<known>(
   claim result.size == batch.sheets.size
   claim every at, sheet in batch.sheets { result[at] == @doubts(text, sheet) }
   claim part.buffer == old part.buffer and part.rows_size == old part.rows_size
+  claim identical(part.roll, old part.roll)
   claim @has_counted(text, batch.sheets, batch.damaged.size, old part.totals, part.totals)
   claim @has_listed(
     text,
@@ -361,8 +368,12 @@ proof fn one_more_flag(flags: [Bool], batch: [Sheet], at: Size, end: Size) {
 
 // Adds the sheets that are scored to the roll.
 fn enroll(text: [u8], batch: [Sheet], edit roll: Roll) {
-  for sheet in batch {
-    if sheet.version is not none { roll.add(sheet.line, label(text, sheet).cut(',').0) }
+  claim roll.sheets == old roll.sheets + batch.flat_map(sheet => enrolled(text, sheet))
+
+  for at, sheet in batch {
+    invariant roll.sheets == old roll.sheets + batch[..at].flat_map(done => enrolled(text, done))
+
+    if sheet.version is not none { roll.add(sheet.line, candidate_on(text, sheet)) }
   }
 }
 

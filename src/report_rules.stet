@@ -26,6 +26,19 @@ spec fn Reporter.row_for(self, text: [u8], sheet: Sheet) -> List<u8> {
   text[sheet.start..sheet.marks_at] + cells + answers + ['\n']
 }
 
+// What the search for repeats is given of a sheet: its line and first field, if it's scored.
+spec fn enrolled(text: [u8], sheet: Sheet) -> List<Scored> {
+  opaque
+
+  if sheet.version is none or sheet.start > text.size { return [] }
+  [
+    Scored {
+      line: sheet.line,
+      candidate: text[sheet.start..source.find_from(text, sheet.start, ',')],
+    },
+  ]
+}
+
 spec fn is_listed(line: Size, queries: [Query]) -> Bool {
   any query in queries { query.line == line }
 }
@@ -84,6 +97,9 @@ spec fn Reporter.has_added(self, text: [u8], line_count: Size, was: Part, now: P
   now.score_rows() == was.score_rows() + found.flat_map(sheet => @row_for(text, sheet))
     and @has_listed(text, found, damaged, was.queries, now.queries)
     and @has_counted(text, found, damaged.size, was.totals, now.totals)
+    and if @finds_repeats {
+      now.roll.sheets == was.roll.sheets + found.flat_map(sheet => enrolled(text, sheet))
+    }
 }
 
 // The same, for all of its lines.
