@@ -2,6 +2,7 @@
 import parallel
 import xxh
 
+// A scored sheet, as the claims see it.
 pub spec data Scored { line: Int, candidate: List<u8> }
 
 // `end` is where the sheet's candidate ends in its roll's `candidates`.
@@ -31,6 +32,7 @@ pub fn Roll.new() -> Roll {
   Roll {}
 }
 
+// Sheets are added in the order of their lines.
 pub fn Roll.add(edit self, line: Size, candidate: [u8]) {
   require if @entries.last() is some(last) { last.line < line }
 
@@ -82,7 +84,6 @@ fn Roll.repeats(self) -> List<Repeat> {
 
   var first_lines = Map<[u8], Size>(), found = List<Repeat>()
   for at, entry in @entries {
-    invariant every repeat in found { is_true(repeat, @sheets) }
     invariant every done in 0..at {
       first_lines.get(@sheets[done].candidate) is some(first)
         and first <= @sheets[done].line
@@ -124,7 +125,7 @@ fn group_of(candidate: [u8]) -> Size {
   Size(xxh.xxh64(candidate) % group_count)
 }
 
-// The scored sheets of a whole sitting.
+// The scored sheets of a whole sitting. Each is in its candidate's group, and in no other.
 pub type Register {
   groups: List<Roll>,
   pub readonly sheets: ProofOnly<List<Scored>> = proof_only([]),
@@ -142,12 +143,7 @@ pub fn Register.add(edit self, roll: Roll, offset: Size) {
   claim @sheets
     == old @sheets + roll.sheets.map(sheet => Scored { ..sheet, line: offset + sheet.line })
 
-  for at, entry in roll.entries {
-    invariant @sheets
-      == old @sheets + roll.sheets[..at].map(sheet => Scored { ..sheet, line: offset + sheet.line })
-
-    @add_one(offset + entry.line, roll.candidate(at))
-  }
+  for at, entry in roll.entries { @add_one(offset + entry.line, roll.candidate(at)) }
 }
 
 fn Register.add_one(edit self, line: Size, candidate: [u8]) {
@@ -164,14 +160,10 @@ pub fn Register.repeats(self) -> List<Repeat> {
   claim every at in 1..result.size { result[at - 1].line <= result[at].line }
 
   by_group = parallel.map(@groups, group => group.repeats())
+
+  // A candidate's sheets are all in one group, so it's enough that no group misses any.
   prove every at, group in @groups { misses_none(by_group[at], group.sheets) }
   var found = by_group.flatten()
-  prove every listed in by_group {
-    every repeat in listed { found.has(repeat) }
-  }
-
-  prove every group in @groups { misses_none(found, group.sheets) }
-  prove misses_none(found, @sheets)
   found.sort_by_int(repeat => repeat.line)
   found
 }

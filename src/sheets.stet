@@ -181,11 +181,6 @@ proof fn usual_line_is_sheet(
   claim source.sheet_at(
     text, sheet.start, sheet.line, scanned.question_count, scanned.version_count,
   ) == sheet
-
-  spec found = line[..size]
-
-  prove source.content_start(text, sheet.start) == sheet.start
-  prove found[code_end] == ',' and second_comma(found) == code_end
 }
 
 // Adds the usual lines that come next to the batch. It stops at another kind of line, or once the
