@@ -104,9 +104,13 @@ only tried on sheets whose score leaves room for a flag. Every core reads its ow
 and scores.csv is synced as it grows.
 
 On four cores with AVX-512, 20 million sheets of 120 questions in eight versions (2.7 GB, in the
-system's cache) take about 0.9 s and 9 MB of memory. That's about as long as the system takes to write
-the 2.8 GB of reports. With only AVX2 it takes about 1.1 s. `slow/national.py FOLDER PROGRAM` makes
-that sitting and times it.
+system's cache) take about 1.5 s and 590 MB of memory, or 2.4 s through a pipe. The memory is for finding
+repeats: each scored sheet takes about 19 bytes besides its candidate, which has ten there, and each
+repeat about 70 more. So if half of those sheets are repeats, it takes about 2.5 s and 1.3 GB.
+
+With `--allow-repeats`, that sitting takes about 0.9 s and 10 MB, which is about as long as the system
+takes to write the 2.8 GB of reports. With only AVX2 that's about 1.1 s. A slow disk adds to all these
+times. `slow/national.py FOLDER PROGRAM` makes the sitting and times it.
 
 `make` compares each version with all the earlier ones. With 120 questions, 2,000 versions take about
 2 s, and 20,000 take about 85 s.
@@ -125,11 +129,22 @@ src/source.stet):
   passed over for its high score could have been flagged.
 - (5) Each sheet with a version's code gets one row, in order. Each other line is listed for review,
   unless it's empty or a header. So is each flagged sheet, and no other line. The run's counts of scored,
-  flagged and unscored sheets are exact.
+  flagged and unscored sheets are exact. A header is never taken for a sheet.
+- (7, 8) Unless repeats are allowed, the search for them is given the line and candidate of each scored
+  sheet, and of no other line. The rows above are the same either way.
 
 That proof stops at one run of lines, in memory. Cutting the input into runs, adding up their counts and
 writing their rows to the files are only tested. Of review.csv, only which lines it lists is proved, and
 not their order, their numbers in the whole file, or the reasons and other cells.
+
+**Proved of the search for repeats** (7, src/repeats.stet): of any two sheets that it's given with the
+same candidate, it lists the later. Each repeat that it lists has, byte for byte, the candidate of its
+`first_line`, and no earlier sheet does. They're in line order. That it's given every run, that none is
+listed twice, and writing and counting the rows of repeats.csv are only tested.
+
+**Proved of the guessing warning's rule:** whatever the exam, it isn't met by a mean of 60% or more, and
+is by five or more sheets with a mean of 20% or less. Just where the line falls between those, and that
+`score` then warns and still writes its reports (8), are only tested.
 
 **Proved of printing** (2): `paper` prints the code that was asked for, and then that version's
 questions in its order, with each passage above the first of its questions. Beside each letter is the
@@ -146,7 +161,8 @@ that its numbers and letters are read as `make` meant them, are only tested too.
 plan has every question and option once, keeps each passage together, and leaves fixed options in place.
 
 **Only tested,** besides the above:
-- Reading exams, including which options stay put and which questions share a passage.
+- Reading exams, including which options stay put and which questions share a passage. So is refusing
+  two options with the same text, and that such an exam is still printed and scored (9).
 - Saving plans, options.csv, the mean, the exit code, and that the margin is `--margin` or the default.
 - That versions differ, that a printed seed makes the same ones or none, and that a plan or an input is
   never replaced.

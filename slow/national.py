@@ -1,7 +1,7 @@
 #!/usr/bin/env python3
 # Makes a national sitting, and times programs as they score it. It's too large for the gate.
 #
-#     slow/national.py FOLDER PROGRAM...
+#     slow/national.py FOLDER PROGRAM... [--allow-repeats]
 #
 # The sitting is made only if FOLDER doesn't have it yet. The programs take turns, so that a change
 # in the machine's load falls on all of them, and their reports have to be the same.
@@ -10,7 +10,6 @@ import filecmp, json, os, random, shutil, statistics, subprocess, sys, time
 SHEETS, QUESTIONS, VERSIONS = 20_000_000, 120, 8
 ROUNDS = 7
 LETTERS = "ABCDE"
-REPORTS = ["scores.csv", "options.csv", "review.csv"]
 
 # Each sheet is drawn from this many, which is far more than a branch predictor can learn.
 PATTERNS = 100_000
@@ -72,14 +71,15 @@ def make_sitting(program):
 def score(program, folder):
     shutil.rmtree(folder, ignore_errors=True)
     os.sync()
-    command = [program, "score", "exam.txt", "plan.json", "sheets.csv", "--out", folder]
+    command = [program, "score", "exam.txt", "plan.json", "sheets.csv", "--out", folder, *flags]
     started = time.monotonic()
     _, status, usage = os.wait4(subprocess.Popen(command, stdout=subprocess.DEVNULL).pid, 0)
     assert os.waitstatus_to_exitcode(status) == 1
     return time.monotonic() - started, usage.ru_utime, usage.ru_stime
 
 
-programs = [os.path.abspath(program) for program in sys.argv[2:]]
+flags = [word for word in sys.argv[2:] if word.startswith("--")]
+programs = [os.path.abspath(word) for word in sys.argv[2:] if word not in flags]
 os.makedirs(sys.argv[1], exist_ok=True)
 os.chdir(sys.argv[1])
 if not os.path.exists("sheets.csv"):
@@ -90,4 +90,4 @@ for k, runs in enumerate(zip(*rounds)):
     wall, user, kernel = (statistics.median(column) for column in zip(*runs))
     name = os.path.basename(programs[k])
     print(f"{name}: {wall:.2f} s (best {min(runs)[0]:.2f}), user {user:.2f}, kernel {kernel:.2f}")
-    assert all(filecmp.cmp(f"out0/{report}", f"out{k}/{report}", False) for report in REPORTS)
+    assert all(filecmp.cmp(f"out0/{name}", f"out{k}/{name}", False) for name in os.listdir("out0"))
