@@ -1,5 +1,6 @@
 // Tells when a sitting's scores are close to guessing, as they are against the wrong plan.
-import ./exam { Exam, max_options }
+import ./exam { max_options }
+import ./scheme { Scheme }
 
 const fewest_sheets = 5
 
@@ -11,17 +12,22 @@ claim every option_count in 2..=max_options { parts % option_count == 0 }
 
 // Whether there are enough sheets to tell, and their exact mean is less than a fifth of the way
 // from the guessing score to full marks.
-pub fn is_close(master: Exam, sheet_count: Int, marks_earned: Int) -> Bool {
-  // Whatever the exam, a class with 60% is left in peace, and one with 20% never passes unnoticed.
-  claim if 5 * marks_earned >= 3 * sheet_count * master.questions.size { not result }
+pub fn is_close(key: Scheme, sheet_count: Int, marks_earned: Int) -> Bool {
+  // A class with 60% is left in peace, unless rulings make most of some question's options right.
+  claim if 5 * marks_earned >= 3 * sheet_count * key.full_marks()
+      and key.questions.all(entry => 2 * entry.right.size <= entry.option_count) {
+    not result
+  }
+
+  // Whatever the exam and the rulings, one with 20% never passes unnoticed.
   claim if sheet_count >= 5
-      and master.questions.size > 0
-      and 5 * marks_earned <= sheet_count * master.questions.size {
+      and key.full_marks() > 0
+      and 5 * marks_earned <= sheet_count * key.full_marks() {
     result
   }
 
-  guessing = master.questions.sum(question => i128(parts / question.options.size))
-  full_marks = i128(master.questions.size) * parts
+  guessing = key.questions.sum(entry => i128(parts / entry.option_count) * entry.right.size)
+  full_marks = i128(key.full_marks()) * parts
   gained = i128(marks_earned) * parts - sheet_count * guessing
   sheet_count >= fewest_sheets and 5 * gained < sheet_count * (full_marks - guessing)
 }

@@ -8,6 +8,7 @@ import ./paper
 import ./pieces
 import ./plan
 import ./report { Reporter }
+import ./scheme { Scheme }
 import ./scoring
 import ./seeds { Seed }
 import ./shuffle
@@ -162,7 +163,7 @@ fn score(exam_file: cli.File, plan_file: cli.File, sheets: cli.FileOrDash, optio
   refuse_to_overwrite(sheets.path() else "/dev/stdin", folder)
 
   totals = scoring.save_reports(reporter, pieces.open(sheets.path()), folder)
-  doubts_plan = guessing.is_close(master, totals.scored, totals.marks_earned)
+  doubts_plan = guessing.is_close(Scheme.of(master), totals.scored, totals.marks_earned)
   if doubts_plan {
     io.print_error(
       "unscramble: warning: the scores are close to guessing, so the plan may not be the one that "
