@@ -2,6 +2,7 @@
 import random { Rng }
 import ./exam { Exam }
 import ./row
+import ./scheme { Scheme }
 import ./sheets { Batch, Sheet }
 import ./shuffle
 import ./version { Version }
@@ -44,8 +45,33 @@ pub fn any_exam(question_count: Size, edit rng: Rng) -> Exam {
   exam.parse(any_exam_text(question_count, edit rng))
 }
 
+// Returns the exam's own scheme, or one in which questions are withdrawn and options are accepted.
+pub fn any_scheme(master: Exam, edit rng: Rng) -> Scheme {
+  var ruled = Scheme.of(master)
+  share = [0.0, 0.1, 0.6][rng.below(3)]
+  kept = rng.below(master.questions.size)
+  for at, edit entry in ruled.questions {
+    if not rng.chance(share) { continue }
+    if at != kept and rng.chance(0.4) {
+      entry.right.clear()
+    } else {
+      for _ in 0..rng.between(1, entry.option_count) {
+        _ = entry.right.push_unique(rng.below(entry.option_count))
+      }
+    }
+  }
+
+  ruled
+}
+
 // An exam, three versions of it, and a batch of sheets with any marks and codes.
-pub data Sitting { master: Exam, versions: List<Version>, text: List<u8>, batch: List<Sheet> }
+pub data Sitting {
+  master: Exam,
+  ruled: Scheme,
+  versions: List<Version>,
+  text: List<u8>,
+  batch: List<Sheet>,
+}
 
 pub fn any_sitting(question_count: Size, sheet_count: Size, edit rng: Rng) -> Sitting {
   master = any_exam(question_count, edit rng)
@@ -63,7 +89,7 @@ pub fn any_sitting(question_count: Size, sheet_count: Size, edit rng: Rng) -> Si
   var batch = Batch {}
   _ = batch.scan<0>(text, sheet_count, question_count, 3)
   text.grow_by(row.lanes, 'A')
-  Sitting { master, versions, text, batch: batch.sheets }
+  Sitting { master, ruled: any_scheme(master, edit rng), versions, text, batch: batch.sheets }
 }
 
 pub fn Sitting.marks_on(self, sheet: Sheet) -> [u8] {

@@ -1,18 +1,20 @@
 // Scores a sheet by comparing it, just as it was printed, with a version's printed key.
 import cpu/simd512
-import ./marks { matches }
+import ./marks { is_match, matches }
 import ./row { Row, lanes }
+import ./scheme { Key }
 import ./sheets { Sheet }
 
 // The version whose key gives a sheet the most marks, or the first of those that tie.
 pub data Fit { version: Size, score: Size }
 
-// `rows` has one version's key after another.
+// `rows` has the first layer of one version's key after another, and `more` has each one's others.
 pub type Keys {
   pub readonly question_count: Size,
   pub readonly version_count: Size,
-  pub readonly printed: ProofOnly<List<List<u8>>>,
+  pub readonly printed: ProofOnly<List<Key>>,
   rows: List<Row>,
+  more: List<List<List<Row>>>,
 }
   claim @printed.size == @version_count and @version_count > 0
   claim every key in @printed { key.size == @question_count }
@@ -20,11 +22,23 @@ pub type Keys {
   claim every version, key in @printed {
     row.hold(
       @rows[version * row.needed_for(@question_count)..][..row.needed_for(@question_count)],
-      key,
+      key.layers[0],
     )
   }
+  claim @more.size == @version_count
+  claim every version, key in @printed { hold_other_layers(@more[version], key) }
 
-pub fn Keys.new(keys: [List<u8>]) -> Keys {
+spec fn hold_other_layers(more: [List<Row>], key: Key) -> Bool {
+  more.size == key.layers.size - 1 and every i, rows in more { row.hold(rows, key.layers[i + 1]) }
+}
+
+fn rows_for(layer: [u8]) -> List<Row> {
+  claim row.hold(result, layer)
+
+  row.filled_by(layer.size, at => layer[at])
+}
+
+pub fn Keys.new(keys: [Key]) -> Keys {
   proved require every key in keys { key.size == keys[0].size }
 
   claim result.printed == keys
@@ -35,13 +49,14 @@ pub fn Keys.new(keys: [List<u8>]) -> Keys {
   for done, key in keys {
     invariant rows.size == done * row_count
     invariant every version in 0..done {
-      row.hold(rows[version * row_count..][..row_count], keys[version])
+      row.hold(rows[version * row_count..][..row_count], keys[version].layers[0])
     }
 
-    rows.append(row.filled_by(key.size, at => key[at]))
+    rows.append(rows_for(key.layers[0]))
   }
 
-  Keys { question_count, version_count: keys.size, printed: proof_only(keys), rows }
+  more = keys.map(key => key.layers[1..].map(layer => rows_for(layer)))
+  Keys { question_count, version_count: keys.size, printed: proof_only(keys), rows, more }
 }
 
 // This reads whole rows of `sheet`, so it needs room after the last question.
@@ -52,15 +67,18 @@ pub inline fn Keys.score<known>(self, version: Size, sheet: [u8]) -> Size {
 
   row_count = row.count_for<known>(@question_count)
   key = @rows[version * row_count..][..row_count]
+  more = @more[version]
   printed = sheet[..row_count * lanes]
   spec letters = @printed[version]
-  prove row.hold(key, letters)
+  prove row.hold(key, letters.layers[0])
   var score: Size = 0
   for at in 0..row_count {
     invariant score == matches_before(min(at * lanes, letters.size), letters, sheet)
 
     used = if at == row_count - 1 { row.last_lanes(@question_count) } else { ~u64(0) }
-    equal = row.equal_bits(row.load(printed, at * lanes), key[at])
+    marked = row.load(printed, at * lanes)
+    var equal = row.equal_bits(marked, key[at])
+    for layer in more { equal |= row.equal_bits(marked, layer[at]) }
     proof row_adds_its_matches(letters, sheet, at * lanes, equal & used)
     score += (equal & used).count_ones()
   }
@@ -68,14 +86,14 @@ pub inline fn Keys.score<known>(self, version: Size, sheet: [u8]) -> Size {
   score
 }
 
-spec fn matches_before(end: Int, key: [u8], sheet: [u8]) -> Int {
-  range_list(0, end).count(at => key.get(at) == sheet.get(at))
+spec fn matches_before(end: Int, key: Key, sheet: [u8]) -> Int {
+  range_list(0, end).count(at => is_match(key, sheet, at))
 }
 
-proof fn row_adds_its_matches(key: [u8], sheet: [u8], from: Int, bits: u64) {
+proof fn row_adds_its_matches(key: Key, sheet: [u8], from: Int, bits: u64) {
   require 0 <= from <= key.size
   require every k in 0..lanes {
-    has_bit(bits, k) == (from + k < key.size and key.get(from + k) == sheet.get(from + k))
+    has_bit(bits, k) == (from + k < key.size and is_match(key, sheet, from + k))
   }
 
   claim matches_before(min(from + lanes, key.size), key, sheet)
@@ -89,7 +107,7 @@ proof fn row_adds_its_matches(key: [u8], sheet: [u8], from: Int, bits: u64) {
   row.ones_are_counted(bits)
 }
 
-pub spec fn is_best_fit(fit: Fit, keys: [List<u8>], sheet: [u8]) -> Bool {
+pub spec fn is_best_fit(fit: Fit, keys: [Key], sheet: [u8]) -> Bool {
   fit.version < keys.size
     and fit.score == matches(keys[fit.version], sheet)
     and (every key in keys { matches(key, sheet) <= fit.score })
@@ -136,7 +154,7 @@ pub simd fn Keys.scores<known>(self, text: [u8], batch: [Sheet]) -> List<Size> {
   scores
 }
 
-pub spec fn are_scores(scores: [Size], keys: [List<u8>], text: [u8], batch: [Sheet]) -> Bool {
+pub spec fn are_scores(scores: [Size], keys: [Key], text: [u8], batch: [Sheet]) -> Bool {
   scores.size == batch.size and every at, sheet in batch {
     if sheet.version is some(index) {
       index < keys.size

@@ -144,18 +144,19 @@ fn refuse_to_overwrite(input: Path, folder: Path) {
 // Returns 1 if any sheet needs review or is a repeat, or the plan may be the wrong one.
 fn score(exam_file: cli.File, plan_file: cli.File, sheets: cli.FileOrDash, options: Score) -> u8 {
   // Sheets are only scored against the versions of a plan that was accepted for this exam.
-  claim before Reporter.new(master, versions, _, _) {
+  claim before Reporter.new(master, versions, _, _, _) {
     any read_plan(given, _) returned listed { given == master and listed == versions }
   }
 
   claim before scoring.save_reports(used, _, _, _) {
-    any Reporter.new(_, _, _, _) returned made { identical(made, used) }
+    any Reporter.new(_, _, _, _, _) returned made { identical(made, used) }
   }
 
   master = read_exam(exam_file, exam.parse)
   versions = read_plan(master, plan_file)
-  margin = options.margin else suspects.default_margin(master.questions.size)
-  reporter = Reporter.new(master, versions, margin, finds_repeats: not options.allow_repeats)
+  ruled = Scheme.of(master)
+  margin = options.margin else suspects.default_margin(ruled.full_marks())
+  reporter = Reporter.new(master, versions, ruled, margin, finds_repeats: not options.allow_repeats)
 
   folder = options.out.path()
   refuse_to_overwrite(exam_file.path(), folder)
@@ -163,7 +164,7 @@ fn score(exam_file: cli.File, plan_file: cli.File, sheets: cli.FileOrDash, optio
   refuse_to_overwrite(sheets.path() else "/dev/stdin", folder)
 
   totals = scoring.save_reports(reporter, pieces.open(sheets.path()), folder)
-  doubts_plan = guessing.is_close(Scheme.of(master), totals.scored, totals.marks_earned)
+  doubts_plan = guessing.is_close(ruled, totals.scored, totals.marks_earned)
   if doubts_plan {
     io.print_error(
       "unscramble: warning: the scores are close to guessing, so the plan may not be the one that "

@@ -4,7 +4,7 @@ import ./keys { Keys }
 
 fn expect_plain_results(sitting: Sitting) {
   marker = Marker.new(sitting.master, sitting.versions)
-  all_keys = Keys.new(sitting.versions.map(printed => printed.key(sitting.master)))
+  all_keys = Keys.new(sitting.versions.map(printed => sitting.ruled.key_for(printed)))
   scores = all_keys.scores<0>(sitting.text, sitting.batch)
   size = sitting.master.questions.size
 
@@ -15,7 +15,7 @@ fn expect_plain_results(sitting: Sitting) {
       marker.unscramble<0>(index, sitting.text[sheet.marks_at..], edit written, edit counters)
       answers = marks.unscramble(sitting.versions[index], sitting.marks_on(sheet))
       expect written[..size] == answers
-      expect scores[at] == marks.score(sitting.master, answers)
+      expect scores[at] == marks.score(sitting.ruled, answers)
       all_answers.push(answers)
     } else {
       expect scores[at] == 0

@@ -1,7 +1,8 @@
 // What the marks on one sheet mean, in the plainest terms. The vector code builds its lookup tables
 // from `to_master`, and is tested against `unscramble` and `score`.
 import ./exam { Exam, letter }
-import ./version { Slot, Version, is_fair, is_key }
+import ./scheme { Key, Scheme }
+import ./version { Slot, Version, is_fair }
 
 pub const blank: u8 = '-'
 pub const double: u8 = '*'
@@ -62,34 +63,37 @@ pub proof fn answers_are_unique(master: Exam, printed: Version, sheet: [u8], ans
   claim unscramble(printed, sheet) == answers
 }
 
-// The number of master questions whose answer is the right option.
-pub spec fn right_count(master: Exam, answers: [u8]) -> Int {
-  range_list(0, answers.size).count(at => is_right(master, answers, at))
+// The number of master questions whose answer is a right option.
+pub spec fn right_count(ruled: Scheme, answers: [u8]) -> Int {
+  range_list(0, answers.size).count(at => is_right(ruled, answers, at))
 }
 
-spec fn is_right(master: Exam, answers: [u8], at: Int) -> Bool {
-  0 <= at < answers.size
-    and at < master.questions.size
-    and answers[at] == 'A' + master.questions[at].key
+spec fn is_right(ruled: Scheme, answers: [u8], at: Int) -> Bool {
+  answers.get(at) is some(answer) and ruled.is_right(at, answer)
 }
 
-// The number of a key's places at which the sheet has the key's letter.
-pub spec fn matches(key: [u8], sheet: [u8]) -> Int {
-  range_list(0, key.size).count(at => key.get(at) == sheet.get(at))
+pub spec fn is_match(key: Key, sheet: [u8], at: Int) -> Bool {
+  sheet.get(at) is some(mark) and key.has(at, mark)
+}
+
+// The number of a key's places at which the sheet has one of the key's letters.
+pub spec fn matches(key: Key, sheet: [u8]) -> Int {
+  range_list(0, key.size).count(at => is_match(key, sheet, at))
 }
 
 // Returns the marks that answers in the master order earn.
-pub fn score(master: Exam, answers: [u8]) -> Int {
-  require answers.size == master.questions.size
+pub fn score(ruled: Scheme, answers: [u8]) -> Int {
+  require answers.size == ruled.questions.size
 
-  claim result == right_count(master, answers)
+  claim result == right_count(ruled, answers)
 
-  // Blank and double marks earn nothing.
+  // Blank and double marks earn nothing, and nor does a withdrawn question.
   claim result <= answers.count(answer => answer != '-' and answer != '*')
+  claim result <= ruled.full_marks()
 
   var total = 0
   for at, answer in answers {
-    if answer == letter(master.questions[at].key) { total += 1 }
+    if ruled.questions[at].right.any(option => answer == letter(option)) { total += 1 }
   }
 
   total
@@ -98,35 +102,28 @@ pub fn score(master: Exam, answers: [u8]) -> Int {
 // Comparing a sheet with its printed key, as the command does, counts its right answers.
 pub proof fn key_counts_right_answers(
   master: Exam,
+  ruled: Scheme,
   printed: Version,
-  key: [u8],
+  key: Key,
   sheet: [u8],
   answers: [u8],
 ) {
-  require is_fair(printed, master), is_key(key, printed, master)
-  require are_answers_on(answers, printed, sheet)
+  require is_fair(printed, master), ruled.has_key(key, printed)
+  require are_marks(sheet), are_answers_on(answers, printed, sheet)
 
-  claim matches(key, sheet) == right_count(master, answers)
+  claim matches(key, sheet) == right_count(ruled, answers)
 
   spec order = printed.slots.map(slot => Int(slot.question))
-  prove every at, slot in printed.slots {
-    (key[at] == sheet[at]) == is_right(master, answers, order[at])
-  } by {
-    one_letter_for_each_option(slot, master.questions[slot.question], key[at], sheet[at])
+  prove every at, _ in printed.slots {
+    is_match(key, sheet, at) == is_right(ruled, answers, order[at])
   }
 
   prove every n in 0..=key.size {
-    range_list(0, n).count(at => key.get(at) == sheet.get(at))
-      == order[..n].count(at => is_right(master, answers, at))
+    range_list(0, n).count(at => is_match(key, sheet, at))
+      == order[..n].count(at => is_right(ruled, answers, at))
   }
 
   version.each_once_is_permutation(order, key.size)
-}
-
-proof fn one_letter_for_each_option(slot: Slot, question: exam.Question, key: u8, mark: u8) {
-  require version.shows_fairly(slot, question), 'A' <= key < 'A' + slot.options.size
-
-  claim (mark == key) == (to_master(slot, mark) == 'A' + slot.options[key - 'A'])
 }
 
 // Whether a candidate who sat this version, and made these choices, would hand in this sheet. The
@@ -151,9 +148,11 @@ pub proof fn choices_come_back(master: Exam, choices: [u8], printed: Version, sh
   claim unscramble(printed, sheet) == choices
 }
 
-// The same choices earn the same score on any two versions. This is rule 1 of NOTES.md.
+// The same choices earn the same score on any two versions, under any scheme. This is rule 1 of
+// NOTES.md.
 pub proof fn same_choices_same_score(
   master: Exam,
+  ruled: Scheme,
   choices: [u8],
   first: Version,
   first_sheet: [u8],
@@ -163,8 +162,8 @@ pub proof fn same_choices_same_score(
   require is_fair(first, master), is_sheet_for(choices, first, first_sheet)
   require is_fair(second, master), is_sheet_for(choices, second, second_sheet)
 
-  claim score(master, unscramble(first, first_sheet))
-    == score(master, unscramble(second, second_sheet))
+  claim score(ruled, unscramble(first, first_sheet))
+    == score(ruled, unscramble(second, second_sheet))
 
   // Both sheets unscramble to the choices themselves, so it's the same list that is scored.
   choices_come_back(master, choices, first, first_sheet)

@@ -7,7 +7,7 @@ const printed = Version {
 
 fn marked(sheet: Str) -> (Text, Int) {
   answers = unscramble(printed, sheet)
-  (answers.utf8_lossy(), score(exam.parse(source), answers))
+  (answers.utf8_lossy(), score(Scheme.of(exam.parse(source)), answers))
 }
 
 test marked {
@@ -16,4 +16,11 @@ test marked {
   "CA" => ("BB", 0)
   "-*" => ("*-", 0)
   "DC" => ("??", 0)
+}
+
+test "an accepted option earns the mark too, and a withdrawn question earns none" {
+  var ruled = Scheme.of(exam.parse(source))
+  ruled.questions[0].right = []
+  ruled.questions[1].right = [2, 0]
+  expect ["AA", "AB", "AC", "B-", "?*"].map(answers => score(ruled, answers)) == [1, 0, 1, 0, 0]
 }

@@ -2,6 +2,7 @@
 // against this, and shares only the one-sheet marking with it.
 import ./exam { Exam }
 import ./marks
+import ./scheme { Scheme }
 import ./version { Version }
 
 // The rows of three reports, and each scored sheet's answers in the master order.
@@ -29,7 +30,13 @@ fn damage_in(line: [u8], question_count: Size) -> Text? {
   none
 }
 
-pub fn reports_on(master: Exam, versions: [Version], margin: Int, text: [u8]) -> Reports {
+pub fn reports_on(
+  master: Exam,
+  versions: [Version],
+  ruled: Scheme,
+  margin: Int,
+  text: [u8],
+) -> Reports {
   var reports = Reports { scores: [], review: [], repeats: [], answers: [] }
   var first_lines = Map<[u8], Int>()
   for at, whole_line in text.split('\n').list() {
@@ -45,7 +52,7 @@ pub fn reports_on(master: Exam, versions: [Version], margin: Int, text: [u8]) ->
     }
 
     label = concat([fields[0], ",", fields[1], ","])
-    scores = versions.map(printed => marks.score(master, marks.unscramble(printed, fields[2])))
+    scores = versions.map(printed => marks.score(ruled, marks.unscramble(printed, fields[2])))
     best = scores.max() else panic("there are no versions")
     fit = "{(scores.find(best) else 0) + 1},{best}"
     code = fields[1].parse_digits(10) else 0
@@ -76,14 +83,18 @@ pub fn reports_on(master: Exam, versions: [Version], margin: Int, text: [u8]) ->
 }
 
 // Returns the first four cells of each row of options.csv.
-pub fn Reports.option_counts(self, master: Exam) -> List<Text> {
+pub fn Reports.option_counts(self, master: Exam, ruled: Scheme) -> List<Text> {
   var rows = List<Text>()
   for at, question in master.questions {
     letters = List.filled_by(question.options.size, i => exam.letter(i))
     names = letters.map(letter => "{Char(letter)}") + ["blank", "double", "stray"]
     for i, outcome in letters + ['-', '*', '?'] {
       count = @answers.count(answers => answers[at] == outcome)
-      rows.push("{at + 1},{names[i]},{if i == question.key { "yes" } else { "no" }},{count}")
+      right = ruled.questions[at].right
+      is_right = if right.any(option => option == i) { "yes" } else { "no" }
+      rows.push(
+        "{at + 1},{names[i]},{if right.is_empty() { "withdrawn" } else { is_right }},{count}"
+      )
     }
   }
 

@@ -8,6 +8,7 @@ import ./marker { Counters, Marker, Tally }
 import ./marks
 import ./repeats { Roll, Scored }
 import ./row { lanes }
+import ./scheme { Scheme }
 import ./sheets { Batch, Damage, DamagedLine, Sheet }
 import ./source { Source }
 import ./suspects { Checker, Doubt, Margin }
@@ -41,6 +42,7 @@ fn Cells.new(score: Size, is_flagged: Bool) -> Cells {
 // `cells` has those for each score, first without a flag and then with one.
 pub type Reporter {
   master: Exam,
+  scheme: Scheme,
   versions: ProofOnly<List<Version>>,
   marker: Marker,
   all_keys: Keys,
@@ -50,7 +52,7 @@ pub type Reporter {
 }
   claim every printed in @versions { version.is_fair(printed, @master) }
   claim @all_keys.printed.size == @versions.size
-  claim every at, key in @all_keys.printed { version.is_key(key, @versions[at], @master) }
+  claim every at, key in @all_keys.printed { @scheme.has_key(key, @versions[at]) }
   claim @all_keys.question_count == @master.questions.size
   claim every i, cells in @cells { cells.show(i / 2, i % 2 == 1) }
   claim @checker.printed == @all_keys.printed
@@ -59,16 +61,19 @@ pub type Reporter {
 pub fn Reporter.new(
   master: Exam,
   versions: [Version],
+  ruled: Scheme,
   margin: Margin,
   finds_repeats: Bool = true,
 ) -> Reporter {
   proved require every printed in versions { version.is_fair(printed, master) }
 
   claim result.master == master and result.versions == versions and result.checker.margin == margin
+  claim result.scheme == ruled
 
-  keys = versions.map(printed => printed.key(master))
+  keys = versions.map(printed => ruled.key_for(printed))
   Reporter {
     master,
+    scheme: ruled,
     versions: proof_only(versions),
     marker: Marker.new(master, versions),
     all_keys: Keys.new(keys),
@@ -225,6 +230,7 @@ inline fn Reporter.write_row<known>(
   proof marks.answers_are_unique(@master, @versions[index], marked, answers)
   proof marks.key_counts_right_answers(
     @master,
+    @scheme,
     @versions[index],
     @all_keys.printed[index],
     marked,
@@ -440,6 +446,11 @@ fn outcome_name(outcome: u8) -> Text {
   "{Char(outcome)}"
 }
 
+fn verdict_on(entry: scheme.Entry, outcome: u8) -> Str {
+  if entry.is_withdrawn() { return "withdrawn" }
+  if entry.right.any(option => exam.letter(option) == outcome) { "yes" } else { "no" }
+}
+
 // Returns `total / count` to one decimal place, or nothing if there's nothing to divide among.
 fn average(total: Int, count: Int) -> Text {
   if count == 0 { return "" }
@@ -453,7 +464,7 @@ pub fn Reporter.options_csv(self, totals: Totals) -> Text {
     counts = @marker.counts_of(totals.tally, at, question.options.size, totals.scored)
     for i, outcome in marker.outcomes_of(question) {
       count = counts[i]
-      is_right = if i == question.key { "yes" } else { "no" }
+      is_right = verdict_on(@scheme.questions[at], outcome)
       percent = average(100 * count, totals.scored)
       csv.add("{at + 1},{outcome_name(outcome)},{is_right},{count},{percent}\n")
     }
@@ -464,7 +475,7 @@ pub fn Reporter.options_csv(self, totals: Totals) -> Text {
 
 pub fn Reporter.summary(self, totals: Totals) -> Text {
   mean =
-    ", with a mean of {average(totals.marks_earned, totals.scored)} out of {@master.questions.size}"
+    ", with a mean of {average(totals.marks_earned, totals.scored)} out of {@scheme.full_marks()}"
   "{totals.scored} scored{if totals.scored > 0 { mean } else { "" }}\n"
     + "{totals.flagged} of those flagged, as another version gives at least {@checker.margin} more\n"
     + "{totals.unscored} not scored"

@@ -1,6 +1,7 @@
 // The mark scheme: which options earn each master question's mark. It begins as the exam's key, and
 // the examiners' rulings may change it.
 import ./exam { Exam, Letter, max_options }
+import ./version { Slot, Version }
 
 // A question that's withdrawn has no right option.
 pub data Entry { option_count: Size, right: List<Letter> } where 2 <= option_count <= max_options
@@ -22,3 +23,54 @@ pub fn Scheme.of(master: Exam) -> Scheme {
 }
 
 pub fn Scheme.full_marks(self) -> Size { @questions.count(entry => not entry.is_withdrawn()) }
+
+// Whether an answer, in the master's letters, earns the question's mark.
+pub spec fn Scheme.is_right(self, question: Int, answer: u8) -> Bool {
+  @questions.get(question) is some(entry) and any option in entry.right { answer == 'A' + option }
+}
+
+// A scheme in one version's order and letters. A mark is right if any layer has it in its place, so
+// there's just one layer unless some question has several right options.
+pub data Key { size: Size, layers: List<List<u8>> }
+  where layers.size > 0, every layer in layers { layer.size == size }
+
+pub spec fn Key.has(self, place: Int, mark: u8) -> Bool {
+  any layer in @layers { layer.get(place) == mark }
+}
+
+// What a key has for a withdrawn question. No sheet can have this mark.
+const no_letter: u8 = 0
+
+// Whether the letter is printed beside one of the question's right options.
+pub spec fn Scheme.is_right_in(self, slot: Slot, letter: u8) -> Bool {
+  slot.options.get(Int(letter) - 'A') is some(option) and @is_right(slot.question, u8('A' + option))
+}
+
+// Whether the key has, in each place, the letters of the right options and no other mark.
+pub spec fn Scheme.has_key(self, key: Key, printed: Version) -> Bool {
+  key.size == printed.slots.size and every place, slot in printed.slots {
+    every mark: u8 {
+      if mark != no_letter { key.has(place, mark) == @is_right_in(slot, mark) }
+    }
+  }
+}
+
+// A question with too few right options for the layer repeats its first.
+fn Entry.letter_in(self, slot: Slot, layer: Size) -> u8 {
+  if @is_withdrawn() { return no_letter }
+  printed = slot.options.find(@right[if layer < @right.size { layer } else { 0 }])
+  exam.letter(printed else panic("a valid version prints every option"))
+}
+
+pub fn Scheme.key_for(self, printed: Version) -> Key {
+  claim @has_key(result, printed)
+
+  var layer_count: Size = 1
+  for entry in @questions { layer_count = max(layer_count, entry.right.size) }
+  layers = List.filled_by(
+    layer_count,
+    layer => printed.slots.map(slot => @questions[slot.question].letter_in(slot, layer)),
+  )
+
+  Key { size: printed.slots.size, layers }
+}

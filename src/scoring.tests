@@ -2,9 +2,10 @@ import random
 import sim
 import system { FakeDisk }
 import ./exam
-import ./helpers { any_exam, any_scan, sample_exam }
+import ./helpers { any_exam, any_scan, any_scheme, sample_exam }
 import ./marks
 import ./plain
+import ./scheme { Scheme }
 import ./shuffle
 import ./version { Version }
 
@@ -12,7 +13,7 @@ with Fs, Disk, FileInfo, FileControl = FakeDisk.new()
 
 fn sample_reporter(finds_repeats: Bool = true) -> Reporter {
   master = exam.parse(sample_exam)
-  Reporter.new(master, shuffle.make_versions(master, 4, 2027), 6, finds_repeats)
+  Reporter.new(master, shuffle.make_versions(master, 4, 2027), Scheme.of(master), 6, finds_repeats)
 }
 
 const sample_sheets: Str = embed "../sample/sheets.csv"
@@ -45,9 +46,11 @@ fn expect_plain_reports(
   margin: Int,
   text: [u8],
   piece_size: Size,
+  changed: Scheme? = none,
 ) {
   Fs.files["in"] = copy text
-  reporter = Reporter.new(master, versions, margin)
+  ruled = changed else Scheme.of(master)
+  reporter = Reporter.new(master, versions, ruled, margin)
   totals = save_reports(reporter, pieces.open("in"), "out", piece_size)
 
   // A pipe's pieces are cut by other code than a file's.
@@ -55,24 +58,24 @@ fn expect_plain_reports(
   expect reports_in("piped") == reports_in("out")
 
   // Looking for repeats changes no other report.
-  unsearched = Reporter.new(master, versions, margin, finds_repeats: false)
+  unsearched = Reporter.new(master, versions, ruled, margin, finds_repeats: false)
   expect save_reports(unsearched, pieces.open("in"), "piped", piece_size)
     == Totals { ..totals, repeated: 0 }
   expect reports_in("piped") == reports_in("out")[..3] + [none]
 
-  expected = plain.reports_on(master, versions, margin, text)
+  expected = plain.reports_on(master, versions, ruled, margin, text)
   expect io.read("out/scores.csv") == concat([report.scores_header, expected.scores])
   expect io.read("out/review.csv") == concat([report.review_header, expected.review])
   expect io.read("out/repeats.csv") == concat([repeats.header, expected.repeats])
   expect io.read_text("out/options.csv").lines()[1..].map(row => "{row.cut_last(',').0}")
-    == expected.option_counts(master)
+    == expected.option_counts(master, ruled)
 
   listed = expected.review.utf8_lossy()
   expect totals.scored == expected.answers.size
   expect totals.flagged == listed.count(",the version code may be wrong\n")
   expect totals.unscored == listed.count(",not scored: ")
   expect totals.repeated == expected.repeats.count(byte => byte == '\n')
-  expect totals.marks_earned == expected.answers.sum(answers => marks.score(master, answers))
+  expect totals.marks_earned == expected.answers.sum(answers => marks.score(ruled, answers))
 }
 
 test "the sample gets the plain version's reports" {
@@ -93,7 +96,14 @@ test "any sitting gets the plain version's reports" (
   versions = shuffle.make_versions(master, rng.between(1, min(size - 1, 12)), seed)
   text = any_scan(master, versions, line_count, edit rng)
   piece_size = if rng.chance(0.5) { piece_bytes } else { rng.between(50, 5000) }
-  expect_plain_reports(master, versions, rng.between(1, size), text, piece_size)
+  expect_plain_reports(
+    master,
+    versions,
+    rng.between(1, size),
+    text,
+    piece_size,
+    any_scheme(master, edit rng),
+  )
 }
 
 test "so does one that has a batch fed again" (piece_size: u8, seed: u64) {
@@ -110,7 +120,8 @@ test "so does one whose exam ends at the edge of a row" {
   var rng = random.new(each(1, 2, 3, 4))
   master = any_exam(each(63, 64, 65, 128, 129, 256, 257), edit rng)
   versions = shuffle.make_versions(master, 3, 1)
-  expect_plain_reports(master, versions, 15, any_scan(master, versions, 300, edit rng), piece_bytes)
+  text = any_scan(master, versions, 300, edit rng)
+  expect_plain_reports(master, versions, 15, text, piece_bytes, any_scheme(master, edit rng))
 }
 
 test "so do the shortest lines, whose rows grow the most, and all with the same answer" {

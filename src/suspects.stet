@@ -2,8 +2,9 @@
 // so a suspicion can't change a score.
 import cpu/simd512
 import ./keys { Fit, Keys }
-import ./marks { matches }
+import ./marks { is_match, matches }
 import ./row
+import ./scheme { Key }
 import ./sheets { Sheet }
 import ./shuffle
 
@@ -26,35 +27,57 @@ pub fn is_suspect(score: Size, best: Fit, margin: Margin) -> Bool { best.score -
 // Comparing every pair of keys takes a few milliseconds with this many, and too long with far more.
 const most_keys_compared = 500
 
-// Another key can only match a sheet's right answers where the two keys agree. So it gives at most
-// `agreeing + questions - score` marks, and never more than full marks.
-spec fn most_gain(own: [u8], other: [u8], score: Int) -> Int {
-  agreeing = own.size - shuffle.differences(own, other)
-  min(agreeing + own.size - score, own.size) - score
+// Whether some mark in this place is right by both keys.
+spec fn agree(own: Key, other: Key, at: Int) -> Bool {
+  any layer in own.layers { layer.get(at) is some(mark) and other.has(at, mark) }
 }
 
-proof fn gain_is_limited(own: [u8], other: [u8], sheet: [u8]) {
+spec fn agreements(own: Key, other: Key) -> Int {
+  range_list(0, own.size).count(at => agree(own, other, at))
+}
+
+simd fn count_agreements(own: Key, other: Key) -> Int {
+  require own.size == other.size
+
+  claim result == agreements(own, other)
+
+  var agreeing = List.filled(own.size, false)
+  for mine in own.layers {
+    for theirs in other.layers {
+      for at, edit agrees in agreeing { agrees = agrees or mine[at] == theirs[at] }
+    }
+  }
+
+  agreeing.count(agrees => agrees)
+}
+
+// Another key can only match a sheet's right answers where the two keys agree. So it gives at most
+// `agreeing + questions - score` marks, and never more than full marks.
+spec fn most_gain(own: Key, other: Key, score: Int) -> Int {
+  min(agreements(own, other) + own.size - score, own.size) - score
+}
+
+proof fn gain_is_limited(own: Key, other: Key, sheet: [u8]) {
   require own.size == other.size
 
   claim matches(other, sheet) - matches(own, sheet) <= most_gain(own, other, matches(own, sheet))
 
   // Where the keys differ, a mark matches at most one of them.
   prove every n in 0..=own.size {
-    range_list(0, n).count(at => other.get(at) == sheet.get(at))
-        + range_list(0, n).count(at => own.get(at) == sheet.get(at))
-        + range_list(0, n).count(at => own.get(at) != other.get(at))
-      <= 2 * n
+    range_list(0, n).count(at => is_match(other, sheet, at))
+        + range_list(0, n).count(at => is_match(own, sheet, at))
+      <= n + range_list(0, n).count(at => agree(own, other, at))
   }
 }
 
-spec fn is_safe(score: Int, keys: [List<u8>], version: Int, margin: Margin) -> Bool {
+spec fn is_safe(score: Int, keys: [Key], version: Int, margin: Margin) -> Bool {
   0 <= version < keys.size and every other, key in keys {
     other == version or most_gain(keys[version], key, score) < margin
   }
 }
 
 // Returns a score from which no sheet with this version's code can be suspect.
-fn safe_score(keys: [List<u8>], version: Size, margin: Margin) -> Int {
+fn safe_score(keys: [Key], version: Size, margin: Margin) -> Int {
   claim is_safe(result, keys, version, margin)
 
   questions = keys[version].size
@@ -63,7 +86,7 @@ fn safe_score(keys: [List<u8>], version: Size, margin: Margin) -> Int {
   var agreeing = 0
   for other, key in keys {
     if other != version {
-      agreeing = max(agreeing, questions - shuffle.key_distance(keys[version], key))
+      agreeing = max(agreeing, count_agreements(keys[version], key))
     }
   }
 
@@ -73,12 +96,12 @@ fn safe_score(keys: [List<u8>], version: Size, margin: Margin) -> Int {
 // `safe_scores` has each version's `safe_score`.
 pub type Checker {
   pub readonly margin: Margin,
-  pub readonly printed: ProofOnly<List<List<u8>>>,
+  pub readonly printed: ProofOnly<List<Key>>,
   safe_scores: List<Int>,
 }
   claim every version, score in @safe_scores { is_safe(score, @printed, version, @margin) }
 
-pub fn Checker.new(keys: [List<u8>], margin: Margin) -> Checker {
+pub fn Checker.new(keys: [Key], margin: Margin) -> Checker {
   claim result.printed == keys and result.margin == margin
 
   safe_scores = List.filled_by(keys.size, version => safe_score(keys, version, margin))
@@ -90,7 +113,7 @@ pub data Doubt { sheet: Size, best: Fit }
 
 // Whether the sheet's code isn't any version's, or another key gives it the margin more than its
 // own.
-pub spec fn is_in_doubt(sheet: Sheet, text: [u8], keys: [List<u8>], margin: Margin) -> Bool {
+pub spec fn is_in_doubt(sheet: Sheet, text: [u8], keys: [Key], margin: Margin) -> Bool {
   index = sheet.version else return true
   marked = text[min(sheet.marks_at, text.size)..]
   index < keys.size and any key in keys {
@@ -101,7 +124,7 @@ pub spec fn is_in_doubt(sheet: Sheet, text: [u8], keys: [List<u8>], margin: Marg
 proof fn safe_sheet_is_not_in_doubt(
   sheet: Sheet,
   text: [u8],
-  keys: [List<u8>],
+  keys: [Key],
   margin: Margin,
   index: Size,
   safe: Int,

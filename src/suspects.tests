@@ -26,37 +26,48 @@ test "the best fit is the first version under which the plain score is highest" 
 ) {
   var rng = random.new(seed)
   sitting = any_sitting(size, sheet_count, edit rng)
-  master = sitting.master
+  ruled = sitting.ruled
   expected = sitting.batch.map(sheet => {
     marked = sitting.marks_on(sheet)
-    scores = sitting.versions.map(printed => marks.score(master, marks.unscramble(printed, marked)))
+    scores = sitting.versions.map(printed => marks.score(ruled, marks.unscramble(printed, marked)))
     version =
       scores.find_where(score => scores.all(other => other <= score)) else panic("no scores")
     Fit { version, score: scores[version] }
   })
 
-  keys = sitting.versions.map(printed => printed.key(master))
+  keys = sitting.versions.map(printed => ruled.key_for(printed))
   uncoded = sitting.batch.map(sheet => Sheet { ..sheet, version: none })
   scores = List<Size>.filled(uncoded.size, 0)
   doubts = Checker.new(keys, 1).doubts<0>(Keys.new(keys), sitting.text, uncoded, scores)
   expect doubts.map(doubt => doubt.best) == expected
 }
 
+fn plain_score(key: Key, sheet: [u8]) -> Int {
+  var score = 0
+  for at, mark in sheet { score += Int(key.layers.any(layer => layer[at] == mark)) }
+  score
+}
+
 test "no sheet at all is suspect from its version's safe score up" (seed: u64) {
   var rng = random.new(seed)
   size = rng.between(1, 5)
-  keys = List.filled_by(rng.between(1, 4), _ => List.filled_by(size, _ => "ABC"[rng.below(3)]))
+  layer_count = rng.between(1, 2)
+  keys = List.filled_by(rng.between(1, 4), _ => Key {
+    size,
+    layers: List.filled_by(layer_count, _ => List.filled_by(size, _ => "ABC"[rng.below(3)])),
+  })
+
   margin = rng.between(1, size + 1)
   safe = safe_score(keys, 0, margin)
   for number in 0..3.pow(size) {
     sheet = List.filled_by(size, at => "ABC"[number / 3.pow(at) % 3])
-    scores = keys.map(key => size - shuffle.key_distance(key, sheet))
+    scores = keys.map(key => plain_score(key, sheet))
     if scores[0] >= safe { expect scores.all(other => other - scores[0] < margin) }
   }
 }
 
 test "with too many keys to compare, a score is safe if even full marks wouldn't gain the margin" {
-  keys = List.filled(most_keys_compared + 1, "ABCDABCDAB".bytes.list())
+  keys = List.filled(most_keys_compared + 1, Key { size: 10, layers: ["ABCDABCDAB".bytes.list()] })
   expect safe_score(keys, 0, 3) == 8
 }
 
