@@ -9,6 +9,7 @@ import ./sheets { Sheet }
 pub data Fit { version: Size, score: Size }
 
 // `rows` has the first layer of one version's key after another, and `more` has each one's others.
+// It's empty if there are none, so that scoring can tell at a glance.
 pub type Keys {
   pub readonly question_count: Size,
   pub readonly version_count: Size,
@@ -25,8 +26,13 @@ pub type Keys {
       key.layers[0],
     )
   }
-  claim @more.size == @version_count
-  claim every version, key in @printed { hold_other_layers(@more[version], key) }
+  claim every version, key in @printed {
+    if @more.is_empty() {
+      key.layers.size == 1
+    } else {
+      @more.get(version) is some(others) and hold_other_layers(others, key)
+    }
+  }
 
 spec fn hold_other_layers(more: [List<Row>], key: Key) -> Bool {
   more.size == key.layers.size - 1 and every i, rows in more { row.hold(rows, key.layers[i + 1]) }
@@ -55,7 +61,11 @@ pub fn Keys.new(keys: [Key]) -> Keys {
     rows.append(rows_for(key.layers[0]))
   }
 
-  more = keys.map(key => key.layers[1..].map(layer => rows_for(layer)))
+  var more = List<List<List<Row>>>()
+  if keys.any(key => key.layers.size > 1) {
+    more = keys.map(key => key.layers[1..].map(layer => rows_for(layer)))
+  }
+
   Keys { question_count, version_count: keys.size, printed: proof_only(keys), rows, more }
 }
 
@@ -65,9 +75,20 @@ pub inline fn Keys.score<known>(self, version: Size, sheet: [u8]) -> Size {
 
   claim result == matches(@printed[version], sheet)
 
+  if @more.is_empty() { return @score_with<known>(version, sheet, is_layered: false) }
+  @score_with<known>(version, sheet, is_layered: true)
+}
+
+// `is_layered` is a constant at each call, so that keys of one layer get their own copy of the
+// loops. That takes less than half the time.
+inline fn Keys.score_with<known>(self, version: Size, sheet: [u8], is_layered: Bool) -> Size {
+  proved require row.suits(known, @question_count), version < @version_count
+  proved require is_layered == not @more.is_empty()
+
+  claim result == matches(@printed[version], sheet)
+
   row_count = row.count_for<known>(@question_count)
   key = @rows[version * row_count..][..row_count]
-  more = @more[version]
   printed = sheet[..row_count * lanes]
   spec letters = @printed[version]
   prove row.hold(key, letters.layers[0])
@@ -78,7 +99,10 @@ pub inline fn Keys.score<known>(self, version: Size, sheet: [u8]) -> Size {
     used = if at == row_count - 1 { row.last_lanes(@question_count) } else { ~u64(0) }
     marked = row.load(printed, at * lanes)
     var equal = row.equal_bits(marked, key[at])
-    for layer in more { equal |= row.equal_bits(marked, layer[at]) }
+    if is_layered {
+      for layer in @more[version] { equal |= row.equal_bits(marked, layer[at]) }
+    }
+
     proof row_adds_its_matches(letters, sheet, at * lanes, equal & used)
     score += (equal & used).count_ones()
   }
@@ -119,6 +143,15 @@ pub inline fn Keys.best_fit<known>(self, sheet: [u8]) -> Fit {
 
   claim is_best_fit(result, @printed, sheet)
 
+  if @more.is_empty() { return @best_fit_with<known>(sheet, is_layered: false) }
+  @best_fit_with<known>(sheet, is_layered: true)
+}
+
+inline fn Keys.best_fit_with<known>(self, sheet: [u8], is_layered: Bool) -> Fit {
+  proved require row.suits(known, @question_count), is_layered == not @more.is_empty()
+
+  claim is_best_fit(result, @printed, sheet)
+
   var best_version: Size = 0, best_score: Size = 0
   for version in 0..@version_count {
     invariant if version == 0 {
@@ -127,7 +160,7 @@ pub inline fn Keys.best_fit<known>(self, sheet: [u8]) -> Fit {
       best_version < version and best_score == matches(@printed[best_version], sheet)
     }
 
-    score = @score<known>(version, sheet)
+    score = @score_with<known>(version, sheet, is_layered)
     best_version = if score > best_score { version } else { best_version }
     best_score = max(best_score, score)
   }
