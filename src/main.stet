@@ -8,7 +8,7 @@ import ./paper
 import ./pieces
 import ./plan
 import ./report { Reporter }
-import ./scheme { Scheme }
+import ./rulings { Rulings }
 import ./scoring
 import ./seeds { Seed }
 import ./shuffle
@@ -31,6 +31,7 @@ data Make {
 data Score {
   out: cli.File,             // the folder for scores.csv, options.csv, review.csv and repeats.csv
   margin: suspects.Margin?,  // flag a sheet if another version gives it this many more marks
+  rulings: cli.File?,        // apply the examiners' rulings that are in this file
   allow_repeats: Bool,       // don't look for repeated candidates, and leave no repeats.csv
 }
 
@@ -72,6 +73,12 @@ fn read_plan(master: Exam, file: cli.File) -> List<Version> {
     }
 
     fail Refusal { message: "{file.text()}: {reason}" }
+  }
+}
+
+fn read_rulings(master: Exam, file: cli.File) -> Rulings {
+  rulings.parse(io.read(file.path()), master) catch rulings.Mistake(mistake) {
+    fail Refusal { message: "{file.text()}: {mistake}" }
   }
 }
 
@@ -154,17 +161,23 @@ fn score(exam_file: cli.File, plan_file: cli.File, sheets: cli.FileOrDash, optio
 
   master = read_exam(exam_file, exam.parse)
   versions = read_plan(master, plan_file)
-  ruled = Scheme.of(master)
-  margin = options.margin else suspects.default_margin(ruled.full_marks())
+  ruled = if options.rulings is some(file) {
+    read_rulings(master, file)
+  } else {
+    Rulings.without_file(master)
+  }
+
+  margin = options.margin else suspects.default_margin(ruled.scheme.full_marks())
   reporter = Reporter.new(master, versions, ruled, margin, finds_repeats: not options.allow_repeats)
 
   folder = options.out.path()
   refuse_to_overwrite(exam_file.path(), folder)
   refuse_to_overwrite(plan_file.path(), folder)
   refuse_to_overwrite(sheets.path() else "/dev/stdin", folder)
+  if options.rulings is some(file) { refuse_to_overwrite(file.path(), folder) }
 
   totals = scoring.save_reports(reporter, pieces.open(sheets.path()), folder)
-  doubts_plan = guessing.is_close(ruled, totals.scored, totals.marks_earned)
+  doubts_plan = guessing.is_close(reporter.rulings.scheme, totals.scored, totals.marks_earned)
   if doubts_plan {
     io.print_error(
       "unscramble: warning: the scores are close to guessing, so the plan may not be the one that "

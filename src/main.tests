@@ -463,3 +463,85 @@ test "an exam is refused just if a question has a text twice, at the first line 
     }
   })
 }
+
+// Scores sheets.csv into out/, by these rulings.
+fn score_with(ruled: Str, options: Str = "") -> CommandResult {
+  write_file("rulings.csv", ruled)
+  run_command("score exam.txt plan.json sheets.csv -o out --rulings rulings.csv {options}".trim())
+}
+
+test "scores, flags, the best version and the margin go by the ruled key" with scenarios {
+  with_sample(() => {
+    expect score_with("\u{feff}withdraw,7\r\naccept,4,A\r\naccept,4,D\r\n") == CommandResult {
+      exit_code: 1,
+      stdout: "5 scored, with a mean of 8.8 out of 11\n"
+        + "1 of those flagged, as another version gives at least 5 more\n"
+        + "2 not scored\n"
+        + "3 rulings applied, 0 sheets void\n",
+    }
+
+    expect lines_of("out/scores.csv")[3] == "chloe,3,10,no,ACBADC-BAB*C"
+    expect lines_of("out/review.csv")[1] == "6,eli,3,2,2,10,the version code may be wrong"
+    rows = lines_of("out/options.csv")
+    expect rows.filter(row => row.starts_with("4,"))[..5]
+      == ["4,A,yes,2,40.0", "4,B,yes,2,40.0", "4,C,no,0,0.0", "4,D,yes,1,20.0", "4,blank,no,0,0.0"]
+    expect rows.filter(row => row.contains(",withdrawn,")).map(row => "{row.cut_last(',').0}") == [
+      "7,A,withdrawn,0",
+      "7,B,withdrawn,0",
+      "7,C,withdrawn,1",
+      "7,D,withdrawn,2",
+      "7,blank,withdrawn,2",
+      "7,double,withdrawn,0",
+      "7,stray,withdrawn,0",
+    ]
+
+    expect score_with("withdraw,7", "--margin 12").stdout.contains("\n0 of those flagged")
+  })
+}
+
+test "an accepted option raises the guessing score" with scenarios {
+  with_sample(() => {
+    write_file(
+      "sheets.csv",
+      "ana,1,A--BCB----B-\nben,2,-----AAB-C-A\ncy,3,CBBD----C---\ndi,4,B-C-CCB-----\n"
+        + "ed,1,A--BCB----B-\n",
+    )
+
+    expect score_with("accept,12,A\n") == CommandResult {
+      exit_code: 1,
+      stdout: summary(5, "5.0") + "1 ruling applied, 0 sheets void\n",
+      stderr: guessing_warning,
+    }
+  })
+}
+
+test "a withdrawn question lowers it" with scenarios {
+  with_sample(() => {
+    write_file(
+      "sheets.csv",
+      "ana,1,A-BBCB----B-\nben,2,----BAAB-C-A\ncy,3,CBBD----C--B\ndi,4,B-CB-CB-----\n"
+        + "ed,1,A-BB-B----B-\n",
+    )
+
+    expect score_with("withdraw,8\n") == CommandResult {
+      stdout: "5 scored, with a mean of 4.6 out of 11\n"
+        + "0 of those flagged, as another version gives at least 5 more\n"
+        + "0 not scored\n"
+        + "1 ruling applied, 0 sheets void\n",
+    }
+  })
+}
+
+test "rulings that are missing, wrong or in a report's place give no reports" with scenarios {
+  command = "score exam.txt plan.json sheets.csv -o . --rulings"
+  with_sample(() => {
+    expect run_command("{command} x") == refused("x: no such file or folder")
+    expect score_with("\nwithdraw,13")
+      == refused("rulings.csv: line 2: the exam has no such question")
+
+    write_file("review.csv", "withdraw,7")
+    expect run_command("{command} review.csv")
+      == refused("the report review.csv would replace an input, so choose another folder")
+    expect read_file("scores.csv") is none and read_file("out/scores.csv") is none
+  })
+}

@@ -8,7 +8,8 @@ import ./marker { Counters, Marker, Tally }
 import ./marks
 import ./repeats { Roll, Scored }
 import ./row { lanes }
-import ./scheme { Scheme }
+import ./rulings { Rulings }
+import ./scheme
 import ./sheets { Batch, Damage, DamagedLine, Sheet }
 import ./source { Source }
 import ./suspects { Checker, Doubt, Margin }
@@ -42,7 +43,7 @@ fn Cells.new(score: Size, is_flagged: Bool) -> Cells {
 // `cells` has those for each score, first without a flag and then with one.
 pub type Reporter {
   master: Exam,
-  scheme: Scheme,
+  pub readonly rulings: Rulings,
   versions: ProofOnly<List<Version>>,
   marker: Marker,
   all_keys: Keys,
@@ -52,7 +53,7 @@ pub type Reporter {
 }
   claim every printed in @versions { version.is_fair(printed, @master) }
   claim @all_keys.printed.size == @versions.size
-  claim every at, key in @all_keys.printed { @scheme.has_key(key, @versions[at]) }
+  claim every at, key in @all_keys.printed { @rulings.scheme.has_key(key, @versions[at]) }
   claim @all_keys.question_count == @master.questions.size
   claim every i, cells in @cells { cells.show(i / 2, i % 2 == 1) }
   claim @checker.printed == @all_keys.printed
@@ -61,19 +62,19 @@ pub type Reporter {
 pub fn Reporter.new(
   master: Exam,
   versions: [Version],
-  ruled: Scheme,
+  take ruled: Rulings,
   margin: Margin,
   finds_repeats: Bool = true,
 ) -> Reporter {
   proved require every printed in versions { version.is_fair(printed, master) }
 
   claim result.master == master and result.versions == versions and result.checker.margin == margin
-  claim result.scheme == ruled
+  claim result.rulings == ruled
 
-  keys = versions.map(printed => ruled.key_for(printed))
+  keys = versions.map(printed => ruled.scheme.key_for(printed))
   Reporter {
     master,
-    scheme: ruled,
+    rulings: ruled,
     versions: proof_only(versions),
     marker: Marker.new(master, versions),
     all_keys: Keys.new(keys),
@@ -230,7 +231,7 @@ inline fn Reporter.write_row<known>(
   proof marks.answers_are_unique(@master, @versions[index], marked, answers)
   proof marks.key_counts_right_answers(
     @master,
-    @scheme,
+    @rulings.scheme,
     @versions[index],
     @all_keys.printed[index],
     marked,
@@ -464,7 +465,7 @@ pub fn Reporter.options_csv(self, totals: Totals) -> Text {
     counts = @marker.counts_of(totals.tally, at, question.options.size, totals.scored)
     for i, outcome in marker.outcomes_of(question) {
       count = counts[i]
-      is_right = verdict_on(@scheme.questions[at], outcome)
+      is_right = verdict_on(@rulings.scheme.questions[at], outcome)
       percent = average(100 * count, totals.scored)
       csv.add("{at + 1},{outcome_name(outcome)},{is_right},{count},{percent}\n")
     }
@@ -474,10 +475,14 @@ pub fn Reporter.options_csv(self, totals: Totals) -> Text {
 }
 
 pub fn Reporter.summary(self, totals: Totals) -> Text {
-  mean =
-    ", with a mean of {average(totals.marks_earned, totals.scored)} out of {@scheme.full_marks()}"
-  "{totals.scored} scored{if totals.scored > 0 { mean } else { "" }}\n"
+  mean = ", with a mean of {average(totals.marks_earned, totals.scored)} out of {@rulings.scheme.full_marks()}"
+  var lines = "{totals.scored} scored{if totals.scored > 0 { mean } else { "" }}\n"
     + "{totals.flagged} of those flagged, as another version gives at least {@checker.margin} more\n"
     + "{totals.unscored} not scored"
-    + if totals.repeated > 0 { "\n{totals.repeated} repeated" } else { "" }
+  if totals.repeated > 0 { lines.add("\n{totals.repeated} repeated") }
+  if @rulings.count is some(count) {
+    lines.add("\n{count.with_noun("ruling", "rulings")} applied, 0 sheets void")
+  }
+
+  lines
 }

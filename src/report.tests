@@ -12,7 +12,7 @@ fn small_reporter(margin: Margin, finds_repeats: Bool = true) -> Reporter {
     },
   ]
 
-  Reporter.new(master, versions, Scheme.of(master), margin, finds_repeats)
+  Reporter.new(master, versions, Rulings.without_file(master), margin, finds_repeats)
 }
 
 fn Reporter.report_on_lines(self, lines: [u8]) -> Part {

@@ -22,7 +22,7 @@ spec fn Reporter.row_for(self, text: [u8], sheet: Sheet) -> List<u8> {
   index = sheet.version else return []
   if not @can_read(text, sheet) { return [] }
   answers = marks.unscramble(@versions[index], text[sheet.marks_at..][..@master.questions.size])
-  cells = cells_for(marks.right_count(@scheme, answers), @doubts(text, sheet))
+  cells = cells_for(marks.right_count(@rulings.scheme, answers), @doubts(text, sheet))
   text[sheet.start..sheet.marks_at] + cells + answers + ['\n']
 }
 
@@ -130,7 +130,7 @@ pub proof fn row_depends_only_on_choices(
 
   claim reporter.row_for(text, sheet)
     == text[sheet.start..sheet.marks_at]
-      + cells_for(marks.right_count(reporter.scheme, choices), reporter.doubts(text, sheet))
+      + cells_for(marks.right_count(reporter.rulings.scheme, choices), reporter.doubts(text, sheet))
       + choices
       + ['\n']
 

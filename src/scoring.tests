@@ -5,6 +5,7 @@ import ./exam
 import ./helpers { any_exam, any_scan, any_scheme, sample_exam }
 import ./marks
 import ./plain
+import ./rulings { Rulings }
 import ./scheme { Scheme }
 import ./shuffle
 import ./version { Version }
@@ -13,7 +14,13 @@ with Fs, Disk, FileInfo, FileControl = FakeDisk.new()
 
 fn sample_reporter(finds_repeats: Bool = true) -> Reporter {
   master = exam.parse(sample_exam)
-  Reporter.new(master, shuffle.make_versions(master, 4, 2027), Scheme.of(master), 6, finds_repeats)
+  Reporter.new(
+    master,
+    shuffle.make_versions(master, 4, 2027),
+    Rulings.without_file(master),
+    6,
+    finds_repeats,
+  )
 }
 
 const sample_sheets: Str = embed "../sample/sheets.csv"
@@ -50,7 +57,7 @@ fn expect_plain_reports(
 ) {
   Fs.files["in"] = copy text
   ruled = changed else Scheme.of(master)
-  reporter = Reporter.new(master, versions, ruled, margin)
+  reporter = Reporter.new(master, versions, Rulings { scheme: ruled }, margin)
   totals = save_reports(reporter, pieces.open("in"), "out", piece_size)
 
   // A pipe's pieces are cut by other code than a file's.
@@ -58,7 +65,8 @@ fn expect_plain_reports(
   expect reports_in("piped") == reports_in("out")
 
   // Looking for repeats changes no other report.
-  unsearched = Reporter.new(master, versions, ruled, margin, finds_repeats: false)
+  unsearched =
+    Reporter.new(master, versions, Rulings { scheme: ruled }, margin, finds_repeats: false)
   expect save_reports(unsearched, pieces.open("in"), "piped", piece_size)
     == Totals { ..totals, repeated: 0 }
   expect reports_in("piped") == reports_in("out")[..3] + [none]

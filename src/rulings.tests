@@ -1,0 +1,55 @@
+const source = "question: One\n* a\n- b\nquestion: Two\n- c\n- d\n* e\n"
+
+fn parsed(text: Str) -> Rulings { parse(text, exam.parse(source)) }
+
+// Returns the right options of each question, as in "A,CB".
+fn right_after(text: Str) -> Text {
+  parsed(text).scheme.questions
+    .map(entry => entry.right.map(option => exam.letter(option)).utf8_lossy())
+    .join(",")
+}
+
+test right_after {
+  ""                                      => "A,C"
+  "withdraw,1"                            => ",C"
+  "accept,2,B\naccept,02,A\naccept,1,B\n" => "AB,CBA"
+  "\u{feff}# Agreed\r\n\r\nwithdraw,2\r\naccept,1,B" => "AB,"
+  "#withdraw,1\n\u{feff}withdraw,2"       => "A,"
+}
+
+test "comments and empty lines aren't counted" {
+  expect parsed("").count == 0
+  expect parsed("# Agreed\n\naccept,2,A\naccept,2,B\n").count == 2
+}
+
+fn mistake_in(text: Str) -> (Int, Problem)? {
+  _ = parsed(text) catch Mistake(mistake) { return (mistake.line, mistake.problem) }
+  none
+}
+
+test mistake_in {
+  "remove,1"                 => (1, :unknown_form)
+  "Withdraw,1"               => (1, :unknown_form)
+  "withdraw"                 => (1, :unknown_form)
+  "withdraw,"                => (1, :unknown_form)
+  "withdraw,1,"              => (1, :unknown_form)
+  "withdraw, 1"              => (1, :unknown_form)
+  "withdraw,+1"              => (1, :unknown_form)
+  "withdraw,1\raccept,2,A"   => (1, :unknown_form)
+  "\n \n"                    => (2, :unknown_form)
+  " # Agreed"                => (1, :unknown_form)
+  "accept,1"                 => (1, :unknown_form)
+  "accept,1,b"               => (1, :unknown_form)
+  "accept,1,-"               => (1, :unknown_form)
+  "accept,2,AB"              => (1, :unknown_form)
+  "withdraw,0"               => (1, :no_such_question)
+  "# Agreed\n\nwithdraw,3"   => (3, :no_such_question)
+  "accept,3,A"               => (1, :no_such_question)
+  "accept,1,C"               => (1, :no_such_option)
+  "accept,2,C"               => (1, :already_right)
+  "accept,2,A\naccept,2,A"   => (2, :already_right)
+  "withdraw,2\nwithdraw,1"   => (2, :last_question)
+  "withdraw,1\nwithdraw,01"  => (2, :question_again)
+  "withdraw,1\naccept,1,B"   => (2, :question_again)
+  "accept,1,B\n\nwithdraw,1" => (3, :question_again)
+}
