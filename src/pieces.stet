@@ -33,6 +33,13 @@ pub fn open(path: Path?) -> Input {
   }
 }
 
+fn Input.into_stream(take self) -> Input {
+  match take self {
+    :file(file, _) => :stream(file.into_reader())
+    :stream(reader) => :stream(reader)
+  }
+}
+
 type Span { at: Size, size: Size }
 
 // As with an `io.Reader`, a file that grows is read to its first size, and one that shrinks fails.
@@ -81,14 +88,26 @@ fn each_run(file: io.File, span: Span, padding: Size, edit buffer: List<u8>, wor
   }
 }
 
-type Stream { reader: io.Reader, lines: streams.LineReader }
+// `line_count` stays at 0 unless the stream counts lines.
+type Stream {
+  reader: io.Reader,
+  lines: streams.LineReader,
+  counts_lines: Bool,
+  line_count: Size = 0,
+}
 
-fn Stream.next(edit self) -> List<u8>? {
+simd fn count_newlines(text: [u8]) -> Size { text.count(byte => byte == '\n') }
+
+// Returns the number of lines that were counted before the next piece, and that piece.
+fn Stream.next(edit self) -> (Size, List<u8>)? {
   has_more = @lines.next(() => @reader.next()) catch streams.LineTooLong(_) {
     panic("lines have no limit")
   }
 
-  if has_more { @lines.take_line_with_ending() } else { none }
+  if not has_more { return none }
+  (lines_before, text) = (@line_count, @lines.take_line_with_ending())
+  if @counts_lines { @line_count += count_newlines(text) }
+  (lines_before, text)
 }
 
 // Counts how many more pieces may be started before an earlier one has been added.
@@ -141,25 +160,27 @@ inline fn fold_with_few_waiting<T: Owned, Q: Owned, S: Owned, R: Copy + Owned>(
 locked port Texts = Spares
 
 // Makes a result for each piece of about `piece_size` bytes, and passes those to `add` in order. A
-// result begins as `start()`, and `work` adds each of the piece's runs of whole lines to it. A run
-// is followed by `padding` bytes, which may hold anything.
+// result begins as `start(lines_before)`, and `work` adds each of the piece's runs of whole lines
+// to it. A run is followed by `padding` bytes, which may hold anything. `lines_before` is always 0
+// without `counts_lines`, which takes longer, as even a file then has to be read in order.
 pub inline fn fold<S: Owned, R: Copy + Owned>(
   take input: Input,
   piece_size: Size,
   padding: Size,
+  counts_lines: Bool,
   take initial: S,
-  start: concurrent fn() -> R,
+  start: concurrent fn(Size) -> R,
   work: concurrent fn(edit R, [u8]),
   add: concurrent fn(edit S, take R) fails io.Error,
 ) -> S {
-  match take input {
+  match if counts_lines { input.into_stream() } else { take input } {
     :file(file, file_size) => with Texts = Spares.new(run_bytes + padding) {
       fold_with_few_waiting(
         Size(0),
         (edit at) => next_span(file, file_size, piece_size, edit at),
         initial,
         (take span) => {
-          var done = start(), buffer = Texts.get()
+          var done = start(0), buffer = Texts.get()
           each_run(file, span, padding, edit buffer, run => work(edit done, run))
           Texts.put_back(buffer)
           done
@@ -169,12 +190,18 @@ pub inline fn fold<S: Owned, R: Copy + Owned>(
     }
     :stream(reader) => {
       lines = streams.LineReader.new_batching(system.no_limit, piece_size)
-      fold_with_few_waiting(Stream { reader, lines }, Stream.next, initial, (take text) => {
-        var done = start()
-        text.grow_by(padding, 0)
-        work(edit done, text)
-        done
-      }, add)
+      fold_with_few_waiting(
+        Stream { reader, lines, counts_lines },
+        Stream.next,
+        initial,
+        (take piece) => {
+          var done = start(piece.0), text = take piece.1
+          text.grow_by(padding, 0)
+          work(edit done, text)
+          done
+        },
+        add,
+      )
     }
   }
 }

@@ -7,8 +7,9 @@ fn runs_of(take input: Input, piece_size: Size) -> List<List<u8>> {
     input,
     piece_size,
     3,
+    counts_lines: false,
     List<List<u8>>(),
-    () => List<List<u8>>(),
+    _ => List<List<u8>>(),
     (edit runs, run) => runs.push(copy run[..run.size - 3]),
     (edit all, take runs) => all.append(runs),
   )
@@ -41,4 +42,31 @@ test "a file is read to the size it had when it was opened, and fails if it's sh
 
   io.open_to_write("in").resize(6)
   expect runs_of(second, 2) fails io.Error { reason: :busy, .. }
+}
+
+test "if lines are counted, each piece is told how many come before it" (
+  lengths: List<u8>,
+  piece_size: u8,
+) {
+  text = lengths.map(length => "x".repeat(Int(length) % 16)).join("\n")
+  Fs.files["in"] = copy text.bytes
+  input = if each(true, false) { open("in") } else { Input.stream(io.reader("in")) }
+  found = fold(
+    input,
+    1 + Int(piece_size),
+    0,
+    counts_lines: true,
+    List<(Size, List<u8>)>(),
+    lines_before => (lines_before, List<u8>()),
+    (edit piece, run) => piece.1.extend(run),
+    (edit all, take piece) => all.push(piece),
+  )
+
+  var earlier = List<u8>()
+  for (lines_before, piece) in found {
+    expect lines_before == earlier.split('\n').count() - 1
+    earlier.extend(piece)
+  }
+
+  expect earlier == text.bytes
 }

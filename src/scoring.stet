@@ -75,8 +75,9 @@ fn write_rows(
       input,
       piece_size,
       report.padding,
+      counts_lines: false,
       empty,
-      () => reporter.empty_part(Rows.get()),
+      _ => reporter.empty_part(Rows.get()),
       (edit part, text) => reporter.report_on(text, edit part),
       (edit so_far, take part) => {
         write(scores, edit so_far.scores, part.score_rows())
