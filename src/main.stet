@@ -29,7 +29,7 @@ data Make {
 }
 
 data Score {
-  out: cli.File,             // the folder for scores.csv, options.csv, review.csv and repeats.csv
+  out: cli.File,             // the folder for scores.csv and the other reports
   margin: suspects.Margin?,  // flag a sheet if another version gives it this many more marks
   rulings: cli.File?,        // apply the examiners' rulings that are in this file
   allow_repeats: Bool,       // don't look for repeated candidates, and leave no repeats.csv
@@ -73,12 +73,6 @@ fn read_plan(master: Exam, file: cli.File) -> List<Version> {
     }
 
     fail Refusal { message: "{file.text()}: {reason}" }
-  }
-}
-
-fn read_rulings(master: Exam, file: cli.File) -> Rulings {
-  rulings.parse(io.read(file.path()), master) catch rulings.Mistake(mistake) {
-    fail Refusal { message: "{file.text()}: {mistake}" }
   }
 }
 
@@ -162,7 +156,7 @@ fn score(exam_file: cli.File, plan_file: cli.File, sheets: cli.FileOrDash, optio
   master = read_exam(exam_file, exam.parse)
   versions = read_plan(master, plan_file)
   ruled = if options.rulings is some(file) {
-    read_rulings(master, file)
+    rulings.parse(io.read(file.path()), master, versions.size)
   } else {
     Rulings.without_file(master)
   }
@@ -194,7 +188,13 @@ fn run(command: Command) -> u8 {
     :check(exam_file) => check(exam_file)
     :make(exam_file, plan_file, options) => make(exam_file, plan_file, options)
     :paper(exam_file, plan_file, code) => print_paper(exam_file, plan_file, code)
-    :score(exam_file, plan_file, sheets, options) => score(exam_file, plan_file, sheets, options)
+    :score(exam_file, plan_file, sheets, options) => {
+      // A ruling may be found wrong as it's read, or only once the sheets have been.
+      score(exam_file, plan_file, sheets, options) catch rulings.Mistake(mistake) {
+        file = options.rulings else panic("there are no rulings without a file")
+        fail Refusal { message: "{file.text()}: {mistake}" }
+      }
+    }
   }
 }
 

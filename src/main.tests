@@ -472,13 +472,14 @@ fn score_with(ruled: Str, options: Str = "") -> CommandResult {
 
 test "scores, flags, the best version and the margin go by the ruled key" with scenarios {
   with_sample(() => {
-    expect score_with("\u{feff}withdraw,7\r\naccept,4,A\r\naccept,4,D\r\n") == CommandResult {
-      exit_code: 1,
-      stdout: "5 scored, with a mean of 8.8 out of 11\n"
-        + "1 of those flagged, as another version gives at least 5 more\n"
-        + "2 not scored\n"
-        + "3 rulings applied, 0 sheets void\n",
-    }
+    expect score_with("\u{feff}withdraw,7\r\naccept,4,A\r\naccept,4,D\r\nversion,4,chloe,3\r\n")
+      == CommandResult {
+        exit_code: 1,
+        stdout: "5 scored, with a mean of 8.8 out of 11\n"
+          + "1 of those flagged, as another version gives at least 5 more\n"
+          + "2 not scored\n"
+          + "4 rulings applied, 0 sheets void\n",
+      }
 
     expect lines_of("out/scores.csv")[3] == "chloe,3,10,no,ACBADC-BAB*C"
     expect lines_of("out/review.csv")[1] == "6,eli,3,2,2,10,the version code may be wrong"
@@ -543,5 +544,88 @@ test "rulings that are missing, wrong or in a report's place give no reports" wi
     expect run_command("{command} review.csv")
       == refused("the report review.csv would replace an input, so choose another folder")
     expect read_file("scores.csv") is none and read_file("out/scores.csv") is none
+  })
+}
+
+const settling = "# Checked against the papers\nvoid,8,gus\nversion,6,eli,2\n\nversion,7,fay,1\n"
+
+test "rulings on its doubtful sheets settle the sample, and are recorded" with scenarios {
+  with_sample(() => {
+    expect score_with(settling)
+      == CommandResult { stdout: summary(6, "10.7") + "3 rulings applied, 1 sheet void\n" }
+    expect read_file("out/ruled.csv")
+      == "line,candidate,scanned_version,version,score\n6,eli,3,2,11\n7,fay,,1,11\n8,gus,,void,\n"
+    expect lines_of("out/scores.csv")[5..]
+      == ["eli,2,11,no,ACBBDCDBABDA", "fay,1,11,no,BCBBDCDBABDC"]
+    expect lines_of("out/review.csv").size == 1
+  })
+}
+
+test "ruling a sheet's own code clears its flag, from a pipe and with repeats allowed"
+    with scenarios {
+  with_sample(() => {
+    write_file("rulings.csv", "version,6,eli,3")
+    command = "score exam.txt plan.json - --out out --rulings rulings.csv --allow-repeats"
+    expect run_command(command, input: sample_sheets) == CommandResult {
+      exit_code: 1,
+      stdout: summary(5, "8.6", unscored: 2) + "1 ruling applied, 0 sheets void\n",
+    }
+
+    expect lines_of("out/ruled.csv")[1..] == ["6,eli,3,3,1"]
+  })
+}
+
+test "repeats are sought among the sheets that are scored after the rulings" with scenarios {
+  with_sample(() => {
+    write_file(
+      "sheets.csv",
+      "ana,1,A--BCBD---B-\nben,2,DBCBBAABDCAA\nana,1,ACBBCBDABDBD\nben,,DBDBBAABDCAA\ncy,1,ACBB\n"
+        + "cy,3,CBBBACCDCBBB\n",
+    )
+
+    expect score_with("void,1,ana\nversion,4,ben,2\nvoid,5,cy\n") == CommandResult {
+      exit_code: 1,
+      stdout: summary(4, "11.5") + "1 repeated\n3 rulings applied, 2 sheets void\n",
+    }
+
+    expect lines_of("out/repeats.csv")[1..] == ["4,ben,2"]
+  })
+}
+
+// The sample has a header and seven sheets, and the test adds an empty line.
+table Misfit | rulings: Str                   | message: Str {
+  other      | "withdraw,7\n\nvoid,5,chloe\n" | "line 3: that line of the sheets is another candidate's"
+  damaged    | "accept,4,A\nvoid,2,ana\n# gus sat version 4\n#\nversion,8,gus,4\n" | "line 5: that line of the sheets is damaged, so it can only be voided"
+  nameless   | "void,8,"                      | "line 1: that line of the sheets is another candidate's"
+  capital    | "void,2,Ana"                   | "line 1: that line of the sheets is another candidate's"
+  header     | "void,1,candidate"             | "line 1: that line of the sheets is empty or a header"
+  empty      | "void,9,"                      | "line 1: that line of the sheets is empty or a header"
+  past_end   | "void,2,ana\nvoid,10,"         | "line 2: the sheets have no such line"
+  several    | "void,99,zed\nvoid,2,zed"      | "line 1: the sheets have no such line"
+}
+
+test "a ruling that doesn't fit the sheets is refused, and the earlier reports stay"
+    with scenarios {
+  misfit = each(Misfit.all)
+  names = ["scores.csv", "options.csv", "review.csv", "repeats.csv", "ruled.csv"]
+  with_sample(() => {
+    _ = score_with(settling)
+    before = names.map(name => lines_of("out/{name}"))
+    write_file("sheets.csv", "{sample_sheets}\n")
+    expect score_with(misfit.rulings) == refused("rulings.csv: {misfit.message}")
+    expect names.map(name => lines_of("out/{name}")) == before
+    expect names.all(name => read_file("out/.{name}.partial") is none)
+  })
+}
+
+test "a run leaves a ruled.csv just if it has --rulings, even with none in the file"
+    with scenarios {
+  with_sample(() => {
+    expect score_with("").stdout.ends_with("\n0 rulings applied, 0 sheets void\n")
+    expect lines_of("out/ruled.csv").size == 1
+
+    write_file("out/.ruled.csv.partial", "left by a crash")
+    expect run_command("score exam.txt plan.json one.csv -o out").exit_code == 0
+    expect read_file("out/ruled.csv") is none and read_file("out/.ruled.csv.partial") is none
   })
 }

@@ -8,9 +8,10 @@ import ./marker { Counters, Marker, Tally }
 import ./marks
 import ./repeats { Roll, Scored }
 import ./row { lanes }
+import ./ruled { Outcome }
 import ./rulings { Rulings }
 import ./scheme
-import ./sheets { Batch, Damage, DamagedLine, Sheet }
+import ./sheets { Batch, Damage, DamagedLine, Sheet, candidate_on, label }
 import ./source { Source }
 import ./suspects { Checker, Doubt, Margin }
 import ./version { Version }
@@ -62,19 +63,19 @@ pub type Reporter {
 pub fn Reporter.new(
   master: Exam,
   versions: [Version],
-  take ruled: Rulings,
+  take given: Rulings,
   margin: Margin,
   finds_repeats: Bool = true,
 ) -> Reporter {
   proved require every printed in versions { version.is_fair(printed, master) }
 
   claim result.master == master and result.versions == versions and result.checker.margin == margin
-  claim result.rulings == ruled
+  claim result.rulings == given
 
-  keys = versions.map(printed => ruled.scheme.key_for(printed))
+  keys = versions.map(printed => given.scheme.key_for(printed))
   Reporter {
     master,
-    rulings: ruled,
+    rulings: given,
     versions: proof_only(versions),
     marker: Marker.new(master, versions),
     all_keys: Keys.new(keys),
@@ -111,8 +112,11 @@ pub fn Totals.add(edit self, other: Totals) {
 type Query { line: Size, other_cells: List<u8> }
 
 // What one piece of the input adds to the reports. Its rows of scores.csv are the first `rows_size`
-// bytes of `buffer`, and `roll` has its scored sheets, if the reporter finds repeats.
+// bytes of `buffer`, and `roll` has its scored sheets, if the reporter finds repeats. `outcomes`
+// has what came of each ruling on its lines. Only those rulings need `lines_before`.
 pub type Part {
+  lines_before: Size,
+  pub readonly outcomes: List<Outcome>,
   pub readonly totals: Totals,
   pub readonly roll: Roll,
   queries: List<Query>,
@@ -122,8 +126,16 @@ pub type Part {
   claim @rows_size <= @buffer.size
 
 // `buffer` is one to use again, and may hold anything.
-pub fn Reporter.empty_part(self, take buffer: List<u8>) -> Part {
-  Part { totals: @empty_totals(), roll: Roll.new(), queries: [], buffer, rows_size: 0 }
+pub fn Reporter.empty_part(self, take buffer: List<u8>, lines_before: Size = 0) -> Part {
+  Part {
+    lines_before,
+    outcomes: [],
+    totals: @empty_totals(),
+    roll: Roll.new(),
+    queries: [],
+    buffer,
+    rows_size: 0,
+  }
 }
 
 pub fn Part.into_buffer(take self) -> List<u8> { take @buffer }
@@ -144,15 +156,6 @@ pub fn Part.review_rows(self, lines_before: Int) -> List<u8> {
   }
 
   rows
-}
-
-// Returns the sheet's candidate and version code just as they were scanned, each with its comma.
-fn label(text: [u8], sheet: Sheet) -> [u8] { text[sheet.start..sheet.marks_at] }
-
-fn candidate_on(text: [u8], sheet: Sheet) -> [u8] {
-  claim result == text[sheet.start..source.find_from(text, sheet.start, ',')]
-
-  text[sheet.start..].cut(',').0
 }
 
 fn code_query(text: [u8], sheet: Sheet, score: Size?, best: Fit) -> Query {
@@ -186,6 +189,13 @@ fn damage_query(text: [u8], damaged: DamagedLine, question_count: Size) -> Query
   Query { line: damaged.line, other_cells: concat([candidate, cells]) }
 }
 
+// Writes a sheet's candidate and its ruled code at `from`, and returns their size.
+fn write_ruled_label(text: [u8], sheet: Sheet, index: Size, from: Size, edit rows: [u8]) -> Size {
+  written = concat([candidate_on(text, sheet), ",{index + 1},"])
+  rows[from..][..written.size].copy_from(written)
+  written.size
+}
+
 // Writes a sheet's row of scores.csv at `from`, and returns where it ends. Each part of the row is
 // copied in whole vectors, and the next part is written over the excess.
 inline fn Reporter.write_row<known>(
@@ -208,15 +218,17 @@ inline fn Reporter.write_row<known>(
 
   spec earlier = rows[..min(from, rows.size)]
   question_count = @master.questions.size
-  label_size = sheet.marks_at - sheet.start
-  if label_size <= lanes {
+  var label_size = sheet.marks_at - sheet.start
+  if sheet.is_ruled {
+    label_size = write_ruled_label(text, sheet, index, from, edit rows)
+  } else if label_size <= lanes {
     row.store(row.load(text, sheet.start), edit rows, from)
   } else {
     rows[from..][..label_size].copy_from(label(text, sheet))
   }
 
   cells_at = from + label_size
-  prove rows[..cells_at] == earlier + text[sheet.start..sheet.marks_at]
+  prove rows[..cells_at] == earlier + label_for(text, sheet)
   spec labeled = rows[..cells_at]
   rows[cells_at..][..32].copy_from(cells.bytes)
 
@@ -384,6 +396,19 @@ fn enroll(text: [u8], batch: [Sheet], edit roll: Roll) {
   }
 }
 
+// Adds what comes of each ruling on the batch's lines to the part, and applies them to the batch.
+fn Reporter.rule_on(self, text: [u8], edit batch: Batch, edit part: Part) {
+  offset = part.lines_before
+  given = @rulings.on_lines(offset + batch.from_line, offset + batch.line_count)
+  if given.is_empty() { return }
+
+  part.outcomes.append(
+    given.map(ruling => ruled.outcome_of(ruling, ruling.line - offset, text, batch, @all_keys))
+  )
+
+  ruled.apply(given, offset, edit batch)
+}
+
 fn Reporter.report_with<known>(self, text: [u8], edit part: Part) {
   proved require @marker.suits(known), text.size >= padding
 
@@ -392,9 +417,10 @@ fn Reporter.report_with<known>(self, text: [u8], edit part: Part) {
   question_count = @master.questions.size
   lines = text[..text.size - padding]
 
-  // A sheet has at least four bytes besides its marks, and gains its cells and perhaps a newline.
-  most_growth = Int(@cells[2 * question_count + 1].size) + 1
-  room = lines.size + lines.size / (question_count + 4) * most_growth + lanes
+  // A sheet has at least three bytes besides its marks. It gains its cells, and perhaps a ruled
+  // code and a newline.
+  most_growth = Int(@cells[2 * question_count + 1].size) + "{@all_keys.version_count}".size + 1
+  room = lines.size + lines.size / (question_count + 3) * most_growth + lanes
   part.buffer.grow_to(part.rows_size + room, 0)
 
   first_line = part.totals.lines
@@ -402,9 +428,10 @@ fn Reporter.report_with<known>(self, text: [u8], edit part: Part) {
   var batch = Batch { first_line, from_line: first_line, line_count: first_line }
   var counters = @marker.empty_counters()
   while batch.scan<known>(lines, batch_lines, question_count, @all_keys.version_count) {
-    invariant batch.is_from(scanned) and @has_added(text, batch.line_count, old part, part)
+    invariant batch.is_in(scanned) and @has_added(text, batch.line_count, old part, part)
 
     proof source.lines_join(scanned, first_line, batch.from_line, batch.line_count)
+    @rule_on(text, edit batch, edit part)
     prove every sheet in batch.sheets { @can_read(text, sheet) }
     spec earlier = part.score_rows()
     scores = @all_keys.scores<known>(text, batch.sheets)
@@ -481,7 +508,8 @@ pub fn Reporter.summary(self, totals: Totals) -> Text {
     + "{totals.unscored} not scored"
   if totals.repeated > 0 { lines.add("\n{totals.repeated} repeated") }
   if @rulings.count is some(count) {
-    lines.add("\n{count.with_noun("ruling", "rulings")} applied, 0 sheets void")
+    void = @rulings.on_sheets.count(ruling => ruling.version is none).with_noun("sheet", "sheets")
+    lines.add("\n{count.with_noun("ruling", "rulings")} applied, {void} void")
   }
 
   lines

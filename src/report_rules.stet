@@ -14,8 +14,22 @@ spec fn cells_for(score: Int, is_flagged: Bool) -> [u8] {
   signed_decimal(score) + if is_flagged { ",yes,".bytes } else { ",no,".bytes }
 }
 
-// A sheet's row of scores.csv. Its candidate and code are as they were scanned, and its score and
-// answers are the plain marking's, by that code alone. A doubt changes nothing but the flag.
+// A sheet's candidate and code are as they were scanned, unless a ruling gave it its version.
+spec fn label_for(text: [u8], sheet: Sheet) -> [u8] {
+  require sheet.start <= sheet.marks_at <= text.size
+
+  if sheet.is_ruled and sheet.version is some(index) {
+    text[sheet.start..source.find_from(text, sheet.start, ',')]
+      + [',']
+      + signed_decimal(index + 1)
+      + [',']
+  } else {
+    text[sheet.start..sheet.marks_at]
+  }
+}
+
+// A sheet's row of scores.csv. Its score and answers are the plain marking's, by the code in that
+// row alone. A doubt changes nothing but the flag.
 spec fn Reporter.row_for(self, text: [u8], sheet: Sheet) -> List<u8> {
   opaque
 
@@ -23,7 +37,7 @@ spec fn Reporter.row_for(self, text: [u8], sheet: Sheet) -> List<u8> {
   if not @can_read(text, sheet) { return [] }
   answers = marks.unscramble(@versions[index], text[sheet.marks_at..][..@master.questions.size])
   cells = cells_for(marks.right_count(@rulings.scheme, answers), @doubts(text, sheet))
-  text[sheet.start..sheet.marks_at] + cells + answers + ['\n']
+  label_for(text, sheet) + cells + answers + ['\n']
 }
 
 // What the search for repeats is given of a sheet: its line and first field, if it's scored.
@@ -129,7 +143,7 @@ pub proof fn row_depends_only_on_choices(
   )
 
   claim reporter.row_for(text, sheet)
-    == text[sheet.start..sheet.marks_at]
+    == label_for(text, sheet)
       + cells_for(marks.right_count(reporter.rulings.scheme, choices), reporter.doubts(text, sheet))
       + choices
       + ['\n']

@@ -1,6 +1,6 @@
 const source = "question: One\n* a\n- b\nquestion: Two\n- c\n- d\n* e\n"
 
-fn parsed(text: Str) -> Rulings { parse(text, exam.parse(source)) }
+fn parsed(text: Str) -> Rulings { parse(text, exam.parse(source), version_count: 2) }
 
 // Returns the right options of each question, as in "A,CB".
 fn right_after(text: Str) -> Text {
@@ -28,28 +28,51 @@ fn mistake_in(text: Str) -> (Int, Problem)? {
 }
 
 test mistake_in {
-  "remove,1"                 => (1, :unknown_form)
-  "Withdraw,1"               => (1, :unknown_form)
-  "withdraw"                 => (1, :unknown_form)
-  "withdraw,"                => (1, :unknown_form)
-  "withdraw,1,"              => (1, :unknown_form)
-  "withdraw, 1"              => (1, :unknown_form)
-  "withdraw,+1"              => (1, :unknown_form)
-  "withdraw,1\raccept,2,A"   => (1, :unknown_form)
-  "\n \n"                    => (2, :unknown_form)
-  " # Agreed"                => (1, :unknown_form)
-  "accept,1"                 => (1, :unknown_form)
-  "accept,1,b"               => (1, :unknown_form)
-  "accept,1,-"               => (1, :unknown_form)
-  "accept,2,AB"              => (1, :unknown_form)
-  "withdraw,0"               => (1, :no_such_question)
-  "# Agreed\n\nwithdraw,3"   => (3, :no_such_question)
-  "accept,3,A"               => (1, :no_such_question)
-  "accept,1,C"               => (1, :no_such_option)
-  "accept,2,C"               => (1, :already_right)
-  "accept,2,A\naccept,2,A"   => (2, :already_right)
-  "withdraw,2\nwithdraw,1"   => (2, :last_question)
-  "withdraw,1\nwithdraw,01"  => (2, :question_again)
-  "withdraw,1\naccept,1,B"   => (2, :question_again)
-  "accept,1,B\n\nwithdraw,1" => (3, :question_again)
+  "remove,1"                                 => (1, :unknown_form)
+  "Withdraw,1"                               => (1, :unknown_form)
+  "withdraw"                                 => (1, :unknown_form)
+  "withdraw,"                                => (1, :unknown_form)
+  "withdraw,1,"                              => (1, :unknown_form)
+  "withdraw, 1"                              => (1, :unknown_form)
+  "withdraw,+1"                              => (1, :unknown_form)
+  "withdraw,1\raccept,2,A"                   => (1, :unknown_form)
+  "\n \n"                                    => (2, :unknown_form)
+  " # Agreed"                                => (1, :unknown_form)
+  "accept,1"                                 => (1, :unknown_form)
+  "accept,1,b"                               => (1, :unknown_form)
+  "accept,1,-"                               => (1, :unknown_form)
+  "accept,2,AB"                              => (1, :unknown_form)
+  "withdraw,0"                               => (1, :no_such_question)
+  "# Agreed\n\nwithdraw,3"                   => (3, :no_such_question)
+  "accept,3,A"                               => (1, :no_such_question)
+  "accept,1,C"                               => (1, :no_such_option)
+  "accept,2,C"                               => (1, :already_right)
+  "accept,2,A\naccept,2,A"                   => (2, :already_right)
+  "withdraw,2\nwithdraw,1"                   => (2, :last_question)
+  "withdraw,1\nwithdraw,01"                  => (2, :question_again)
+  "withdraw,1\naccept,1,B"                   => (2, :question_again)
+  "accept,1,B\n\nwithdraw,1"                 => (3, :question_again)
+  "void,8"                                   => (1, :unknown_form)
+  "void,gus,8"                               => (1, :unknown_form)
+  "void,8,gus,4"                             => (1, :unknown_form)
+  "version,6,eli"                            => (1, :unknown_form)
+  "version,6,eli,"                           => (1, :unknown_form)
+  "version,6,eli,void"                       => (1, :unknown_form)
+  "version,6,eli,0"                          => (1, :no_such_version)
+  "version,6,eli,3"                          => (1, :no_such_version)
+  "void,0,gus"                               => (1, :no_such_line)
+  "void,9223372036854775807,gus"             => (1, :no_such_line)
+  "void,8,gus\nvoid,8,gus"                   => (2, :sheet_again)
+  "void,8,gus\nvoid,2,ana\nversion,08,gus,1" => (3, :sheet_again)
+}
+
+test "rulings on sheets are put in the order of the sheets, and keep their own lines" {
+  given = parsed("void,8,\nwithdraw,1\nversion,6, Zoë ,02\r\n")
+  expect given.count == 3
+    and given.on_sheets == [
+      SheetRuling { line: 5, candidate: " Zoë ".bytes, version: 1, written_on: 3 },
+      SheetRuling { line: 7, candidate: [], version: none, written_on: 1 },
+    ]
+
+  expect given.on_lines(5, 7) == given.on_sheets[..1] and given.on_lines(6, 7).is_empty()
 }

@@ -5,9 +5,10 @@ import ./blocks { Blocks }
 import ./pieces { Input, piece_bytes }
 import ./repeats { Register }
 import ./report { Part, Reporter, Totals }
+import ./ruled { Outcome }
 import ./spares { Spares }
 
-const report_names = ["scores.csv", "options.csv", "review.csv", "repeats.csv"]
+const report_names = ["scores.csv", "options.csv", "review.csv", "repeats.csv", "ruled.csv"]
 
 const block_bytes = 64 * 1024
 const sync_bytes = 4 * 1024 * 1024
@@ -47,7 +48,13 @@ fn sync_as_it_grows(file: io.File) {
 
 locked port Rows = Spares
 
-type Output { scores: Blocks, review: Blocks, totals: Totals, register: Register }
+type Output {
+  scores: Blocks,
+  review: Blocks,
+  totals: Totals,
+  register: Register,
+  outcomes: List<Outcome> = [],
+}
 
 fn write(file: io.File, edit blocks: Blocks, bytes: [u8]) {
   blocks.add(bytes, (at, block) => file.write_at(at, block))
@@ -75,14 +82,15 @@ fn write_rows(
       input,
       piece_size,
       report.padding,
-      counts_lines: false,
+      counts_lines: not reporter.rulings.on_sheets.is_empty(),
       empty,
-      _ => reporter.empty_part(Rows.get()),
+      lines_before => reporter.empty_part(Rows.get(), lines_before),
       (edit part, text) => reporter.report_on(text, edit part),
       (edit so_far, take part) => {
         write(scores, edit so_far.scores, part.score_rows())
         write(review, edit so_far.review, part.review_rows(so_far.totals.lines))
         so_far.register.add(part.roll, so_far.totals.lines)
+        so_far.outcomes.extend(part.outcomes)
         so_far.totals.add(part.totals)
         Rows.put_back(part.into_buffer())
       },
@@ -108,6 +116,22 @@ fn write_repeats(register: Register, file: io.File) -> Size {
   found.size
 }
 
+// Fails if any ruling wasn't applied.
+fn write_ruled(reporter: Reporter, outcomes: [Outcome], file: io.File) {
+  rows = ruled.rows(reporter.rulings.on_sheets, outcomes)
+  file.add(ruled.header)
+  file.add(rows)
+  file.sync()
+}
+
+fn is_wanted(name: Str, reporter: Reporter) -> Bool {
+  match name {
+    "repeats.csv" => reporter.finds_repeats
+    "ruled.csv" => reporter.rulings.count is not none
+    else => true
+  }
+}
+
 fn write_drafts(reporter: Reporter, take input: Input, piece_size: Size, folder: Path) -> Totals {
   (scores, review) = (start_draft(folder, "scores.csv"), start_draft(folder, "review.csv"))
   var unread: Input? = input
@@ -122,11 +146,18 @@ fn write_drafts(reporter: Reporter, take input: Input, piece_size: Size, folder:
     () => sync_as_it_grows(scores),
   )
 
+  if is_wanted("ruled.csv", reporter) {
+    write_ruled(reporter, output.outcomes, start_draft(folder, "ruled.csv"))
+  }
+
   var totals = output.totals
-  if reporter.finds_repeats {
+  if is_wanted("repeats.csv", reporter) {
     totals.repeated = write_repeats(output.register, start_draft(folder, "repeats.csv"))
-  } else {
-    io.remove(draft(folder, "repeats.csv"))  // An interrupted run may have left one.
+  }
+
+  // An interrupted run may have left drafts of the others.
+  for name in report_names {
+    if not is_wanted(name, reporter) { io.remove(draft(folder, name)) }
   }
 
   options = start_draft(folder, "options.csv")
@@ -159,8 +190,7 @@ pub fn save_reports(
 
   for name in report_names { io.remove("{folder}/{name}") }
   for _, name in reverse report_names {
-    if name == "repeats.csv" and not reporter.finds_repeats { continue }
-    io.rename(draft(folder, name), "{folder}/{name}")
+    if is_wanted(name, reporter) { io.rename(draft(folder, name), "{folder}/{name}") }
   }
 
   totals

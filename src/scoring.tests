@@ -69,7 +69,7 @@ fn expect_plain_reports(
     Reporter.new(master, versions, Rulings { scheme: ruled }, margin, finds_repeats: false)
   expect save_reports(unsearched, pieces.open("in"), "piped", piece_size)
     == Totals { ..totals, repeated: 0 }
-  expect reports_in("piped") == reports_in("out")[..3] + [none]
+  expect reports_in("piped") == reports_in("out")[..3] + [none, none]
 
   expected = plain.reports_on(master, versions, ruled, margin, text)
   expect io.read("out/scores.csv") == concat([report.scores_header, expected.scores])

@@ -14,8 +14,9 @@ const mark_bytes = ascii_set_where(c => c is 'A'..='Z' or c == marks.blank or c 
 const field_ends = ascii_set_where(c => c is ',' | '"' or c < ' ' or c == 127)
 
 // A sheet's place in its text. The candidate and the code are from `start` to `marks_at`, with a
-// comma after each. `version` counts from 0, and is none if the code isn't any version's.
-pub data Sheet { line: Size, start: Size, marks_at: Size, version: Size? }
+// comma after each. `version` counts from 0, and is none if the code isn't any version's. If
+// the sheet `is_ruled`, its version is from a ruling, and not from that code.
+pub data Sheet { line: Size, start: Size, marks_at: Size, version: Size?, is_ruled: Bool = false }
 
 pub type Damage =
   | shared_line
@@ -37,11 +38,16 @@ pub data Batch {
   next: Size = 0,
 }
 
-// Whether the batch has each sheet and each damaged line among its lines, once and in order.
-pub spec fn Batch.is_from(self, scanned: Source) -> Bool {
+// Whether the batch has kept its place in the text.
+pub spec fn Batch.is_in(self, scanned: Source) -> Bool {
   scanned.first_line == @first_line
     and @first_line <= @from_line <= @line_count
     and @next == scanned.start_of(@line_count)
+}
+
+// Whether the batch has each sheet and each damaged line among its lines, once and in order.
+pub spec fn Batch.is_from(self, scanned: Source) -> Bool {
+  @is_in(scanned)
     and @sheets == scanned.sheets(@from_line, @line_count)
     and @damaged.map(found => found.line) == scanned.damaged_lines(@from_line, @line_count)
 }
@@ -270,7 +276,7 @@ pub fn Batch.scan<known>(
   version_count: Size,
 ) -> Bool {
   spec scanned = Source { text, first_line: (old @first_line), question_count, version_count }
-  proved require row.suits(known, question_count), @is_from(scanned)
+  proved require row.suits(known, question_count), @is_in(scanned)
 
   // No line is passed over, between batches or within one.
   claim @is_from(scanned) and @from_line == old @line_count
@@ -296,3 +302,12 @@ pub fn candidate_at(text: [u8], start: Size) -> [u8] {
   rest = text[start..]
   if field_end(rest, 0) is some(end) { rest[..end] } else { rest[..0] }
 }
+
+pub fn candidate_on(text: [u8], sheet: Sheet) -> [u8] {
+  claim result == text[sheet.start..source.find_from(text, sheet.start, ',')]
+
+  text[sheet.start..].cut(',').0
+}
+
+// Returns the sheet's candidate and version code just as they were scanned, each with its comma.
+pub fn label(text: [u8], sheet: Sheet) -> [u8] { text[sheet.start..sheet.marks_at] }

@@ -112,11 +112,11 @@ pub fn Checker.new(keys: [Key], margin: Margin) -> Checker {
 pub data Doubt { sheet: Size, best: Fit }
 
 // Whether the sheet's code isn't any version's, or another key gives it the margin more than its
-// own.
+// own. A ruling on its version settles any doubt.
 pub spec fn is_in_doubt(sheet: Sheet, text: [u8], keys: [Key], margin: Margin) -> Bool {
   index = sheet.version else return true
   marked = text[min(sheet.marks_at, text.size)..]
-  index < keys.size and any key in keys {
+  not sheet.is_ruled and index < keys.size and any key in keys {
     matches(key, marked) - matches(keys[index], marked) >= margin
   }
 }
@@ -213,7 +213,8 @@ pub simd fn Checker.doubts<known>(
     }
 
     best = all_keys.best_fit<known>(text[batch[at].marks_at..])
-    if batch[at].version is none or is_suspect(scores[at], best, @margin) {
+    if batch[at].version is none
+        or (is_suspect(scores[at], best, @margin) and not batch[at].is_ruled) {
       doubts.push(Doubt { sheet: at, best })
     }
   }
