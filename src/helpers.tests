@@ -1,7 +1,9 @@
 // Generates exams and sheets for the other tests.
 import random { Rng }
 import ./exam { Exam }
+import ./plain
 import ./row
+import ./rulings { Rulings }
 import ./scheme { Scheme }
 import ./sheets { Batch, Sheet }
 import ./shuffle
@@ -145,4 +147,31 @@ pub fn any_scan(master: Exam, versions: [Version], line_count: Size, edit rng: R
 
   if rng.chance(0.5) { text.pop() }
   text
+}
+
+// Returns the text of a ruling that voids the line, or gives it a version.
+pub fn ruling_on(at: Int, candidate: [u8], version: Int?) -> List<u8> {
+  index = version else return concat(["void,{at + 1},", candidate])
+  concat(["version,{at + 1},", candidate, ",{index + 1}"])
+}
+
+// Returns the text of some rulings that fit the exam and the scan, in any order.
+pub fn any_rulings(master: Exam, versions: [Version], scan: [u8], edit rng: Rng) -> List<u8> {
+  var lines = List<List<u8>>()
+  for at, entry in any_scheme(master, edit rng).questions {
+    if entry.is_withdrawn() { lines.push(concat(["withdraw,{at + 1}"])) }
+    for option in entry.right.filter(option => option != master.questions[at].key) {
+      lines.push(concat(["accept,{at + 1},{Char(exam.letter(option))}"]))
+    }
+  }
+
+  share = [0.02, 0.3, 1.0][rng.below(3)]
+  for line in plain.reports_on(master, versions, Rulings.without_file(master), 1, scan).lines {
+    is_void = line.is_damaged or rng.chance(0.3)
+    version = if is_void { none } else { rng.below(versions.size) }
+    if rng.chance(share) { lines.push(ruling_on(line.at, line.candidate, version)) }
+  }
+
+  rng.shuffle(edit lines)
+  lines.join(if rng.chance(0.5) { "\n" } else { "\r\n" })
 }

@@ -1,7 +1,7 @@
 // These tests run the real main on a simulated machine.
 import random
 import server/scenarios { CommandResult, check_concurrent, read_file, run_command, write_file }
-import ./helpers { any_exam_text, sample_exam }
+import ./helpers { any_exam_text, any_scheme, sample_exam }
 
 fn with_tool(scene: fn()) {
   scenarios.run(main, autostart: false, files: [("exam.txt", sample_exam)], scene)
@@ -179,10 +179,16 @@ test "the same choices, made on any printed paper, get the same answers and scor
   questions = exam.parse(source).questions
   choices = questions.map(question => rng.between(marked_twice, question.options.size - 1))
 
-  var answers = "", earned = 0
+  var answers = "", earned = 0, earned_as_ruled = 0, ruled = ""
+  key = any_scheme(exam.parse(source), edit rng)
   for at, choice in choices {
     answers.push("*-ABCDEFGHIJKLMNOPQRSTUVWXYZ"[choice + 2])
     if choice == questions[at].key { earned += 1 }
+    if key.questions[at].is_withdrawn() { ruled.add("withdraw,{at + 1}\n") }
+    for option in key.questions[at].right {
+      if option == choice { earned_as_ruled += 1 }
+      if option != questions[at].key { ruled.add("accept,{at + 1},{Char(exam.letter(option))}\n") }
+    }
   }
 
   with_tool(() => {
@@ -200,6 +206,13 @@ test "the same choices, made on any printed paper, get the same answers and scor
       == 0
     expect lines_of("out/scores.csv")[1..]
       == [1, 2, 3].map(code => "ann{code},{code},{earned},no,{answers}")
+
+    // So they do under any rulings, even if it takes one to give a sheet its code.
+    write_file("rulings.csv", "{ruled}version,2,ann2,2")
+    command = "score any.txt plan.json - -o out --margin 99 --rulings rulings.csv"
+    expect run_command(command, input: scanned.replace("ann2,2,", "ann2,1,")).exit_code == 0
+    expect lines_of("out/scores.csv")[1..]
+      == [1, 2, 3].map(code => "ann{code},{code},{earned_as_ruled},no,{answers}")
   })
 }
 

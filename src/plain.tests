@@ -2,11 +2,22 @@
 // against this, and shares only the one-sheet marking with it.
 import ./exam { Exam }
 import ./marks
+import ./rulings { Rulings }
 import ./scheme { Scheme }
 import ./version { Version }
 
-// The rows of three reports, and each scored sheet's answers in the master order.
-pub data Reports { scores: List<u8>, review: List<u8>, repeats: List<u8>, answers: List<List<u8>> }
+// A line that may be ruled on, counted from 0, with its candidate as review.csv would show it.
+pub data Line { at: Size, candidate: List<u8>, is_damaged: Bool }
+
+// The rows of four reports, and each scored sheet's answers in the master order.
+pub data Reports {
+  scores: List<u8> = [],
+  review: List<u8> = [],
+  repeats: List<u8> = [],
+  ruled: List<u8> = [],
+  answers: List<List<u8>> = [],
+  lines: List<Line> = [],
+}
 
 fn is_field(field: [u8]) -> Bool { field.all(c => c != '"' and c >= ' ' and c != 127) }
 
@@ -30,14 +41,15 @@ fn damage_in(line: [u8], question_count: Size) -> Text? {
   none
 }
 
+// This takes it that each ruling fits its line.
 pub fn reports_on(
   master: Exam,
   versions: [Version],
-  ruled: Scheme,
+  given: Rulings,
   margin: Int,
   text: [u8],
 ) -> Reports {
-  var reports = Reports { scores: [], review: [], repeats: [], answers: [] }
+  var reports = Reports {}
   var first_lines = Map<[u8], Int>()
   for at, whole_line in text.split('\n').list() {
     unmarked = whole_line.strip_prefix("\u{feff}") else whole_line
@@ -45,17 +57,36 @@ pub fn reports_on(
     if line.is_empty() or line.equals_no_case_ascii("candidate,version,answers") { continue }
 
     fields = line.split(',').list()
+    ruling = given.on_sheets.first_where(each_one => each_one.line == at)
     if damage_in(line, master.questions.size) is some(damage) {
       candidate = if fields.size > 1 and is_field(fields[0]) { fields[0] } else { line[..0] }
-      reports.review.append(concat(["{at + 1},", candidate, ",,,,,not scored: {damage}\n"]))
+      reports.lines.push(Line { at, candidate, is_damaged: true })
+      if ruling is none {
+        reports.review.append(concat(["{at + 1},", candidate, ",,,,,not scored: {damage}\n"]))
+      } else {
+        reports.ruled.append(concat(["{at + 1},", candidate, ",,void,\n"]))
+      }
+
       continue
     }
 
-    label = concat([fields[0], ",", fields[1], ","])
-    scores = versions.map(printed => marks.score(ruled, marks.unscramble(printed, fields[2])))
+    reports.lines.push(Line { at, candidate: fields[0], is_damaged: false })
+    var label = concat([fields[0], ",", fields[1], ","]), code = fields[1].parse_digits(10) else 0
+    scores =
+      versions.map(printed => marks.score(given.scheme, marks.unscramble(printed, fields[2])))
+    if ruling is some(found) {
+      index = found.version else {
+        reports.ruled.append(concat(["{at + 1},", label, "void,\n"]))
+        continue
+      }
+
+      code = index + 1
+      reports.ruled.append(concat(["{at + 1},", label, "{code},{scores[index]}\n"]))
+      label = concat([fields[0], ",{code},"])
+    }
+
     best = scores.max() else panic("there are no versions")
     fit = "{(scores.find(best) else 0) + 1},{best}"
-    code = fields[1].parse_digits(10) else 0
     if not (1 <= code <= versions.size) {
       cells = ",{fit},not scored: no version has this code\n"
       reports.review.append(concat(["{at + 1},", label, cells]))
@@ -70,7 +101,7 @@ pub fn reports_on(
 
     score = scores[code - 1]
     answers = marks.unscramble(versions[code - 1], fields[2])
-    flagged = if best - score >= margin { "yes" } else { "no" }
+    flagged = if best - score >= margin and ruling is none { "yes" } else { "no" }
     reports.scores.append(concat([label, "{score},{flagged},", answers, "\n"]))
     reports.answers.push(answers)
     if flagged == "yes" {

@@ -2,26 +2,28 @@ import random
 import sim
 import system { FakeDisk }
 import ./exam
-import ./helpers { any_exam, any_scan, any_scheme, sample_exam }
+import ./helpers { any_exam, any_rulings, any_scan, ruling_on, sample_exam }
 import ./marks
 import ./plain
-import ./rulings { Rulings }
-import ./scheme { Scheme }
+import ./rulings { Mistake, Rulings }
 import ./shuffle
 import ./version { Version }
 
 with Fs, Disk, FileInfo, FileControl = FakeDisk.new()
 
-fn sample_reporter(finds_repeats: Bool = true) -> Reporter {
-  master = exam.parse(sample_exam)
-  Reporter.new(
-    master,
-    shuffle.make_versions(master, 4, 2027),
-    Rulings.without_file(master),
-    6,
-    finds_repeats,
-  )
+fn rulings_from(text: List<u8>?, master: exam.Exam, version_count: Size) -> Rulings {
+  written = text else return Rulings.without_file(master)
+  rulings.parse(written, master, version_count)
 }
+
+fn sample_reporter(finds_repeats: Bool = true, ruled_by: List<u8>? = none) -> Reporter {
+  master = exam.parse(sample_exam)
+  given = rulings_from(ruled_by, master, 4)
+  Reporter.new(master, shuffle.make_versions(master, 4, 2027), given, 6, finds_repeats)
+}
+
+// These fit the sample's sheets twice over.
+const sample_rulings = concat(["void,16,gus\nwithdraw,7\nversion,6,eli,2\nversion,15,fay,1"])
 
 const sample_sheets: Str = embed "../sample/sheets.csv"
 
@@ -39,7 +41,7 @@ test "the reports don't depend on how the input is cut into pieces" {
 
 test "nor on the order in which cores take pieces and reuse each other's buffers" {
   Fs.files["in"] = copy sample_sheets.repeat(2).bytes
-  reporter = sample_reporter()
+  reporter = sample_reporter(ruled_by: if each(false, true) { sample_rulings } else { none })
   _ = save_reports(reporter, pieces.open("in"), "whole")
   simulate(() => {
     _ = save_reports(reporter, pieces.open("in"), "cut", 30) catch _ { return }
@@ -53,11 +55,11 @@ fn expect_plain_reports(
   margin: Int,
   text: [u8],
   piece_size: Size,
-  changed: Scheme? = none,
+  ruled_by: List<u8>? = none,
 ) {
   Fs.files["in"] = copy text
-  ruled = changed else Scheme.of(master)
-  reporter = Reporter.new(master, versions, Rulings { scheme: ruled }, margin)
+  given = rulings_from(ruled_by, master, versions.size)
+  reporter = Reporter.new(master, versions, given, margin)
   totals = save_reports(reporter, pieces.open("in"), "out", piece_size)
 
   // A pipe's pieces are cut by other code than a file's.
@@ -65,25 +67,25 @@ fn expect_plain_reports(
   expect reports_in("piped") == reports_in("out")
 
   // Looking for repeats changes no other report.
-  unsearched =
-    Reporter.new(master, versions, Rulings { scheme: ruled }, margin, finds_repeats: false)
+  unsearched = Reporter.new(master, versions, given, margin, finds_repeats: false)
   expect save_reports(unsearched, pieces.open("in"), "piped", piece_size)
     == Totals { ..totals, repeated: 0 }
-  expect reports_in("piped") == reports_in("out")[..3] + [none, none]
+  expect reports_in("piped") == reports_in("out")[..3] + [none] + reports_in("out")[4..]
 
-  expected = plain.reports_on(master, versions, ruled, margin, text)
+  expected = plain.reports_on(master, versions, given, margin, text)
   expect io.read("out/scores.csv") == concat([report.scores_header, expected.scores])
   expect io.read("out/review.csv") == concat([report.review_header, expected.review])
   expect io.read("out/repeats.csv") == concat([repeats.header, expected.repeats])
+  expect reports_in("out")[4] == ruled_by.map(_ => concat([ruled.header, expected.ruled]))
   expect io.read_text("out/options.csv").lines()[1..].map(row => "{row.cut_last(',').0}")
-    == expected.option_counts(master, ruled)
+    == expected.option_counts(master, given.scheme)
 
   listed = expected.review.utf8_lossy()
   expect totals.scored == expected.answers.size
   expect totals.flagged == listed.count(",the version code may be wrong\n")
   expect totals.unscored == listed.count(",not scored: ")
   expect totals.repeated == expected.repeats.count(byte => byte == '\n')
-  expect totals.marks_earned == expected.answers.sum(answers => marks.score(ruled, answers))
+  expect totals.marks_earned == expected.answers.sum(answers => marks.score(given.scheme, answers))
 }
 
 test "the sample gets the plain version's reports" {
@@ -104,13 +106,15 @@ test "any sitting gets the plain version's reports" (
   versions = shuffle.make_versions(master, rng.between(1, min(size - 1, 12)), seed)
   text = any_scan(master, versions, line_count, edit rng)
   piece_size = if rng.chance(0.5) { piece_bytes } else { rng.between(50, 5000) }
+  margin = rng.between(1, size)
+  expect_plain_reports(master, versions, margin, text, piece_size)
   expect_plain_reports(
     master,
     versions,
-    rng.between(1, size),
+    margin,
     text,
     piece_size,
-    any_scheme(master, edit rng),
+    any_rulings(master, versions, text, edit rng),
   )
 }
 
@@ -122,6 +126,14 @@ test "so does one that has a batch fed again" (piece_size: u8, seed: u64) {
     (any_scan(master, versions, 20, edit rng), any_scan(master, versions, 9, edit rng))
   text = concat([jammed, "\n", other, "\n", jammed[rng.below(jammed.size)..]])
   expect_plain_reports(master, versions, 6, text, 50 + Int(piece_size))
+  expect_plain_reports(
+    master,
+    versions,
+    6,
+    text,
+    50 + Int(piece_size),
+    any_rulings(master, versions, text, edit rng),
+  )
 }
 
 test "so does one whose exam ends at the edge of a row" {
@@ -129,13 +141,36 @@ test "so does one whose exam ends at the edge of a row" {
   master = any_exam(each(63, 64, 65, 128, 129, 256, 257), edit rng)
   versions = shuffle.make_versions(master, 3, 1)
   text = any_scan(master, versions, 300, edit rng)
-  expect_plain_reports(master, versions, 15, text, piece_bytes, any_scheme(master, edit rng))
+  expect_plain_reports(master, versions, 15, text, piece_bytes)
+  expect_plain_reports(
+    master,
+    versions,
+    15,
+    text,
+    piece_bytes,
+    any_rulings(master, versions, text, edit rng),
+  )
 }
 
 test "so do the shortest lines, whose rows grow the most, and all with the same answer" {
   master = exam.parse("question: Is it?\n* Yes\n- No")
   text = "a,{each(1, 2)},A\n".repeat(1000)
   expect_plain_reports(master, shuffle.make_versions(master, 2, 1), 1, text.trim_end(), piece_bytes)
+}
+
+test "so do the shortest lines with no code, when each is given a long one" {
+  master = exam.parse("question: Which?\n* a\n" + "- b\n".repeat(5))
+  count = each(1, 1000)
+  given = List.filled_by(count, at => ruling_on(at, "a", 100)).join("\n")
+  text = "a,,A\n".repeat(count)
+  expect_plain_reports(
+    master,
+    shuffle.make_versions(master, 101, 1),
+    1,
+    text.trim_end(),
+    piece_bytes,
+    given,
+  )
 }
 
 test "so does one with too many versions to compare their keys" {
@@ -152,6 +187,50 @@ test "so does one with a line that's longer than a run, whether it's a sheet or 
   expect_plain_reports(master, shuffle.make_versions(master, 4, 2027), 6, text, piece_bytes)
 }
 
+test "a ruling is refused just if it doesn't fit its line, and changes no other sheet's row" (
+  piece_size: u8,
+  seed: u64,
+) {
+  var rng = random.new(seed)
+  master = exam.parse(sample_exam)
+  versions = shuffle.make_versions(master, 4, 2027)
+  text = any_scan(master, versions, 12, edit rng)
+  Fs.files["in"] = copy text
+  lines = plain.reports_on(master, versions, Rulings.without_file(master), 6, text).lines
+  _ = save_reports(sample_reporter(), pieces.open("in"), "out")
+  before = reports_in("out")
+
+  // The ruling has some line's candidate, and often the number of a line near it.
+  named = lines[rng.below(lines.size)]
+  at = if rng.chance(0.6) { named.at } else { max(named.at + rng.between(-2, 2), 0) }
+  version = if rng.chance(0.5) { none } else { rng.below(4) }
+  fits = lines.any(
+    line => line.at == at
+      and line.candidate == named.candidate
+      and (version is none or not line.is_damaged)
+  )
+
+  reporter = sample_reporter(ruled_by: concat(["\n", ruling_on(at, named.candidate, version)]))
+  if not fits {
+    expect save_reports(reporter, pieces.open("in"), "out", 1 + Int(piece_size)) fails Mistake {
+      line: 2,
+      ..,
+    }
+
+    expect reports_in("out") == before
+    return
+  }
+
+  others = rows_without(named.candidate, "out/scores.csv")
+  _ = save_reports(reporter, pieces.open("in"), "out", 1 + Int(piece_size))
+  expect rows_without(named.candidate, "out/scores.csv") == others
+}
+
+fn rows_without(candidate: [u8], report_path: Path) -> List<List<u8>> {
+  rows = io.read(report_path)
+  rows.split('\n').filter(row => row.cut(',').0 != candidate).map(row => copy row)
+}
+
 test "a file is synced once it has grown enough, and not again until it grows" {
   file = io.create_new("draft", replacing: none)
   for size in [sync_bytes - 1, sync_bytes] {
@@ -164,16 +243,23 @@ test "a file is synced once it has grown enough, and not again until it grows" {
 test "whatever fails, a folder never mixes two runs, or has scores without the other reports" {
   Fs.files["old.csv"] = copy "zed,1,------------\n".bytes
   Fs.files["new.csv"] = copy sample_sheets.repeat(2).bytes
-  reporter = sample_reporter(finds_repeats: each(true, false))
+  reporter = sample_reporter(
+    finds_repeats: each(true, false),
+    ruled_by: if each(false, true) { sample_rulings } else { none },
+  )
   _ = save_reports(reporter, pieces.open("new.csv"), "new")
-  _ = save_reports(sample_reporter(), pieces.open("old.csv"), "out")
+  _ = save_reports(
+    sample_reporter(ruled_by: concat(["version,1,zed,2"])),
+    pieces.open("old.csv"),
+    "out",
+  )
   runs = [reports_in("out"), reports_in("new")]
 
   always(
     () => {
       found = reports_in("out")
       is_from_one_run =
-        runs.any(run => [0, 1, 2, 3].all(i => found[i] is none or found[i] == run[i]))
+        runs.any(run => [0, 1, 2, 3, 4].all(i => found[i] is none or found[i] == run[i]))
       is_from_one_run and (found[0] is none or runs.has(found))
     },
     () => {
