@@ -1,13 +1,14 @@
 #!/usr/bin/env python3
 # Makes a national sitting, and times programs as they score it. It's too large for the gate.
 #
-#     slow/national.py FOLDER PROGRAM... [--allow-repeats]
+#     slow/national.py FOLDER PROGRAM... [--allow-repeats] [--rulings=rulings.csv]
 #
-# The sitting is made only if FOLDER doesn't have it yet. The programs take turns, so that a change
-# in the machine's load falls on all of them, and their reports have to be the same.
+# The sitting and its rulings are made only if FOLDER doesn't have them yet. The programs take turns,
+# so that a change in the machine's load falls on all of them, and their reports have to be the same.
 import filecmp, json, os, random, shutil, statistics, subprocess, sys, time
 
 SHEETS, QUESTIONS, VERSIONS = 20_000_000, 120, 8
+RULED_SHEETS = 200_000
 ROUNDS = 7
 LETTERS = "ABCDE"
 
@@ -67,6 +68,28 @@ def make_sitting(program):
             sheets.write(f"{rng.randrange(10**9, 10**10)}{rng.choice(patterns)}")
 
 
+# Withdraws two questions, accepts an option of two more, and rules on sheets from all over the file.
+def write_rulings():
+    rng = random.Random(2)
+    with open("exam.txt") as exam:
+        questions = exam.read().split("question: ")[1:]
+    rulings = ["withdraw,7", "withdraw,90"]
+    rulings += [f"accept,{at + 1},{'B' if questions[at].split()[1] == '*' else 'A'}" for at in [3, 70]]
+    chosen = set(rng.sample(range(1, SHEETS + 1), RULED_SHEETS))
+    with open("sheets.csv") as sheets:
+        for line, text in enumerate(sheets, 1):
+            if line in chosen:
+                candidate, *_, marks = fields = text.rstrip().split(",")
+                is_sound = len(fields) == 3 and len(marks) == QUESTIONS and "#" not in marks
+                if is_sound and rng.random() < 0.9:
+                    rulings.append(f"version,{line},{candidate},{rng.randrange(VERSIONS) + 1}")
+                else:
+                    rulings.append(f"void,{line},{candidate}")
+    rng.shuffle(rulings)
+    with open("rulings.csv", "w") as file:
+        file.writelines(f"{ruling}\n" for ruling in rulings)
+
+
 # Returns the seconds that it took, and the processor's seconds in the program and in the kernel.
 def score(program, folder):
     shutil.rmtree(folder, ignore_errors=True)
@@ -84,6 +107,8 @@ os.makedirs(sys.argv[1], exist_ok=True)
 os.chdir(sys.argv[1])
 if not os.path.exists("sheets.csv"):
     make_sitting(programs[0])
+if not os.path.exists("rulings.csv"):
+    write_rulings()
 
 rounds = [[score(program, f"out{k}") for k, program in enumerate(programs)] for _ in range(ROUNDS)]
 for k, runs in enumerate(zip(*rounds)):

@@ -4,12 +4,13 @@
 import itertools, os, pathlib, subprocess, tempfile
 
 PROGRAM = os.environ["PROGRAM"]
-REPORTS = ["scores.csv", "options.csv", "review.csv", "repeats.csv"]
+REPORTS = ["scores.csv", "options.csv", "review.csv", "repeats.csv", "ruled.csv"]
 WRITTEN = REPORTS + [f".{name}.partial" for name in REPORTS]
 INPUTS = ["exam", "plan", "sheets"]
 
 pathlib.Path("exam").write_text("question: Is it?\n* Yes\n- No\n")
 pathlib.Path("sheets").write_text("candidate,version,answers\nann,1,A\n")
+pathlib.Path("rulings").write_text("version,2,ann,1\n")
 subprocess.run([PROGRAM, "make", "exam", "plan", "-n", "1"], stdout=subprocess.DEVNULL, check=True)
 
 
@@ -28,6 +29,8 @@ def find_fault(moved, name, way, flags):
     path.write_bytes(before)
     given, skipped = operand(way, path)
     operands = [given if each == moved else each for each in INPUTS]
+    if moved == "rulings":
+        operands += ["--rulings", given]
     with open(path if given == "-" else os.devnull, "rb", buffering=0) as stdin:
         stdin.read(skipped)
         command = [PROGRAM, "score", *operands, "--out", path.parent, *flags]
@@ -42,7 +45,7 @@ def find_fault(moved, name, way, flags):
     return None if is_right else f"exit code {ended.returncode}: {ended.stdout}{ended.stderr}"
 
 
-ways = list(itertools.product(INPUTS, ["name", "link"]))
+ways = list(itertools.product(INPUTS + ["rulings"], ["name", "link"]))
 ways += [("sheets", "stdin"), ("sheets", "rest of stdin")]
 faults = [
     f"{moved} as {name}, by {way}, with {flags}: {fault}"

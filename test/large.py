@@ -1,7 +1,7 @@
 #!/usr/bin/env python3
-# Runs the built program on large sittings, and compares all four reports with a model that shares
+# Runs the built program on large sittings, and compares all the reports with a model that shares
 # no code with it. This is what tries the real vector instructions and several cores.
-import collections, csv, filecmp, json, math, os, random, subprocess, time
+import collections, csv, filecmp, functools, json, math, os, pathlib, random, subprocess, time
 
 PROGRAM = os.environ["PROGRAM"]
 LETTERS = "ABCD"
@@ -63,6 +63,51 @@ def make_candidates(sheets, rng):
     return [f"c{rng.randrange(at) if at % 7 == 6 else at}" for at in range(sheets)]
 
 
+# Scores a sitting again, with rulings on a tenth of its questions and one sheet in five.
+def check_rulings(name, key, plan, patterns, candidates, rng):
+    right, rulings = list(key), []
+    for at in rng.sample(range(len(key)), len(key) // 10):
+        accepted = rng.sample([letter for letter in LETTERS if letter != key[at]], rng.randrange(4))
+        right[at] = key[at] + "".join(accepted) if accepted else ""
+        rulings += [f"accept,{at + 1},{letter}" for letter in accepted] or [f"withdraw,{at + 1}"]
+
+    # A sheet is given its own code or the first, or None if it's void.
+    ruled = rng.sample(range(len(candidates)), len(candidates) // 5)
+    codes = {at: rng.choice([patterns[at % PATTERNS].code, 1, None]) for at in ruled}
+    for at, code in codes.items():
+        sheet = f"{at + 1},{candidates[at]}"
+        rulings.append(f"version,{sheet},{code}" if code else f"void,{sheet}")
+    rng.shuffle(rulings)
+    pathlib.Path("rulings.csv").write_text("\n".join(rulings))
+
+    command = ["score", f"{name}.txt", f"{name}.json", "--rulings", "rulings.csv", "--out"]
+    assert run(*command, name, f"{name}.csv") == 1
+    assert run(*command, "piped", "-", piped=pathlib.Path(f"{name}.csv").read_bytes()) == 1
+    for report in os.listdir(name):
+        assert filecmp.cmp(f"{name}/{report}", f"piped/{report}", shallow=False), report
+
+    @functools.cache
+    def marked(sheet, code):
+        answers = to_answers(sheet, plan[code - 1])
+        return sum(answer in letters for answer, letters in zip(answers, right)), answers
+
+    with open(f"{name}/scores.csv") as scores, open(f"{name}/ruled.csv") as record:
+        next(scores), next(record)
+        for at, candidate in enumerate(candidates):
+            p = patterns[at % PATTERNS]
+            code = codes.get(at, p.code)
+            if code is None:
+                assert next(record) == f"{at + 1},{candidate},{p.code},void,\n", at
+                continue
+            score, answers = marked(p.sheet, code)
+            cells = next(scores).split(",")
+            assert cells[:3] + cells[4:] == [candidate, str(code), str(score), f"{answers}\n"], at
+            if at in codes:
+                assert cells[3] == "no", at
+                assert next(record) == f"{at + 1},{candidate},{p.code},{code},{score}\n", at
+        assert scores.read() == record.read() == ""
+
+
 def check_sitting(name, questions, versions, sheets):
     rng = random.Random(1)
     key, plan = make_exam(name, questions, versions, rng)
@@ -122,6 +167,8 @@ def check_sitting(name, questions, versions, sheets):
     print(f"and {sum(false_alarms)} of {len(false_alarms)} right ones")
     assert sum(caught) >= 0.85 * len(caught)
     assert sum(false_alarms) <= 0.01 * len(false_alarms)
+
+    check_rulings(name, key, plan, patterns, candidates, rng)
 
 
 check_sitting("many-sheets", questions=100, versions=4, sheets=1_000_000)

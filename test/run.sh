@@ -37,6 +37,11 @@ echo 'bo,3,A' >> sheets.csv
 expect_exit 1 "$PROGRAM" score exam.txt plan.json sheets.csv --out results
 expect_text results/review.csv 'no version has this code'
 
+# The rulings may come through a pipe too.
+echo 'void,3,bo' | expect_exit 0 "$PROGRAM" score exam.txt plan.json sheets.csv --out results \
+  --rulings /dev/stdin
+expect_text results/ruled.csv '3,bo,3,void,'
+
 # The sheets have a report's name, and are given as standard input.
 mkdir scans
 cp sheets.csv scans/scores.csv
