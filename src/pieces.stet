@@ -33,13 +33,6 @@ pub fn open(path: Path?) -> Input {
   }
 }
 
-fn Input.into_stream(take self) -> Input {
-  match take self {
-    :file(file, _) => :stream(file.into_reader())
-    :stream(reader) => :stream(reader)
-  }
-}
-
 type Span { at: Size, size: Size }
 
 // As with an `io.Reader`, a file that grows is read to its first size, and one that shrinks fails.
@@ -88,26 +81,41 @@ fn each_run(file: io.File, span: Span, padding: Size, edit buffer: List<u8>, wor
   }
 }
 
-// `line_count` stays at 0 unless the stream counts lines.
-type Stream {
-  reader: io.Reader,
-  lines: streams.LineReader,
-  counts_lines: Bool,
-  line_count: Size = 0,
-}
+// A piece that has been read. It's the first `size` bytes of `text`, and has padding after it.
+type Piece { lines_before: Size, size: Size, text: List<u8> }
+
+// How much of a file has been read, in bytes and in lines.
+type Progress { at: Size = 0, lines: Size = 0 }
 
 simd fn count_newlines(text: [u8]) -> Size { text.count(byte => byte == '\n') }
 
-// Returns the number of lines that were counted before the next piece, and that piece.
+fn next_piece(
+  file: io.File,
+  file_size: Size,
+  piece_size: Size,
+  padding: Size,
+  edit so_far: Progress,
+) -> Piece? {
+  span = try next_span(file, file_size, piece_size, edit so_far.at)
+  var text = Texts.get()
+  text.grow_to(span.size + padding, 0)
+  read_fully(file, span.at, edit text[..span.size])
+
+  lines_before = so_far.lines
+  so_far.lines += count_newlines(text[..span.size])
+  Piece { lines_before, size: span.size, text }
+}
+
+type Stream { reader: io.Reader, lines: streams.LineReader }
+
+// Returns the number of lines before the next piece, and that piece.
 fn Stream.next(edit self) -> (Size, List<u8>)? {
+  lines_before = @lines.number
   has_more = @lines.next(() => @reader.next()) catch streams.LineTooLong(_) {
     panic("lines have no limit")
   }
 
-  if not has_more { return none }
-  (lines_before, text) = (@line_count, @lines.take_line_with_ending())
-  if @counts_lines { @line_count += count_newlines(text) }
-  (lines_before, text)
+  if has_more { (lines_before, @lines.take_line_with_ending()) } else { none }
 }
 
 // Counts how many more pieces may be started before an earlier one has been added.
@@ -161,8 +169,8 @@ locked port Texts = Spares
 
 // Makes a result for each piece of about `piece_size` bytes, and passes those to `add` in order. A
 // result begins as `start(lines_before)`, and `work` adds each of the piece's runs of whole lines
-// to it. A run is followed by `padding` bytes, which may hold anything. `lines_before` is always 0
-// without `counts_lines`, which takes longer, as even a file then has to be read in order.
+// to it. A run is followed by `padding` bytes, which may hold anything. A file's `lines_before` is
+// 0 without `counts_lines`, which takes longer, as its pieces then have to be read one at a time.
 pub inline fn fold<S: Owned, R: Copy + Owned>(
   take input: Input,
   piece_size: Size,
@@ -173,7 +181,21 @@ pub inline fn fold<S: Owned, R: Copy + Owned>(
   work: concurrent fn(edit R, [u8]),
   add: concurrent fn(edit S, take R) fails io.Error,
 ) -> S {
-  match if counts_lines { input.into_stream() } else { take input } {
+  match take input {
+    :file(file, file_size) if counts_lines => with Texts = Spares.new(2 * piece_size + padding) {
+      fold_with_few_waiting(
+        Progress {},
+        (edit so_far) => next_piece(file, file_size, piece_size, padding, edit so_far),
+        initial,
+        (take piece) => {
+          var done = start(piece.lines_before)
+          work(edit done, piece.text[..piece.size + padding])
+          Texts.put_back(take piece.text)
+          done
+        },
+        add,
+      )
+    }
     :file(file, file_size) => with Texts = Spares.new(run_bytes + padding) {
       fold_with_few_waiting(
         Size(0),
@@ -190,18 +212,12 @@ pub inline fn fold<S: Owned, R: Copy + Owned>(
     }
     :stream(reader) => {
       lines = streams.LineReader.new_batching(system.no_limit, piece_size)
-      fold_with_few_waiting(
-        Stream { reader, lines, counts_lines },
-        Stream.next,
-        initial,
-        (take piece) => {
-          var done = start(piece.0), text = take piece.1
-          text.grow_by(padding, 0)
-          work(edit done, text)
-          done
-        },
-        add,
-      )
+      fold_with_few_waiting(Stream { reader, lines }, Stream.next, initial, (take piece) => {
+        var done = start(piece.0), text = take piece.1
+        text.grow_by(padding, 0)
+        work(edit done, text)
+        done
+      }, add)
     }
   }
 }
