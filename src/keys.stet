@@ -99,8 +99,11 @@ inline fn Keys.score_with<known>(self, version: Size, sheet: [u8], is_layered: B
     used = if at == row_count - 1 { row.last_lanes(@question_count) } else { ~u64(0) }
     marked = row.load(printed, at * lanes)
     var equal = row.equal_bits(marked, key[at])
-    if is_layered {
-      for layer in @more[version] { equal |= row.equal_bits(marked, layer[at]) }
+    if is_layered { equal |= bits_in_any(@more[version], at, marked) }
+    prove every k in 0..lanes {
+      if at * lanes + k < letters.size {
+        has_bit(equal, k) == letters.has(at * lanes + k, marked[k])
+      }
     }
 
     proof row_adds_its_matches(letters, sheet, at * lanes, equal & used)
@@ -108,6 +111,27 @@ inline fn Keys.score_with<known>(self, version: Size, sheet: [u8], is_layered: B
   }
 
   score
+}
+
+// Returns a bit for each lane in which any layer's row `at` has the mark.
+inline fn bits_in_any(layers: [List<Row>], at: Size, marked: Row) -> u64 {
+  claim every k in 0..lanes {
+    has_bit(result, k)
+      == any layer in layers { layer.get(at) is some(letters) and letters[k] == marked[k] }
+  }
+
+  var equal: u64 = 0
+  for i, layer in layers {
+    invariant every k in 0..lanes {
+      has_bit(equal, k) == any done in 0..i {
+        layers[done].get(at) is some(letters) and letters[k] == marked[k]
+      }
+    }
+
+    equal |= row.equal_bits(marked, layer[at])
+  }
+
+  equal
 }
 
 spec fn matches_before(end: Int, key: Key, sheet: [u8]) -> Int {

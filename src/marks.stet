@@ -159,6 +159,7 @@ pub proof fn same_choices_same_score(
   second: Version,
   second_sheet: [u8],
 ) {
+  require ruled.questions.size == master.questions.size
   require is_fair(first, master), is_sheet_for(choices, first, first_sheet)
   require is_fair(second, master), is_sheet_for(choices, second, second_sheet)
 

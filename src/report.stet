@@ -55,6 +55,9 @@ pub type Reporter {
   claim every printed in @versions { version.is_fair(printed, @master) }
   claim @all_keys.printed.size == @versions.size
   claim every at, key in @all_keys.printed { @rulings.scheme.has_key(key, @versions[at]) }
+  claim every ruling in @rulings.on_sheets {
+    if ruling.version is some(index) { index < @versions.size }
+  }
   claim @all_keys.question_count == @master.questions.size
   claim every i, cells in @cells { cells.show(i / 2, i % 2 == 1) }
   claim @checker.printed == @all_keys.printed
@@ -68,6 +71,9 @@ pub fn Reporter.new(
   finds_repeats: Bool = true,
 ) -> Reporter {
   proved require every printed in versions { version.is_fair(printed, master) }
+  require every ruling in given.on_sheets {
+    if ruling.version is some(index) { index < versions.size }
+  }
 
   claim result.master == master and result.versions == versions and result.checker.margin == margin
   claim result.rulings == given
@@ -191,6 +197,11 @@ fn damage_query(text: [u8], damaged: DamagedLine, question_count: Size) -> Query
 
 // Writes a sheet's candidate and its ruled code at `from`, and returns their size.
 fn write_ruled_label(text: [u8], sheet: Sheet, index: Size, from: Size, edit rows: [u8]) -> Size {
+  proved require sheet.is_ruled, sheet.version == index, sheet.start <= sheet.marks_at <= text.size
+
+  claim from + result <= rows.size
+    and rows[..from + result] == (old rows)[..from] + label_for(text, sheet)
+
   written = concat([candidate_on(text, sheet), ",{index + 1},"])
   rows[from..][..written.size].copy_from(written)
   written.size
@@ -329,6 +340,7 @@ fn Reporter.review<known>(
   claim every at, sheet in batch.sheets { result[at] == @doubts(text, sheet) }
   claim part.buffer == old part.buffer and part.rows_size == old part.rows_size
   claim identical(part.roll, old part.roll)
+  claim part.lines_before == old part.lines_before and part.outcomes == old part.outcomes
   claim @has_counted(text, batch.sheets, batch.damaged.size, old part.totals, part.totals)
   claim @has_listed(
     text,
@@ -398,8 +410,27 @@ fn enroll(text: [u8], batch: [Sheet], edit roll: Roll) {
 
 // Adds what comes of each ruling on the batch's lines to the part, and applies them to the batch.
 fn Reporter.rule_on(self, text: [u8], edit batch: Batch, edit part: Part) {
+  proved require every sheet in batch.sheets { batch.from_line <= sheet.line < batch.line_count }
+  proved require every found in batch.damaged { batch.from_line <= found.line < batch.line_count }
+
+  claim identical(part, Part { ..old part, outcomes: part.outcomes })
+  claim batch == Batch { ..old batch, sheets: batch.sheets, damaged: batch.damaged }
+  claim batch.sheets == ruled.sheets_left(old batch.sheets, @rulings.on_sheets, part.lines_before)
+  claim batch.damaged.map(found => found.line) == ruled.lines_left(
+    (old batch).damaged.map(found => found.line),
+    @rulings.on_sheets,
+    part.lines_before,
+  )
+
   offset = part.lines_before
   given = @rulings.on_lines(offset + batch.from_line, offset + batch.line_count)
+  proof ruled.only_own_rulings_matter(
+    batch.sheets,
+    batch.damaged.map(found => found.line),
+    given,
+    @rulings.on_sheets,
+    offset,
+  )
   if given.is_empty() { return }
 
   part.outcomes.append(
@@ -407,6 +438,27 @@ fn Reporter.rule_on(self, text: [u8], edit batch: Batch, edit part: Part) {
   )
 
   ruled.apply(given, offset, edit batch)
+}
+
+fn Reporter.report_batch<known>(
+  self,
+  text: [u8],
+  batch: Batch,
+  edit part: Part,
+  edit counters: Counters,
+) {
+  proved require @marker.suits(known), every sheet in batch.sheets { @can_read(text, sheet) }
+
+  claim @has_gained(text, batch.sheets, batch.damaged.map(found => found.line), old part, part)
+
+  spec earlier = part.score_rows()
+  scores = @all_keys.scores<known>(text, batch.sheets)
+  flags = @review<known>(text, batch, scores, edit part)
+  edit rows = part.buffer[part.rows_size..]
+  part.rows_size += @write_rows<known>(text, batch.sheets, scores, flags, edit rows, edit counters)
+  prove part.score_rows() == earlier + batch.sheets.flat_map(sheet => @row_for(text, sheet))
+  part.totals.tally.drain(edit counters)
+  if @finds_repeats { enroll(text, batch.sheets, edit part.roll) }
 }
 
 fn Reporter.report_with<known>(self, text: [u8], edit part: Part) {
@@ -430,24 +482,31 @@ fn Reporter.report_with<known>(self, text: [u8], edit part: Part) {
   while batch.scan<known>(lines, batch_lines, question_count, @all_keys.version_count) {
     invariant batch.is_in(scanned) and @has_added(text, batch.line_count, old part, part)
 
-    proof source.lines_join(scanned, first_line, batch.from_line, batch.line_count)
-    @rule_on(text, edit batch, edit part)
-    prove every sheet in batch.sheets { @can_read(text, sheet) }
-    spec earlier = part.score_rows()
-    scores = @all_keys.scores<known>(text, batch.sheets)
-    flags = @review<known>(text, batch, scores, edit part)
-    edit rows = part.buffer[part.rows_size..]
-    part.rows_size += @write_rows<known>(
-      text,
-      batch.sheets,
-      scores,
-      flags,
-      edit rows,
-      edit counters,
+    proof ruled.what_is_left_joins(
+      scanned, first_line, batch.from_line, batch.line_count, @rulings.on_sheets, part.lines_before,
     )
-    prove part.score_rows() == earlier + batch.sheets.flat_map(sheet => @row_for(text, sheet))
-    part.totals.tally.drain(edit counters)
-    if @finds_repeats { enroll(text, batch.sheets, edit part.roll) }
+    @rule_on(text, edit batch, edit part)
+    spec before = part
+    @report_batch<known>(text, batch, edit part, edit counters)
+    proof gains_join(
+      self,
+      text,
+      ruled.sheets_left(
+        scanned.sheets(first_line, batch.from_line),
+        @rulings.on_sheets,
+        part.lines_before,
+      ),
+      ruled.lines_left(
+        scanned.damaged_lines(first_line, batch.from_line),
+        @rulings.on_sheets,
+        part.lines_before,
+      ),
+      batch.sheets,
+      batch.damaged.map(found => found.line),
+      old part,
+      before,
+      part,
+    )
   }
 
   part.totals.lines = batch.line_count

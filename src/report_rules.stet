@@ -102,18 +102,53 @@ spec fn Reporter.lines_in(self, text: [u8], first_line: Size) -> Source {
   }
 }
 
-// Whether a part has gained just what the text's lines before `line_count` call for.
-spec fn Reporter.has_added(self, text: [u8], line_count: Size, was: Part, now: Part) -> Bool {
-  require padding <= text.size <= 1 << 56
+// Whether a part has gained just what these sheets and damaged lines call for.
+spec fn Reporter.has_gained(
+  self,
+  text: [u8],
+  found: [Sheet],
+  damaged: [Size],
+  was: Part,
+  now: Part,
+) -> Bool {
+  opaque
 
-  found = @lines_in(text, was.totals.lines).sheets(was.totals.lines, line_count)
-  damaged = @lines_in(text, was.totals.lines).damaged_lines(was.totals.lines, line_count)
-  now.score_rows() == was.score_rows() + found.flat_map(sheet => @row_for(text, sheet))
+  now.lines_before == was.lines_before
+    and now.score_rows() == was.score_rows() + found.flat_map(sheet => @row_for(text, sheet))
     and @has_listed(text, found, damaged, was.queries, now.queries)
     and @has_counted(text, found, damaged.size, was.totals, now.totals)
     and if @finds_repeats {
       now.roll.sheets == was.roll.sheets + found.flat_map(sheet => enrolled(text, sheet))
     }
+}
+
+proof fn gains_join(
+  reporter: Reporter,
+  text: [u8],
+  found: [Sheet],
+  damaged: [Size],
+  more_found: [Sheet],
+  more_damaged: [Size],
+  first: Part,
+  middle: Part,
+  last: Part,
+) {
+  require reporter.has_gained(text, found, damaged, first, middle)
+  require reporter.has_gained(text, more_found, more_damaged, middle, last)
+
+  claim reporter.has_gained(text, found + more_found, damaged + more_damaged, first, last)
+}
+
+// Whether a part has gained just what the text's lines before `line_count` call for, once the
+// rulings on them are applied.
+spec fn Reporter.has_added(self, text: [u8], line_count: Size, was: Part, now: Part) -> Bool {
+  require padding <= text.size <= 1 << 56
+
+  (scanned, given) = (@lines_in(text, was.totals.lines), @rulings.on_sheets)
+  found = ruled.sheets_left(scanned.sheets(was.totals.lines, line_count), given, was.lines_before)
+  damaged =
+    ruled.lines_left(scanned.damaged_lines(was.totals.lines, line_count), given, was.lines_before)
+  @has_gained(text, found, damaged, was, now)
 }
 
 // The same, for all of its lines.

@@ -3,9 +3,17 @@ import ./keys { Keys }
 import ./row
 import ./rulings { Mistake, Problem, SheetRuling }
 import ./sheets { Batch, Sheet }
+import ./source
 
 // What came of a ruling. If it was applied, these are its row's cells after the line.
 pub type Outcome = applied(cells: List<u8>) | refused(Problem)
+
+// Whether this line is a sheet of the ruling's candidate, or is damaged and is to be voided.
+pub spec fn fits(ruling: SheetRuling, line: Int, text: [u8], batch: Batch) -> Bool {
+  (any sheet in batch.sheets {
+    sheet.line == line and source.has_candidate(text, sheet.start, ruling.candidate)
+  }) or (ruling.version is none and any damaged in batch.damaged { damaged.line == line })
+}
 
 // `line` is the ruling's, as the batch counts its lines.
 pub fn outcome_of(
@@ -15,6 +23,10 @@ pub fn outcome_of(
   batch: Batch,
   all_keys: Keys,
 ) -> Outcome {
+  require if ruling.version is some(index) { index < all_keys.version_count }
+
+  claim if result is :applied(_) { fits(ruling, line, text, batch) }
+
   if batch.sheets.first_where(sheet => sheet.line == line) is some(sheet) {
     if sheets.candidate_on(text, sheet) != ruling.candidate { return :refused(:other_candidate) }
     scanned = sheets.label(text, sheet)
@@ -36,8 +48,77 @@ fn ruling_on(line: Int, given: [SheetRuling]) -> read SheetRuling? {
   given.first_where(ruling => ruling.line == line)
 }
 
+// What the rulings leave of a sheet. It depends on no ruling but the one on its own line.
+pub spec fn after_ruling(sheet: Sheet, given: [SheetRuling], lines_before: Int) -> Sheet? {
+  ruling = rulings.on_line(lines_before + sheet.line, given) else return sheet
+  index = ruling.version else return none
+  Sheet { ..sheet, version: index, is_ruled: true }
+}
+
+pub spec fn sheets_left(found: [Sheet], given: [SheetRuling], lines_before: Int) -> List<Sheet> {
+  opaque
+
+  claim every sheet in result {
+    any scanned in found { after_ruling(scanned, given, lines_before) == sheet }
+  }
+
+  found.filter_map(sheet => after_ruling(sheet, given, lines_before))
+}
+
+pub spec fn lines_left(damaged: [Size], given: [SheetRuling], lines_before: Int) -> List<Size> {
+  opaque
+
+  damaged.filter(line => rulings.on_line(lines_before + line, given) is none)
+}
+
+pub proof fn what_is_left_joins(
+  scanned: source.Source,
+  from: Size,
+  middle: Size,
+  to: Size,
+  given: [SheetRuling],
+  lines_before: Int,
+) {
+  require from <= middle <= to
+
+  claim sheets_left(scanned.sheets(from, to), given, lines_before)
+    == sheets_left(scanned.sheets(from, middle), given, lines_before)
+      + sheets_left(scanned.sheets(middle, to), given, lines_before)
+  claim lines_left(scanned.damaged_lines(from, to), given, lines_before)
+    == lines_left(scanned.damaged_lines(from, middle), given, lines_before)
+      + lines_left(scanned.damaged_lines(middle, to), given, lines_before)
+
+  source.lines_join(scanned, from, middle, to)
+}
+
+// Rulings on other lines make no difference. This is rule 11 of NOTES.md.
+pub proof fn only_own_rulings_matter(
+  found: [Sheet],
+  damaged: [Size],
+  first: [SheetRuling],
+  second: [SheetRuling],
+  lines_before: Int,
+) {
+  require every sheet in found {
+    rulings.on_line(lines_before + sheet.line, first)
+      == rulings.on_line(lines_before + sheet.line, second)
+  }
+
+  require every line in damaged {
+    rulings.on_line(lines_before + line, first) == rulings.on_line(lines_before + line, second)
+  }
+
+  claim sheets_left(found, first, lines_before) == sheets_left(found, second, lines_before)
+  claim lines_left(damaged, first, lines_before) == lines_left(damaged, second, lines_before)
+}
+
 // Takes the void lines out of a batch, and gives the other ruled sheets their versions.
 pub fn apply(given: [SheetRuling], lines_before: Size, edit batch: Batch) {
+  claim batch == Batch { ..old batch, sheets: batch.sheets, damaged: batch.damaged }
+  claim batch.sheets == sheets_left(old batch.sheets, given, lines_before)
+  claim batch.damaged.map(found => found.line)
+    == lines_left((old batch).damaged.map(found => found.line), given, lines_before)
+
   batch.sheets = batch.sheets.filter_map(sheet => {
     ruling = ruling_on(lines_before + sheet.line, given) else return sheet
     ruling.version.map(index => Sheet { ..sheet, version: index, is_ruled: true })
@@ -51,8 +132,12 @@ pub const header = "line,candidate,scanned_version,version,score\n"
 // Returns the rows of ruled.csv, unless any ruling wasn't applied. `outcomes` has one for each
 // ruling that the sheets reached, in the same order.
 pub fn rows(given: [SheetRuling], outcomes: [Outcome]) -> List<u8> fails Mistake {
+  claim succeeds == every at in 0..given.size { outcomes.get(at) is some(:applied(_)) }
+
   var found = List<u8>(), mistakes = List<Mistake>()
   for at, ruling in given {
+    invariant mistakes.is_empty() == every done in 0..at { outcomes.get(done) is some(:applied(_)) }
+
     match outcomes.get(at) {
       some(:applied(cells)) => found.append(concat(["{ruling.line + 1},", cells, "\n"]))
       some(:refused(problem)) => mistakes.push(Mistake { line: ruling.written_on, problem })

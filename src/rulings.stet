@@ -33,12 +33,28 @@ pub data SheetRuling { line: Size, candidate: List<u8>, version: Size?, written_
 pub data Rulings { scheme: Scheme, on_sheets: List<SheetRuling> = [], count: Size? = none }
   where every at in 1..on_sheets.size { on_sheets[at - 1].line < on_sheets[at].line }
 
+// The ruling, if there is one, on this line of the sheets.
+pub spec fn on_line(line: Int, given: [SheetRuling]) -> SheetRuling? {
+  given.first_where(ruling => ruling.line == line)
+}
+
 pub fn Rulings.without_file(master: Exam) -> Rulings { Rulings { scheme: Scheme.of(master) } }
 
 // Returns the rulings on lines `from..to` of the sheets.
 pub fn Rulings.on_lines(self, from: Int, to: Int) -> [SheetRuling] {
-  rest = @on_sheets[@on_sheets.partition_point(ruling => ruling.line < from)..]
-  rest[..rest.partition_point(ruling => ruling.line < to)]
+  require from <= to
+
+  claim every ruling in result { from <= ruling.line < to and @on_sheets.has(ruling) }
+  claim every line in from..to { on_line(line, result) == on_line(line, @on_sheets) }
+
+  prove every later in 0..@on_sheets.size {
+    every earlier in 0..later { @on_sheets[earlier].line < @on_sheets[later].line }
+  }
+
+  start = @on_sheets.partition_point(ruling => ruling.line < from)
+  end = @on_sheets.partition_point(ruling => ruling.line < to)
+  prove every at, ruling in @on_sheets { (start <= at < end) == (from <= ruling.line < to) }
+  @on_sheets[start..end]
 }
 
 // Questions and options count from 0.

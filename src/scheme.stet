@@ -57,20 +57,41 @@ pub spec fn Scheme.has_key(self, key: Key, printed: Version) -> Bool {
 
 // A question with too few right options for the layer repeats its first.
 fn Entry.letter_in(self, slot: Slot, layer: Size) -> u8 {
+  claim if @right.is_empty() {
+    result == no_letter
+  } else {
+    slot.options.get(Int(result) - 'A') == @right[if layer < @right.size { layer } else { 0 }]
+  }
+
   if @is_withdrawn() { return no_letter }
   printed = slot.options.find(@right[if layer < @right.size { layer } else { 0 }])
   exam.letter(printed else panic("a valid version prints every option"))
 }
 
 pub fn Scheme.key_for(self, printed: Version) -> Key {
+  proved require every slot in printed.slots {
+    version.has_each_once(slot.options.map(option => Int(option)), slot.options.size)
+  }
+
   claim @has_key(result, printed)
 
   var layer_count: Size = 1
-  for entry in @questions { layer_count = max(layer_count, entry.right.size) }
+  for at, entry in @questions {
+    invariant every done in 0..at { @questions[done].right.size <= layer_count }
+
+    layer_count = max(layer_count, entry.right.size)
+  }
+
   layers = List.filled_by(
     layer_count,
     layer => printed.slots.map(slot => @questions[slot.question].letter_in(slot, layer)),
   )
+
+  prove every place, slot in printed.slots {
+    every i, option in @questions[slot.question].right {
+      slot.options.get(Int(layers[i][place]) - 'A') == option
+    }
+  }
 
   Key { size: printed.slots.size, layers }
 }

@@ -178,7 +178,7 @@ proof fn usual_line_is_sheet(
   require every at in 0..code_end { at == candidate_end or can_be_in_field(line[at]) }
   require every at in 0..scanned.question_count { marks.is_mark(line[code_end + 1 + at]) }
   require not source.is_header(line[..size])
-  require sheet.marks_at == sheet.start + code_end + 1
+  require sheet.marks_at == sheet.start + code_end + 1, not sheet.is_ruled
   require sheet.version
     == source.version_named(line[candidate_end + 1..code_end], scanned.version_count)
 

@@ -62,6 +62,11 @@ pub spec fn content(text: [u8], from: Int) -> [u8] {
   if text[end - 1] == '\r' { text[start..end - 1] } else { text[start..end] }
 }
 
+// Whether this is the first field of the line whose content is at `start`.
+pub spec fn has_candidate(text: [u8], start: Size, candidate: [u8]) -> Bool {
+  start <= text.size and text[start..find_from(text, start, ',')] == candidate
+}
+
 // The sheet on the line at `from`, if it has one.
 pub spec fn sheet_at(
   text: [u8],
@@ -75,7 +80,9 @@ pub spec fn sheet_at(
   require text.size <= 1 << 56
 
   claim if result is some(sheet) {
-    sheet.line == line and is_readable(sheet, text, question_count, version_count)
+    sheet.line == line
+      and not sheet.is_ruled
+      and is_readable(sheet, text, question_count, version_count)
   }
 
   (start, found) = (content_start(text, from), content(text, from))
@@ -112,6 +119,7 @@ pub spec fn Source.start_of(self, line: Int) -> Int {
 pub spec fn Source.sheets(self, from: Size, to: Size) -> List<Sheet> {
   decreases to
   claim every sheet in result { is_readable(sheet, @text, @question_count, @version_count) }
+  claim every sheet in result { from <= sheet.line < to and not sheet.is_ruled }
 
   if to <= from { return [] }
   last = sheet_at(@text, @start_of(to - 1), to - 1, @question_count, @version_count)
@@ -121,6 +129,7 @@ pub spec fn Source.sheets(self, from: Size, to: Size) -> List<Sheet> {
 // The numbers of the lines in `from..to` that aren't sheets, empty or headers.
 pub spec fn Source.damaged_lines(self, from: Size, to: Size) -> List<Size> {
   decreases to
+  claim every line in result { from <= line < to }
 
   if to <= from { return [] }
   earlier = @damaged_lines(from, to - 1)

@@ -36,16 +36,38 @@ spec fn agreements(own: Key, other: Key) -> Int {
   range_list(0, own.size).count(at => agree(own, other, at))
 }
 
+// Sets `agreeing` in each place where the key has this layer's letter.
+inline fn add_agreements(layer: [u8], key: Key, edit agreeing: [Bool]) {
+  require layer.size == key.size, agreeing.size == key.size
+
+  claim every at, agrees in agreeing { agrees == ((old agreeing)[at] or key.has(at, layer[at])) }
+
+  for i, theirs in key.layers {
+    invariant every at, agrees in agreeing {
+      agrees == ((old agreeing)[at] or any done in 0..i { key.layers[done][at] == layer[at] })
+    }
+
+    for at, letter in layer { agreeing[at] = agreeing[at] or letter == theirs[at] }
+  }
+}
+
 simd fn count_agreements(own: Key, other: Key) -> Int {
   require own.size == other.size
 
   claim result == agreements(own, other)
 
   var agreeing = List.filled(own.size, false)
-  for mine in own.layers {
-    for theirs in other.layers {
-      for at, edit agrees in agreeing { agrees = agrees or mine[at] == theirs[at] }
+  for i, mine in own.layers {
+    invariant agreeing.size == own.size and every at, agrees in agreeing {
+      agrees == any done in 0..i { other.has(at, own.layers[done][at]) }
     }
+
+    add_agreements(mine, other, edit agreeing)
+  }
+
+  prove every at, agrees in agreeing { agrees == agree(own, other, at) }
+  prove every n in 0..=own.size {
+    agreeing[..n].count(agrees => agrees) == range_list(0, n).count(at => agree(own, other, at))
   }
 
   agreeing.count(agrees => agrees)
