@@ -191,16 +191,58 @@ pub proof fn row_depends_only_on_choices(
   )
 }
 
-// Every sheet has a row or is in doubt, and so is listed. This is rule 5 of NOTES.md.
-pub proof fn no_sheet_goes_missing(reporter: Reporter, text: [u8], from: Size, to: Size) {
+// Every sheet has a row, is in doubt and so is listed, or is voided by a ruling on its own line.
+// This is rule 5 of NOTES.md.
+pub proof fn no_sheet_goes_missing(
+  reporter: Reporter,
+  text: [u8],
+  from: Size,
+  to: Size,
+  lines_before: Size,
+) {
+  spec given = reporter.rulings.on_sheets
+
   require padding <= text.size <= 1 << 56
 
-  claim every sheet in reporter.lines_in(text, from).sheets(from, to) {
-    reporter.can_read(text, sheet)
-      and if sheet.version is none {
-        reporter.doubts(text, sheet)
-      } else {
-        reporter.row_for(text, sheet).size > 0
+  claim every scanned in reporter.lines_in(text, from).sheets(from, to) {
+    if ruled.after_ruling(scanned, given, lines_before) is some(sheet) {
+      reporter.can_read(text, sheet)
+        and if sheet.version is none {
+          reporter.doubts(text, sheet)
+        } else {
+          reporter.row_for(text, sheet).size > 0
+        }
+    } else {
+      any ruling in given {
+        ruling.line == lines_before + scanned.line and ruling.version is none
       }
+    }
+  }
+}
+
+// A sheet that no ruling names stays as it was scanned, and one that's given a version is never in
+// doubt. This is rule 4 of NOTES.md.
+pub proof fn only_a_ruling_changes_a_sheet(
+  reporter: Reporter,
+  text: [u8],
+  scanned: Sheet,
+  lines_before: Size,
+) {
+  spec given = reporter.rulings.on_sheets
+  spec left = ruled.after_ruling(scanned, given, lines_before)
+
+  claim if every ruling in given { ruling.line != lines_before + scanned.line } { left == scanned }
+  claim every ruling in given {
+    if ruling.line == lines_before + scanned.line {
+      if left is some(sheet) {
+        sheet.version == ruling.version and not reporter.doubts(text, sheet)
+      } else {
+        ruling.version is none
+      }
+    }
+  }
+
+  prove every later in 0..given.size {
+    every earlier in 0..later { given[earlier].line < given[later].line }
   }
 }
