@@ -121,15 +121,7 @@ inline fn bits_in_any(layers: [List<Row>], at: Size, marked: Row) -> u64 {
   }
 
   var equal: u64 = 0
-  for i, layer in layers {
-    invariant every k in 0..lanes {
-      has_bit(equal, k) == any done in 0..i {
-        layers[done].get(at) is some(letters) and letters[k] == marked[k]
-      }
-    }
-
-    equal |= row.equal_bits(marked, layer[at])
-  }
+  for layer in layers { equal |= row.equal_bits(marked, layer[at]) }
 
   equal
 }

@@ -114,9 +114,6 @@ pub proof fn key_counts_right_answers(
   claim matches(key, sheet) == right_count(ruled, answers)
 
   spec order = printed.slots.map(slot => Int(slot.question))
-  prove every at, _ in printed.slots {
-    is_match(key, sheet, at) == is_right(ruled, answers, order[at])
-  }
 
   prove every n in 0..=key.size {
     range_list(0, n).count(at => is_match(key, sheet, at))

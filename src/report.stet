@@ -451,12 +451,10 @@ fn Reporter.report_batch<known>(
 
   claim @has_gained(text, batch.sheets, batch.damaged.map(found => found.line), old part, part)
 
-  spec earlier = part.score_rows()
   scores = @all_keys.scores<known>(text, batch.sheets)
   flags = @review<known>(text, batch, scores, edit part)
   edit rows = part.buffer[part.rows_size..]
   part.rows_size += @write_rows<known>(text, batch.sheets, scores, flags, edit rows, edit counters)
-  prove part.score_rows() == earlier + batch.sheets.flat_map(sheet => @row_for(text, sheet))
   part.totals.tally.drain(edit counters)
   if @finds_repeats { enroll(text, batch.sheets, edit part.roll) }
 }

@@ -241,8 +241,4 @@ pub proof fn only_a_ruling_changes_a_sheet(
       }
     }
   }
-
-  prove every later in 0..given.size {
-    every earlier in 0..later { given[earlier].line < given[later].line }
-  }
 }

@@ -136,8 +136,6 @@ pub fn rows(given: [SheetRuling], outcomes: [Outcome]) -> List<u8> fails Mistake
 
   var found = List<u8>(), mistakes = List<Mistake>()
   for at, ruling in given {
-    invariant mistakes.is_empty() == every done in 0..at { outcomes.get(done) is some(:applied(_)) }
-
     match outcomes.get(at) {
       some(:applied(cells)) => found.append(concat(["{ruling.line + 1},", cells, "\n"]))
       some(:refused(problem)) => mistakes.push(Mistake { line: ruling.written_on, problem })

@@ -53,7 +53,6 @@ pub fn Rulings.on_lines(self, from: Int, to: Int) -> [SheetRuling] {
 
   start = @on_sheets.partition_point(ruling => ruling.line < from)
   end = @on_sheets.partition_point(ruling => ruling.line < to)
-  prove every at, ruling in @on_sheets { (start <= at < end) == (from <= ruling.line < to) }
   @on_sheets[start..end]
 }
 

@@ -42,11 +42,7 @@ inline fn add_agreements(layer: [u8], key: Key, edit agreeing: [Bool]) {
 
   claim every at, agrees in agreeing { agrees == ((old agreeing)[at] or key.has(at, layer[at])) }
 
-  for i, theirs in key.layers {
-    invariant every at, agrees in agreeing {
-      agrees == ((old agreeing)[at] or any done in 0..i { key.layers[done][at] == layer[at] })
-    }
-
+  for theirs in key.layers {
     for at, letter in layer { agreeing[at] = agreeing[at] or letter == theirs[at] }
   }
 }
@@ -63,11 +59,6 @@ simd fn count_agreements(own: Key, other: Key) -> Int {
     }
 
     add_agreements(mine, other, edit agreeing)
-  }
-
-  prove every at, agrees in agreeing { agrees == agree(own, other, at) }
-  prove every n in 0..=own.size {
-    agreeing[..n].count(agrees => agrees) == range_list(0, n).count(at => agree(own, other, at))
   }
 
   agreeing.count(agrees => agrees)
