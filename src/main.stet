@@ -41,7 +41,7 @@ type VersionCode = Int where it >= 1
 
 Command is cli.Cli
 Make is cli.Cli { versions as "-n --versions" }
-Score is cli.Cli { out as "-o --out FOLDER" }
+Score is cli.Cli { out as "-o --out FOLDER", rulings as "--rulings FILE" }
 
 // A reason to stop, in words for the user.
 type Refusal { message: Text }

@@ -642,3 +642,11 @@ test "a run leaves a ruled.csv just if it has --rulings, even with none in the f
     expect read_file("out/ruled.csv") is none and read_file("out/.ruled.csv.partial") is none
   })
 }
+
+test "the summary's counts of rulings have no commas, like its other numbers" with scenarios {
+  with_sample(() => {
+    write_file("sheets.csv", "a,\n".repeat(1000))
+    expect score_with(List.filled_by(1000, at => "void,{at + 1},a\n").join("")).stdout
+      .ends_with("\n1000 rulings applied, 1000 sheets void\n")
+  })
+}

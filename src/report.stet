@@ -558,6 +558,9 @@ pub fn Reporter.options_csv(self, totals: Totals) -> Text {
   csv
 }
 
+// Unlike `with_noun`, this puts no commas in the number, as the summary's others have none.
+fn counted(count: Int, noun: Str) -> Text { "{count} {noun}{if count == 1 { "" } else { "s" }}" }
+
 pub fn Reporter.summary(self, totals: Totals) -> Text {
   mean = ", with a mean of {average(totals.marks_earned, totals.scored)} out of {@rulings.scheme.full_marks()}"
   var lines = "{totals.scored} scored{if totals.scored > 0 { mean } else { "" }}\n"
@@ -565,8 +568,8 @@ pub fn Reporter.summary(self, totals: Totals) -> Text {
     + "{totals.unscored} not scored"
   if totals.repeated > 0 { lines.add("\n{totals.repeated} repeated") }
   if @rulings.count is some(count) {
-    void = @rulings.on_sheets.count(ruling => ruling.version is none).with_noun("sheet", "sheets")
-    lines.add("\n{count.with_noun("ruling", "rulings")} applied, {void} void")
+    void = @rulings.on_sheets.count(ruling => ruling.version is none)
+    lines.add("\n{counted(count, "ruling")} applied, {counted(void, "sheet")} void")
   }
 
   lines
