@@ -42,7 +42,8 @@ line that begins with `#` is a comment. Once there's a plan, you can still move 
 key, but the plan refuses an exam whose wording, order or `!` marks have changed.
 
 `check` and `make` refuse a question with two options of exactly the same text (`Co` and `CO` differ).
-`paper` and `score` accept one, as it may be printed already. Only the option with the `*` earns a mark.
+`paper` and `score` accept one, as it may be printed already. Only the option with the `*` earns a mark,
+unless a ruling accepts the other.
 
 ## The plan
 `paper` and `score` refuse a plan that has been changed since `make` wrote it, as when two versions
@@ -84,18 +85,50 @@ who else is on it.
 | options.csv | each option of each master question, and its blank, double and stray marks | how many scored sheets have it |
 | review.csv | each sheet that's flagged or couldn't be scored | its line, the reason, and the version that fits best, if its marks could be read |
 | repeats.csv | each repeat | its line, its candidate, and the line of that candidate's first scored sheet |
+| ruled.csv | each sheet that has a ruling | its line, candidate and scanned code, and its ruled code and score, or `void` |
 
 A *stray* mark is a letter that its question doesn't have. It shows as `?`, and earns nothing.
 
 A sheet is flagged if another version's key gives it at least 1.5 × √questions more marks (15 out of
-100), or `--margin N` more. It's still scored by the code that it carries. To change a code, edit the
-sheets and score them again. A flag is only evidence: pure guesses sometimes earn one, and a weak
-sheet with a wrong code may not.
+100), or `--margin N` more. It's still scored by the code that it carries. To change or confirm a code,
+give a ruling. A flag is only evidence: pure guesses sometimes earn one, and a weak sheet with a wrong
+code may not.
 
 A *repeat* is a scored sheet whose candidate is, byte for byte, that of an earlier scored sheet, as when
 a jammed batch is fed again. Codes and marks needn't match. Repeats are still scored and counted, since a
 person must choose which sheet stands. If there are any, the summary ends with a line such as
 `2 repeated`. `--allow-repeats` skips the search, and leaves no repeats.csv in the folder.
+
+## The rulings
+`score --rulings FILE` applies the examiners' rulings. They're one to a line, in any order, and empty
+lines and those that begin with `#` are skipped.
+
+| Ruling | Means |
+|-|-|
+| `withdraw,7` | Question 7 earns nobody a mark, and full marks fall by one. Its answers are still shown and counted, and its `right` is `withdrawn` in options.csv. |
+| `accept,4,A` | Option A earns question 4's mark too. A question may have several. |
+| `version,6,eli,2` | eli's sheet on line 6 is scored and counted as version 2, whatever code it carries. It's never flagged, so ruling its own code clears a flag. |
+| `void,8,gus` | gus's line 8, which may be damaged, is left out of the counts and of every report but ruled.csv. |
+
+Questions go by the master's numbers and letters. Every score, flag and best version goes by the ruled
+key. The default margin and the guessing score count only the questions that remain, and a guess at one
+is worth its right options divided by its options. Repeats are sought among the sheets that are scored
+after the rulings, so voiding either of two scans settles a repeat.
+
+Sheets go by their line and candidate, exactly as review.csv would show them, even if that's with no
+candidate (`void,8,`). **A ruling knows a sheet only by its line and candidate, so add rescans at the end
+of the sheets.** A rescan that's put in the old sheet's place would get the old sheet's ruling. Voiding a
+line that may hold several sheets voids them all, under the first candidate's name, so rescan those first.
+
+The summary ends with a line such as `3 rulings applied, 1 sheet void`, and rulings alone don't make the
+exit code 1. A run without `--rulings` leaves no ruled.csv in the folder.
+
+`score` exits with 2, names the ruling's line, and leaves the earlier reports as they were, if a ruling:
+- has any other form, or names a question, option or version that doesn't exist
+- names a line that's empty, a header, past the end or another candidate's
+- gives a version to a damaged line
+- accepts an option that's already right, or withdraws the last remaining question
+- is the second for one sheet, or for one question, unless both accept options
 
 ## Speed
 A sheet is taken 64 marks at a time. Byte shuffles put its questions back in order, and lookups put
@@ -112,6 +145,11 @@ With `--allow-repeats`, that sitting takes about 0.9 s and 10 MB, which is about
 takes to write the 2.8 GB of reports. With only AVX2 that's about 1.1 s. A slow disk adds to all these
 times. `slow/national.py FOLDER PROGRAM` makes the sitting and times it.
 
+With rulings on 200,000 of its sheets and four of its questions, the sitting takes about 3.6 s, from a
+file or a pipe, and 40 MB more. That's on a slower machine, where it takes 3.0 s without them. With
+`--allow-repeats` it's 2.4 s there, against 1.6 s. To time it, give the script `--rulings=rulings.csv`.
+A ruling on a sheet needs its line's number, so the cores then take turns to read the file.
+
 `make` compares each version with all the earlier ones. With 120 questions, 2,000 versions take about
 2 s, and 20,000 take about 85 s.
 
@@ -119,32 +157,43 @@ times. `slow/national.py FOLDER PROGRAM` makes the sitting and times it.
 The numbers are those of the rules in NOTES.md. The proofs are about the code that the command runs,
 vector code included. They cover the calls that return, and don't show that it never panics or hangs.
 
-**Proved of scoring** any run of whole lines (`Reporter.report_on`, against src/report_rules.stet and
-src/source.stet):
+**Proved of scoring** any run of whole lines, under any rulings (`Reporter.report_on`, against
+src/report_rules.stet, src/ruled.stet and src/source.stet):
 - (1, 3) A sheet's row of scores.csv has just what the candidate chose, whichever version they sat, and
-  its score is the number of right answers. A blank or a double mark stays one, and earns nothing. Each
-  lookup table agrees with the plain marking in src/marks.stet.
-- (4) A row has the candidate and the code as they were scanned, and is marked by that code alone. It's
-  flagged exactly when another version's key gives it at least the margin more. So no sheet that's
-  passed over for its high score could have been flagged.
-- (5) Each sheet with a version's code gets one row, in order. Each other line is listed for review,
-  unless it's empty or a header. So is each flagged sheet, and no other line. The run's counts of scored,
-  flagged and unscored sheets are exact. A header is never taken for a sheet.
+  its score is the number of answers that the ruled key has as right. A blank or a double mark stays
+  one, and earns nothing. Each lookup table agrees with the plain marking in src/marks.stet.
+- (4, 11) A sheet is changed or voided by the ruling on its own line, and by no other. With none, its row
+  has the candidate and the code as they were scanned, and is marked by that code alone. It's flagged
+  exactly when another version's key gives it at least the margin more. So no sheet that's passed over
+  for its high score could have been flagged. One that's given a version has that code in its row, is
+  marked by it, and is never flagged.
+- (5) Each sheet with a version, scanned or ruled, gets one row, in order, unless it's void. Each other
+  line is listed for review, unless it's empty, a header or has a ruling. So is each flagged sheet, and no
+  other line. The run's counts of scored, flagged and unscored sheets are exact. A header is never taken
+  for a sheet.
 - (7, 8) Unless repeats are allowed, the search for them is given the line and candidate of each scored
   sheet, and of no other line. The rows above are the same either way.
 
-That proof stops at one run of lines, in memory. Cutting the input into runs, adding up their counts and
-writing their rows to the files are only tested. Of review.csv, only which lines it lists is proved, and
-not their order, their numbers in the whole file, or the reasons and other cells.
+That proof stops at one run of lines, in memory. Cutting the input into runs, telling each how many
+lines come before it, adding up their counts and writing their rows to the files are only tested. Of
+review.csv, only which lines it lists is proved, and not their order, their numbers in the whole file,
+or the reasons and other cells.
+
+**Proved of refusing rulings** (10, in part, src/ruled.stet): a ruling only counts as applied to a sheet of
+its candidate, or as voiding a damaged line, and the last check passes just if every ruling on a sheet
+counts as applied. Reading the rulings and making the ruled key from them are only tested. So are matching
+each result to its ruling, a damaged line's candidate, the other refusals, that a refusal leaves the
+earlier reports, and the rows of ruled.csv (4).
 
 **Proved of the search for repeats** (7, src/repeats.stet): of any two sheets that it's given with the
 same candidate, it lists the later. Each repeat that it lists has, byte for byte, the candidate of its
 `first_line`, and no earlier sheet does. They're in line order. That it's given every run, that none is
 listed twice, and writing and counting the rows of repeats.csv are only tested.
 
-**Proved of the guessing warning's rule:** whatever the exam, it isn't met by a mean of 60% or more, and
-is by five or more sheets with a mean of 20% or less. Just where the line falls between those, and that
-`score` then warns and still writes its reports (8), are only tested.
+**Proved of the guessing warning's rule:** whatever the exam and the rulings, it's met by five or more
+sheets with a mean of 20% or less. It isn't met by a mean of 60% or more, unless rulings make more than
+half of some question's options right. Just where the line falls between those, and that `score` then
+warns and still writes its reports (8), are only tested.
 
 **Proved of printing** (2): `paper` prints the code that was asked for, and then that version's
 questions in its order, with each passage above the first of its questions. Beside each letter is the
@@ -169,5 +218,6 @@ plan has every question and option once, keeps each passage together, and leaves
 - That a crash, or two runs at once, never leaves a folder with reports from different runs.
 
 One test fills in sheets from the printed papers alone. Others compare the reports on generated and
-damaged sheets, from a file and from a pipe, with a plain line-by-line version's (src/plain.tests).
-test/large.py compares those on a million sheets with an independent model's.
+damaged sheets, with and without generated rulings, from a file and from a pipe, with a plain
+line-by-line version's (src/plain.tests). test/large.py compares those on a million sheets with an
+independent model's.
