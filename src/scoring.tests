@@ -40,8 +40,16 @@ test "the reports don't depend on how the input is cut into pieces" {
 }
 
 test "nor on the order in which cores take pieces and reuse each other's buffers" {
+  expect_any_order_to_agree(ruled_by: none)
+}
+
+test "even if the rulings need the pieces' lines counted" {
+  expect_any_order_to_agree(ruled_by: sample_rulings)
+}
+
+fn expect_any_order_to_agree(ruled_by: List<u8>?) {
   Fs.files["in"] = copy sample_sheets.repeat(2).bytes
-  reporter = sample_reporter(ruled_by: if each(false, true) { sample_rulings } else { none })
+  reporter = sample_reporter(ruled_by: ruled_by)
   _ = save_reports(reporter, pieces.open("in"), "whole")
   simulate(() => {
     _ = save_reports(reporter, pieces.open("in"), "cut", 30) catch _ { return }
@@ -241,12 +249,17 @@ test "a file is synced once it has grown enough, and not again until it grows" {
 }
 
 test "whatever fails, a folder never mixes two runs, or has scores without the other reports" {
+  expect_one_run_whatever_fails(ruled_by: none)
+}
+
+test "nor does it if the new run has rulings" {
+  expect_one_run_whatever_fails(ruled_by: sample_rulings)
+}
+
+fn expect_one_run_whatever_fails(ruled_by: List<u8>?) {
   Fs.files["old.csv"] = copy "zed,1,------------\n".bytes
   Fs.files["new.csv"] = copy sample_sheets.repeat(2).bytes
-  reporter = sample_reporter(
-    finds_repeats: each(true, false),
-    ruled_by: if each(false, true) { sample_rulings } else { none },
-  )
+  reporter = sample_reporter(finds_repeats: each(true, false), ruled_by: ruled_by)
   _ = save_reports(reporter, pieces.open("new.csv"), "new")
   _ = save_reports(
     sample_reporter(ruled_by: concat(["version,1,zed,2"])),
