@@ -1,15 +1,18 @@
 # Notes
 
 ## Open questions
-- Should `void` be refused on a line that may hold several sheets? For now it's allowed, as on any
-  damaged line, since that's the only way to settle one. It voids the whole line, and ruled.csv names
-  only the first candidate, as review.csv did. So the others must be rescanned before it's voided.
+- Should a blank or a double mark earn a credited question's mark? A credit was asked for as giving
+  it to everyone, "whatever was marked there", but rule 3 says that those two never earn a mark, and
+  the request didn't lift that rule. So for now they earn nothing, and every letter earns the mark.
+  **A candidate who left the faulty question blank is then a mark behind one who guessed.** If that
+  isn't meant, rule 3 needs an exception for credits.
 
 ## Rules that must always hold
 1. The same chosen answers earn exactly the same score on every version, under any rulings.
 2. Every version has each question and each option exactly once. Questions that share a passage stay
    together, and options that must stay put do.
-3. A blank or a double mark never becomes an answer, and never earns a mark.
+3. A blank or a double mark never becomes an answer, and never earns a mark, even on a credited
+   question.
 4. A suspected wrong version code is flagged for review, and never changed automatically. Only a
    ruling changes a sheet's code or voids it, and ruled.csv lists each such sheet.
 5. No sheet goes missing: each is scored, listed for review with the reason, or voided by a ruling.
@@ -20,10 +23,13 @@
 9. An exam and plan that an earlier release could print and score still can be.
 10. Every ruling is applied, or the run is refused and the earlier reports stay as they were.
 11. A ruling on a sheet changes no other sheet's score.
+12. A credit never lowers anyone's score, and changes no other question's mark.
 
 ## Other rules
 - A question has from 2 to 26 options, since a sheet names each by a letter. It has one right
-  option, unless a ruling accepts more or withdraws it, and earns one mark or nothing.
+  option, unless a ruling accepts more, credits it or withdraws it, and earns one mark or nothing.
+- A credited question is one of those that remain, so all the others may be withdrawn. Every question
+  may be credited. The guessing score is then full marks, so any lower mean gets the warning.
 - Options' texts are compared as they're read: with their `|` lines, and without the spaces around
   them or any `!`. Only the first option that repeats a text is named, once the exam has no other
   mistake. `make` refuses such an exam even with a seed that an earlier release printed for it.
