@@ -47,15 +47,19 @@ pub fn any_exam(question_count: Size, edit rng: Rng) -> Exam {
   exam.parse(any_exam_text(question_count, edit rng))
 }
 
-// Returns the exam's own scheme, or one in which questions are withdrawn and options are accepted.
+// Returns the exam's own scheme, or one in which questions are withdrawn or credited, and options
+// are accepted.
 pub fn any_scheme(master: Exam, edit rng: Rng) -> Scheme {
   var ruled = Scheme.of(master)
   share = [0.0, 0.1, 0.6][rng.below(3)]
+  share_credited = [0.0, 0.3, 1.0][rng.below(3)]
   kept = rng.below(master.questions.size)
   for at, edit entry in ruled.questions {
     if not rng.chance(share) { continue }
     if at != kept and rng.chance(0.4) {
       entry.right.clear()
+    } else if rng.chance(share_credited) {
+      entry.is_credited = true
     } else {
       for _ in 0..rng.between(1, entry.option_count) {
         _ = entry.right.push_unique(rng.below(entry.option_count))

@@ -1,4 +1,5 @@
 // Scores a sheet by comparing it, just as it was printed, with a version's printed key.
+import masks
 import cpu/simd512
 import ./marks { is_match, matches }
 import ./row { Row, lanes }
@@ -9,13 +10,16 @@ import ./sheets { Sheet }
 pub data Fit { version: Size, score: Size }
 
 // `rows` has the first layer of one version's key after another, and `more` has each one's others.
-// It's empty if there are none, so that scoring can tell at a glance.
+// It's empty if the first layers are all that matters, so that scoring can tell at a glance.
+// `credits` has a bit for each key's credited places, a row at a time, or is empty if there are
+// none.
 pub type Keys {
   pub readonly question_count: Size,
   pub readonly version_count: Size,
   pub readonly printed: ProofOnly<List<Key>>,
   rows: List<Row>,
   more: List<List<List<Row>>>,
+  credits: List<List<u64>>,
 }
   claim @printed.size == @version_count and @version_count > 0
   claim every key in @printed { key.size == @question_count }
@@ -28,14 +32,38 @@ pub type Keys {
   }
   claim every version, key in @printed {
     if @more.is_empty() {
-      key.layers.size == 1
+      key.layers.size == 1 and @credits.is_empty()
     } else {
       @more.get(version) is some(others) and hold_other_layers(others, key)
+    }
+  }
+  claim every version, key in @printed {
+    if @credits.is_empty() {
+      not key.credited.has(true)
+    } else {
+      @credits.get(version) is some(bits) and hold_credits(bits, key)
     }
   }
 
 spec fn hold_other_layers(more: [List<Row>], key: Key) -> Bool {
   more.size == key.layers.size - 1 and every i, rows in more { row.hold(rows, key.layers[i + 1]) }
+}
+
+spec fn hold_credits(bits: [u64], key: Key) -> Bool {
+  bits.size == row.needed_for(key.size) and every at, word in bits {
+    every k in 0..lanes {
+      has_bit(word, k) == (key.credited.get(at * lanes + k) == true)
+    }
+  }
+}
+
+fn credits_for(key: Key) -> List<u64> {
+  claim hold_credits(result, key)
+
+  List.filled_by(
+    key.size.ceil_div(lanes),
+    at => masks.bitmask_x64(k => key.credited.get(at * lanes + k) == true),
+  )
 }
 
 fn rows_for(layer: [u8]) -> List<Row> {
@@ -61,12 +89,15 @@ pub fn Keys.new(keys: [Key]) -> Keys {
     rows.append(rows_for(key.layers[0]))
   }
 
+  var credits = List<List<u64>>()
+  if keys.any(key => key.credited.has(true)) { credits = keys.map(key => credits_for(key)) }
+
   var more = List<List<List<Row>>>()
-  if keys.any(key => key.layers.size > 1) {
+  if not credits.is_empty() or keys.any(key => key.layers.size > 1) {
     more = keys.map(key => key.layers[1..].map(layer => rows_for(layer)))
   }
 
-  Keys { question_count, version_count: keys.size, printed: proof_only(keys), rows, more }
+  Keys { question_count, version_count: keys.size, printed: proof_only(keys), rows, more, credits }
 }
 
 // This reads whole rows of `sheet`, so it needs room after the last question.
@@ -99,7 +130,11 @@ inline fn Keys.score_with<known>(self, version: Size, sheet: [u8], is_layered: B
     used = if at == row_count - 1 { row.last_lanes(@question_count) } else { ~u64(0) }
     marked = row.load(printed, at * lanes)
     var equal = row.equal_bits(marked, key[at])
-    if is_layered { equal |= bits_in_any(@more[version], at, marked) }
+    if is_layered {
+      equal |= bits_in_any(@more[version], at, marked)
+      if not @credits.is_empty() { equal |= @credits[version][at] & row.letter_bits(marked) }
+    }
+
     prove every k in 0..lanes {
       if at * lanes + k < letters.size {
         has_bit(equal, k) == letters.has(at * lanes + k, marked[k])

@@ -1,7 +1,7 @@
 // What the marks on one sheet mean, in the plainest terms. The vector code builds its lookup tables
 // from `to_master`, and is tested against `unscramble` and `score`.
 import ./exam { Exam, letter }
-import ./scheme { Key, Scheme }
+import ./scheme { Entry, Key, Scheme }
 import ./version { Slot, Version, is_fair }
 
 pub const blank: u8 = '-'
@@ -63,7 +63,7 @@ pub proof fn answers_are_unique(master: Exam, printed: Version, sheet: [u8], ans
   claim unscramble(printed, sheet) == answers
 }
 
-// The number of master questions whose answer is a right option.
+// The number of master questions whose answer earns the mark.
 pub spec fn right_count(ruled: Scheme, answers: [u8]) -> Int {
   range_list(0, answers.size).count(at => is_right(ruled, answers, at))
 }
@@ -81,6 +81,12 @@ pub spec fn matches(key: Key, sheet: [u8]) -> Int {
   range_list(0, key.size).count(at => is_match(key, sheet, at))
 }
 
+// Whether an answer, in the master's letters, earns its question's mark.
+pub fn earns_mark(entry: Entry, answer: u8) -> Bool {
+  if entry.is_credited { return answer != blank and answer != double }
+  entry.right.any(option => answer == letter(option))
+}
+
 // Returns the marks that answers in the master order earn.
 pub fn score(ruled: Scheme, answers: [u8]) -> Int {
   require answers.size == ruled.questions.size
@@ -93,7 +99,7 @@ pub fn score(ruled: Scheme, answers: [u8]) -> Int {
 
   var total = 0
   for at, answer in answers {
-    if ruled.questions[at].right.any(option => answer == letter(option)) { total += 1 }
+    if earns_mark(ruled.questions[at], answer) { total += 1 }
   }
 
   total

@@ -24,3 +24,10 @@ test "an accepted option earns the mark too, and a withdrawn question earns none
   ruled.questions[1].right = [2, 0]
   expect ["AA", "AB", "AC", "B-", "?*"].map(answers => score(ruled, answers)) == [1, 0, 1, 0, 0]
 }
+
+test "any letter earns a credited question's one mark, but a blank or a double mark doesn't" {
+  var ruled = Scheme.of(exam.parse(source))
+  ruled.questions[1].is_credited = true
+  expect ["AA", "AC", "A?", "A-", "A*", "BB"].map(answers => score(ruled, answers))
+    == [2, 2, 2, 1, 1, 1]
+}

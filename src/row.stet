@@ -76,6 +76,15 @@ pub inline fn equal_bits(first: Row, second: Row) -> u64 {
   masks.bitmask_x64(k => equal[k] >= 128)
 }
 
+// Returns a bit for each lane that has a capital letter.
+pub inline fn letter_bits(row: Row) -> u64 {
+  claim every k in 0..lanes { has_bit(result, k) == ('A' <= row[k] <= 'Z') }
+
+  var nearest = [u8(0); lanes]
+  for k in 0..lanes { nearest[k] = min(max(row[k], 'A'), 'Z') }
+  equal_bits(nearest, row)
+}
+
 pub proof fn ones_are_counted(bits: u64) {
   claim bits.count_ones() == range_list(0, lanes).count(k => has_bit(bits, k))
 }

@@ -14,3 +14,11 @@ test last_lanes {
   65  => 1
   120 => 0x00ff_ffff_ffff_ffff
 }
+
+test "only capitals are taken for letters" {
+  first = each(0, 64, 128, 192)
+  bytes = filled_by(lanes, k => u8(first + k))[0]
+  for k, byte in bytes {
+    expect ((letter_bits(bytes) >> k) & 1 == 1) == (byte is 'A'..='Z')
+  }
+}

@@ -3,8 +3,10 @@
 import ./exam { Exam, Letter, max_options }
 import ./version { Slot, Version }
 
-// A question that's withdrawn has no right option.
-pub data Entry { option_count: Size, right: List<Letter> } where 2 <= option_count <= max_options
+// A question that's withdrawn has no right option. One that's credited keeps the exam's, but any
+// letter earns its mark.
+pub data Entry { option_count: Size, right: List<Letter>, is_credited: Bool = false }
+  where 2 <= option_count <= max_options, not (is_credited and right.is_empty())
 
 pub fn Entry.is_withdrawn(self) -> Bool { @right.is_empty() }
 
@@ -12,7 +14,9 @@ pub data Scheme { questions: List<Entry> }
 
 pub fn Scheme.of(master: Exam) -> Scheme {
   claim result.questions.size == master.questions.size
-  claim every at, question in master.questions { result.questions[at].right == [question.key] }
+  claim every at, question in master.questions {
+    result.questions[at].right == [question.key] and not result.questions[at].is_credited
+  }
 
   Scheme {
     questions: master.questions.map(question => Entry {
@@ -24,29 +28,36 @@ pub fn Scheme.of(master: Exam) -> Scheme {
 
 pub fn Scheme.full_marks(self) -> Size { @questions.count(entry => not entry.is_withdrawn()) }
 
-// Whether an answer, in the master's letters, earns the question's mark.
+// Whether an answer, in the master's letters, earns the question's mark. A credit covers a stray
+// letter, but not a blank or a double mark, by rule 3 of NOTES.md.
 pub spec fn Scheme.is_right(self, question: Int, answer: u8) -> Bool {
-  @questions.get(question) is some(entry) and any option in entry.right { answer == 'A' + option }
+  entry = @questions.get(question) else return false
+  if entry.is_credited { return answer != '-' and answer != '*' }
+  any option in entry.right { answer == 'A' + option }
 }
 
 // A scheme in one version's order and letters. A mark is right if any layer has it in its place, so
-// there's just one layer unless some question has several right options.
-pub data Key { size: Size, layers: List<List<u8>> }
-  where layers.size > 0, every layer in layers { layer.size == size }
+// there's just one layer unless some question has several right options. In a place that's
+// `credited`, every letter is right.
+pub data Key { size: Size, layers: List<List<u8>>, credited: List<Bool> }
+  where layers.size > 0, credited.size == size, every layer in layers { layer.size == size }
 
 pub spec fn Key.has(self, place: Int, mark: u8) -> Bool {
-  any layer in @layers { layer.get(place) == mark }
+  (@credited.get(place) == true and 'A' <= mark <= 'Z')
+    or any layer in @layers { layer.get(place) == mark }
 }
 
 // What a key has for a withdrawn question. No sheet can have this mark.
 const no_letter: u8 = 0
 
-// Whether the letter is printed beside one of the question's right options.
+// Whether the letter is printed beside one of the question's right options, or is any letter and
+// the question is credited.
 pub spec fn Scheme.is_right_in(self, slot: Slot, letter: u8) -> Bool {
+  if @questions.get(slot.question)?.is_credited == true { return 'A' <= letter <= 'Z' }
   slot.options.get(Int(letter) - 'A') is some(option) and @is_right(slot.question, u8('A' + option))
 }
 
-// Whether the key has, in each place, the letters of the right options and no other mark.
+// Whether the key has, in each place, the letters that are right and no other mark.
 pub spec fn Scheme.has_key(self, key: Key, printed: Version) -> Bool {
   key.size == printed.slots.size and every place, slot in printed.slots {
     every mark: u8 {
@@ -93,5 +104,6 @@ pub fn Scheme.key_for(self, printed: Version) -> Key {
     }
   }
 
-  Key { size: printed.slots.size, layers }
+  credited = printed.slots.map(slot => @questions[slot.question].is_credited)
+  Key { size: printed.slots.size, layers, credited }
 }

@@ -27,9 +27,11 @@ pub fn is_suspect(score: Size, best: Fit, margin: Margin) -> Bool { best.score -
 // Comparing every pair of keys takes a few milliseconds with this many, and too long with far more.
 const most_keys_compared = 500
 
-// Whether some mark in this place is right by both keys.
+// Whether some mark in this place may be right by both keys.
 spec fn agree(own: Key, other: Key, at: Int) -> Bool {
-  any layer in own.layers { layer.get(at) is some(mark) and other.has(at, mark) }
+  own.credited.get(at) == true
+    or other.credited.get(at) == true
+    or any layer in own.layers { layer.get(at) is some(mark) and other.has(at, mark) }
 }
 
 spec fn agreements(own: Key, other: Key) -> Int {
@@ -40,7 +42,9 @@ spec fn agreements(own: Key, other: Key) -> Int {
 inline fn add_agreements(layer: [u8], key: Key, edit agreeing: [Bool]) {
   require layer.size == key.size, agreeing.size == key.size
 
-  claim every at, agrees in agreeing { agrees == ((old agreeing)[at] or key.has(at, layer[at])) }
+  claim every at, agrees in agreeing {
+    agrees == ((old agreeing)[at] or any theirs in key.layers { theirs[at] == layer[at] })
+  }
 
   for theirs in key.layers {
     for at, letter in layer { agreeing[at] = agreeing[at] or letter == theirs[at] }
@@ -53,9 +57,13 @@ simd fn count_agreements(own: Key, other: Key) -> Int {
   claim result == agreements(own, other)
 
   var agreeing = List.filled(own.size, false)
+  for at, edit agrees in agreeing { agrees = own.credited[at] or other.credited[at] }
   for i, mine in own.layers {
     invariant agreeing.size == own.size and every at, agrees in agreeing {
-      agrees == any done in 0..i { other.has(at, own.layers[done][at]) }
+      agrees
+        == (own.credited[at]
+          or other.credited[at]
+          or any done in 0..i { other.has(at, own.layers[done][at]) })
     }
 
     add_agreements(mine, other, edit agreeing)

@@ -44,7 +44,10 @@ test "the best fit is the first version under which the plain score is highest" 
 
 fn plain_score(key: Key, sheet: [u8]) -> Int {
   var score = 0
-  for at, mark in sheet { score += Int(key.layers.any(layer => layer[at] == mark)) }
+  for at, mark in sheet {
+    score += Int((key.credited[at] and mark != '-') or key.layers.any(layer => layer[at] == mark))
+  }
+
   score
 }
 
@@ -52,22 +55,25 @@ test "no sheet at all is suspect from its version's safe score up" (seed: u64) {
   var rng = random.new(seed)
   size = rng.between(1, 5)
   layer_count = rng.between(1, 2)
+  share_credited = [0.0, 0.3][rng.below(2)]
   keys = List.filled_by(rng.between(1, 4), _ => Key {
     size,
     layers: List.filled_by(layer_count, _ => List.filled_by(size, _ => "ABC"[rng.below(3)])),
+    credited: List.filled_by(size, _ => rng.chance(share_credited)),
   })
 
   margin = rng.between(1, size + 1)
   safe = safe_score(keys, 0, margin)
-  for number in 0..3.pow(size) {
-    sheet = List.filled_by(size, at => "ABC"[number / 3.pow(at) % 3])
+  for number in 0..4.pow(size) {
+    sheet = List.filled_by(size, at => "ABC-"[number / 4.pow(at) % 4])
     scores = keys.map(key => plain_score(key, sheet))
     if scores[0] >= safe { expect scores.all(other => other - scores[0] < margin) }
   }
 }
 
 test "with too many keys to compare, a score is safe if even full marks wouldn't gain the margin" {
-  keys = List.filled(most_keys_compared + 1, Key { size: 10, layers: ["ABCDABCDAB".bytes.list()] })
+  key = Key { size: 10, layers: ["ABCDABCDAB".bytes.list()], credited: List.filled(10, false) }
+  keys = List.filled(most_keys_compared + 1, key)
   expect safe_score(keys, 0, 3) == 8
 }
 
