@@ -45,3 +45,16 @@ test "a guess is worth the right options' share of a question, and nothing if it
   expect is_close(key, 100, 139)
   expect not is_close(key, 100, 140)
 }
+
+test "a guess at a credited question is worth its whole mark" {
+  // Guessing earns 1 + 1/2 of 2 marks, so the line is at 1.6.
+  var key = scheme_with([each(2, 4, 26), 2])
+  key.questions[0].is_credited = true
+  expect is_close(key, 100, 159)
+  expect not is_close(key, 100, 160)
+
+  // With both credited, it's at full marks.
+  key.questions[1].is_credited = true
+  expect is_close(key, 100, 199)
+  expect not is_close(key, 100, 200)
+}
