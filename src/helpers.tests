@@ -164,6 +164,7 @@ pub fn any_rulings(master: Exam, versions: [Version], scan: [u8], edit rng: Rng)
   var lines = List<List<u8>>()
   for at, entry in any_scheme(master, edit rng).questions {
     if entry.is_withdrawn() { lines.push(concat(["withdraw,{at + 1}"])) }
+    if entry.is_credited { lines.push(concat(["credit,{at + 1}"])) }
     for option in entry.right.filter(option => option != master.questions[at].key) {
       lines.push(concat(["accept,{at + 1},{Char(exam.letter(option))}"]))
     }

@@ -185,6 +185,12 @@ test "the same choices, made on any printed paper, get the same answers and scor
     answers.push("*-ABCDEFGHIJKLMNOPQRSTUVWXYZ"[choice + 2])
     if choice == questions[at].key { earned += 1 }
     if key.questions[at].is_withdrawn() { ruled.add("withdraw,{at + 1}\n") }
+    if key.questions[at].is_credited {
+      ruled.add("credit,{at + 1}\n")
+      if choice >= 0 { earned_as_ruled += 1 }
+      continue
+    }
+
     for option in key.questions[at].right {
       if option == choice { earned_as_ruled += 1 }
       if option != questions[at].key { ruled.add("accept,{at + 1},{Char(exam.letter(option))}\n") }
@@ -648,5 +654,116 @@ test "the summary's counts of rulings have no commas, like its other numbers" wi
     write_file("sheets.csv", "a,\n".repeat(1000))
     expect score_with(List.filled_by(1000, at => "void,{at + 1},a\n").join("")).stdout
       .ends_with("\n1000 rulings applied, 1000 sheets void\n")
+  })
+}
+
+const four_sheets = "candidate,version,answers\nana,1,ACBBCBDABDBD\nben,2,DBCBBAAADCAA\n"
+  + "cy,3,CBCDACBDCBBB\ndi,4,BDBBCCDCABAA\n"
+
+const one_ruling = "1 ruling applied, 0 sheets void\n"
+
+test "a credit gives every option the mark, and leaves full marks as they are" with scenarios {
+  with_sample(() => {
+    write_file("sheets.csv", four_sheets)
+    expect score_with("credit,4\n") == CommandResult { stdout: summary(4, "11.3") + one_ruling }
+  })
+}
+
+test "a stray letter earns a credited question's mark" with scenarios {
+  with_sample(() => {
+    write_file("sheets.csv", "ana,1,ACDBCBDABDBD\nben,2,DBCBZAABDCAA\ncy,3,CBBEACCDCBBB\n")
+    expect score_with("credit,8\n") == CommandResult { stdout: summary(3, "11.7") + one_ruling }
+  })
+}
+
+test "a blank or a double mark doesn't, and the reports show each answer as it was given"
+    with scenarios {
+  with_sample(() => {
+    scanned = ["A", "B", "C", "-", "*"].map(mark => "c{mark},1,AC{mark}BCBDABDBD\n")
+    write_file("sheets.csv", scanned.join(""))
+    expect score_with("credit,8\n") == CommandResult { stdout: summary(5, "11.6") + one_ruling }
+    expect lines_of("out/scores.csv")[1..] == [
+      "cA,1,12,no,ACBBDCDAABDC",
+      "cB,1,12,no,ACBBDCDBABDC",
+      "cC,1,12,no,ACBBDCD?ABDC",
+      "c-,1,11,no,ACBBDCD-ABDC",
+      "c*,1,11,no,ACBBDCD*ABDC",
+    ]
+
+    expect lines_of("out/options.csv").filter(row => row.starts_with("8,")) == [
+      "8,A,credited,1,20.0",
+      "8,B,credited,1,20.0",
+      "8,blank,no,1,20.0",
+      "8,double,no,1,20.0",
+      "8,stray,credited,1,20.0",
+    ]
+  })
+}
+
+test "credits go with other rulings, and count towards the margin" with scenarios {
+  scanned = "{four_sheets}eli,3,DBCBBAAACCAA\nfay,1,ACBBCBDABDBDgus,1,ACBBCBDABDBD\n"
+    + "gus,1,ACBBCBDABDDD\n"
+  with_sample(() => {
+    write_file(
+      "rulings.csv",
+      "withdraw,7\ncredit,4\naccept,12,A\ncredit,1\nversion,6,eli,2\nvoid,7,fay\n",
+    )
+
+    command = "score exam.txt plan.json - --out out --rulings rulings.csv --allow-repeats"
+    expect run_command(command, input: scanned) == CommandResult {
+      stdout: "6 scored, with a mean of 11.0 out of 11\n"
+        + "0 of those flagged, as another version gives at least 5 more\n"
+        + "0 not scored\n"
+        + "6 rulings applied, 1 sheet void\n",
+    }
+  })
+}
+
+test "flags and best versions go by a credit" with scenarios {
+  with_sample(() => {
+    write_file("sheets.csv", "ana,1,CBADAAABACDA\nben,3,DBCBBAABDCAA\n")
+    expect score_with("credit,4\n") == CommandResult {
+      exit_code: 1,
+      stdout: "2 scored, with a mean of 1.5 out of 12\n"
+        + "1 of those flagged, as another version gives at least 6 more\n"
+        + "0 not scored\n"
+        + one_ruling,
+    }
+
+    expect lines_of("out/review.csv")[1..] == ["2,ben,3,2,2,12,the version code may be wrong"]
+  })
+}
+
+test "a credit raises the guessing score" with scenarios {
+  with_sample(() => {
+    write_file(
+      "sheets.csv",
+      "ana,1,ABABBBCDDABA\nben,2,ADDAAACBCCBA\ncy,3,CBBDCABACDAA\ndi,4,BCCADCBDCCCA\n"
+        + "ed,1,ABABCBCDDABA\n",
+    )
+
+    expect score_with("credit,12\n") == CommandResult {
+      exit_code: 1,
+      stdout: summary(5, "5.4") + one_ruling,
+      stderr: guessing_warning,
+    }
+  })
+}
+
+table BadCredit | rulings: Str                                    | message: Str {
+  missing       | "credit,12\n\ncredit,13\n"                      | "line 3: the exam has no such question"
+  accepted      | "accept,4,A\ncredit,4\n"                        | "line 2: that question already has a ruling"
+  withdrawn     | "# Paper 1\ncredit,4\nwithdraw,7\nwithdraw,4\n" | "line 4: that question already has a ruling"
+  misspelled    | "credit 4"                                      | "line 1: expected a ruling such as withdraw,7 or credit,7 or accept,4,A or version,6,eli,2 or void,8,gus"
+}
+
+test "a bad credit is refused, and the earlier reports stay" with scenarios {
+  bad = each(BadCredit.all)
+  with_sample(() => {
+    write_file("sheets.csv", four_sheets)
+    _ = score_with("")
+    before = lines_of("out/scores.csv")
+    expect score_with(bad.rulings) == refused("rulings.csv: {bad.message}")
+    expect lines_of("out/scores.csv") == before
   })
 }

@@ -122,7 +122,12 @@ pub fn Reports.option_counts(self, master: Exam, ruled: Scheme) -> List<Text> {
     for i, outcome in letters + ['-', '*', '?'] {
       count = @answers.count(answers => answers[at] == outcome)
       right = ruled.questions[at].right
-      is_right = if right.any(option => option == i) { "yes" } else { "no" }
+      is_right = if ruled.questions[at].is_credited {
+        if names[i] is "blank" | "double" { "no" } else { "credited" }
+      } else {
+        if right.any(option => option == i) { "yes" } else { "no" }
+      }
+
       rows.push(
         "{at + 1},{names[i]},{if right.is_empty() { "withdrawn" } else { is_right }},{count}"
       )

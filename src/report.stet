@@ -533,7 +533,8 @@ fn outcome_name(outcome: u8) -> Text {
 
 fn verdict_on(entry: scheme.Entry, outcome: u8) -> Str {
   if entry.is_withdrawn() { return "withdrawn" }
-  if entry.right.any(option => exam.letter(option) == outcome) { "yes" } else { "no" }
+  if not marks.earns_mark(entry, outcome) { return "no" }
+  if entry.is_credited { "credited" } else { "yes" }
 }
 
 // Returns `total / count` to one decimal place, or nothing if there's nothing to divide among.

@@ -4,7 +4,7 @@ import ./exam { Exam, Letter }
 import ./scheme { Scheme }
 
 pub table Problem  | message: Str {
-  unknown_form     | "expected a ruling such as withdraw,7 or accept,4,A or version,6,eli,2 or void,8,gus"
+  unknown_form     | "expected a ruling such as withdraw,7 or credit,7 or accept,4,A or version,6,eli,2 or void,8,gus"
   no_such_question | "the exam has no such question"
   no_such_option   | "that question has no such option"
   already_right    | "that option is already right"
@@ -57,7 +57,11 @@ pub fn Rulings.on_lines(self, from: Int, to: Int) -> [SheetRuling] {
 }
 
 // Questions and options count from 0.
-type Ruling = withdraw(question: Size) | accept(question: Size, option: Letter) | sheet(SheetRuling)
+type Ruling =
+  | withdraw(question: Size)
+  | credit(question: Size)
+  | accept(question: Size, option: Letter)
+  | sheet(SheetRuling)
 
 // Turns a number from 1 to `count` into an index.
 fn read_index(field: [u8], count: Int, too_high: Problem) -> Size fails Problem {
@@ -71,6 +75,7 @@ fn read_ruling(content: [u8], written_on: Int, master: Exam, version_count: Size
   question_count = master.questions.size
   match content.split(',').list() {
     ["withdraw", number] => :withdraw(read_index(number, question_count, :no_such_question))
+    ["credit", number] => :credit(read_index(number, question_count, :no_such_question))
     ["accept", number, [letter]] if letter is 'A'..='Z' => {
       question = read_index(number, question_count, :no_such_question)
       if letter - 'A' >= master.questions[question].options.size { fail :no_such_option }
@@ -95,17 +100,22 @@ type Draft { scheme: Scheme, remaining: Size, by_line: Map<Size, SheetRuling> = 
 fn Draft.add(edit self, take ruling: Ruling) fails Problem {
   match take ruling {
     :withdraw(question) => {
-      edit right = @scheme.questions[question].right
-      if right.size != 1 { fail :question_again }
+      edit entry = @scheme.questions[question]
+      if entry.has_ruling() { fail :question_again }
       if @remaining == 1 { fail :last_question }
-      right.clear()
+      entry.right.clear()
       @remaining -= 1
     }
+    :credit(question) => {
+      edit entry = @scheme.questions[question]
+      if entry.has_ruling() { fail :question_again }
+      entry.is_credited = true
+    }
     :accept(question, option) => {
-      edit right = @scheme.questions[question].right
-      if right.is_empty() { fail :question_again }
-      if right.has(option) { fail :already_right }
-      right.push(option)
+      edit entry = @scheme.questions[question]
+      if entry.is_withdrawn() or entry.is_credited { fail :question_again }
+      if entry.right.has(option) { fail :already_right }
+      entry.right.push(option)
     }
     :sheet(on_sheet) => {
       if @by_line.has(on_sheet.line) { fail :sheet_again }

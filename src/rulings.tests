@@ -17,6 +17,15 @@ test right_after {
   "#withdraw,1\n\u{feff}withdraw,2"       => "A,"
 }
 
+test "any questions may be credited, and they're among those that remain" {
+  both = parsed("credit,2\r\ncredit,01")
+  expect both.scheme.questions.all(entry => entry.is_credited)
+  expect both.count == 2 and both.scheme.full_marks() == 2
+
+  one = parsed(each("credit,2\nwithdraw,1", "withdraw,1\ncredit,2")).scheme
+  expect one.questions.map(entry => entry.is_credited) == [false, true] and one.full_marks() == 1
+}
+
 test "comments and empty lines aren't counted" {
   expect parsed("").count == 0
   expect parsed("# Agreed\n\naccept,2,A\naccept,2,B\n").count == 2
@@ -52,6 +61,21 @@ test mistake_in {
   "withdraw,1\nwithdraw,01"                  => (2, :question_again)
   "withdraw,1\naccept,1,B"                   => (2, :question_again)
   "accept,1,B\n\nwithdraw,1"                 => (3, :question_again)
+  "credit"                                   => (1, :unknown_form)
+  "credit,"                                  => (1, :unknown_form)
+  "Credit,1"                                 => (1, :unknown_form)
+  "credit, 1"                                => (1, :unknown_form)
+  "credit,1,A"                               => (1, :unknown_form)
+  "credit,1,2"                               => (1, :unknown_form)
+  "credit,0"                                 => (1, :no_such_question)
+  "credit,3"                                 => (1, :no_such_question)
+  "credit,1\ncredit,01"                      => (2, :question_again)
+  "credit,1\nwithdraw,1"                     => (2, :question_again)
+  "credit,1\naccept,1,A"                     => (2, :question_again)
+  "credit,1\naccept,1,B"                     => (2, :question_again)
+  "withdraw,1\ncredit,1"                     => (2, :question_again)
+  "accept,1,B\ncredit,1"                     => (2, :question_again)
+  "withdraw,1\ncredit,2\nwithdraw,2"         => (3, :question_again)
   "void,8"                                   => (1, :unknown_form)
   "void,gus,8"                               => (1, :unknown_form)
   "void,8,gus,4"                             => (1, :unknown_form)

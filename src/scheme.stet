@@ -10,6 +10,8 @@ pub data Entry { option_count: Size, right: List<Letter>, is_credited: Bool = fa
 
 pub fn Entry.is_withdrawn(self) -> Bool { @right.is_empty() }
 
+pub fn Entry.has_ruling(self) -> Bool { @is_credited or @right.size != 1 }
+
 pub data Scheme { questions: List<Entry> }
 
 pub fn Scheme.of(master: Exam) -> Scheme {
