@@ -1,7 +1,7 @@
 #!/usr/bin/env python3
 # Makes a national sitting, and times programs as they score it. It's too large for the gate.
 #
-#     slow/national.py FOLDER PROGRAM... [--allow-repeats] [--rulings=rulings.csv]
+#     slow/national.py FOLDER PROGRAM... [--allow-repeats] [--rulings=rulings.csv|credits.csv]
 #
 # The sitting and its rulings are made only if FOLDER doesn't have them yet. The programs take turns,
 # so that a change in the machine's load falls on all of them, and their reports have to be the same.
@@ -109,6 +109,8 @@ if not os.path.exists("sheets.csv"):
     make_sitting(programs[0])
 if not os.path.exists("rulings.csv"):
     write_rulings()
+with open("credits.csv", "w") as credits:
+    credits.write("credit,7\ncredit,90\n")
 
 rounds = [[score(program, f"out{k}") for k, program in enumerate(programs)] for _ in range(ROUNDS)]
 for k, runs in enumerate(zip(*rounds)):

@@ -33,8 +33,8 @@ def to_sheet(answers, slots):
 def to_answers(sheet, slots):
     answers = [None] * len(sheet)
     for mark, slot in zip(sheet, slots):
-        is_letter = mark in LETTERS
-        answers[slot["question"] - 1] = slot["options"][LETTERS.index(mark)] if is_letter else mark
+        meanings = {**dict(zip(LETTERS, slot["options"])), "-": "-", "*": "*"}
+        answers[slot["question"] - 1] = meanings.get(mark, "?")
     return "".join(answers)
 
 
@@ -48,7 +48,7 @@ Pattern = collections.namedtuple("Pattern", "code sheet answers score best best_
 # Candidates know from 20% to 95% of the answers, and one in ten marks the wrong code.
 def make_pattern(key, plan, printed_keys, rng):
     known = rng.uniform(0.2, 0.95)
-    chosen = [right if rng.random() < known else rng.choice(LETTERS * 5 + "-*") for right in key]
+    chosen = [right if rng.random() < known else rng.choice(LETTERS * 5 + "-*Z") for right in key]
     sat = rng.randrange(len(plan))
     coded = (sat + 1) % len(plan) if rng.random() < 0.1 else sat
     sheet = to_sheet(chosen, plan[sat])
@@ -63,10 +63,15 @@ def make_candidates(sheets, rng):
     return [f"c{rng.randrange(at) if at % 7 == 6 else at}" for at in range(sheets)]
 
 
-# Scores a sitting again, with rulings on a tenth of its questions and one sheet in five.
-def check_rulings(name, key, plan, patterns, candidates, rng):
+# Scores a sitting again, with rulings on a tenth of its questions and one sheet in five. Some more
+# questions may be credited.
+def check_rulings(name, key, plan, patterns, candidates, credit_count, rng):
     right, rulings = list(key), []
-    for at in rng.sample(range(len(key)), len(key) // 10):
+    faulty = rng.sample(range(len(key)), credit_count + len(key) // 10)
+    for at in faulty[:credit_count]:
+        right[at] = LETTERS + "?"
+        rulings.append(f"credit,{at + 1}")
+    for at in faulty[credit_count:]:
         accepted = rng.sample([letter for letter in LETTERS if letter != key[at]], rng.randrange(4))
         right[at] = key[at] + "".join(accepted) if accepted else ""
         rulings += [f"accept,{at + 1},{letter}" for letter in accepted] or [f"withdraw,{at + 1}"]
@@ -153,7 +158,7 @@ def check_sitting(name, questions, versions, sheets):
     counts = collections.Counter()
     for at, pattern in enumerate(patterns):
         for number, answer in enumerate(pattern.answers, 1):
-            option = {"-": "blank", "*": "double"}.get(answer, answer)
+            option = {"-": "blank", "*": "double", "?": "stray"}.get(answer, answer)
             counts[str(number), option] += len(range(at, sheets, PATTERNS))
     with open(f"{name}/options.csv") as options:
         rows = csv.DictReader(options)
@@ -168,7 +173,8 @@ def check_sitting(name, questions, versions, sheets):
     assert sum(caught) >= 0.85 * len(caught)
     assert sum(false_alarms) <= 0.01 * len(false_alarms)
 
-    check_rulings(name, key, plan, patterns, candidates, rng)
+    for credit_count in [0, questions // 10]:
+        check_rulings(name, key, plan, patterns, candidates, credit_count, rng)
 
 
 check_sitting("many-sheets", questions=100, versions=4, sheets=1_000_000)
