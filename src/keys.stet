@@ -106,15 +106,23 @@ pub inline fn Keys.score<known>(self, version: Size, sheet: [u8]) -> Size {
 
   claim result == matches(@printed[version], sheet)
 
-  if @more.is_empty() { return @score_with<known>(version, sheet, is_layered: false) }
-  @score_with<known>(version, sheet, is_layered: true)
+  if @more.is_empty() { return @score_with<known>(version, sheet, :plain) }
+  if @credits.is_empty() { return @score_with<known>(version, sheet, :layered) }
+  @score_with<known>(version, sheet, :credited)
 }
 
-// `is_layered` is a constant at each call, so that keys of one layer get their own copy of the
-// loops. That takes less than half the time.
-inline fn Keys.score_with<known>(self, version: Size, sheet: [u8], is_layered: Bool) -> Size {
+// What scoring has to look at: the first layers alone, all the layers, or the credits too.
+type Shape = plain | layered | credited
+
+spec fn Keys.shape(self) -> Shape {
+  if @more.is_empty() { :plain } else if @credits.is_empty() { :layered } else { :credited }
+}
+
+// `shape` is a constant at each call, so that each gets its own copy of the loops. Plain keys then
+// take less than half the time.
+inline fn Keys.score_with<known>(self, version: Size, sheet: [u8], shape: Shape) -> Size {
   proved require row.suits(known, @question_count), version < @version_count
-  proved require is_layered == not @more.is_empty()
+  proved require shape == @shape()
 
   claim result == matches(@printed[version], sheet)
 
@@ -130,11 +138,8 @@ inline fn Keys.score_with<known>(self, version: Size, sheet: [u8], is_layered: B
     used = if at == row_count - 1 { row.last_lanes(@question_count) } else { ~u64(0) }
     marked = row.load(printed, at * lanes)
     var equal = row.equal_bits(marked, key[at])
-    if is_layered {
-      equal |= bits_in_any(@more[version], at, marked)
-      if not @credits.is_empty() { equal |= @credits[version][at] & row.letter_bits(marked) }
-    }
-
+    if shape is not :plain { equal |= bits_in_any(@more[version], at, marked) }
+    if shape is :credited { equal |= @credits[version][at] & row.letter_bits(marked) }
     prove every k in 0..lanes {
       if at * lanes + k < letters.size {
         has_bit(equal, k) == letters.has(at * lanes + k, marked[k])
@@ -194,12 +199,13 @@ pub inline fn Keys.best_fit<known>(self, sheet: [u8]) -> Fit {
 
   claim is_best_fit(result, @printed, sheet)
 
-  if @more.is_empty() { return @best_fit_with<known>(sheet, is_layered: false) }
-  @best_fit_with<known>(sheet, is_layered: true)
+  if @more.is_empty() { return @best_fit_with<known>(sheet, :plain) }
+  if @credits.is_empty() { return @best_fit_with<known>(sheet, :layered) }
+  @best_fit_with<known>(sheet, :credited)
 }
 
-inline fn Keys.best_fit_with<known>(self, sheet: [u8], is_layered: Bool) -> Fit {
-  proved require row.suits(known, @question_count), is_layered == not @more.is_empty()
+inline fn Keys.best_fit_with<known>(self, sheet: [u8], shape: Shape) -> Fit {
+  proved require row.suits(known, @question_count), shape == @shape()
 
   claim is_best_fit(result, @printed, sheet)
 
@@ -211,7 +217,7 @@ inline fn Keys.best_fit_with<known>(self, sheet: [u8], is_layered: Bool) -> Fit 
       best_version < version and best_score == matches(@printed[best_version], sheet)
     }
 
-    score = @score_with<known>(version, sheet, is_layered)
+    score = @score_with<known>(version, sheet, shape)
     best_version = if score > best_score { version } else { best_version }
     best_score = max(best_score, score)
   }
