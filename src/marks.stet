@@ -105,6 +105,29 @@ pub fn score(ruled: Scheme, answers: [u8]) -> Int {
   total
 }
 
+// A credit never lowers a score, and changes no other question's mark. This is rule 12 of NOTES.md.
+pub proof fn credit_only_adds(earlier: Scheme, credited: Scheme, question: Size, answers: [u8]) {
+  require credited.adds_credit(earlier, question), answers.size == earlier.questions.size
+
+  claim right_count(earlier, answers)
+    <= right_count(credited, answers)
+    <= right_count(earlier, answers) + 1
+  claim every at, answer in answers {
+    at == question or credited.is_right(at, answer) == earlier.is_right(at, answer)
+  }
+
+  // Every letter earns the mark, even a stray one, and it's still out of the same total.
+  claim every slot: Slot {
+    every mark: u8 {
+      if is_mark(mark) {
+        credited.is_right(question, to_master(slot, mark)) == ('A' <= mark <= 'Z')
+      }
+    }
+  }
+
+  claim credited.full_marks() == earlier.full_marks()
+}
+
 // Comparing a sheet with its printed key, as the command does, counts its right answers.
 pub proof fn key_counts_right_answers(
   master: Exam,
@@ -141,6 +164,7 @@ pub spec fn is_sheet_for(choices: [u8], printed: Version, sheet: [u8]) -> Bool {
 
 spec fn is_mark_for(choice: u8, slot: Slot, mark: u8) -> Bool {
   if choice == '-' or choice == '*' { return mark == choice }
+  if choice == '?' { return 'A' + slot.options.size <= mark <= 'Z' }
   any i in 0..slot.options.size { mark == 'A' + i and choice == 'A' + slot.options[i] }
 }
 

@@ -98,6 +98,10 @@ fn read_ruling(content: [u8], written_on: Int, master: Exam, version_count: Size
 type Draft { scheme: Scheme, remaining: Size, by_line: Map<Size, SheetRuling> = Map() }
 
 fn Draft.add(edit self, take ruling: Ruling) fails Problem {
+  claim if succeeds and old ruling is :credit(question) {
+    @scheme.adds_credit(old @scheme, question)
+  }
+
   match take ruling {
     :withdraw(question) => {
       edit entry = @scheme.questions[question]

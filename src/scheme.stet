@@ -38,6 +38,15 @@ pub spec fn Scheme.is_right(self, question: Int, answer: u8) -> Bool {
   any option in entry.right { answer == 'A' + option }
 }
 
+// Whether this is the earlier scheme with a credit for one question that remained.
+pub spec fn Scheme.adds_credit(self, earlier: Scheme, question: Size) -> Bool {
+  @questions.size == earlier.questions.size
+    and question < @questions.size
+    and @questions[question].is_credited
+    and not earlier.questions[question].is_withdrawn()
+    and every at, entry in @questions { at == question or entry == earlier.questions[at] }
+}
+
 // A scheme in one version's order and letters. A mark is right if any layer has it in its place, so
 // there's just one layer unless some question has several right options. In a place that's
 // `credited`, every letter is right.

@@ -239,6 +239,47 @@ fn rows_without(candidate: [u8], report_path: Path) -> List<List<u8>> {
   rows.split('\n').filter(row => row.cut(',').0 != candidate).map(row => copy row)
 }
 
+test "one more credit gives its mark to each letter that lacked it, and changes no other score" (
+  size: QuestionCount,
+  seed: u64,
+) {
+  var rng = random.new(seed)
+  master = any_exam(size, edit rng)
+  versions = shuffle.make_versions(master, 3, seed)
+  text = any_scan(master, versions, 30, edit rng)
+  Fs.files["in"] = copy text
+  question = rng.below(size)
+
+  // The credit comes first, and the other rulings leave its question alone.
+  others = any_rulings(master, versions, text, edit rng)
+    .split('\n')
+    .filter(ruling => {
+      fields = ruling.trim().split(',').list()
+      fields[0] is "void" | "version" or fields.get(1)?.to_int() != question + 1
+    })
+    .map(ruling => copy ruling)
+    .join("\n")
+
+  before = score_cells(master, versions, others)
+  after = score_cells(master, versions, concat(["credit,{question + 1}\n", others]))
+  expect after == before.map(((score, answers)) => {
+    answer = answers[question]
+    gains = answer is not '-' | '*' and answer != exam.letter(master.questions[question].key)
+    (score + Int(gains), answers)
+  })
+}
+
+// Returns the score and the answers of each sheet in the file "in".
+fn score_cells(master: exam.Exam, versions: [Version], ruled_by: [u8]) -> List<(Int, List<u8>)> {
+  reporter = Reporter.new(master, versions, rulings.parse(ruled_by, master, versions.size), 6)
+  _ = save_reports(reporter, pieces.open("in"), "out")
+  rows = io.read("out/scores.csv")
+  rows.trim_end().split('\n').list()[1..].map(row => {
+    cells = row.split(',').list()
+    (cells[2].to_int() else panic("a score is a number"), copy cells[4])
+  })
+}
+
 test "a file is synced once it has grown enough, and not again until it grows" {
   file = io.create_new("draft", replacing: none)
   for size in [sync_bytes - 1, sync_bytes] {
