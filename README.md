@@ -43,7 +43,7 @@ key, but the plan refuses an exam whose wording, order or `!` marks have changed
 
 `check` and `make` refuse a question with two options of exactly the same text (`Co` and `CO` differ).
 `paper` and `score` accept one, as it may be printed already. Only the option with the `*` earns a mark,
-unless a ruling accepts the other.
+unless a ruling accepts the other or credits the question.
 
 ## The plan
 `paper` and `score` refuse a plan that has been changed since `make` wrote it, as when two versions
@@ -87,7 +87,8 @@ who else is on it.
 | repeats.csv | each repeat | its line, its candidate, and the line of that candidate's first scored sheet |
 | ruled.csv | each sheet that has a ruling | its line, candidate and scanned code, and its ruled code and score, or `void` |
 
-A *stray* mark is a letter that its question doesn't have. It shows as `?`, and earns nothing.
+A *stray* mark is a letter that its question doesn't have. It shows as `?`, and earns nothing
+unless the question is credited.
 
 A sheet is flagged if another version's key gives it at least 1.5 × √questions more marks (15 out of
 100), or `--margin N` more. It's still scored by the code that it carries. To change or confirm a code,
@@ -106,14 +107,15 @@ lines and those that begin with `#` are skipped.
 | Ruling | Means |
 |-|-|
 | `withdraw,7` | Question 7 earns nobody a mark, and full marks fall by one. Its answers are still shown and counted, and its `right` is `withdrawn` in options.csv. |
+| `credit,7` | Any letter earns question 7's mark, even a stray one, and full marks stay as they are. **A blank or a double mark still earns nothing.** Its answers are still shown and counted as they were given. In options.csv, `right` is `credited` for its options and stray marks, and `no` for its blank and double marks. |
 | `accept,4,A` | Option A earns question 4's mark too. A question may have several. |
 | `version,6,eli,2` | eli's sheet on line 6 is scored and counted as version 2, whatever code it carries. It's never flagged, so ruling its own code clears a flag. |
 | `void,8,gus` | gus's line 8, which may be damaged, is left out of the counts and of every report but ruled.csv. |
 
 Questions go by the master's numbers and letters. Every score, flag and best version goes by the ruled
-key. The default margin and the guessing score count only the questions that remain, and a guess at one
-is worth its right options divided by its options. Repeats are sought among the sheets that are scored
-after the rulings, so voiding either of two scans settles a repeat.
+key. The default margin and the guessing score count only the questions that aren't withdrawn. A guess at
+one is worth its right options divided by its options, or a whole mark if it's credited. Repeats are sought
+among the sheets that are scored after the rulings, so voiding either of two scans settles a repeat.
 
 Sheets go by their line and candidate, exactly as review.csv would show them, even if that's with no
 candidate (`void,8,`). **A ruling knows a sheet only by its line and candidate, so add rescans at the end
@@ -149,6 +151,8 @@ With rulings on 200,000 of its sheets and four of its questions, the sitting tak
 file or a pipe, and 40 MB more. That's on a slower machine, where it takes 3.0 s without them. With
 `--allow-repeats` it's 2.4 s there, against 1.6 s. To time it, give the script `--rulings=rulings.csv`.
 A ruling on a sheet needs its line's number, so the cores then take turns to read the file.
+Crediting two questions (`--rulings=credits.csv`) adds about 1.5 s of processor time there, which the
+cores share. That's about what accepting options adds.
 
 `make` compares each version with all the earlier ones. With 120 questions, 2,000 versions take about
 2 s, and 20,000 take about 85 s.
@@ -160,8 +164,9 @@ vector code included. They cover the calls that return, and don't show that it n
 **Proved of scoring** any run of whole lines, under any rulings (`Reporter.report_on`, against
 src/report_rules.stet, src/ruled.stet and src/source.stet):
 - (1, 3) A sheet's row of scores.csv has just what the candidate chose, whichever version they sat, and
-  its score is the number of answers that the ruled key has as right. A blank or a double mark stays
-  one, and earns nothing. Each lookup table agrees with the plain marking in src/marks.stet.
+  its score is the number of answers that the ruled key has as right. On a credited question that's any
+  letter, even a stray one. A blank or a double mark stays one, and earns nothing, even there. Each
+  lookup table agrees with the plain marking in src/marks.stet.
 - (4, 11) A sheet is changed or voided by the ruling on its own line, and by no other. With none, its row
   has the candidate and the code as they were scanned, and is marked by that code alone. It's flagged
   exactly when another version's key gives it at least the margin more. So no sheet that's passed over
@@ -179,11 +184,16 @@ lines come before it, adding up their counts and writing their rows to the files
 review.csv, only which lines it lists is proved, and not their order, their numbers in the whole file,
 or the reasons and other cells.
 
+**Proved of credits** (12, `Draft.add` in src/rulings.stet and `credit_only_adds` in src/marks.stet):
+adding a credit to the ruled key lowers no score, raises none by more than one, and changes neither full
+marks nor any other question's mark. That a `credit` line is read as that question's, and that the
+rulings after it leave it alone, are only tested.
+
 **Proved of refusing rulings** (10, in part, src/ruled.stet): a ruling only counts as applied to a sheet of
 its candidate, or as voiding a damaged line, and the last check passes just if every ruling on a sheet
-counts as applied. Reading the rulings and making the ruled key from them are only tested. So are matching
-each result to its ruling, a damaged line's candidate, the other refusals, that a refusal leaves the
-earlier reports, and the rows of ruled.csv (4).
+counts as applied. Reading the rulings, and how `withdraw` and `accept` change the key, are only tested. So
+are matching each result to its ruling, a damaged line's candidate, the other refusals, that a refusal
+leaves the earlier reports, and the rows of ruled.csv (4).
 
 **Proved of the search for repeats** (7, src/repeats.stet): of any two sheets that it's given with the
 same candidate, it lists the later. Each repeat that it lists has, byte for byte, the candidate of its
@@ -191,9 +201,9 @@ same candidate, it lists the later. Each repeat that it lists has, byte for byte
 listed twice, and writing and counting the rows of repeats.csv are only tested.
 
 **Proved of the guessing warning's rule:** whatever the exam and the rulings, it's met by five or more
-sheets with a mean of 20% or less. It isn't met by a mean of 60% or more, unless rulings make more than
-half of some question's options right. Just where the line falls between those, and that `score` then
-warns and still writes its reports (8), are only tested.
+sheets with a mean of 20% or less. It isn't met by a mean of 60% or more, unless rulings credit a question
+or make more than half of its options right. Just where the line falls between those, and that `score`
+then warns and still writes its reports (8), are only tested.
 
 **Proved of printing** (2): `paper` prints the code that was asked for, and then that version's
 questions in its order, with each passage above the first of its questions. Beside each letter is the
