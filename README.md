@@ -159,70 +159,72 @@ cores share. That's about what accepting options adds.
 
 ## What's proved, and what's only tested
 The numbers are those of the rules in NOTES.md. The proofs are about the code that the command runs,
-vector code included. They cover the calls that return, and don't show that it never panics or hangs.
+vector code included. Three gaps apply throughout:
+- They don't show that the command never crashes or hangs.
+- They don't show that a good plan or a good ruling is accepted. That's only tested.
+- The sheets are scored in *chunks* of whole lines, and the proofs of scoring cover one chunk, in memory.
+  Cutting the input into chunks, numbering lines across them, adding up their counts and writing the
+  reports are only tested.
 
-**Proved of scoring** any run of whole lines, under any rulings (`Reporter.report_on`, against
-src/report_rules.stet, src/ruled.stet and src/source.stet):
-- (1, 3) A sheet's row of scores.csv has just what the candidate chose, whichever version they sat, and
-  its score is the number of answers that the ruled key has as right. On a credited question that's any
-  letter, even a stray one. A blank or a double mark stays one, and earns nothing, even there. Each
-  lookup table agrees with the plain marking in src/marks.stet.
-- (4, 11) A sheet is changed or voided by the ruling on its own line, and by no other. With none, its row
-  has the candidate and the code as they were scanned, and is marked by that code alone. It's flagged
-  exactly when another version's key gives it at least the margin more. So no sheet that's passed over
-  for its high score could have been flagged. One that's given a version has that code in its row, is
-  marked by it, and is never flagged.
-- (5) Each sheet with a version, scanned or ruled, gets one row, in order, unless it's void. Each other
-  line is listed for review, unless it's empty, a header or has a ruling. So is each flagged sheet, and no
-  other line. The run's counts of scored, flagged and unscored sheets are exact. A header is never taken
-  for a sheet.
-- (7, 8) Unless repeats are allowed, the search for them is given the line and candidate of each scored
-  sheet, and of no other line. The rows above are the same either way.
+**Proved of scoring,** under any rulings (src/report_rules.stet):
+- (1) The same chosen answers earn the same score on every version. A sheet's row of scores.csv shows what
+  the candidate chose, and its score is the number of answers that the ruled key has as right. On a credited
+  question that's any letter, even a stray one.
+- (3) A blank or a double mark stays one, and earns nothing, even on a credited question.
+- (4) A sheet with no ruling keeps its scanned candidate and code, and is scored by that code. It's flagged
+  exactly when another version's key gives it at least the margin more.
+- (4, 11) Only the ruling on a sheet's own line can change or void it. A sheet that's given a version shows
+  that code, is scored by it, and is never flagged.
+- (5) Each sheet with a version, scanned or ruled, gets one row of scores.csv, in order, unless it's void.
+  Flagged sheets are listed for review. So is each line that isn't scored, unless it's empty, a header or
+  has a ruling. No other line is listed, and the counts of scored, flagged and unscored lines are exact.
+  Sheets that share a line count as one damaged line. The order and the cells of review.csv are only tested.
+- (8) Looking for repeats changes none of this.
 
-That proof stops at one run of lines, in memory. Cutting the input into runs, telling each how many
-lines come before it, adding up their counts and writing their rows to the files are only tested. Of
-review.csv, only which lines it lists is proved, and not their order, their numbers in the whole file,
-or the reasons and other cells.
+**Proved of credits** (12, src/rulings.stet and src/marks.stet): a credit lowers no score, raises none by
+more than one, and changes neither full marks nor any other question's mark.
 
-**Proved of credits** (12, `Draft.add` in src/rulings.stet and `credit_only_adds` in src/marks.stet):
-adding a credit to the ruled key lowers no score, raises none by more than one, and changes neither full
-marks nor any other question's mark. That a `credit` line is read as that question's, and that the
-rulings after it leave it alone, are only tested.
+**Proved of refusing rulings** (10, in part, src/ruled.stet): a ruling on a sheet counts as applied only if
+its line has that candidate's sheet, or is damaged and is being voided. The final check passes exactly when
+all the rulings on sheets count as applied.
 
-**Proved of refusing rulings** (10, in part, src/ruled.stet): a ruling only counts as applied to a sheet of
-its candidate, or as voiding a damaged line, and the last check passes just if every ruling on a sheet
-counts as applied. Reading the rulings, and how `withdraw` and `accept` change the key, are only tested. So
-are matching each result to its ruling, a damaged line's candidate, the other refusals, that a refusal
-leaves the earlier reports, and the rows of ruled.csv (4).
+The rest of what rulings do is only tested:
+- reading them, so **nothing proves that every ruling that you give is applied** (10; see REVIEWS.md)
+- how `withdraw` and `accept` change the key, and that later rulings leave a credit alone
+- that the final check is run with each ruling's own result, and that a voided damaged line is the named
+  candidate's
+- the other refusals, that a refusal leaves the earlier reports, and the rows of ruled.csv (4)
 
-**Proved of the search for repeats** (7, src/repeats.stet): of any two sheets that it's given with the
-same candidate, it lists the later. Each repeat that it lists has, byte for byte, the candidate of its
-`first_line`, and no earlier sheet does. They're in line order. That it's given every run, that none is
-listed twice, and writing and counting the rows of repeats.csv are only tested.
+**Proved of repeats** (7, src/repeats.stet): unless repeats are allowed, each chunk passes on its scored
+sheets, and no other line. Of any two sheets with the same candidate, the search lists the later. Each repeat
+has, byte for byte, the candidate of its `first_line`, and no sheet before that line does. They're listed in
+line order. That every chunk reaches the search, and that no repeat is listed twice, are only tested.
 
-**Proved of the guessing warning's rule:** whatever the exam and the rulings, it's met by five or more
-sheets with a mean of 20% or less. It isn't met by a mean of 60% or more, unless rulings credit a question
-or make more than half of its options right. Just where the line falls between those, and that `score`
-then warns and still writes its reports (8), are only tested.
+**Proved of the guessing warning's rule** (src/guessing.stet): five or more sheets with a mean of 20% or less
+always count as close to guessing. A mean of 60% or more never does, unless rulings credit a question or make
+more than half of a question's options right. The exact threshold, and that `score` then warns and still
+writes its reports (8), are only tested.
 
-**Proved of printing** (2): `paper` prints the code that was asked for, and then that version's
-questions in its order, with each passage above the first of its questions. Beside each letter is the
-option that a mark of that letter is scored as. An empty text would print nothing, and that the exam
-has none is only tested.
+**Proved of printing** (2, src/paper.stet): `paper` prints the code that was asked for, and then that
+version's questions in its order, with each passage above the first of its questions. Beside each letter is
+the option that a mark of that letter is scored as. That no question or option is printed with no text is
+only tested.
 
-**Proved of plans** (6, in part): sheets are only scored against the versions that a plan lists, in its
-order, and only if it has this exam's fingerprint and any checksum in it is right. That an edit changes
-the fingerprint or the checksum is only tested, and so is the check of a plan that has no checksum.
-Nothing shows that it's the plan that was printed (see "The plan"). That a good plan is accepted, and
-that its numbers and letters are read as `make` meant them, are only tested too.
+**Proved of plans** (6, in part, src/plan.stet): sheets are only scored against the versions that a plan
+lists, in its order, and only if the plan has this exam's fingerprint and any checksum in it is right.
+Nothing shows that it's the plan that was printed (see "The plan"). These are only tested: that an edit
+changes the fingerprint or the checksum, the check of a plan that has no checksum, and that a plan's numbers
+and letters are read as `make` meant them.
 
-**Checked on every run** (2), by a check that's proved exact: each version that's made or read from a
-plan has every question and option once, keeps each passage together, and leaves fixed options in place.
+**Checked each time the command runs** (2), by a check that's proved exact: each version that's made or read
+from a plan has every question and option once, keeps each passage together, and leaves fixed options in place.
 
 **Only tested,** besides the above:
-- Reading exams, including which options stay put and which questions share a passage. So is refusing
-  two options with the same text, and that such an exam is still printed and scored (9).
-- Saving plans, options.csv, the mean, the exit code, and that the margin is `--margin` or the default.
+- Reading exams: which option is right, which stay put, and which questions share a passage.
+- Refusing two options with the same text, and that such an exam is still printed and scored (9).
+- That scoring is given the exam's key with your rulings, your `--margin` or the default, and your choice
+  of `--allow-repeats`.
+- Saving plans, options.csv, the mean and the exit code.
 - That versions differ, that a printed seed makes the same ones or none, and that a plan or an input is
   never replaced.
 - That a crash, or two runs at once, never leaves a folder with reports from different runs.
