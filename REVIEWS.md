@@ -65,3 +65,67 @@ These limits are as README.md or NOTES.md gives them, and could still hurt:
 - A good rescan that's put on a voided line is voided too.
 - `cat results/review.csv | unscramble score … - --out results` replaces that file, even if it held the sheets.
 - A plan with no checksum is accepted without its last version. That version's sheets are listed as not scored.
+
+## 2027-01-08, of 4bb12b9
+
+The code is the same as in the review above, so its two bugs are still there. This one looked elsewhere.
+
+### What was tried
+- About 2,200 random exams through `make`, `paper` and `score`, against a new model that works from the printed
+  papers. They had up to 321 questions and 600 versions, and their keys were corrected after printing. Each was
+  scored by the AVX2 code (`stet build --no-avx512`), and again from a pipe that gave a few bytes at a time,
+  often on one core. All agreed.
+- Rule 9: about 1,500 of those plans were made by builds of six earlier commits, from 91b99d1 on. All were
+  accepted, the papers were the same, and their seeds made the same versions again.
+- 20,000 versions, 20,000 questions, 5 million rulings, 10 million sheets of one candidate, and 1.3 GB on one
+  line. No `score` took over 20 s. `make` took 87 s for 20,000 versions, as README.md says, and 105 s for all
+  40,320 orders of a small exam.
+- A failure put into reads, writes, syncs, renames and removals, one at a time. None left a mixed set of
+  reports, a wrong report or part of a plan.
+- Named pipes, closed or partly read standard input, UTF-16, odd arguments and paths, six `make`s at once, and
+  sheets that are overwritten in place during a run.
+
+### Bug
+**If the file of sheets is overwritten during a run, a sheet that's in both the old and the new file can go
+missing, with exit code 0.** This breaks rule 5, "No sheet goes missing". `plan.json` is as in the review above.
+Here the second run is waiting for another to finish with the folder:
+
+    printf 'ana,1,ACBBCBDABDBD\nben,2,DBCBBAABDCAA\n' > sheets.csv
+    sleep 2 | unscramble score sample/exam.txt plan.json - --out results > /dev/null &
+    sleep 0.5
+    unscramble score sample/exam.txt plan.json sheets.csv --out results &
+    sleep 0.5
+    printf 'abe,1,ACBBCBDABDBD\nana,1,ACBBCBDABDBD\nben,2,DBCBBAABDCAA\n' > sheets.csv
+    wait $!; echo $?
+
+- Right: the old file's reports, the new file's, or a refusal, as a file that's cut short gets. ben is in both.
+- Seen, every time: `2 scored` and `0 not scored`, exit code 0, and nothing on standard error. scores.csv has
+  abe and ana, and ben is in no report.
+
+It also happens to a run that's alone, and with a new file of the same size:
+
+    seq -f 'c%08.0f,1,ACBBCBDABDBD' 1 20000000 > sheets.csv
+    seq -f 'c%08.0f,1,ACBBCBDABDBD' 2 20000001 > new.csv
+    unscramble score sample/exam.txt plan.json sheets.csv --out results &
+    sleep 0.3; dd if=new.csv of=sheets.csv bs=4M conv=notrunc; wait $!
+
+- Seen: in three runs of five, `20000000 scored` and exit code 0, with one candidate, such as c04320233, missing
+  from scores.csv. The other two each lost two candidates, and reported a repeat that neither file has. `cp` does
+  the same if the run is paused meanwhile.
+
+The timing has to be unlucky. A `cp` over a run that was busy reading was refused, and after a `mv` the old
+file was scored whole.
+
+### For the owner to decide
+Each of these was seen, and may be meant. Those that could do most harm are first.
+1. **An option that refers to others can mean something else on each version.** `check` and `make` accept
+   `- Iron`, `- Tin`, `- Wood`, `*! Both A and B`. With `--seed 1`, version 2 prints Wood as A, and "Both A and B"
+   still earns the mark. Options also move past a fixed one, so one from below `*! All of the above` can be
+   printed above it. The setter has to fix them all with `!`, and README.md doesn't say so.
+2. **Part of an exam can be lost as a comment.** `check` accepts both of these:
+   - `question: a\n* x\n- y\n# Part B\rquestion: b\r* x\r- y\r` has `1 question`. This is like bug 2 above.
+   - A question's line `#define N 3`, with its `|` forgotten, is left off the paper. Most such lines are refused.
+3. **Two options that look the same can pass `check`.** `* Paris` and `- Paris` do, if the second is followed by
+   an empty `|` line, or ends in a no-break space. The paper shows Paris twice, and only one earns the mark.
+4. **A new report doesn't take the others' permissions.** After `chmod 600 results/*`, a first run with
+   `--rulings` keeps those four private, but makes ruled.csv, with its names and scores, readable by everyone.
