@@ -767,3 +767,28 @@ test "a bad credit is refused, and the earlier reports stay" with scenarios {
     expect lines_of("out/scores.csv") == before
   })
 }
+
+// Each option of each command, with two ways to give it.
+table Twice | command: Str                                 | name: Str         | first: Str        | second: Str {
+  versions  | "make exam.txt new.json"                     | "--versions"      | "-n2"             | "--versions 3"
+  seed      | "make exam.txt new.json"                     | "--seed"          | "--seed 1"        | "--seed=2"
+  out       | "score exam.txt plan.json sheets.csv"        | "--out"           | "-o out"          | "--out=other"
+  margin    | "score exam.txt plan.json sheets.csv -o out" | "--margin"        | "--margin 3"      | "--margin=4"
+  rulings   | "score exam.txt plan.json sheets.csv -o out" | "--rulings"       | "--rulings a.csv" | "--rulings=b.csv"
+  repeats   | "score exam.txt plan.json sheets.csv -o out" | "--allow-repeats" | "--allow-repeats" | "--allow-repeats"
+}
+
+test "an option that's given twice is refused by its name, however it's spelled" with scenarios {
+  twice = each(Twice.all)
+  given = "{each(twice.first, twice.second)} {each(twice.first, twice.second)}"
+  with_sample(() => {
+    write_file("a.csv", "withdraw,2\n")
+    write_file("b.csv", settling)
+    write_file("out/scores.csv", "earlier")
+    ended = run_command("{twice.command} {given}")
+    expect ended.exit_code == 2 and ended.stdout == ""
+    expect ended.stderr.contains("{twice.name} was given twice")
+    expect read_file("out/scores.csv") == "earlier"
+    expect read_file("new.json") is none and read_file("other/scores.csv") is none
+  })
+}
