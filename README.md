@@ -19,7 +19,8 @@ The last command prints:
 
 Leave out `--seed` for a real exam. The *plan* records each version's order, so keep it: sheets
 can't be scored without it. The exit code is 1 if any sheet needs review or is a repeat, or if the
-scores are close to guessing. It's 2 if a command failed.
+scores are close to guessing. It's 2 if a command failed or was refused, as it is if an option is given
+twice. So several files of rulings have to be joined into one.
 
 ## The exam
     title: General Science

@@ -198,8 +198,21 @@ fn run(command: Command) -> u8 {
   }
 }
 
+fn read_command() -> Command {
+  command = cli.read<Command>("unscramble", reject_repeats: true)
+
+  // `reject_repeats` lets a flag be given twice. What follows `--` is only operands.
+  arguments = Env.args()
+  before_operands = arguments.split_where(argument => argument == "--")[0]
+  if before_operands.count(argument => argument == "--allow-repeats") > 1 {
+    fail cli.invalid("unscramble", "--allow-repeats was given twice")
+  }
+
+  command
+}
+
 fn main() -> u8 {
-  command = cli.read<Command>("unscramble") catch e { return cli.report(e) }
+  command = read_command() catch e { return cli.report(e) }
   run(command) catch e {
     message = match e {
       Refusal(refusal) => refusal.message

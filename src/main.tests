@@ -792,3 +792,11 @@ test "an option that's given twice is refused by its name, however it's spelled"
     expect read_file("new.json") is none and read_file("other/scores.csv") is none
   })
 }
+
+test "a file that has an option's name isn't taken for a second use of it" with scenarios {
+  with_sample(() => {
+    write_file("--allow-repeats", "ana,1,ACBBCBDABDBD\n")
+    expect run_command("score -o out --allow-repeats -- exam.txt plan.json --allow-repeats")
+      == CommandResult { stdout: summary(1, "12.0") }
+  })
+}
