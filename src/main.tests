@@ -800,3 +800,34 @@ test "a file that has an option's name isn't taken for a second use of it" with 
       == CommandResult { stdout: summary(1, "12.0") }
   })
 }
+
+fn naming_warning(line: Int) -> Text {
+  "unscramble: warning: any.txt: line {line}: this option names options by their letters, which "
+    + "can change between versions, so add ! to each one that it names\n"
+}
+
+test "make warns of \"Both A and B\" if they can move, and makes the same versions" with scenarios {
+  with_tool(() => {
+    write_file("any.txt", "question: Which is a metal?\n- Iron\n- Tin\n- Wood\n*! Both A and B\n")
+    made = run_command("make any.txt plan.json --seed 1")
+    expect made.exit_code == 0 and made.stdout == "made 4 versions with seed 1-f402b6ca\n"
+    expect made.stderr.starts_with(naming_warning(5))
+
+    printed = run_command("paper any.txt plan.json 2")
+    expect printed.stdout.contains("A. Wood\n") and printed.stderr == ""
+  })
+}
+
+test "check does too, and gives the line where the option begins" with scenarios {
+  with_tool(() => {
+    write_file(
+      "any.txt",
+      "question: Which is a metal?\n-! Iron\n- Wood\n- Tin\n* Both (A)\n| and (C)\n",
+    )
+
+    expect run_command("check any.txt") == CommandResult {
+      stdout: "1 question, 0 passages, 1 fixed option\n",
+      stderr: naming_warning(5),
+    }
+  })
+}
