@@ -831,3 +831,73 @@ test "check does too, and gives the line where the option begins" with scenarios
     }
   })
 }
+
+// Ways that a letter can be in an option's text, where it takes the place of the @.
+table Mention | written: Str | is_name: Bool {
+  alone       | "@"          | true
+  bracketed   | "(@),"       | true
+  quoted      | "“@”"        | true
+  underscored | "_@_"        | true
+  continued   | "and\n|@"    | true
+  word_start  | "@nd"        | false
+  word_end    | "pH@"        | false
+  doubled     | "@@"         | false
+  numbered    | "@12"        | false
+  measured    | "5@"         | false
+  accented    | "@é É@"      | false
+  small       | "a b c d"    | false
+}
+
+// Returns the text of an option, and the options that it names. Its letters may be past the last.
+fn any_mentions(option_count: Size, edit rng: random.Rng) -> (Text, Set<Int>) {
+  var words = List<Text>(), named = Set<Int>()
+  for _ in 0..rng.between(1, 5) {
+    mention = if rng.chance(0.3) { Mention.alone } else { Mention.all[rng.below(Mention.all.size)] }
+    option = rng.below(min(option_count + 1, exam.max_options))
+    words.push(mention.written.replace("@", "{Char(exam.letter(option))}"))
+    if mention.is_name and option < option_count { named.add(option) }
+  }
+
+  (words.join(" "), named)
+}
+
+test "an option that names several is warned of just if one can move, or else means the same" (
+  seed: u64,
+) with scenarios {
+  var rng = random.new(seed)
+  var source = "", warnings = "", relied_on = List<(Int, Int)>()
+  for question in 0..4 {
+    source.add("question: A or B?\n")
+    is_fixed = List.filled_by([2, 3, 5, 26][rng.below(4)], _ => rng.chance(0.6))
+    var earlier = List<Text>()
+    for at in 0..is_fixed.size {
+      (mentions, named) = any_mentions(is_fixed.size, edit rng)
+      text = if earlier.has(mentions) { "{mentions} again {at}" } else { mentions }
+      earlier.push(text)
+      if rng.chance(0.2) { source.add("# Both A and B\n\n") }
+      if named.size >= 2 and named.any(option => not is_fixed[option]) {
+        warnings.add(naming_warning(source.count("\n") + 1))
+      } else if named.size >= 2 {
+        for option in named { relied_on.push((question, option)) }
+      }
+
+      source.add("{if at == 0 { "*" } else { "-" }}{if is_fixed[at] { "!" } else { "" }} {text}\n")
+    }
+  }
+
+  with_tool(() => {
+    write_file("any.txt", source)
+    checked = run_command("check any.txt")
+    expect checked.exit_code == 0 and checked.stderr == warnings
+
+    made = run_command("make any.txt plan.json -n 1 --seed {seed}")
+    expect made.exit_code == 0 and made.stderr == warnings
+
+    // The letters in an option that got no warning mean what they do in the master.
+    for slot in versions_in("plan.json", source)[0].slots {
+      for (question, option) in relied_on {
+        if slot.question == question { expect slot.options[option] == option }
+      }
+    }
+  })
+}
