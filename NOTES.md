@@ -33,6 +33,9 @@
 - Options' texts are compared as they're read: with their `|` lines, and without the spaces around
   them or any `!`. Only the first option that repeats a text is named, once the exam has no other
   mistake. `make` refuses such an exam even with a seed that an earlier release printed for it.
+- An option may name itself, and names by its `|` lines too. A letter or a decimal digit of any script
+  keeps a capital beside it from being a name, so `Aé` and `A和B` name nothing, and `A²` names A. Each
+  option that needs it gets its own warning, once the exam has no mistake.
 - A passage's questions change places among themselves, so one mustn't refer to "the previous question".
 - A sheet doesn't say which plan its paper came from, so rule 6 rests on the user giving `score` the
   plan that was printed. `score` warns, and exits with 1, if at least five sheets are scored and their

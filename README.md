@@ -46,6 +46,13 @@ key, but the plan refuses an exam whose wording, order or `!` marks have changed
 `paper` and `score` accept one, as it may be printed already. Only the option with the `*` earns a mark,
 unless a ruling accepts the other or credits the question.
 
+**You must fix, with `!`, whichever options another depends on.** Otherwise "Both A and B" means something
+else on each version, and still earns the same mark. An option *names* each of its question's options whose
+master letter is in its text, as a capital with no letter or digit beside it. If it names two or more, and
+any of those has no `!`, then `check` and `make` warn on standard error, with the line where it begins, and
+carry on. They know nothing of what the words mean: "Vitamins A and D" may be warned of, and "All of the
+above" and "Only A" never are.
+
 ## The plan
 `paper` and `score` refuse a plan that has been changed since `make` wrote it, as when two versions
 have been swapped. There are limits to what they can tell:

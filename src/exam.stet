@@ -1,5 +1,6 @@
 // The master copy of an exam, and the text that setters write it in. README.md has the format.
 import system
+import unicode
 
 // A sheet names an option by one letter.
 pub const max_options = 26
@@ -150,4 +151,31 @@ pub fn parse_new(source: Str) -> Exam fails Mistake {
   }
 
   exam
+}
+
+// Returns the options whose letters are in the text, with no letter or digit beside them.
+fn named_in(text: Str, option_count: Size) -> Set<Int> {
+  var named = Set<Int>()
+  for word in unicode.split_where(text, c => not (unicode.is_letter(c) or unicode.is_digit(c))) {
+    if word.bytes is [only] and 'A' <= only < 'A' + option_count { named.add(only - 'A') }
+  }
+
+  named
+}
+
+// Returns the line of each option like "Both A and B", which names several, if any of those can
+// move.
+pub fn lines_naming_movable(source: Str) -> List<Int> fails Mistake {
+  var lines = List<Int>()
+  entries = read_entries(source)
+  for options in entries.split_where(entry => entry.kind is not :option(_, _)) {
+    for option in options {
+      named = named_in(option.text, options.size)
+      if named.size >= 2 and named.any(at => options[at].kind is :option(_, is_fixed: false)) {
+        lines.push(option.line)
+      }
+    }
+  }
+
+  lines
 }

@@ -54,6 +54,21 @@ fn read_exam(file: cli.File, parse: fn(Str) -> Exam fails exam.Mistake) -> Exam 
   parse(source) catch mistake { fail Refusal { message: "{file.text()}: {mistake}" } }
 }
 
+// Reads an exam that has yet to be printed, and warns of options that a shuffle would spoil.
+fn read_new_exam(file: cli.File) -> Exam {
+  read_exam(file, source => {
+    master = exam.parse_new(source)
+    for line in exam.lines_naming_movable(source) {
+      io.print_error(
+        "unscramble: warning: {file.text()}: line {line}: this option names options by their "
+          + "letters, which can change between versions, so add ! to each one that it names"
+      )
+    }
+
+    master
+  })
+}
+
 fn read_plan(master: Exam, file: cli.File) -> List<Version> {
   claim if succeeds {
     every printed in result { version.is_fair(printed, master) }
@@ -77,7 +92,7 @@ fn read_plan(master: Exam, file: cli.File) -> List<Version> {
 }
 
 fn check(exam_file: cli.File) -> u8 {
-  master = read_exam(exam_file, exam.parse_new)
+  master = read_new_exam(exam_file)
   questions = master.questions.size.with_noun("question", "questions")
   passages = master.passages.size.with_noun("passage", "passages")
   fixed = master.questions.sum(question => question.options.count(option => option.is_fixed))
@@ -86,7 +101,7 @@ fn check(exam_file: cli.File) -> u8 {
 }
 
 fn make(exam_file: cli.File, plan_file: cli.File, options: Make) -> u8 {
-  master = read_exam(exam_file, exam.parse_new)
+  master = read_new_exam(exam_file)
   if options.seed is some(given) and not given.suits(master) {
     fail Refusal { message: "seed {given} is for another exam, or the exam or its key has changed" }
   }
