@@ -901,3 +901,46 @@ test "an option that names several is warned of just if one can move, or else me
     }
   })
 }
+
+const lone_return = "this line has text after a carriage return, so end each line with a newline"
+
+test "rulings that a lone carriage return would hide in a comment are refused" with scenarios {
+  with_sample(() => {
+    write_file("sheets.csv", four_sheets)
+    _ = score_with("")
+    before = lines_of("out/scores.csv")
+    expect score_with("accept,4,A\n# Board\rwithdraw,2\rcredit,1\r")
+      == refused("rulings.csv: line 2: {lone_return}")
+    expect lines_of("out/scores.csv") == before
+  })
+}
+
+const half_hidden = "question: a\n* x\n- y\n# Part B\rquestion: b\r* x\r- y\r"
+
+test "check and make refuse a question that a lone carriage return would hide" with scenarios {
+  with_tool(() => {
+    write_file("any.txt", half_hidden)
+    expect run_command(each("check any.txt", "make any.txt plan.json -n 2"))
+      == refused("any.txt: line 4: {lone_return}")
+    expect read_file("plan.json") is none
+  })
+}
+
+test "an exam that was printed without that question is still printed and scored" with scenarios {
+  with_tool(() => {
+    write_file("any.txt", half_hidden)
+    write_file(
+      "plan.json",
+      `{"exam":"b031493ffa91ffa8da362bca806e47c4fb31da1240c8bdca2e39cf03f284f967","seed":"1",`
+        + `"versions":[[{"question":1,"options":"AB"}],[{"question":1,"options":"BA"}]],`
+        + `"checksum":"52d3e3cd4b819191f1d926ea79416f76541a866a53f4df1d94a357da4ac7103c"}`,
+    )
+
+    expect run_command("paper any.txt plan.json 2") == CommandResult {
+      stdout: "Version 2. Mark this number on your answer sheet.\n\n1. a\n   A. y\n   B. x\n",
+    }
+
+    scored = run_command("score any.txt plan.json - -o out", input: "ana,2,B\n")
+    expect scored.exit_code == 0 and lines_of("out/scores.csv")[1..] == ["ana,2,1,no,A"]
+  })
+}
