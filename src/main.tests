@@ -944,3 +944,69 @@ test "an exam that was printed without that question is still printed and scored
     expect scored.exit_code == 0 and lines_of("out/scores.csv")[1..] == ["ana,2,1,no,A"]
   })
 }
+
+// Joins lines as an editor might show them, with some comments and empty lines, and any line ends.
+// Also returns the first line, as newlines count them, that has more after a carriage return.
+fn with_any_line_ends(lines: [Str], edit rng: random.Rng) -> (Text, Int?) {
+  var shown = List<Str>()
+  for line in lines {
+    while rng.chance(0.4) { shown.push(["# Agreed", "#", ""][rng.below(3)]) }
+    shown.push(line)
+  }
+
+  var text = "", first_joined: Int? = none
+  share_lone = [0.0, 0.1, 0.9][rng.below(3)]
+  for line in shown {
+    if text.ends_with("\r") and not line.is_empty() and first_joined is none {
+      first_joined = text.count("\n") + 1
+    }
+
+    // Rulings allow only one return before a newline, except in a comment.
+    most_returns = if line.starts_with("#") { 3 } else if text.ends_with("\r") { 0 } else { 1 }
+    is_lone = most_returns > 0 and rng.chance(share_lone)
+    text.add(line)
+    text.add(if is_lone { "\r" } else { "\r".repeat(rng.between(0, most_returns)) + "\n" })
+  }
+
+  (text, first_joined)
+}
+
+test "whatever its line ends, an exam is read whole, or refused at the line that joins two" (
+  seed: u64,
+) with scenarios {
+  var rng = random.new(seed)
+  source = any_exam_text(rng.between(1, 3), edit rng)
+  (text, first_joined) = with_any_line_ends(source.lines(), edit rng)
+  with_tool(() => {
+    write_file("plain.txt", source)
+    write_file("any.txt", text)
+    checked = run_command("check any.txt")
+    made = run_command("make any.txt any.json -n 1 --seed 1")
+    if first_joined is some(line) {
+      expect checked == refused("any.txt: line {line}: {lone_return}") and made == checked
+    } else {
+      expect checked == run_command("check plain.txt")
+      expect made == run_command("make plain.txt plain.json -n 1 --seed 1")
+      expect read_file("any.json") == read_file("plain.json")
+    }
+  })
+}
+
+test "whatever their line ends, rulings are all applied, or refused at the line that joins two" (
+  seed: u64,
+) with scenarios {
+  var rng = random.new(seed)
+  var given: List<Str> = ["withdraw,2", "credit,1", "accept,4,A", "version,6,eli,2", "void,8,gus"]
+  rng.shuffle(edit given)
+  given.truncate(rng.between(1, given.size))
+  (text, first_joined) = with_any_line_ends(given, edit rng)
+  with_sample(() => {
+    ended = score_with(text)
+    if first_joined is some(line) {
+      expect ended == refused("rulings.csv: line {line}: {lone_return}")
+    } else {
+      scores = lines_of("out/scores.csv")
+      expect ended == score_with(given.join("\n")) and scores == lines_of("out/scores.csv")
+    }
+  })
+}
