@@ -46,6 +46,10 @@ key, but the plan refuses an exam whose wording, order or `!` marks have changed
 `paper` and `score` accept one, as it may be printed already. Only the option with the `*` earns a mark,
 unless a ruling accepts the other or credits the question.
 
+`check` and `make` also refuse an exam in which any line, even a comment, has something other than carriage
+returns after a carriage return, as when lines end in a lone one. They name that line. `paper` and `score`
+still read it as one line, as it was printed.
+
 **You must fix, with `!`, whichever options another depends on.** Otherwise "Both A and B" means something
 else on each version, and still earns the same mark. An option *names* each of its question's options whose
 master letter is in its text, as a capital with no letter or digit beside it. If it names two or more, and
@@ -110,7 +114,8 @@ person must choose which sheet stands. If there are any, the summary ends with a
 
 ## The rulings
 `score --rulings FILE` applies the examiners' rulings. They're one to a line, in any order, and empty
-lines and those that begin with `#` are skipped.
+lines and those that begin with `#` are skipped. **Joining files of rulings can lose one, unless each file
+ends in a newline,** since the next file's first line would become part of a last comment.
 
 | Ruling | Means |
 |-|-|
@@ -139,6 +144,9 @@ exit code 1. A run without `--rulings` leaves no ruled.csv in the folder.
 - gives a version to a damaged line
 - accepts an option that's already right, or withdraws the last remaining question
 - is the second for one sheet, or for one question, unless both accept options
+
+It does the same if any line, even a comment, has something other than carriage returns after a carriage
+return.
 
 ## Speed
 A sheet is taken 64 marks at a time. Byte shuffles put its questions back in order, and lookups put

@@ -1,6 +1,7 @@
 // The master copy of an exam, and the text that setters write it in. README.md has the format.
 import system
 import unicode
+import ./line_ends
 
 // A sheet names an option by one letter.
 pub const max_options = 26
@@ -31,6 +32,7 @@ pub table Problem  | message: Str {
   too_many_options | "this question has more options than the letters A to Z"
   not_one_key      | "this question needs exactly one right option, marked with *"
   repeated_option  | "this option has the same text as an earlier one in its question"
+  lone_return      | line_ends.advice
   no_questions     | "the exam has no questions"
 }
 
@@ -135,9 +137,15 @@ pub fn parse(source: Str) -> Exam fails Mistake {
   exam
 }
 
-// Reads an exam that has yet to be printed. `parse` lets two of a question's options have the same
-// text, since papers that were printed with them still have to be scored.
+// Reads an exam that has yet to be printed. `parse` lets a line have a lone carriage return, and
+// two of a question's options have the same text, since papers that were printed with them still
+// have to be scored.
 pub fn parse_new(source: Str) -> Exam fails Mistake {
+  // This comes first, as the lines that are lost can make others look wrong.
+  if source.lines().find_where(line => line_ends.has_lone_return(line)) is some(index) {
+    fail Mistake { line: index + 1, problem: :lone_return }
+  }
+
   exam = parse(source)
   var earlier = List<Text>()
   for entry in read_entries(source) {

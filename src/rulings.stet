@@ -1,10 +1,12 @@
 // The examiners' rulings, and the text that they're written in. README.md has the format.
 import system
 import ./exam { Exam, Letter }
+import ./line_ends
 import ./scheme { Scheme }
 
 pub table Problem  | message: Str {
   unknown_form     | "expected a ruling such as withdraw,7 or credit,7 or accept,4,A or version,6,eli,2 or void,8,gus"
+  lone_return      | line_ends.advice
   no_such_question | "the exam has no such question"
   no_such_option   | "that question has no such option"
   already_right    | "that option is already right"
@@ -133,6 +135,8 @@ pub fn parse(text: [u8], master: Exam, version_count: Size) -> Rulings fails Mis
   var line = 0, count: Size = 0
   for whole_line in text.split('\n') {
     line += 1
+    if line_ends.has_lone_return(whole_line) { fail Mistake { line, problem: :lone_return } }
+
     unmarked = whole_line.strip_prefix("\u{feff}") else whole_line
     content = unmarked.strip_suffix("\r") else unmarked
     if content.is_empty() or content.starts_with("#") { continue }

@@ -44,7 +44,10 @@ test mistake_in {
   "withdraw,1,"                              => (1, :unknown_form)
   "withdraw, 1"                              => (1, :unknown_form)
   "withdraw,+1"                              => (1, :unknown_form)
-  "withdraw,1\raccept,2,A"                   => (1, :unknown_form)
+  "withdraw,1\raccept,2,A"                   => (1, :lone_return)
+  "\n\r# Agreed"                             => (2, :lone_return)
+  "# Agreed\r \n"                            => (1, :lone_return)
+  "withdraw,1\r\r\n"                         => (1, :unknown_form)
   "\n \n"                                    => (2, :unknown_form)
   " # Agreed"                                => (1, :unknown_form)
   "accept,1"                                 => (1, :unknown_form)
