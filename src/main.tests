@@ -1,6 +1,8 @@
 // These tests run the real main on a simulated machine.
 import random
-import server/scenarios { CommandResult, check_concurrent, read_file, run_command, write_file }
+import server/scenarios {
+  CommandResult, check_concurrent, read_file, run_command, start_command, write_file,
+}
 import ./helpers { any_exam_text, any_scheme, sample_exam }
 
 fn with_tool(scene: fn()) {
@@ -1008,5 +1010,25 @@ test "whatever their line ends, rulings are all applied, or refused at the line 
       scores = lines_of("out/scores.csv")
       expect ended == score_with(given.join("\n")) and scores == lines_of("out/scores.csv")
     }
+  })
+}
+
+const sheets_changed = "sheets.csv: the sheets changed during this run, so score them again"
+const ana_and_ben = "ana,1,ACBBCBDABDBD\nben,2,DBCBBAABDCAA\n"
+
+test "sheets that are saved again while a run waits for its folder are refused" with scenarios {
+  with_sample(() => {
+    write_file("sheets.csv", ana_and_ben)
+    first = start_command("score exam.txt plan.json - -o out")
+    scenarios.wait(1s)
+    second = start_command("score exam.txt plan.json sheets.csv -o out")
+    scenarios.wait(1s)
+    write_file("sheets.csv", "abe,1,ACBBCBDABDBD\n{ana_and_ben}")
+    first.type_text("zed,1,------------\n")
+    first.close_input()
+
+    expect second.wait_for_exit(5s) == 2
+    expect second.stdout() == "" and second.stderr() == refused(sheets_changed).stderr
+    expect lines_of("out/scores.csv")[1..] == ["zed,1,0,no,------------"]
   })
 }
