@@ -70,3 +70,54 @@ test "if lines are counted, each piece is told how many come before it" (
 
   expect earlier == text.bytes
 }
+
+type Change = add_to | cut_short | overwrite | save_again
+
+fn change_in_place(path: Path, change: Change, old_size: Size) {
+  _ = tasks.sleep(1s)
+  file = io.open_to_write(path)
+  match change {
+    :add_to => file.add("new\n")
+    :cut_short => file.resize(old_size / 2)
+    :overwrite => file.write_at(0, "y".repeat(old_size))
+    :save_again => {
+      file.resize(0)
+      file.add("y\n".repeat(old_size))
+    }
+  }
+}
+
+test "whenever and however a file is written to, it's read as it was opened, or not at all" (
+  lengths: List<u8>,
+  piece_size: u8,
+  change: Change,
+  pieces_before: u8,
+  counts_lines: Bool,
+) {
+  text = lengths.map(length => "x".repeat(Int(length) % 16) + "\n").join("")
+  Fs.files["in"] = copy text.bytes
+  input = open("in")
+  moment = Int(pieces_before) % 4
+  if moment == 0 { change_in_place("in", change, text.size) }
+
+  (found, _) = fold(
+    input,
+    1 + Int(piece_size) % 16,
+    0,
+    counts_lines,
+    (List<u8>(), 0),
+    _ => List<u8>(),
+    (edit piece, run) => piece.extend(run),
+    (edit so_far, take piece) => {
+      so_far.0.append(piece)
+      so_far.1 += 1
+      if so_far.1 == moment { change_in_place("in", change, text.size) }
+    },
+  ) catch io.Error { reason: :changed, .. } {
+    expect Disk.resize.calls.size + Disk.write_at.calls.size > 0
+    return
+  }
+
+  // A change may come too late to matter, but not if nothing had been read.
+  expect found == text.bytes and (moment > 0 or io.read("in") == text.bytes)
+}
