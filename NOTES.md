@@ -15,7 +15,8 @@
    question.
 4. A suspected wrong version code is flagged for review, and never changed automatically. Only a
    ruling changes a sheet's code or voids it, and ruled.csv lists each such sheet.
-5. No sheet goes missing: each is scored, listed for review with the reason, or voided by a ruling.
+5. No sheet goes missing: each is scored, listed for review with the reason, or voided by a ruling,
+   or else the run is refused.
 6. Sheets are never scored against an order other than the one that was printed.
 7. Every repeat is listed, however far apart its sheets are, from a file or a pipe, unless
    `--allow-repeats` is given. Two different candidates are never taken for one.
@@ -50,6 +51,8 @@
   control character isn't scored. The other lines still are.
 - Empty lines, and the header `candidate,version,answers`, are skipped anywhere among the sheets. The
   header may be in any case.
+- The sheets count as changed if their file's size or modification time has, even if the bytes are
+  the same, as after `touch`. Renaming or removing the file, or changing its permissions, is no change.
 - A repeat is a scored sheet whose candidate is, byte for byte, that of an earlier scored sheet. A
   byte order mark at the start of a line isn't part of its candidate. A repeat is scored and counted,
   is listed in repeats.csv, and makes the exit code 1. It isn't flagged or put in review.csv for that.

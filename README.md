@@ -90,6 +90,18 @@ return. A line with four or more commas is listed as `not scored: this line may 
 It's still one row, under its first candidate, and is counted once. So look at the line itself to see
 who else is on it.
 
+**If the file of sheets is written to** after `score` opens it and before it has all been read, `score` says
+that the sheets changed, exits with 2, and leaves the earlier reports as they were. That goes for `< FILE` too.
+If another file is moved into its place, the old one is still scored whole, so that's the safe way to save new
+sheets. `score` goes by the file's size and the time that it was last modified, so **it can't notice:**
+- a change to a file that another program pipes in, as by `cat FILE |`, or a pipe that's cut short
+- a change that keeps the size and puts the time back, as `touch -r` does, and `cp -p` may
+- a change that keeps the size and comes within one tick of the disk's clock of the change before it. That's a
+  few milliseconds, or 2 s on FAT
+- a write that keeps the size, and is made through a memory mapping or had begun before the file was opened
+- a change from another machine that a network disk hasn't reported yet
+- that a file was only partly saved, if its writer adds nothing until it has all been read
+
 ## The reports
 | File | Has a row for | With |
 |-|-|-|

@@ -1,6 +1,8 @@
 // Generates exams and sheets for the other tests.
+import io
 import random { Rng }
 import ./exam { Exam }
+import ./pieces { Input }
 import ./plain
 import ./row
 import ./rulings { Rulings }
@@ -180,3 +182,6 @@ pub fn any_rulings(master: Exam, versions: [Version], scan: [u8], edit rng: Rng)
   rng.shuffle(edit lines)
   lines.join(if rng.chance(0.5) { "\n" } else { "\r\n" })
 }
+
+// Opens a file so that it's read as a pipe is.
+pub fn as_pipe(path: Path) -> Input { Input { file: io.open(path), opened: none } }

@@ -185,7 +185,13 @@ fn score(exam_file: cli.File, plan_file: cli.File, sheets: cli.FileOrDash, optio
   refuse_to_overwrite(sheets.path() else "/dev/stdin", folder)
   if options.rulings is some(file) { refuse_to_overwrite(file.path(), folder) }
 
-  totals = scoring.save_reports(reporter, pieces.open(sheets.path()), folder)
+  input = pieces.open(sheets.path())
+  totals = scoring.save_reports(
+    reporter, input, folder,
+  ) catch io.Error { reason: :changed, path, .. } {
+    fail Refusal { message: "{path}: the sheets changed during this run, so score them again" }
+  }
+
   doubts_plan = guessing.is_close(reporter.rulings.scheme, totals.scored, totals.marks_earned)
   if doubts_plan {
     io.print_error(

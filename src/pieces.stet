@@ -13,31 +13,36 @@ pub const piece_bytes = 512 * 1024
 // A piece is read and worked on in runs of lines of about this size, to need less memory.
 const run_bytes = 64 * 1024
 
-// Each core reads its own pieces of a file. Anything else, such as a pipe, is read in order.
-pub type Input = file(io.File, size: Size) | stream(io.Reader)
+// `file` is none for a standard input that has to be read in order. `opened` is how the input was
+// at first, if it's a regular file, as even that standard input may be.
+pub data Input { file: io.File?, opened: io.Stat? }
+
+fn stat_of(file: read io.File?) -> io.Stat? {
+  stat = if file is some(found) { found.stat() } else { try io.stat("/dev/stdin") }
+  if stat.kind is :file { stat } else { none }
+}
 
 // Opens standard input if there's no path.
 pub fn open(path: Path?) -> Input {
-  file = if path is some(named) {
-    io.open(named)
-  } else {
-    io.open_stdin() else return :stream(io.stdin())
-  }
+  file = if path is some(named) { some(io.open(named)) } else { io.open_stdin() }
+  opened = stat_of(file)
+  Input { file, opened }
+}
 
-  // Some files that the system makes up as they're read say that they're empty.
-  stat = file.stat()
-  if stat.kind is :file and stat.size > 0 {
-    :file(file, stat.size)
-  } else {
-    :stream(file.into_reader())
+// This asks the open file and not its name, so it doesn't matter if another has taken its place.
+fn Input.fail_if_changed(self) {
+  opened = @opened else return
+  now = stat_of(@file)
+  if now?.size != opened.size or now?.modified != opened.modified {
+    fail io.Error { path: @file?.name else "standard input", reason: :changed }
   }
 }
 
 type Span { at: Size, size: Size }
 
-// As with an `io.Reader`, a file that grows is read to its first size, and one that shrinks fails.
+// A file that ends too soon has been cut short.
 fn read_fully(file: io.File, at: Size, edit into: [u8]) {
-  if file.read_at(at, edit into) < into.size { fail file.error(:busy) }
+  if file.read_at(at, edit into) < into.size { fail file.error(:changed) }
 }
 
 // Returns where the line that has the byte at `from` ends.
@@ -171,6 +176,7 @@ locked port Texts = Spares
 // result begins as `start(lines_before)`, and `work` adds each of the piece's runs of whole lines
 // to it. A run is followed by `padding` bytes, which may hold anything. A file's `lines_before` is
 // 0 without `counts_lines`, which takes longer, as its pieces then have to be read one at a time.
+// It fails with `:changed` if a file has been written to since it was opened.
 pub inline fn fold<S: Owned, R: Copy + Owned>(
   take input: Input,
   piece_size: Size,
@@ -181,8 +187,14 @@ pub inline fn fold<S: Owned, R: Copy + Owned>(
   work: concurrent fn(edit R, [u8]),
   add: concurrent fn(edit S, take R) fails io.Error,
 ) -> S {
-  match take input {
-    :file(file, file_size) if counts_lines => with Texts = Spares.new(2 * piece_size + padding) {
+  input.fail_if_changed()  // It may have been opened long ago, and then needn't be read in vain.
+
+  // Each core reads its own pieces of a file. Anything else, such as a pipe, is read in order. So
+  // is a file that says it's empty, as do some that the system makes up as they're read.
+  file_size: Size = input.opened?.size else 0
+  total = match input.file {
+    some(file) if file_size > 0 and counts_lines => with Texts =
+        Spares.new(2 * piece_size + padding) {
       fold_with_few_waiting(
         Progress {},
         (edit so_far) => next_piece(file, file_size, piece_size, padding, edit so_far),
@@ -196,7 +208,7 @@ pub inline fn fold<S: Owned, R: Copy + Owned>(
         add,
       )
     }
-    :file(file, file_size) => with Texts = Spares.new(run_bytes + padding) {
+    some(file) if file_size > 0 => with Texts = Spares.new(run_bytes + padding) {
       fold_with_few_waiting(
         Size(0),
         (edit at) => next_span(file, file_size, piece_size, edit at),
@@ -210,7 +222,8 @@ pub inline fn fold<S: Owned, R: Copy + Owned>(
         add,
       )
     }
-    :stream(reader) => {
+    else => {
+      reader = if input.file is some(file) { file.reader() } else { io.stdin() }
       lines = streams.LineReader.new_batching(system.no_limit, piece_size)
       fold_with_few_waiting(Stream { reader, lines }, Stream.next, initial, (take piece) => {
         var done = start(piece.0), text = take piece.1
@@ -220,4 +233,7 @@ pub inline fn fold<S: Owned, R: Copy + Owned>(
       }, add)
     }
   }
+
+  input.fail_if_changed()
+  total
 }

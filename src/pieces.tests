@@ -1,4 +1,5 @@
 import system { FakeDisk }
+import ./helpers { as_pipe }
 
 with Fs, Disk, FileInfo, FileControl = FakeDisk.new()
 
@@ -18,7 +19,7 @@ fn runs_of(take input: Input, piece_size: Size) -> List<List<u8>> {
 test "pieces are runs of whole lines, with every byte once" (lengths: List<u8>, piece_size: u8) {
   text = lengths.map(length => "x".repeat(Int(length) % 16 * Int(length))).join("\n")
   Fs.files["in"] = copy text.bytes
-  input = if each(true, false) { open("in") } else { Input.stream(io.reader("in")) }
+  input = if each(true, false) { open("in") } else { as_pipe("in") }
   found = runs_of(input, 1 + Int(piece_size))
   expect found.flatten() == text.bytes
   for at, piece in found { expect piece.ends_with("\n") or at == found.size - 1 }
@@ -34,14 +35,14 @@ test "so are the runs of a large piece, even around a line that's longer than a 
   expect found[..found.size - 1].all(run => run.ends_with("\n"))
 }
 
-test "a file is read to the size it had when it was opened, and fails if it's shorter" {
+test "a file that's longer or shorter than when it was opened has changed" {
   Fs.files["in"] = copy "one\ntwo\n".bytes
   (first, second) = (open("in"), open("in"))
   io.open_to_write("in").add("three\n")
-  expect runs_of(first, 2).flatten() == "one\ntwo\n".bytes
+  expect runs_of(first, 2) fails io.Error { reason: :changed, .. }
 
   io.open_to_write("in").resize(6)
-  expect runs_of(second, 2) fails io.Error { reason: :busy, .. }
+  expect runs_of(second, 2) fails io.Error { reason: :changed, .. }
 }
 
 test "if lines are counted, each piece is told how many come before it" (
@@ -50,7 +51,7 @@ test "if lines are counted, each piece is told how many come before it" (
 ) {
   text = lengths.map(length => "x".repeat(Int(length) % 16)).join("\n")
   Fs.files["in"] = copy text.bytes
-  input = if each(true, false) { open("in") } else { Input.stream(io.reader("in")) }
+  input = if each(true, false) { open("in") } else { as_pipe("in") }
   found = fold(
     input,
     1 + Int(piece_size),

@@ -2,7 +2,7 @@ import random
 import sim
 import system { FakeDisk }
 import ./exam
-import ./helpers { any_exam, any_rulings, any_scan, ruling_on, sample_exam }
+import ./helpers { any_exam, any_rulings, any_scan, as_pipe, ruling_on, sample_exam }
 import ./marks
 import ./plain
 import ./rulings { Mistake, Rulings }
@@ -71,7 +71,7 @@ fn expect_plain_reports(
   totals = save_reports(reporter, pieces.open("in"), "out", piece_size)
 
   // A pipe's pieces are cut by other code than a file's.
-  expect save_reports(reporter, :stream(io.reader("in")), "piped", piece_size) == totals
+  expect save_reports(reporter, as_pipe("in"), "piped", piece_size) == totals
   expect reports_in("piped") == reports_in("out")
 
   // Looking for repeats changes no other report.
