@@ -1032,3 +1032,28 @@ test "sheets that are saved again while a run waits for its folder are refused" 
     expect lines_of("out/scores.csv")[1..] == ["zed,1,0,no,------------"]
   })
 }
+
+const no_sheets = "there are no sheets to score"
+
+test "input with no sheets is refused, and the earlier reports stay" with scenarios {
+  with_sample(() => {
+    _ = run_command("score exam.txt plan.json sheets.csv -o out")
+    before = lines_of("out/scores.csv")
+    scanned = each("", "candidate,version,answers\r\n\r\n")
+    expect run_command("score exam.txt plan.json - -o out", input: scanned)
+      == refused("standard input: {no_sheets}")
+    expect lines_of("out/scores.csv") == before
+  })
+}
+
+test "input whose only sheet is void isn't refused" with scenarios {
+  with_sample(() => {
+    write_file("sheets.csv", "candidate,version,answers\ngus,4,ABCA\n")
+    expect score_with("# Board\r\r\nwithdraw,2\r\nvoid,2,gus\r") == CommandResult {
+      stdout: "0 scored\n"
+        + "0 of those flagged, as another version gives at least 5 more\n"
+        + "0 not scored\n"
+        + "2 rulings applied, 1 sheet void\n",
+    }
+  })
+}
