@@ -1057,3 +1057,55 @@ test "input whose only sheet is void isn't refused" with scenarios {
     }
   })
 }
+
+table ScannedLine | written: Str                        | is_skipped: Bool {
+  empty           | ""                                  | true
+  returned        | "\r"                                | true
+  marked          | "\u{feff}"                          | true
+  header          | "candidate,version,answers"         | true
+  other_header    | "\u{feff}Candidate,VERSION,answers" | true
+  space           | " "                                 | false
+  damaged         | "ana,1,ACBB"                        | false
+  uncoded         | "ana,,ACBBCBDABDBD"                 | false
+  sheet           | "ana,1,ACBBCBDABDBD"                | false
+}
+
+type FewLines = List<ScannedLine> where it.size <= 3
+
+table SomeRulings | written: Str {
+  no_rulings      | ""
+  on_question     | "withdraw,2"
+  on_first_line   | "void,1,ana"
+  on_two_lines    | "void,1,ana\nvoid,2,ana"
+  on_another      | "void,1,ben"
+  with_version    | "version,1,ana,2"
+}
+
+test "reports are only replaced by those of some sheet, and just input with none is told so" (
+  lines: FewLines,
+  ruled: SomeRulings?,
+  is_piped: Bool,
+) with scenarios {
+  scanned = lines.map(line => line.written).join("\n")
+  names = ["scores.csv", "options.csv", "review.csv", "repeats.csv", "ruled.csv"]
+  with_sample(() => {
+    _ = score_with(settling)
+    before = names.map(name => read_file("out/{name}"))
+    write_file("sheets.csv", scanned)
+    write_file("rulings.csv", ruled?.written else "")
+    ended = run_command(
+      "score exam.txt plan.json {if is_piped { "-" } else { "sheets.csv" }} -o out"
+        + if ruled is none { "" } else { " --rulings rulings.csv" },
+      input: scanned,
+    )
+
+    expect ended.stderr.contains(no_sheets) == lines.all(line => line.is_skipped)
+    if ended.exit_code == 2 {
+      expect ended.stdout == "" and names.map(name => read_file("out/{name}")) == before
+    } else {
+      expect ["scores.csv", "review.csv", "ruled.csv"].any(
+        name => (read_file("out/{name}") else "").count("\n") > 1
+      )
+    }
+  })
+}
