@@ -51,6 +51,8 @@
   control character isn't scored. The other lines still are.
 - Empty lines, and the header `candidate,version,answers`, are skipped anywhere among the sheets. The
   header may be in any case.
+- Sheets that changed are refused for that, even if there now seem to be none. Input with no sheets is
+  refused for that, and not for the rulings that find no line in it. A line of spaces is a damaged sheet.
 - The sheets count as changed if their file's size or modification time has, even if the bytes are
   the same, as after `touch`. Renaming or removing the file, or changing its permissions, is no change.
 - A repeat is a scored sheet whose candidate is, byte for byte, that of an earlier scored sheet. A

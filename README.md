@@ -83,7 +83,8 @@ have been swapped. There are limits to what they can tell:
 ## The sheets
 Each line has a candidate, a version code and a mark for each question as it was printed, as in
 `chloe,3,CBADA*C-CBBB`. A mark is a capital letter, `-` for a blank or `*` for a double mark. To read
-standard input, give `-` as the file.
+standard input, give `-` as the file. If the input is empty, or has only empty lines and headers, `score`
+says that there are no sheets, exits with 2, and leaves the earlier reports as they were.
 
 Sheets share a line if files were joined with no final newline, or if lines end in a lone carriage
 return. A line with four or more commas is listed as `not scored: this line may hold several sheets`.

@@ -185,11 +185,14 @@ fn score(exam_file: cli.File, plan_file: cli.File, sheets: cli.FileOrDash, optio
   refuse_to_overwrite(sheets.path() else "/dev/stdin", folder)
   if options.rulings is some(file) { refuse_to_overwrite(file.path(), folder) }
 
-  input = pieces.open(sheets.path())
-  totals = scoring.save_reports(
-    reporter, input, folder,
-  ) catch io.Error { reason: :changed, path, .. } {
-    fail Refusal { message: "{path}: the sheets changed during this run, so score them again" }
+  totals = scoring.save_reports(reporter, pieces.open(sheets.path()), folder) catch e {
+    reason = match e {
+      io.Error { reason: :changed, .. } => "the sheets changed during this run, so score them again"
+      scoring.NoSheets(_) => "there are no sheets to score"
+      else => fail e
+    }
+
+    fail Refusal { message: "{sheets.file()?.text() else "standard input"}: {reason}" }
   }
 
   doubts_plan = guessing.is_close(reporter.rulings.scheme, totals.scored, totals.marks_earned)

@@ -56,6 +56,15 @@ type Output {
   outcomes: List<Outcome> = [],
 }
 
+// The input is empty, or has only empty lines and headers.
+pub data NoSheets {}
+
+// A damaged line counts as a sheet. A void one is in neither total, but its ruling has found it.
+fn Output.has_sheets(self) -> Bool {
+  @totals.scored + @totals.unscored > 0
+    or @outcomes.any(outcome => outcome is not :refused(:no_sheet))
+}
+
 fn write(file: io.File, edit blocks: Blocks, bytes: [u8]) {
   blocks.add(bytes, (at, block) => file.write_at(at, block))
 }
@@ -146,6 +155,7 @@ fn write_drafts(reporter: Reporter, take input: Input, piece_size: Size, folder:
     () => sync_as_it_grows(scores),
   )
 
+  if not output.has_sheets() { fail NoSheets {} }
   if is_wanted("ruled.csv", reporter) {
     write_ruled(reporter, output.outcomes, start_draft(folder, "ruled.csv"))
   }

@@ -68,6 +68,13 @@ fn expect_plain_reports(
   Fs.files["in"] = copy text
   given = rulings_from(ruled_by, master, versions.size)
   reporter = Reporter.new(master, versions, given, margin)
+  expected = plain.reports_on(master, versions, given, margin, text)
+  if expected.lines.is_empty() {
+    expect save_reports(reporter, pieces.open("in"), "out", piece_size) fails NoSheets {}
+    expect save_reports(reporter, as_pipe("in"), "piped", piece_size) fails NoSheets {}
+    return
+  }
+
   totals = save_reports(reporter, pieces.open("in"), "out", piece_size)
 
   // A pipe's pieces are cut by other code than a file's.
@@ -80,7 +87,6 @@ fn expect_plain_reports(
     == Totals { ..totals, repeated: 0 }
   expect reports_in("piped") == reports_in("out")[..3] + [none] + reports_in("out")[4..]
 
-  expected = plain.reports_on(master, versions, given, margin, text)
   expect io.read("out/scores.csv") == concat([report.scores_header, expected.scores])
   expect io.read("out/review.csv") == concat([report.review_header, expected.review])
   expect io.read("out/repeats.csv") == concat([repeats.header, expected.repeats])

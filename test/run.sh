@@ -49,9 +49,16 @@ expect_exit 2 "$PROGRAM" score exam.txt plan.json - --out scans < scans/scores.c
 expect_text err 'would replace an input'
 cmp sheets.csv scans/scores.csv
 
+# The program that should pipe the sheets in has failed.
+cp results/scores.csv earlier.csv
+cat missing.csv 2> /dev/null | expect_exit 2 "$PROGRAM" score exam.txt plan.json - --out results
+expect_text err 'no sheets'
+cmp earlier.csv results/scores.csv
+
 # A command whose output is lost has failed, whether or not any sheet needs review.
+head -1 sheets.csv > good.csv
 for command in 'check exam.txt' 'make exam.txt other.json -n 2' 'paper exam.txt plan.json 1' \
-  'score exam.txt plan.json sheets.csv -o results' 'score exam.txt plan.json /dev/null -o results'
+  'score exam.txt plan.json sheets.csv -o results' 'score exam.txt plan.json good.csv -o results'
 do
   expect_exit 2 sh -c "\"\$PROGRAM\" $command > /dev/full"
   expect_text err 'standard output'
