@@ -1,11 +1,7 @@
 # Notes
 
 ## Open questions
-- Should a blank or a double mark earn a credited question's mark? A credit was asked for as giving
-  it to everyone, "whatever was marked there", but rule 3 says that those two never earn a mark, and
-  the request didn't lift that rule. So for now they earn nothing, and every letter earns the mark.
-  **A candidate who left the faulty question blank is then a mark behind one who guessed.** If that
-  isn't meant, rule 3 needs an exception for credits.
+None.
 
 ## Rules that must always hold
 1. The same chosen answers earn exactly the same score on every version, under any rulings.

@@ -138,6 +138,9 @@ ends in a newline,** since the next file's first line would become part of a las
 | `version,6,eli,2` | eli's sheet on line 6 is scored and counted as version 2, whatever code it carries. It's never flagged, so ruling its own code clears a flag. |
 | `void,8,gus` | gus's line 8, which may be damaged, is left out of the counts and of every report but ruled.csv. |
 
+After a credit, a candidate who left the question blank is a mark behind one who guessed. **`withdraw` is the
+ruling that puts those who left a question blank level with the rest.**
+
 Questions go by the master's numbers and letters. Every score, flag and best version goes by the ruled
 key. The default margin and the guessing score count only the questions that aren't withdrawn. A guess at
 one is worth its right options divided by its options, or a whole mark if it's credited. Repeats are sought
