@@ -30,8 +30,9 @@ None.
 - Options' texts are compared as they're read: with their `|` lines, and without the spaces around
   them or any `!`. Only the first option that repeats a text is named, once the exam has no other
   mistake. `make` refuses such an exam even with a seed that an earlier release printed for it.
-- The first line with text after a carriage return is named before any other mistake in an exam. Among
-  rulings, it takes its turn with the other wrong lines. Only a comment there may end in several returns.
+- The first line with text after a carriage return is named before any other mistake in an exam, and
+  `make` refuses it even with a seed that was printed for it. Among rulings, such a line takes its turn
+  with the other wrong ones, and only a comment may end in several returns.
 - An option may name itself, and names by its `|` lines too. A letter or a decimal digit of any script
   keeps a capital beside it from being a name, so `Aé` and `A和B` name nothing, and `A²` names A. Each
   option that needs it gets its own warning, once the exam has no mistake.

@@ -221,7 +221,8 @@ its line has that candidate's sheet, or is damaged and is being voided. The fina
 all the rulings on sheets count as applied.
 
 The rest of what rulings do is only tested:
-- reading them, so **nothing proves that every ruling that you give is applied** (10; see REVIEWS.md)
+- reading them, whatever their line ends, and refusing a second `--rulings`. So **nothing proves that every
+  ruling that you give is applied** (10)
 - how `withdraw` and `accept` change the key, and that later rulings leave a credit alone
 - that the final check is run with each ruling's own result, and that a voided damaged line is the named
   candidate's
@@ -253,7 +254,10 @@ from a plan has every question and option once, keeps each passage together, and
 
 **Only tested,** besides the above:
 - Reading exams: which option is right, which stay put, and which questions share a passage.
-- Refusing two options with the same text, and that such an exam is still printed and scored (9).
+- Refusing two options with the same text, or text after a carriage return, and that such an exam is still
+  printed and scored (9).
+- The warning about an option that names others, and refusing a command's option that's given twice.
+- Refusing sheets that change during a run (5), or input with no sheets.
 - That scoring is given the exam's key with your rulings, your `--margin` or the default, and your choice
   of `--allow-repeats`.
 - Saving plans, options.csv, the mean and the exit code.
@@ -264,4 +268,5 @@ from a plan has every question and option once, keeps each passage together, and
 One test fills in sheets from the printed papers alone. Others compare the reports on generated and
 damaged sheets, with and without generated rulings, from a file and from a pipe, with a plain
 line-by-line version's (src/plain.tests). test/large.py compares those on a million sheets with an
-independent model's.
+independent model's. test/changes.py changes the file of sheets under the built program, in each way that it
+can be given.

@@ -1,5 +1,8 @@
 # Reviews
 
+The three bugs below have since been fixed, and README.md says what holds today. The owner has also settled
+points 1 to 4 of the first review, and point 1 and the lone carriage returns of point 2 in the second.
+
 ## 2027-01-08, of debbc09
 
 ### What was tried
