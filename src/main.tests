@@ -3,7 +3,7 @@ import random
 import server/scenarios {
   CommandResult, check_concurrent, read_file, run_command, start_command, write_file,
 }
-import ./helpers { any_exam_text, any_scheme, sample_exam }
+import ./helpers { sample_exam }
 
 pub fn with_tool(scene: fn()) {
   scenarios.run(main, autostart: false, files: [("exam.txt", sample_exam)], scene)
@@ -13,203 +13,14 @@ pub fn refused(message: Str) -> CommandResult {
   CommandResult { exit_code: 2, stderr: "unscramble: {message}\n" }
 }
 
-test "make saves a plan, and never replaces one" with scenarios {
-  with_tool(() => {
-    // If the seed's check changes, seeds that were printed earlier can no longer be used.
-    expect run_command("make exam.txt plan.json -n 3 --seed 1")
-      == CommandResult { stdout: "made 3 versions with seed 1-0e41426d\n" }
-    saved = read_file("plan.json") else panic("no plan was saved")
-    expect plan.decode(exam.parse(sample_exam), saved).size == 3
-
-    expect run_command("make exam.txt plan.json")
-      == refused("plan.json already exists, and a plan is never replaced")
-    expect read_file("plan.json") == saved
-  })
-}
-
-test "make refuses a number of versions that's impossible" with scenarios {
-  with_tool(() => {
-    write_file("tiny.txt", "question: Is it?\n* Yes\n- No")
-    expect run_command("make tiny.txt plan.json")
-      == refused("tiny.txt has only 2 orders, so ask for fewer versions")
-    expect run_command("make exam.txt plan.json -n 0").exit_code == 2
-    expect run_command("make tiny.txt plan.json -n 92337203685477580").exit_code == 2
-    expect read_file("plan.json") is none
-  })
-}
-
-// Makes plan.json, and returns the seed that `make` prints.
-fn printed_seed(exam_name: Str, options: Str) -> Text {
-  printed = run_command("make {exam_name} plan.json {options}").stdout
-  (_, some(seed)) = printed.cut_text(" with seed ") else panic("no seed was printed")
-  "{seed.trim()}"
-}
-
-test "a printed seed doesn't make other versions once the key has been corrected" with scenarios {
-  with_tool(() => {
-    seed = printed_seed("exam.txt", "--seed 2027")
-    write_file("exam.txt", sample_exam.replace("* Mercury\n- Venus", "- Mercury\n* Venus"))
-    expect run_command("make exam.txt again.json --seed {seed}")
-      == refused("seed {seed} is for another exam, or the exam or its key has changed")
-    expect read_file("again.json") is none
-  })
-}
-
-test "of two runs that make one plan at once, only one succeeds" with scenarios {
-  with_tool(
-    () => check_concurrent("make exam.txt p -n 2 --seed 1", "make exam.txt p -n 2 --seed 2")
-  )
-}
-
-test "paper prints a version of the exam that the plan was made from" with scenarios {
-  with_tool(() => {
-    _ = run_command("make exam.txt plan.json --seed 1")
-    expect run_command("paper exam.txt plan.json 4").stdout.contains("\nVersion 4. ")
-    expect run_command("paper exam.txt plan.json 5") == refused("plan.json: the last version is 4")
-    expect run_command("paper exam.txt exam.txt 1").stderr.contains("this isn't a plan")
-
-    write_file("edited.txt", sample_exam.replace("- Venus\n- Earth", "- Earth\n- Venus"))
-    expect run_command("paper edited.txt plan.json 1") == refused(
-      "plan.json: this plan is for another exam, or more than the key has been edited since"
-    )
-  })
-}
-
-test "make warns of versions that a wrong code couldn't be seen between" with scenarios {
-  with_tool(() => {
-    write_file("fixed.txt", "question: One\n*! Yes\n- No\nquestion: Two\n*! Yes\n- No")
-    made = run_command("make fixed.txt plan.json -n 2")
-    expect made.exit_code == 0 and made.stderr.contains("the keys of versions 1 and 2 are so alike")
-  })
-}
-
-// A candidate's choice for a question: an option's number in the master copy, or one of these.
-const left_blank = -1
-const marked_twice = -2
-
-// Fills in a sheet as a candidate does, knowing nothing but the printed paper. It relies on
-// `any_exam_text` to name each question and option in its text.
-fn fill_in(printed_paper: Str, choices: [Int]) -> Text {
-  var sheet = "", question = 0
-  for line in printed_paper.lines() {
-    (label, some(text)) = line.trim().cut_text(". q") else continue
-    (question_number, option_number) = text.cut('o')
-    if option_number is some(option) {
-      if option.to_int() == choices[question] { sheet.add(label) }
-    } else {
-      question = question_number.to_int() else panic("not a question: {line}")
-      if choices[question] == left_blank { sheet.add("-") }
-      if choices[question] == marked_twice { sheet.add("*") }
-    }
-  }
-
-  sheet
-}
-
 pub fn lines_of(path: Str) -> List<Text> {
   (read_file(path) else panic("{path} is missing")).lines().map(line => "{line}")
 }
 
-type QuestionCount = Int where 4 <= it <= 36
-
-type ExamEdit = comment | move_key | fix_option | add_option | add_question | reword
-
-fn edited(source: Str, change: ExamEdit, question: Int) -> Text {
-  asked = "question: q{question}\n"
-  (before, some(rest)) = source.cut_text(asked) else panic("there's no such question")
-  before + asked + match change {
-    :comment => "# Checked\n{rest}"
-    :move_key => replace_first(replace_first(rest, "*", "+"), "-", "*").replace("+", "-")
-    :fix_option => replace_first(rest, " ", "! ").replace("!!", "")
-    :add_option => "- more\n{rest}"
-    :add_question => "* yes\n- no\nquestion: more\n{rest}"
-    :reword => "| more\n{rest}"
-  }
-}
-
-fn replace_first(text: Str, from: Str, to: Str) -> Text {
-  (before, some(after)) = text.cut_text(from) else panic("there's no {from}")
-  "{before}{to}{after}"
-}
+pub type QuestionCount = Int where 4 <= it <= 36
 
 pub fn versions_in(plan_name: Str, source: Str) -> List<Version> {
   plan.decode(exam.parse(source), read_file(plan_name) else panic("{plan_name} is missing"))
-}
-
-test "a printed seed makes the same versions or none, whatever has been done to the exam" (
-  size: QuestionCount,
-  change: ExamEdit,
-  chosen_seed: u64?,
-  seed: u64,
-) with scenarios {
-  var rng = random.new(seed)
-  source = any_exam_text(size, edit rng)
-  changed = edited(source, change, rng.below(size))
-  with_tool(() => {
-    write_file("any.txt", source)
-    printed = printed_seed("any.txt", chosen_seed.map(n => "-n 3 --seed {n}") else "-n 3")
-
-    // Asking for more versions leaves the first ones as they were.
-    write_file("any.txt", changed)
-    again = run_command("make any.txt again.json -n 4 --seed {printed}")
-    if again.exit_code == 0 {
-      expect versions_in("again.json", changed)[..3] == versions_in("plan.json", source)
-    } else {
-      expect change is not :comment and again.exit_code == 2 and read_file("again.json") is none
-    }
-  })
-}
-
-test "the same choices, made on any printed paper, get the same answers and score" (
-  size: QuestionCount,
-  seed: u64,
-) with scenarios {
-  var rng = random.new(seed)
-  source = any_exam_text(size, edit rng)
-  questions = exam.parse(source).questions
-  choices = questions.map(question => rng.between(marked_twice, question.options.size - 1))
-
-  var answers = "", earned = 0, earned_as_ruled = 0, ruled = ""
-  key = any_scheme(exam.parse(source), edit rng)
-  for at, choice in choices {
-    answers.push("*-ABCDEFGHIJKLMNOPQRSTUVWXYZ"[choice + 2])
-    if choice == questions[at].key { earned += 1 }
-    if key.questions[at].is_withdrawn() { ruled.add("withdraw,{at + 1}\n") }
-    if key.questions[at].is_credited {
-      ruled.add("credit,{at + 1}\n")
-      if choice >= 0 { earned_as_ruled += 1 }
-      continue
-    }
-
-    for option in key.questions[at].right {
-      if option == choice { earned_as_ruled += 1 }
-      if option != questions[at].key { ruled.add("accept,{at + 1},{Char(exam.letter(option))}\n") }
-    }
-  }
-
-  with_tool(() => {
-    write_file("any.txt", source)
-    expect run_command("make any.txt plan.json -n 3 --seed {seed}").exit_code == 0
-
-    var scanned = ""
-    for code in 1..=3 {
-      printed_paper = run_command("paper any.txt plan.json {code}").stdout
-      scanned.add("ann{code},{code},{fill_in(printed_paper, choices)}\n")
-    }
-
-    // No sheet can gain this margin, so none is flagged.
-    expect run_command("score any.txt plan.json - -o out --margin 99", input: scanned).exit_code
-      == 0
-    expect lines_of("out/scores.csv")[1..]
-      == [1, 2, 3].map(code => "ann{code},{code},{earned},no,{answers}")
-
-    // So they do under any rulings, even if it takes one to give a sheet its code.
-    write_file("rulings.csv", "{ruled}version,2,ann2,2")
-    command = "score any.txt plan.json - -o out --margin 99 --rulings rulings.csv"
-    expect run_command(command, input: scanned.replace("ann2,2,", "ann2,1,")).exit_code == 0
-    expect lines_of("out/scores.csv")[1..]
-      == [1, 2, 3].map(code => "ann{code},{code},{earned_as_ruled},no,{answers}")
-  })
 }
 
 // Runs a scene with the plan of the sample exam that README.md makes, and the sample's sheets.
