@@ -1,8 +1,6 @@
 // These tests run the real main on a simulated machine.
 import random
-import server/scenarios {
-  CommandResult, check_concurrent, read_file, run_command, start_command, write_file,
-}
+import server/scenarios { CommandResult, read_file, run_command, start_command, write_file }
 import ./helpers { sample_exam }
 
 pub fn with_tool(scene: fn()) {
@@ -24,7 +22,7 @@ pub fn versions_in(plan_name: Str, source: Str) -> List<Version> {
 }
 
 // Runs a scene with the plan of the sample exam that README.md makes, and the sample's sheets.
-fn with_sample(scene: fn()) {
+pub fn with_sample(scene: fn()) {
   with_tool(() => {
     _ = run_command("make exam.txt plan.json --seed 2027")
     write_file("sheets.csv", sample_sheets)
@@ -33,47 +31,7 @@ fn with_sample(scene: fn()) {
   })
 }
 
-const sample_sheets: Str = embed "../sample/sheets.csv"
-
-test "the sample's wrong code is flagged, and its sheet is still scored by that code"
-    with scenarios {
-  with_sample(() => {
-    expect run_command("score exam.txt plan.json sheets.csv -o out") == CommandResult {
-      exit_code: 1,
-      stdout: "5 scored, with a mean of 8.6 out of 12\n"
-        + "1 of those flagged, as another version gives at least 6 more\n"
-        + "2 not scored\n",
-    }
-
-    expect lines_of("out/scores.csv") == [
-      "candidate,version,score,flagged,answers",
-      "ana,1,12,no,ACBBDCDBABDC",
-      "ben,2,12,no,ACBBDCDBABDC",
-      "chloe,3,9,no,ACBADC-BAB*C",
-      "dev,4,9,no,ACBADC-BAB*C",
-      "eli,3,1,yes,BDBDBDCACAAD",
-    ]
-
-    expect lines_of("out/review.csv") == [
-      "line,candidate,version,score,best_version,best_score,reason",
-      "6,eli,3,1,2,11,the version code may be wrong",
-      "7,fay,,,1,11,not scored: no version has this code",
-      "8,gus,,,,,not scored: expected 12 marks but found 4",
-    ]
-
-    expect lines_of("out/options.csv").size == 1 + 46 + 12 * 3
-    expect read_file("out/repeats.csv") == "line,candidate,first_line\n"
-  })
-}
-
-test "each kind of sheet that needs review gives exit code 1 by itself" with scenarios {
-  line = each("eli,3,DBDBBAABDCAA", "fay,,ACBBCBDABDCD", "gus,4,ABCA")
-  with_sample(() => {
-    scanned = "ana,1,ACBBCBDABDBD\n{line}"
-    expect run_command("score exam.txt plan.json - -o out", input: scanned).exit_code == 1
-    expect lines_of("out/review.csv").size == 2
-  })
-}
+pub const sample_sheets: Str = embed "../sample/sheets.csv"
 
 test "a plan with an unfair version gives no scores" with scenarios {
   with_sample(() => {
@@ -99,73 +57,15 @@ test "a plan whose first two versions were swapped gives no paper and no scores"
   })
 }
 
-const guessing_warning = "unscramble: warning: the scores are close to guessing, so the plan may "
-  + "not be the one that was printed\n"
+pub const guessing_warning =
+  "unscramble: warning: the scores are close to guessing, so the plan may "
+    + "not be the one that was printed\n"
 
 // The summary of sheets of the sample exam, if none is flagged.
-fn summary(scored: Int, mean: Str, unscored: Int = 0) -> Text {
+pub fn summary(scored: Int, mean: Str, unscored: Int = 0) -> Text {
   "{scored} scored, with a mean of {mean} out of 12\n"
     + "0 of those flagged, as another version gives at least 6 more\n"
     + "{unscored} not scored\n"
-}
-
-test "a second plan of the exam gets a warning, and its reports are still written" with scenarios {
-  with_sample(() => {
-    _ = run_command("make exam.txt second.json --seed 1")
-    write_file("five.csv", sample_sheets.lines()[..6].join("\n"))
-    expect run_command("score exam.txt second.json five.csv -o out")
-      == CommandResult { exit_code: 1, stdout: summary(5, "2.6"), stderr: guessing_warning }
-    expect lines_of("out/scores.csv").size == 6
-  })
-}
-
-test "the sample warns of a mean under 5.0, if five sheets were scored" with scenarios {
-  four = "ana,1,ACBBC-------\nben,2,DBCB--------\ncy,1,ACBBCB------\ndi,2,DBCBB-------\n"
-  command = "score exam.txt plan.json - -o out"
-  with_sample(() => {
-    expect run_command(command, input: "{four}ed,1,ACBBC-------\n")
-      == CommandResult { stdout: summary(5, "5.0") }
-    expect run_command(command, input: "{four}ed,1,ACBB--------\n")
-      == CommandResult { exit_code: 1, stdout: summary(5, "4.8"), stderr: guessing_warning }
-
-    // A sheet that isn't scored doesn't make up the five.
-    expect run_command(command, input: "{four.replace(",A", ",-")}ed,9,------------\n")
-      == CommandResult { exit_code: 1, stdout: summary(4, "4.5", unscored: 1) }
-  })
-}
-
-const rescanned = "candidate,version,answers\nana,1,ACBBCBDABDBD\nben,9,DBCBBAABDCAA\n"
-  + "Ana,1,ACBBCBDA----\n\nben,2,DBCBBAABDCAA\nana,2,DBCBBAABDC--\nana,1,ACBBCBDABDBD\n"
-
-test "repeats are listed with their candidate's first scored line, and are still scored"
-    with scenarios {
-  with_sample(() => {
-    write_file("again.csv", rescanned)
-    expect run_command("score exam.txt plan.json {each("again.csv", "-")} -o out", input: rescanned)
-      == CommandResult { exit_code: 1, stdout: summary(5, "10.8", unscored: 1) + "2 repeated\n" }
-    expect read_file("out/repeats.csv") == "line,candidate,first_line\n7,ana,2\n8,ana,2\n"
-    expect lines_of("out/scores.csv")[1..].map(row => "{row.cut_text(",no,").0}")
-      == ["ana,1,12", "Ana,1,8", "ben,2,12", "ana,2,10", "ana,1,12"]
-  })
-}
-
-test "a repeat gives exit code 1 by itself" with scenarios {
-  with_sample(() => {
-    expect run_command("score exam.txt plan.json - -o out", input: "ana,1,ACBBCBDABDBD\n".repeat(2))
-      == CommandResult { exit_code: 1, stdout: summary(2, "12.0") + "1 repeated\n" }
-    expect lines_of("out/review.csv").size == 1
-  })
-}
-
-test "--allow-repeats scores repeats with no notice, and leaves no repeats.csv" with scenarios {
-  scanned = "ana,1,AC----------\n".repeat(4)
-  with_sample(() => {
-    _ = run_command("score exam.txt plan.json - -o out", input: scanned)
-    write_file("out/.repeats.csv.partial", "left by a crash")
-    expect run_command("score exam.txt plan.json - -o out --allow-repeats", input: scanned)
-      == CommandResult { stdout: summary(4, "2.0") }
-    expect read_file("out/repeats.csv") is none and read_file("out/.repeats.csv.partial") is none
-  })
 }
 
 test "score changes nothing if an input is missing, or is one of the reports" with scenarios {
@@ -179,102 +79,10 @@ test "score changes nothing if an input is missing, or is one of the reports" wi
   })
 }
 
-test "two runs into one folder leave all the reports of one of them" with scenarios {
-  with_sample(
-    () => check_concurrent(
-      "score exam.txt plan.json sheets.csv -o out",
-      "score exam.txt plan.json one.csv -o out",
-    )
-  )
-}
-
-test "with seven questions, a header in capitals isn't taken for a sheet" with scenarios {
-  with_tool(() => {
-    write_file("seven.txt", "question: Is it?\n*! Yes\n-! No\n".repeat(7))
-    _ = run_command("make seven.txt plan.json -n 1")
-    scanned = "CANDIDATE,VERSION,ANSWERS\nana,1,AAAAAAA\n"
-    expect run_command("score seven.txt plan.json - -o out", input: scanned).exit_code == 0
-    expect lines_of("out/review.csv").size == 1
-  })
-}
-
-test "a line that two sheets share is listed once, as one that may hold several" with scenarios {
-  scanned = "ana,1,ACBBCBDABDBD{each("", "\r")}ben,2,DBCBBAABDCAA\n"
-  with_sample(() => {
-    scored = run_command("score exam.txt plan.json - -o out", input: scanned)
-    expect scored.exit_code == 1 and scored.stdout.ends_with("\n1 not scored\n")
-    expect lines_of("out/review.csv")[1..]
-      == ["1,ana,,,,,not scored: this line may hold several sheets"]
-  })
-}
-
 // Scores sheets.csv into out/, by these rulings.
-fn score_with(ruled: Str, options: Str = "") -> CommandResult {
+pub fn score_with(ruled: Str, options: Str = "") -> CommandResult {
   write_file("rulings.csv", ruled)
   run_command("score exam.txt plan.json sheets.csv -o out --rulings rulings.csv {options}".trim())
-}
-
-test "scores, flags, the best version and the margin go by the ruled key" with scenarios {
-  with_sample(() => {
-    expect score_with("\u{feff}withdraw,7\r\naccept,4,A\r\naccept,4,D\r\nversion,4,chloe,3\r\n")
-      == CommandResult {
-        exit_code: 1,
-        stdout: "5 scored, with a mean of 8.8 out of 11\n"
-          + "1 of those flagged, as another version gives at least 5 more\n"
-          + "2 not scored\n"
-          + "4 rulings applied, 0 sheets void\n",
-      }
-
-    expect lines_of("out/scores.csv")[3] == "chloe,3,10,no,ACBADC-BAB*C"
-    expect lines_of("out/review.csv")[1] == "6,eli,3,2,2,10,the version code may be wrong"
-    rows = lines_of("out/options.csv")
-    expect rows.filter(row => row.starts_with("4,"))[..5]
-      == ["4,A,yes,2,40.0", "4,B,yes,2,40.0", "4,C,no,0,0.0", "4,D,yes,1,20.0", "4,blank,no,0,0.0"]
-    expect rows.filter(row => row.contains(",withdrawn,")).map(row => "{row.cut_last(',').0}") == [
-      "7,A,withdrawn,0",
-      "7,B,withdrawn,0",
-      "7,C,withdrawn,1",
-      "7,D,withdrawn,2",
-      "7,blank,withdrawn,2",
-      "7,double,withdrawn,0",
-      "7,stray,withdrawn,0",
-    ]
-
-    expect score_with("withdraw,7", "--margin 12").stdout.contains("\n0 of those flagged")
-  })
-}
-
-test "an accepted option raises the guessing score" with scenarios {
-  with_sample(() => {
-    write_file(
-      "sheets.csv",
-      "ana,1,A--BCB----B-\nben,2,-----AAB-C-A\ncy,3,CBBD----C---\ndi,4,B-C-CCB-----\n"
-        + "ed,1,A--BCB----B-\n",
-    )
-
-    expect score_with("accept,12,A\n") == CommandResult {
-      exit_code: 1,
-      stdout: summary(5, "5.0") + "1 ruling applied, 0 sheets void\n",
-      stderr: guessing_warning,
-    }
-  })
-}
-
-test "a withdrawn question lowers it" with scenarios {
-  with_sample(() => {
-    write_file(
-      "sheets.csv",
-      "ana,1,A-BBCB----B-\nben,2,----BAAB-C-A\ncy,3,CBBD----C--B\ndi,4,B-CB-CB-----\n"
-        + "ed,1,A-BB-B----B-\n",
-    )
-
-    expect score_with("withdraw,8\n") == CommandResult {
-      stdout: "5 scored, with a mean of 4.6 out of 11\n"
-        + "0 of those flagged, as another version gives at least 5 more\n"
-        + "0 not scored\n"
-        + "1 ruling applied, 0 sheets void\n",
-    }
-  })
 }
 
 test "rulings that are missing, wrong or in a report's place give no reports" with scenarios {
@@ -291,50 +99,8 @@ test "rulings that are missing, wrong or in a report's place give no reports" wi
   })
 }
 
-const settling = "# Checked against the papers\nvoid,8,gus\nversion,6,eli,2\n\nversion,7,fay,1\n"
-
-test "rulings on its doubtful sheets settle the sample, and are recorded" with scenarios {
-  with_sample(() => {
-    expect score_with(settling)
-      == CommandResult { stdout: summary(6, "10.7") + "3 rulings applied, 1 sheet void\n" }
-    expect read_file("out/ruled.csv")
-      == "line,candidate,scanned_version,version,score\n6,eli,3,2,11\n7,fay,,1,11\n8,gus,,void,\n"
-    expect lines_of("out/scores.csv")[5..]
-      == ["eli,2,11,no,ACBBDCDBABDA", "fay,1,11,no,BCBBDCDBABDC"]
-    expect lines_of("out/review.csv").size == 1
-  })
-}
-
-test "ruling a sheet's own code clears its flag, from a pipe and with repeats allowed"
-    with scenarios {
-  with_sample(() => {
-    write_file("rulings.csv", "version,6,eli,3")
-    command = "score exam.txt plan.json - --out out --rulings rulings.csv --allow-repeats"
-    expect run_command(command, input: sample_sheets) == CommandResult {
-      exit_code: 1,
-      stdout: summary(5, "8.6", unscored: 2) + "1 ruling applied, 0 sheets void\n",
-    }
-
-    expect lines_of("out/ruled.csv")[1..] == ["6,eli,3,3,1"]
-  })
-}
-
-test "repeats are sought among the sheets that are scored after the rulings" with scenarios {
-  with_sample(() => {
-    write_file(
-      "sheets.csv",
-      "ana,1,A--BCBD---B-\nben,2,DBCBBAABDCAA\nana,1,ACBBCBDABDBD\nben,,DBDBBAABDCAA\ncy,1,ACBB\n"
-        + "cy,3,CBBBACCDCBBB\n",
-    )
-
-    expect score_with("void,1,ana\nversion,4,ben,2\nvoid,5,cy\n") == CommandResult {
-      exit_code: 1,
-      stdout: summary(4, "11.5") + "1 repeated\n3 rulings applied, 2 sheets void\n",
-    }
-
-    expect lines_of("out/repeats.csv")[1..] == ["4,ben,2"]
-  })
-}
+pub const settling =
+  "# Checked against the papers\nvoid,8,gus\nversion,6,eli,2\n\nversion,7,fay,1\n"
 
 // The sample has a header and seven sheets, and the test adds an empty line.
 table Misfit | rulings: Str                   | message: Str {
@@ -362,118 +128,8 @@ test "a ruling that doesn't fit the sheets is refused, and the earlier reports s
   })
 }
 
-test "a run leaves a ruled.csv just if it has --rulings, even with none in the file"
-    with scenarios {
-  with_sample(() => {
-    expect score_with("").stdout.ends_with("\n0 rulings applied, 0 sheets void\n")
-    expect lines_of("out/ruled.csv").size == 1
-
-    write_file("out/.ruled.csv.partial", "left by a crash")
-    expect run_command("score exam.txt plan.json one.csv -o out").exit_code == 0
-    expect read_file("out/ruled.csv") is none and read_file("out/.ruled.csv.partial") is none
-  })
-}
-
-test "the summary's counts of rulings have no commas, like its other numbers" with scenarios {
-  with_sample(() => {
-    write_file("sheets.csv", "a,\n".repeat(1000))
-    expect score_with(List.filled_by(1000, at => "void,{at + 1},a\n").join("")).stdout
-      .ends_with("\n1000 rulings applied, 1000 sheets void\n")
-  })
-}
-
-const four_sheets = "candidate,version,answers\nana,1,ACBBCBDABDBD\nben,2,DBCBBAAADCAA\n"
+pub const four_sheets = "candidate,version,answers\nana,1,ACBBCBDABDBD\nben,2,DBCBBAAADCAA\n"
   + "cy,3,CBCDACBDCBBB\ndi,4,BDBBCCDCABAA\n"
-
-const one_ruling = "1 ruling applied, 0 sheets void\n"
-
-test "a credit gives every option the mark, and leaves full marks as they are" with scenarios {
-  with_sample(() => {
-    write_file("sheets.csv", four_sheets)
-    expect score_with("credit,4\n") == CommandResult { stdout: summary(4, "11.3") + one_ruling }
-  })
-}
-
-test "a stray letter earns a credited question's mark" with scenarios {
-  with_sample(() => {
-    write_file("sheets.csv", "ana,1,ACDBCBDABDBD\nben,2,DBCBZAABDCAA\ncy,3,CBBEACCDCBBB\n")
-    expect score_with("credit,8\n") == CommandResult { stdout: summary(3, "11.7") + one_ruling }
-  })
-}
-
-test "a blank or a double mark doesn't, and the reports show each answer as it was given"
-    with scenarios {
-  with_sample(() => {
-    scanned = ["A", "B", "C", "-", "*"].map(mark => "c{mark},1,AC{mark}BCBDABDBD\n")
-    write_file("sheets.csv", scanned.join(""))
-    expect score_with("credit,8\n") == CommandResult { stdout: summary(5, "11.6") + one_ruling }
-    expect lines_of("out/scores.csv")[1..] == [
-      "cA,1,12,no,ACBBDCDAABDC",
-      "cB,1,12,no,ACBBDCDBABDC",
-      "cC,1,12,no,ACBBDCD?ABDC",
-      "c-,1,11,no,ACBBDCD-ABDC",
-      "c*,1,11,no,ACBBDCD*ABDC",
-    ]
-
-    expect lines_of("out/options.csv").filter(row => row.starts_with("8,")) == [
-      "8,A,credited,1,20.0",
-      "8,B,credited,1,20.0",
-      "8,blank,no,1,20.0",
-      "8,double,no,1,20.0",
-      "8,stray,credited,1,20.0",
-    ]
-  })
-}
-
-test "credits go with other rulings, and count towards the margin" with scenarios {
-  scanned = "{four_sheets}eli,3,DBCBBAAACCAA\nfay,1,ACBBCBDABDBDgus,1,ACBBCBDABDBD\n"
-    + "gus,1,ACBBCBDABDDD\n"
-  with_sample(() => {
-    write_file(
-      "rulings.csv",
-      "withdraw,7\ncredit,4\naccept,12,A\ncredit,1\nversion,6,eli,2\nvoid,7,fay\n",
-    )
-
-    command = "score exam.txt plan.json - --out out --rulings rulings.csv --allow-repeats"
-    expect run_command(command, input: scanned) == CommandResult {
-      stdout: "6 scored, with a mean of 11.0 out of 11\n"
-        + "0 of those flagged, as another version gives at least 5 more\n"
-        + "0 not scored\n"
-        + "6 rulings applied, 1 sheet void\n",
-    }
-  })
-}
-
-test "flags and best versions go by a credit" with scenarios {
-  with_sample(() => {
-    write_file("sheets.csv", "ana,1,CBADAAABACDA\nben,3,DBCBBAABDCAA\n")
-    expect score_with("credit,4\n") == CommandResult {
-      exit_code: 1,
-      stdout: "2 scored, with a mean of 1.5 out of 12\n"
-        + "1 of those flagged, as another version gives at least 6 more\n"
-        + "0 not scored\n"
-        + one_ruling,
-    }
-
-    expect lines_of("out/review.csv")[1..] == ["2,ben,3,2,2,12,the version code may be wrong"]
-  })
-}
-
-test "a credit raises the guessing score" with scenarios {
-  with_sample(() => {
-    write_file(
-      "sheets.csv",
-      "ana,1,ABABBBCDDABA\nben,2,ADDAAACBCCBA\ncy,3,CBBDCABACDAA\ndi,4,BCCADCBDCCCA\n"
-        + "ed,1,ABABCBCDDABA\n",
-    )
-
-    expect score_with("credit,12\n") == CommandResult {
-      exit_code: 1,
-      stdout: summary(5, "5.4") + one_ruling,
-      stderr: guessing_warning,
-    }
-  })
-}
 
 table BadCredit | rulings: Str                                    | message: Str {
   missing       | "credit,12\n\ncredit,13\n"                      | "line 3: the exam has no such question"
@@ -566,25 +222,6 @@ pub fn with_any_line_ends(lines: [Str], edit rng: random.Rng) -> (Text, Int?) {
   (text, first_joined)
 }
 
-test "whatever their line ends, rulings are all applied, or refused at the line that joins two" (
-  seed: u64,
-) with scenarios {
-  var rng = random.new(seed)
-  var given: List<Str> = ["withdraw,2", "credit,1", "accept,4,A", "version,6,eli,2", "void,8,gus"]
-  rng.shuffle(edit given)
-  given.truncate(rng.between(1, given.size))
-  (text, first_joined) = with_any_line_ends(given, edit rng)
-  with_sample(() => {
-    ended = score_with(text)
-    if first_joined is some(line) {
-      expect ended == refused("rulings.csv: line {line}: {lone_return}")
-    } else {
-      scores = lines_of("out/scores.csv")
-      expect ended == score_with(given.join("\n")) and scores == lines_of("out/scores.csv")
-    }
-  })
-}
-
 const sheets_changed = "sheets.csv: the sheets changed during this run, so score them again"
 const ana_and_ben = "ana,1,ACBBCBDABDBD\nben,2,DBCBBAABDCAA\n"
 
@@ -615,18 +252,6 @@ test "input with no sheets is refused, and the earlier reports stay" with scenar
     expect run_command("score exam.txt plan.json - -o out", input: scanned)
       == refused("standard input: {no_sheets}")
     expect lines_of("out/scores.csv") == before
-  })
-}
-
-test "input whose only sheet is void isn't refused" with scenarios {
-  with_sample(() => {
-    write_file("sheets.csv", "candidate,version,answers\ngus,4,ABCA\n")
-    expect score_with("# Board\r\r\nwithdraw,2\r\nvoid,2,gus\r") == CommandResult {
-      stdout: "0 scored\n"
-        + "0 of those flagged, as another version gives at least 5 more\n"
-        + "0 not scored\n"
-        + "2 rulings applied, 1 sheet void\n",
-    }
   })
 }
 
