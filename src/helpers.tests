@@ -12,6 +12,7 @@ import ./shuffle
 import ./version { Version }
 
 pub const sample_exam: Str = embed "../sample/exam.txt"
+pub const sample_sheets: Str = embed "../sample/sheets.csv"
 
 // Returns the text of an exam with some passages and fixed options, and sometimes all 26 letters.
 // The text of question 7 is "q7", and that of its option 2 is "q7o2".
@@ -181,6 +182,32 @@ pub fn any_rulings(master: Exam, versions: [Version], scan: [u8], edit rng: Rng)
 
   rng.shuffle(edit lines)
   lines.join(if rng.chance(0.5) { "\n" } else { "\r\n" })
+}
+
+// Joins lines as an editor might show them, with some comments and empty lines, and any line ends.
+// Also returns the first line, as newlines count them, that has more after a carriage return.
+pub fn with_any_line_ends(lines: [Str], edit rng: Rng) -> (Text, Int?) {
+  var shown = List<Str>()
+  for line in lines {
+    while rng.chance(0.4) { shown.push(["# Agreed", "#", ""][rng.below(3)]) }
+    shown.push(line)
+  }
+
+  var text = "", first_joined: Int? = none
+  share_lone = [0.0, 0.1, 0.9][rng.below(3)]
+  for line in shown {
+    if text.ends_with("\r") and not line.is_empty() and first_joined is none {
+      first_joined = text.count("\n") + 1
+    }
+
+    // Rulings allow only one return before a newline, except in a comment.
+    most_returns = if line.starts_with("#") { 3 } else if text.ends_with("\r") { 0 } else { 1 }
+    is_lone = most_returns > 0 and rng.chance(share_lone)
+    text.add(line)
+    text.add(if is_lone { "\r" } else { "\r".repeat(rng.between(0, most_returns)) + "\n" })
+  }
+
+  (text, first_joined)
 }
 
 // Opens a file so that it's read as a pipe is.

@@ -2,7 +2,7 @@ import random
 import sim
 import system { FakeDisk }
 import ./exam
-import ./helpers { any_exam, any_rulings, any_scan, as_pipe, ruling_on, sample_exam }
+import ./helpers { any_exam, any_rulings, any_scan, as_pipe, ruling_on, sample_exam, sample_sheets }
 import ./marks
 import ./plain
 import ./rulings { Mistake, Rulings }
@@ -24,8 +24,6 @@ fn sample_reporter(finds_repeats: Bool = true, ruled_by: List<u8>? = none) -> Re
 
 // These fit the sample's sheets twice over.
 const sample_rulings = concat(["void,16,gus\nwithdraw,7\nversion,6,eli,2\nversion,15,fay,1"])
-
-const sample_sheets: Str = embed "../sample/sheets.csv"
 
 fn reports_in(folder: Str) -> List<List<u8>?> {
   report_names.map(name => Fs.files.get("{folder}/{name}").map(bytes => copy bytes))

@@ -2,8 +2,8 @@
 import random
 import server/scenarios { CommandResult, read_file, run_command, write_file }
 import ../exam
-import ../helpers { any_exam_text }
-import ../main { lines_of, lone_return, refused, versions_in, with_any_line_ends, with_tool }
+import ../helpers { any_exam_text, with_any_line_ends }
+import ../main { lines_of, lone_return, refused, versions_in, with_tool }
 
 const sums = "title: Sums\nquestion: What is 2 + 2?\n* 4\n- 5\n- 4\n"
 

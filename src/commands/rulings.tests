@@ -1,9 +1,10 @@
 // The tests of what `score --rulings` does with rulings that it accepts.
 import random
 import server/scenarios { CommandResult, read_file, run_command, write_file }
+import ../helpers { sample_sheets, with_any_line_ends }
 import ../main {
-  four_sheets, guessing_warning, lines_of, lone_return, refused, sample_sheets, score_with,
-  settling, summary, with_any_line_ends, with_sample,
+  four_sheets, guessing_warning, lines_of, lone_return, refused, score_with, settling, summary,
+  with_sample,
 }
 
 const one_ruling = "1 ruling applied, 0 sheets void\n"

@@ -1,6 +1,7 @@
 // The tests of `score` with no rulings: its reports, the guessing warning and repeats.
 import server/scenarios { CommandResult, check_concurrent, read_file, run_command, write_file }
-import ../main { guessing_warning, lines_of, sample_sheets, summary, with_sample, with_tool }
+import ../helpers { sample_sheets }
+import ../main { guessing_warning, lines_of, summary, with_sample, with_tool }
 
 const rescanned = "candidate,version,answers\nana,1,ACBBCBDABDBD\nben,9,DBCBBAABDCAA\n"
   + "Ana,1,ACBBCBDA----\n\nben,2,DBCBBAABDCAA\nana,2,DBCBBAABDC--\nana,1,ACBBCBDABDBD\n"
