@@ -51,8 +51,28 @@ pub fn score_with(ruled: Str, options: Str = "") -> CommandResult {
 pub const settling =
   "# Checked against the papers\nvoid,8,gus\nversion,6,eli,2\n\nversion,7,fay,1\n"
 
-pub const four_sheets = "candidate,version,answers\nana,1,ACBBCBDABDBD\nben,2,DBCBBAAADCAA\n"
-  + "cy,3,CBCDACBDCBBB\ndi,4,BDBBCCDCABAA\n"
+// Returns each of the five reports in out/, and then each one's draft.
+pub fn reports_and_drafts() -> List<Text?> {
+  names = ["scores.csv", "options.csv", "review.csv", "repeats.csv", "ruled.csv"]
+  names.map(name => read_file("out/{name}")) + names.map(name => read_file("out/.{name}.partial"))
+}
+
+// Leaves all five of the sample's reports in out/, and returns `reports_and_drafts`.
+pub fn save_earlier_reports() -> List<Text?> {
+  _ = score_with(settling)
+  saved = reports_and_drafts()
+  expect saved[..5].all(text => text is not none) and saved[5..].all(text => text is none)
+  saved
+}
+
+// Runs a scene with the sample, and expects it to leave the earlier reports, and no draft.
+pub fn expect_reports_to_stay(scene: fn()) {
+  with_sample(() => {
+    before = save_earlier_reports()
+    scene()
+    expect reports_and_drafts() == before
+  })
+}
 
 pub const lone_return =
   "this line has text after a carriage return, so end each line with a newline"
@@ -70,14 +90,12 @@ table Twice | command: Str                                 | name: Str         |
 test "an option that's given twice is refused by its name, however it's spelled" with scenarios {
   twice = each(Twice.all)
   given = "{each(twice.first, twice.second)} {each(twice.first, twice.second)}"
-  with_sample(() => {
+  expect_reports_to_stay(() => {
     write_file("a.csv", "withdraw,2\n")
     write_file("b.csv", settling)
-    write_file("out/scores.csv", "earlier")
     ended = run_command("{twice.command} {given}")
     expect ended.exit_code == 2 and ended.stdout == ""
     expect ended.stderr.contains("{twice.name} was given twice")
-    expect read_file("out/scores.csv") == "earlier"
     expect read_file("new.json") is none and read_file("other/scores.csv") is none
   })
 }

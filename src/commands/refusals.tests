@@ -1,7 +1,10 @@
 // The tests of the runs that `score` refuses, for their plan, their sheets or their rulings.
 import server/scenarios { read_file, run_command, start_command, write_file }
 import ../helpers { sample_sheets }
-import ../main { four_sheets, lines_of, lone_return, refused, score_with, settling, with_sample }
+import ../main {
+  expect_reports_to_stay, reports_and_drafts, save_earlier_reports, lines_of, lone_return, refused,
+  score_with, with_sample,
+}
 
 const sheets_changed = "sheets.csv: the sheets changed during this run, so score them again"
 const ana_and_ben = "ana,1,ACBBCBDABDBD\nben,2,DBCBBAABDCAA\n"
@@ -33,13 +36,10 @@ test "a plan whose first two versions were swapped gives no paper and no scores"
 }
 
 test "score changes nothing if an input is missing, or is one of the reports" with scenarios {
-  with_sample(() => {
-    expect run_command("score exam.txt plan.json one.csv -o out").exit_code == 0
-    before = lines_of("out/scores.csv")
+  expect_reports_to_stay(() => {
     expect run_command("score exam.txt plan.json x -o out") == refused("x: no such file or folder")
     expect run_command("score exam.txt plan.json out/scores.csv -o out")
       == refused("the report scores.csv would replace an input, so choose another folder")
-    expect lines_of("out/scores.csv") == before
   })
 }
 
@@ -61,13 +61,10 @@ test "sheets that are saved again while a run waits for its folder are refused" 
 }
 
 test "input with no sheets is refused, and the earlier reports stay" with scenarios {
-  with_sample(() => {
-    _ = run_command("score exam.txt plan.json sheets.csv -o out")
-    before = lines_of("out/scores.csv")
+  expect_reports_to_stay(() => {
     scanned = each("", "candidate,version,answers\r\n\r\n")
     expect run_command("score exam.txt plan.json - -o out", input: scanned)
       == refused("standard input: {no_sheets}")
-    expect lines_of("out/scores.csv") == before
   })
 }
 
@@ -100,10 +97,8 @@ test "reports are only replaced by those of some sheet, and just input with none
   is_piped: Bool,
 ) with scenarios {
   scanned = lines.map(line => line.written).join("\n")
-  names = ["scores.csv", "options.csv", "review.csv", "repeats.csv", "ruled.csv"]
   with_sample(() => {
-    _ = score_with(settling)
-    before = names.map(name => read_file("out/{name}"))
+    before = save_earlier_reports()
     write_file("sheets.csv", scanned)
     write_file("rulings.csv", ruled?.written else "")
     ended = run_command(
@@ -114,7 +109,7 @@ test "reports are only replaced by those of some sheet, and just input with none
 
     expect ended.stderr.contains(no_sheets) == lines.all(line => line.is_skipped)
     if ended.exit_code == 2 {
-      expect ended.stdout == "" and names.map(name => read_file("out/{name}")) == before
+      expect ended.stdout == "" and reports_and_drafts() == before
     } else {
       expect ["scores.csv", "review.csv", "ruled.csv"].any(
         name => (read_file("out/{name}") else "").count("\n") > 1
@@ -138,56 +133,26 @@ test "rulings that are missing, wrong or in a report's place give no reports" wi
 }
 
 // The sample has a header and seven sheets, and the test adds an empty line.
-table Misfit | rulings: Str                   | message: Str {
-  other      | "withdraw,7\n\nvoid,5,chloe\n" | "line 3: that line of the sheets is another candidate's"
-  damaged    | "accept,4,A\nvoid,2,ana\n# gus sat version 4\n#\nversion,8,gus,4\n" | "line 5: that line of the sheets is damaged, so it can only be voided"
-  nameless   | "void,8,"                      | "line 1: that line of the sheets is another candidate's"
-  capital    | "void,2,Ana"                   | "line 1: that line of the sheets is another candidate's"
-  header     | "void,1,candidate"             | "line 1: that line of the sheets is empty or a header"
-  empty      | "void,9,"                      | "line 1: that line of the sheets is empty or a header"
-  past_end   | "void,2,ana\nvoid,10,"         | "line 2: the sheets have no such line"
-  several    | "void,99,zed\nvoid,2,zed"      | "line 1: the sheets have no such line"
-}
-
-test "a ruling that doesn't fit the sheets is refused, and the earlier reports stay"
-    with scenarios {
-  misfit = each(Misfit.all)
-  names = ["scores.csv", "options.csv", "review.csv", "repeats.csv", "ruled.csv"]
-  with_sample(() => {
-    _ = score_with(settling)
-    before = names.map(name => lines_of("out/{name}"))
-    write_file("sheets.csv", "{sample_sheets}\n")
-    expect score_with(misfit.rulings) == refused("rulings.csv: {misfit.message}")
-    expect names.map(name => lines_of("out/{name}")) == before
-    expect names.all(name => read_file("out/.{name}.partial") is none)
-  })
-}
-
-table BadCredit | rulings: Str                                    | message: Str {
+table BadRuling | rulings: Str                                    | message: Str {
+  other         | "withdraw,7\n\nvoid,5,chloe\n"                  | "line 3: that line of the sheets is another candidate's"
+  damaged       | "accept,4,A\nvoid,2,ana\n# gus sat version 4\n#\nversion,8,gus,4\n" | "line 5: that line of the sheets is damaged, so it can only be voided"
+  nameless      | "void,8,"                                       | "line 1: that line of the sheets is another candidate's"
+  capital       | "void,2,Ana"                                    | "line 1: that line of the sheets is another candidate's"
+  header        | "void,1,candidate"                              | "line 1: that line of the sheets is empty or a header"
+  empty         | "void,9,"                                       | "line 1: that line of the sheets is empty or a header"
+  past_end      | "void,2,ana\nvoid,10,"                          | "line 2: the sheets have no such line"
+  several       | "void,99,zed\nvoid,2,zed"                       | "line 1: the sheets have no such line"
   missing       | "credit,12\n\ncredit,13\n"                      | "line 3: the exam has no such question"
   accepted      | "accept,4,A\ncredit,4\n"                        | "line 2: that question already has a ruling"
   withdrawn     | "# Paper 1\ncredit,4\nwithdraw,7\nwithdraw,4\n" | "line 4: that question already has a ruling"
   misspelled    | "credit 4"                                      | "line 1: expected a ruling such as withdraw,7 or credit,7 or accept,4,A or version,6,eli,2 or void,8,gus"
+  in_comment    | "accept,4,A\n# Board\rwithdraw,2\rcredit,1\r"   | "line 2: {lone_return}"
 }
 
-test "a bad credit is refused, and the earlier reports stay" with scenarios {
-  bad = each(BadCredit.all)
-  with_sample(() => {
-    write_file("sheets.csv", four_sheets)
-    _ = score_with("")
-    before = lines_of("out/scores.csv")
+test "a bad ruling is refused by its line, and the earlier reports stay" with scenarios {
+  bad = each(BadRuling.all)
+  expect_reports_to_stay(() => {
+    write_file("sheets.csv", "{sample_sheets}\n")
     expect score_with(bad.rulings) == refused("rulings.csv: {bad.message}")
-    expect lines_of("out/scores.csv") == before
-  })
-}
-
-test "rulings that a lone carriage return would hide in a comment are refused" with scenarios {
-  with_sample(() => {
-    write_file("sheets.csv", four_sheets)
-    _ = score_with("")
-    before = lines_of("out/scores.csv")
-    expect score_with("accept,4,A\n# Board\rwithdraw,2\rcredit,1\r")
-      == refused("rulings.csv: line 2: {lone_return}")
-    expect lines_of("out/scores.csv") == before
   })
 }

@@ -3,9 +3,11 @@ import random
 import server/scenarios { CommandResult, read_file, run_command, write_file }
 import ../helpers { sample_sheets, with_any_line_ends }
 import ../main {
-  four_sheets, guessing_warning, lines_of, lone_return, refused, score_with, settling, summary,
-  with_sample,
+  guessing_warning, lines_of, lone_return, refused, score_with, settling, summary, with_sample,
 }
+
+const four_sheets = "candidate,version,answers\nana,1,ACBBCBDABDBD\nben,2,DBCBBAAADCAA\n"
+  + "cy,3,CBCDACBDCBBB\ndi,4,BDBBCCDCABAA\n"
 
 const one_ruling = "1 ruling applied, 0 sheets void\n"
 
