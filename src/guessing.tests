@@ -21,7 +21,7 @@ fn scheme_with(option_counts: [Int]) -> Scheme {
   Scheme.of(exam.parse(source))
 }
 
-test "the line is exact for any number of options, and of sheets" {
+test "the guessing line is exact for any number of options, and of sheets" {
   // Guessing earns 5 marks, and full marks are 5 * n, so the line is at n + 4.
   n = each(2..max_options + 1)
   key = scheme_with(List.filled(5 * n, n))
@@ -30,7 +30,7 @@ test "the line is exact for any number of options, and of sheets" {
   expect not is_close(key, sheet_count, sheet_count * (n + 4))
 }
 
-test "and for an exam that has every number of options" {
+test "the guessing line is exact for an exam that has every number of options" {
   // Guessing earns 1/2 + 1/3 + ... + 1/26 = 2.854419716, so the line is at 7.283535773.
   key = scheme_with(List.filled_by(25, i => i + 2))
   expect is_close(key, 100_000_000, 728_353_577)

@@ -44,7 +44,7 @@ test "a batch gets the plain version's answers, scores and counts" (
   expect_plain_results(any_sitting(size, sheet_count, edit rng))
 }
 
-test "so does one whose exam ends at the edge of a vector or of a byte's count" {
+test "a batch gets the plain version's results at the edge of a vector or of a byte's count" {
   var rng = random.new(1)
   expect_plain_results(
     any_sitting(each(15, 16, 17, 32, 33, 63, 64, 65, 128, 129, 255, 256, 257), 150, edit rng)

@@ -25,7 +25,7 @@ test "pieces are runs of whole lines, with every byte once" (lengths: List<u8>, 
   for at, piece in found { expect piece.ends_with("\n") or at == found.size - 1 }
 }
 
-test "so are the runs of a large piece, even around a line that's longer than a run" {
+test "a large piece is cut into runs of whole lines, even around a line that's longer than a run" {
   long_line = "y".repeat(each(run_bytes - 1, run_bytes, 5 * run_bytes))
   short_lines = "{"x".repeat(99)}\n".repeat(each(0, 1000))
   text = "{short_lines}{long_line}\n{short_lines}{long_line}"

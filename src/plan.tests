@@ -32,7 +32,7 @@ test "the key can be corrected after printing" {
   expect decode(exam.parse(source.replace("* a\n- b", "- a\n* b")), small_plan()) succeeds
 }
 
-test "any other change to the exam is refused" {
+test "a plan refuses any change to its exam but the key" {
   changed = each(
     source.replace("* a\n- b", "- b\n* a"),
     source.replace("One", "Uno"),
@@ -43,7 +43,7 @@ test "any other change to the exam is refused" {
   expect decode(exam.parse(changed), small_plan()) fails :other_exam
 }
 
-test "so is a change to its title, a passage, an option or the order of its questions" {
+test "a plan refuses a change to the title, a passage, an option or the order of the questions" {
   (first, second) = ("question: One\n* a\n- b\n", "question: Two\n* a\n- b\n")
   whole = "title: T\npassage: P\n{first}{second}end\n"
   changed = each(

@@ -29,22 +29,6 @@ fn reports_in(folder: Str) -> List<List<u8>?> {
   report_names.map(name => Fs.files.get("{folder}/{name}").map(bytes => copy bytes))
 }
 
-test "the reports don't depend on how the input is cut into pieces" {
-  Fs.files["in"] = copy sample_sheets.repeat(10).trim_end().bytes
-  reporter = sample_reporter()
-  whole = save_reports(reporter, pieces.open("in"), "whole")
-  expect save_reports(reporter, pieces.open("in"), "cut", each(1, 20, 21, 100)) == whole
-  expect reports_in("cut") == reports_in("whole")
-}
-
-test "nor on the order in which cores take pieces and reuse each other's buffers" {
-  expect_any_order_to_agree(ruled_by: none)
-}
-
-test "even if the rulings need the pieces' lines counted" {
-  expect_any_order_to_agree(ruled_by: sample_rulings)
-}
-
 fn expect_any_order_to_agree(ruled_by: List<u8>?) {
   Fs.files["in"] = copy sample_sheets.repeat(2).bytes
   reporter = sample_reporter(ruled_by: ruled_by)
@@ -100,13 +84,75 @@ fn expect_plain_reports(
   expect totals.marks_earned == expected.answers.sum(answers => marks.score(given.scheme, answers))
 }
 
+fn rows_without(candidate: [u8], report_path: Path) -> List<List<u8>> {
+  rows = io.read(report_path)
+  rows.split('\n').filter(row => row.cut(',').0 != candidate).map(row => copy row)
+}
+
+// Returns the score and the answers of each sheet in the file "in".
+fn score_cells(master: exam.Exam, versions: [Version], ruled_by: [u8]) -> List<(Int, List<u8>)> {
+  reporter = Reporter.new(master, versions, rulings.parse(ruled_by, master, versions.size), 6)
+  _ = save_reports(reporter, pieces.open("in"), "out")
+  rows = io.read("out/scores.csv")
+  rows.trim_end().split('\n').list()[1..].map(row => {
+    cells = row.split(',').list()
+    (cells[2].to_int() else panic("a score is a number"), copy cells[4])
+  })
+}
+
+fn expect_one_run_whatever_fails(ruled_by: List<u8>?) {
+  Fs.files["old.csv"] = copy "zed,1,------------\n".bytes
+  Fs.files["new.csv"] = copy sample_sheets.repeat(2).bytes
+  reporter = sample_reporter(finds_repeats: each(true, false), ruled_by: ruled_by)
+  _ = save_reports(reporter, pieces.open("new.csv"), "new")
+  _ = save_reports(
+    sample_reporter(ruled_by: concat(["version,1,zed,2"])),
+    pieces.open("old.csv"),
+    "out",
+  )
+  runs = [reports_in("out"), reports_in("new")]
+
+  always(
+    () => {
+      found = reports_in("out")
+      is_from_one_run =
+        runs.any(run => [0, 1, 2, 3, 4].all(i => found[i] is none or found[i] == run[i]))
+      is_from_one_run and (found[0] is none or runs.has(found))
+    },
+    () => {
+      simulate(() => sim.with_crashes(() => {
+        _ = save_reports(reporter, pieces.open("new.csv"), "out") catch _ { return }
+        expect reports_in("out") == runs[1]
+      }))
+
+      Disk.restart(Sim.below(9))
+    },
+  )
+}
+
+type QuestionCount = Int where 4 <= it <= 70
+
+test "the reports don't depend on how the input is cut into pieces" {
+  Fs.files["in"] = copy sample_sheets.repeat(10).trim_end().bytes
+  reporter = sample_reporter()
+  whole = save_reports(reporter, pieces.open("in"), "whole")
+  expect save_reports(reporter, pieces.open("in"), "cut", each(1, 20, 21, 100)) == whole
+  expect reports_in("cut") == reports_in("whole")
+}
+
+test "the reports don't depend on the order in which cores take pieces and reuse buffers" {
+  expect_any_order_to_agree(ruled_by: none)
+}
+
+test "the reports don't depend on the cores' order when rulings need the lines counted" {
+  expect_any_order_to_agree(ruled_by: sample_rulings)
+}
+
 test "the sample gets the plain version's reports" {
   master = exam.parse(sample_exam)
   versions = shuffle.make_versions(master, 4, 2027)
   expect_plain_reports(master, versions, each(1, 6), sample_sheets, piece_bytes)
 }
-
-type QuestionCount = Int where 4 <= it <= 70
 
 test "any sitting gets the plain version's reports" (
   size: QuestionCount,
@@ -130,7 +176,10 @@ test "any sitting gets the plain version's reports" (
   )
 }
 
-test "so does one that has a batch fed again" (piece_size: u8, seed: u64) {
+test "a sitting with a batch fed again gets the plain version's reports" (
+  piece_size: u8,
+  seed: u64,
+) {
   var rng = random.new(seed)
   master = exam.parse(sample_exam)
   versions = shuffle.make_versions(master, 4, 2027)
@@ -148,7 +197,7 @@ test "so does one that has a batch fed again" (piece_size: u8, seed: u64) {
   )
 }
 
-test "so does one whose exam ends at the edge of a row" {
+test "an exam that ends at the edge of a row gets the plain version's reports" {
   var rng = random.new(each(1, 2, 3, 4))
   master = any_exam(each(63, 64, 65, 128, 129, 256, 257), edit rng)
   versions = shuffle.make_versions(master, 3, 1)
@@ -164,13 +213,13 @@ test "so does one whose exam ends at the edge of a row" {
   )
 }
 
-test "so do the shortest lines, whose rows grow the most, and all with the same answer" {
+test "the shortest lines, whose rows grow most, get the plain version's reports if all are alike" {
   master = exam.parse("question: Is it?\n* Yes\n- No")
   text = "a,{each(1, 2)},A\n".repeat(1000)
   expect_plain_reports(master, shuffle.make_versions(master, 2, 1), 1, text.trim_end(), piece_bytes)
 }
 
-test "so do the shortest lines with no code, when each is given a long one" {
+test "the shortest lines with no code get the plain version's reports if each is ruled a long one" {
   master = exam.parse("question: Which?\n* a\n" + "- b\n".repeat(5))
   count = each(1, 1000)
   given = List.filled_by(count, at => ruling_on(at, "a", 100)).join("\n")
@@ -185,14 +234,14 @@ test "so do the shortest lines with no code, when each is given a long one" {
   )
 }
 
-test "so does one with too many versions to compare their keys" {
+test "a plan with too many versions to compare their keys gets the plain version's reports" {
   var rng = random.new(1)
   master = any_exam(8, edit rng)
   versions = shuffle.make_versions(master, 501, 1)
   expect_plain_reports(master, versions, 3, any_scan(master, versions, 60, edit rng), piece_bytes)
 }
 
-test "so does one with a line that's longer than a run, whether it's a sheet or damaged" {
+test "a sheet or a damaged line that's longer than a run gets the plain version's reports" {
   master = exam.parse(sample_exam)
   long_line = "c".repeat(70_000) + each(",1,ACBBCBDABDBD", ",1,ACBB", "")
   text = "{sample_sheets}{long_line}\n{sample_sheets}{long_line}"
@@ -238,11 +287,6 @@ test "a ruling is refused just if it doesn't fit its line, and changes no other 
   expect rows_without(named.candidate, "out/scores.csv") == others
 }
 
-fn rows_without(candidate: [u8], report_path: Path) -> List<List<u8>> {
-  rows = io.read(report_path)
-  rows.split('\n').filter(row => row.cut(',').0 != candidate).map(row => copy row)
-}
-
 test "one more credit gives its mark to each letter that lacked it, and changes no other score" (
   size: QuestionCount,
   seed: u64,
@@ -273,17 +317,6 @@ test "one more credit gives its mark to each letter that lacked it, and changes 
   })
 }
 
-// Returns the score and the answers of each sheet in the file "in".
-fn score_cells(master: exam.Exam, versions: [Version], ruled_by: [u8]) -> List<(Int, List<u8>)> {
-  reporter = Reporter.new(master, versions, rulings.parse(ruled_by, master, versions.size), 6)
-  _ = save_reports(reporter, pieces.open("in"), "out")
-  rows = io.read("out/scores.csv")
-  rows.trim_end().split('\n').list()[1..].map(row => {
-    cells = row.split(',').list()
-    (cells[2].to_int() else panic("a score is a number"), copy cells[4])
-  })
-}
-
 test "a file is synced once it has grown enough, and not again until it grows" {
   file = io.create_new("draft", replacing: none)
   for size in [sync_bytes - 1, sync_bytes] {
@@ -297,36 +330,6 @@ test "whatever fails, a folder never mixes two runs, or has scores without the o
   expect_one_run_whatever_fails(ruled_by: none)
 }
 
-test "nor does it if the new run has rulings" {
+test "whatever fails in a run with rulings, a folder never mixes two runs, or has scores alone" {
   expect_one_run_whatever_fails(ruled_by: sample_rulings)
-}
-
-fn expect_one_run_whatever_fails(ruled_by: List<u8>?) {
-  Fs.files["old.csv"] = copy "zed,1,------------\n".bytes
-  Fs.files["new.csv"] = copy sample_sheets.repeat(2).bytes
-  reporter = sample_reporter(finds_repeats: each(true, false), ruled_by: ruled_by)
-  _ = save_reports(reporter, pieces.open("new.csv"), "new")
-  _ = save_reports(
-    sample_reporter(ruled_by: concat(["version,1,zed,2"])),
-    pieces.open("old.csv"),
-    "out",
-  )
-  runs = [reports_in("out"), reports_in("new")]
-
-  always(
-    () => {
-      found = reports_in("out")
-      is_from_one_run =
-        runs.any(run => [0, 1, 2, 3, 4].all(i => found[i] is none or found[i] == run[i]))
-      is_from_one_run and (found[0] is none or runs.has(found))
-    },
-    () => {
-      simulate(() => sim.with_crashes(() => {
-        _ = save_reports(reporter, pieces.open("new.csv"), "out") catch _ { return }
-        expect reports_in("out") == runs[1]
-      }))
-
-      Disk.restart(Sim.below(9))
-    },
-  )
 }

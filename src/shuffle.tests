@@ -62,7 +62,7 @@ test "versions are traced to their seed, however the key has changed" (
   expect could_have_made(master, versions, seed)
 }
 
-test "so are those that took extra draws, as the exam ran out of orders" (seed: u64) {
+test "versions that took extra draws, as orders ran out, are traced to their seed" (seed: u64) {
   master = exam.parse("question: Q\n* a\n- b\n- c\n- d")
   expect could_have_made(master, make_versions(master, 24, seed), seed)
 }

@@ -78,7 +78,7 @@ test "check and make refuse two options with the same text, and name the later o
   })
 }
 
-test "such an exam is still printed and scored, by the plan that an earlier release made"
+test "an exam that repeats an option is still printed and scored, by an earlier release's plan"
     with scenarios {
   with_tool(() => {
     write_file("sums.txt", sums)
@@ -141,7 +141,8 @@ test "make warns of \"Both A and B\" if they can move, and makes the same versio
   })
 }
 
-test "check does too, and gives the line where the option begins" with scenarios {
+test "check warns of an option that names others, and gives the line where it begins"
+    with scenarios {
   with_tool(() => {
     write_file(
       "any.txt",
@@ -205,7 +206,8 @@ test "check and make refuse a question that a lone carriage return would hide" w
   })
 }
 
-test "an exam that was printed without that question is still printed and scored" with scenarios {
+test "an exam in which a lone carriage return hid a question is still printed and scored"
+    with scenarios {
   with_tool(() => {
     write_file("any.txt", half_hidden)
     write_file(

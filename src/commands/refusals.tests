@@ -2,14 +2,14 @@
 import server/scenarios { read_file, run_command, start_command, write_file }
 import ../helpers { sample_sheets }
 import ../main {
-  expect_reports_to_stay, reports_and_drafts, save_earlier_reports, lines_of, lone_return, refused,
+  expect_reports_to_stay, lines_of, lone_return, refused, reports_and_drafts, save_earlier_reports,
   score_with, with_sample,
 }
 
 const sheets_changed = "sheets.csv: the sheets changed during this run, so score them again"
-const ana_and_ben = "ana,1,ACBBCBDABDBD\nben,2,DBCBBAABDCAA\n"
-
 const no_sheets = "there are no sheets to score"
+
+const ana_and_ben = "ana,1,ACBBCBDABDBD\nben,2,DBCBBAABDCAA\n"
 
 test "a plan with an unfair version gives no scores" with scenarios {
   with_sample(() => {

@@ -57,7 +57,7 @@ test "an accepted option raises the guessing score" with scenarios {
   })
 }
 
-test "a withdrawn question lowers it" with scenarios {
+test "a withdrawn question lowers the guessing score" with scenarios {
   with_sample(() => {
     write_file(
       "sheets.csv",
@@ -88,7 +88,7 @@ test "a stray letter earns a credited question's mark" with scenarios {
   })
 }
 
-test "a blank or a double mark doesn't, and the reports show each answer as it was given"
+test "a blank or a double mark earns no credit, and the reports show each answer as it was given"
     with scenarios {
   with_sample(() => {
     scanned = ["A", "B", "C", "-", "*"].map(mark => "c{mark},1,AC{mark}BCBDABDBD\n")
@@ -162,7 +162,7 @@ test "a credit raises the guessing score" with scenarios {
   })
 }
 
-test "rulings on its doubtful sheets settle the sample, and are recorded" with scenarios {
+test "rulings settle the sample's doubtful sheets, and are recorded" with scenarios {
   with_sample(() => {
     expect score_with(settling)
       == CommandResult { stdout: summary(6, "10.7") + "3 rulings applied, 1 sheet void\n" }
