@@ -99,6 +99,19 @@ test "an exam that repeats an option is still printed and scored, by an earlier 
   })
 }
 
+test "a mistake in an exam's form is named before a repeated option, and with no warning"
+    with scenarios {
+  with_tool(() => {
+    write_file(
+      "any.txt",
+      "question: What is 2 + 2?\n* 4\n- 4\n- Both A and B\n\nquestion: What is 3 + 3?\n- 5\n- 7\n",
+    )
+
+    expect run_command("check any.txt")
+      == refused("any.txt: line 6: this question needs exactly one right option, marked with *")
+  })
+}
+
 test "an exam is refused just if a question has a text twice, at the first line that repeats one" (
   first: WrittenOptions,
   second: WrittenOptions,

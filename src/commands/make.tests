@@ -75,6 +75,8 @@ test "make warns of versions that a wrong code couldn't be seen between" with sc
 test "a printed seed doesn't make other versions once the key has been corrected" with scenarios {
   with_tool(() => {
     seed = printed_seed("exam.txt", "--seed 2027")
+    expect seed == "2027-867f2f6c"
+
     write_file("exam.txt", sample_exam.replace("* Mercury\n- Venus", "- Mercury\n* Venus"))
     expect run_command("make exam.txt again.json --seed {seed}")
       == refused("seed {seed} is for another exam, or the exam or its key has changed")

@@ -1,6 +1,6 @@
 // The tests of `paper`, and that a sheet which is filled in from one is scored as it was meant.
 import random
-import server/scenarios { run_command, write_file }
+import server/scenarios { CommandResult, run_command, write_file }
 import ../exam
 import ../helpers { any_exam_text, any_scheme, sample_exam }
 import ../main { QuestionCount, lines_of, refused, with_tool }
@@ -26,6 +26,82 @@ fn fill_in(printed_paper: Str, choices: [Int]) -> Text {
   }
 
   sheet
+}
+
+const tides = """
+  title: Tides
+
+  question: Which is a mammal?
+  - Shark
+  * Dolphin
+  - Trout
+  -! None of the above
+
+  passage: Tides are caused mainly by the Moon.
+  | Most coasts have two high tides a day.
+  question: What mainly causes tides?
+  * The Moon
+  - The wind
+  question: How many high tides
+  | are there in a day?
+  - One
+  * Two
+  - Four
+  end
+
+  """
+
+const first_of_tides = `[{"question":1,"options":"CABD"},{"question":2,"options":"BA"},`
+  + `{"question":3,"options":"CAB"}]`
+
+const second_of_tides = `[{"question":2,"options":"AB"},{"question":3,"options":"CAB"},`
+  + `{"question":1,"options":"BCAD"}]`
+
+// The checksum is that of `first_of_tides` and then `second_of_tides`.
+fn plan_of_tides(versions: [Str]) -> Text {
+  `{"exam":"00fa0c1eb09c8c9f9b44d4ccc1f0b4683ca5685f87b01f7d744c7b774649afe6","seed":"3",`
+    + "\"versions\":[{versions.join(",")}],"
+    + `"checksum":"8d9b4bddca622c3baf1d172b19304ffe19bbe24b80639243bae99f618f5c4abb"}`
+}
+
+test "paper prints a saved plan's version in full, unless its versions were swapped"
+    with scenarios {
+  with_tool(() => {
+    write_file("tides.txt", tides)
+    write_file("plan.json", plan_of_tides([first_of_tides, second_of_tides]))
+    expect run_command("paper tides.txt plan.json 2") == CommandResult {
+      stdout: """
+        Tides
+        Version 2. Mark this number on your answer sheet.
+
+        Read this passage, and then answer questions 1 to 2.
+
+            Tides are caused mainly by the Moon.
+            Most coasts have two high tides a day.
+
+        1. What mainly causes tides?
+           A. The Moon
+           B. The wind
+
+        2. How many high tides
+           are there in a day?
+           A. Four
+           B. One
+           C. Two
+
+        3. Which is a mammal?
+           A. Dolphin
+           B. Trout
+           C. Shark
+           D. None of the above
+
+        """,
+    }
+
+    write_file("swapped.json", plan_of_tides([second_of_tides, first_of_tides]))
+    expect run_command("paper tides.txt swapped.json 2")
+      == refused("swapped.json: this plan has been changed since it was made")
+  })
 }
 
 test "paper prints a version of the exam that the plan was made from" with scenarios {

@@ -68,6 +68,16 @@ test "input with no sheets is refused, and the earlier reports stay" with scenar
   })
 }
 
+test "input with no sheets is refused for that, and not for the rulings that it doesn't fit"
+    with scenarios {
+  expect_reports_to_stay(() => {
+    write_file("rulings.csv", "void,1,candidate\nvoid,3,ana\n")
+    command = "score exam.txt plan.json - -o out --rulings rulings.csv"
+    expect run_command(command, input: "candidate,version,answers\n\n")
+      == refused("standard input: {no_sheets}")
+  })
+}
+
 table ScannedLine | written: Str                        | is_skipped: Bool {
   empty           | ""                                  | true
   returned        | "\r"                                | true
@@ -138,6 +148,7 @@ table BadRuling | rulings: Str                                    | message: Str
   damaged       | "accept,4,A\nvoid,2,ana\n# gus sat version 4\n#\nversion,8,gus,4\n" | "line 5: that line of the sheets is damaged, so it can only be voided"
   nameless      | "void,8,"                                       | "line 1: that line of the sheets is another candidate's"
   capital       | "void,2,Ana"                                    | "line 1: that line of the sheets is another candidate's"
+  same_length   | "version,6,eli,2\nvoid,8,gas\n"                 | "line 2: that line of the sheets is another candidate's"
   header        | "void,1,candidate"                              | "line 1: that line of the sheets is empty or a header"
   empty         | "void,9,"                                       | "line 1: that line of the sheets is empty or a header"
   past_end      | "void,2,ana\nvoid,10,"                          | "line 2: the sheets have no such line"

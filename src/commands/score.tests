@@ -1,7 +1,9 @@
 // The tests of `score` with no rulings: its reports, the guessing warning and repeats.
 import server/scenarios { CommandResult, check_concurrent, read_file, run_command, write_file }
-import ../helpers { sample_sheets }
+import ../helpers { sample_exam, sample_sheets }
 import ../main { guessing_warning, lines_of, summary, with_sample, with_tool }
+
+const plan_without_checksum: Str = embed "../../sample/plan-without-checksum.json"
 
 const rescanned = "candidate,version,answers\nana,1,ACBBCBDABDBD\nben,9,DBCBBAABDCAA\n"
   + "Ana,1,ACBBCBDA----\n\nben,2,DBCBBAABDCAA\nana,2,DBCBBAABDC--\nana,1,ACBBCBDABDBD\n"
@@ -34,6 +36,32 @@ test "the sample's wrong code is flagged, and its sheet is still scored by that 
 
     expect lines_of("out/options.csv").size == 1 + 46 + 12 * 3
     expect read_file("out/repeats.csv") == "line,candidate,first_line\n"
+  })
+}
+
+test "a sheet that gains one less than --margin isn't flagged, even by a plan with no checksum"
+    with scenarios {
+  with_sample(() => {
+    write_file("old.json", plan_without_checksum)
+    write_file("five.csv", sample_sheets.lines()[..6].join("\n"))
+    expect run_command("score exam.txt old.json five.csv -o out --margin 11") == CommandResult {
+      stdout: "5 scored, with a mean of 8.6 out of 12\n"
+        + "0 of those flagged, as another version gives at least 11 more\n"
+        + "0 not scored\n",
+    }
+  })
+}
+
+test "a key that's corrected after printing is the one that the sheets are scored by"
+    with scenarios {
+  with_sample(() => {
+    write_file("exam.txt", sample_exam.replace("* Mercury\n- Venus", "- Mercury\n* Venus"))
+    expect run_command("score exam.txt plan.json sheets.csv -o out") == CommandResult {
+      exit_code: 1,
+      stdout: "5 scored, with a mean of 8.0 out of 12\n"
+        + "1 of those flagged, as another version gives at least 6 more\n"
+        + "2 not scored\n",
+    }
   })
 }
 
