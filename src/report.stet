@@ -1,5 +1,7 @@
-// Turns pieces of a scanner's output into the rows of the reports.
-part report_rules
+// Takes a piece of a scanner's output, a batch of lines at a time, through the rulings and the
+// marking, and collects what it adds to the reports. Each part of this module writes one report,
+// except report_rules, which says what they have to hold.
+part report_options, report_review, report_rules, report_scores, report_summary
 
 import cpu/simd512
 import ./exam { Exam }
@@ -16,30 +18,11 @@ import ./source { Source }
 import ./suspects { Checker, Doubt, Margin }
 import ./version { Version }
 
-pub const scores_header = "candidate,version,score,flagged,answers\n"
-pub const review_header = "line,candidate,version,score,best_version,best_score,reason\n"
-
 // The bytes that have to follow a text's last line, since lines are read a row at a time.
 pub const padding = lanes
 
 // A batch's lines and its rows of scores.csv stay in a core's nearest cache.
 const batch_lines = 128
-
-// The score and flag cells of a row, such as `87,no,`. They're always copied as 32 bytes.
-type Cells { bytes: [u8; 32], size: u8 }
-
-spec fn Cells.show(self, score: Int, is_flagged: Bool) -> Bool {
-  @size <= 32 and @bytes[..@size] == cells_for(score, is_flagged)
-}
-
-fn Cells.new(score: Size, is_flagged: Bool) -> Cells {
-  claim result.show(score, is_flagged)
-
-  text = "{score},{if is_flagged { "yes" } else { "no" }},"
-  var bytes = [u8(0); 32]
-  bytes[..text.size].copy_from(text)
-  Cells { bytes, size: u8(text.size) }
-}
 
 // `cells` has those for each score, first without a flag and then with one.
 pub type Reporter {
@@ -114,9 +97,6 @@ pub fn Totals.add(edit self, other: Totals) {
   @tally.add(other.tally)
 }
 
-// A row of review.csv. Its line counts from its piece's start, as pieces are read side by side.
-type Query { line: Size, other_cells: List<u8> }
-
 // What one piece of the input adds to the reports. Its rows of scores.csv are the first `rows_size`
 // bytes of `buffer`, and `roll` has its scored sheets, if the reporter finds repeats. `outcomes`
 // has what came of each ruling on its lines. Only those rulings need `lines_before`.
@@ -145,257 +125,6 @@ pub fn Reporter.empty_part(self, take buffer: List<u8>, lines_before: Size = 0) 
 }
 
 pub fn Part.into_buffer(take self) -> List<u8> { take @buffer }
-
-pub fn Part.score_rows(self) -> [u8] { @buffer[..@rows_size] }
-
-pub fn Part.review_rows(self, lines_before: Int) -> List<u8> {
-  claim result == @queries.flat_map(
-    query => signed_decimal(lines_before + query.line + 1) + [','] + query.other_cells + ['\n']
-  )
-
-  var rows = List<u8>()
-  for query in @queries {
-    rows.extend_number(lines_before + query.line + 1, 10)
-    rows.push(',')
-    rows.extend(query.other_cells)
-    rows.push('\n')
-  }
-
-  rows
-}
-
-fn code_query(text: [u8], sheet: Sheet, score: Size?, best: Fit) -> Query {
-  claim result.line == sheet.line
-
-  fit = "{best.version + 1},{best.score}"
-  cells = if score is some(earned) {
-    "{earned},{fit},the version code may be wrong"
-  } else {
-    ",{fit},not scored: no version has this code"
-  }
-
-  Query { line: sheet.line, other_cells: concat([label(text, sheet), cells]) }
-}
-
-fn describe(damage: Damage, question_count: Size) -> Text {
-  match damage {
-    :shared_line => "this line may hold several sheets"
-    :bad_fields => "expected three fields with no quotes or control characters"
-    :no_candidate => "the candidate is missing"
-    :bad_mark(place) => "mark {place} isn't a capital letter or - or *"
-    :wrong_length(count) => "expected {question_count} marks but found {count}"
-  }
-}
-
-fn damage_query(text: [u8], damaged: DamagedLine, question_count: Size) -> Query {
-  claim result.line == damaged.line
-
-  candidate = sheets.candidate_at(text[..text.size - padding], damaged.start)
-  cells = ",,,,,not scored: {describe(damaged.damage, question_count)}"
-  Query { line: damaged.line, other_cells: concat([candidate, cells]) }
-}
-
-// Writes a sheet's candidate and its ruled code at `from`, and returns their size.
-fn write_ruled_label(text: [u8], sheet: Sheet, index: Size, from: Size, edit rows: [u8]) -> Size {
-  proved require sheet.is_ruled, sheet.version == index, sheet.start <= sheet.marks_at <= text.size
-
-  claim from + result <= rows.size
-    and rows[..from + result] == (old rows)[..from] + label_for(text, sheet)
-
-  written = concat([candidate_on(text, sheet), ",{index + 1},"])
-  rows[from..][..written.size].copy_from(written)
-  written.size
-}
-
-// Writes a sheet's row of scores.csv at `from`, and returns where it ends. Each part of the row is
-// copied in whole vectors, and the next part is written over the excess.
-inline fn Reporter.write_row<known>(
-  self,
-  text: [u8],
-  sheet: Sheet,
-  index: Size,
-  cells: Cells,
-  from: Size,
-  edit rows: [u8],
-  edit counters: Counters,
-) -> Size {
-  proved require @marker.suits(known), sheet.version == index, @can_read(text, sheet)
-  proved require cells.show(
-    marks.matches(@all_keys.printed[index], text[sheet.marks_at..]),
-    @doubts(text, sheet),
-  )
-
-  claim result <= rows.size and rows[..result] == (old rows)[..from] + @row_for(text, sheet)
-
-  spec earlier = rows[..min(from, rows.size)]
-  question_count = @master.questions.size
-  var label_size = sheet.marks_at - sheet.start
-  if sheet.is_ruled {
-    label_size = write_ruled_label(text, sheet, index, from, edit rows)
-  } else if label_size <= lanes {
-    row.store(row.load(text, sheet.start), edit rows, from)
-  } else {
-    rows[from..][..label_size].copy_from(label(text, sheet))
-  }
-
-  cells_at = from + label_size
-  prove rows[..cells_at] == earlier + label_for(text, sheet)
-  spec labeled = rows[..cells_at]
-  rows[cells_at..][..32].copy_from(cells.bytes)
-
-  answers_at = cells_at + cells.size
-  prove rows[..answers_at] == labeled + cells.bytes[..cells.size]
-  spec scored = rows[..answers_at]
-  @marker.unscramble<known>(index, text[sheet.marks_at..], edit rows[answers_at..], edit counters)
-
-  spec marked = text[sheet.marks_at..][..question_count]
-  spec answers = rows[answers_at..][..question_count]
-  prove marks.are_marks(marked)
-  proof marks.answers_are_unique(@master, @versions[index], marked, answers)
-  proof marks.key_counts_right_answers(
-    @master,
-    @rulings.scheme,
-    @versions[index],
-    @all_keys.printed[index],
-    marked,
-    answers,
-  )
-  prove marks.matches(@all_keys.printed[index], marked)
-    == marks.matches(@all_keys.printed[index], text[sheet.marks_at..])
-  rows[answers_at + question_count] = '\n'
-  prove rows[..answers_at + question_count + 1] == scored + answers + ['\n']
-  answers_at + question_count + 1
-}
-
-// Writes a row for each sheet that has a version, and returns the size of those rows.
-simd fn Reporter.write_rows<known>(
-  self,
-  text: [u8],
-  batch: [Sheet],
-  scores: [Size],
-  flags: [Bool],
-  edit rows: [u8],
-  edit counters: Counters,
-) -> Size {
-  require scores.size == batch.size, flags.size == batch.size, batch.size <= marker.most_counted
-  proved require @marker.suits(known), keys.are_scores(scores, @all_keys.printed, text, batch)
-  proved require every at, sheet in batch {
-    @can_read(text, sheet) and flags[at] == @doubts(text, sheet)
-  }
-
-  claim result <= rows.size and rows[..result] == batch.flat_map(sheet => @row_for(text, sheet))
-
-  simd512.enable()
-  var end: Size = 0
-  for at, sheet in batch {
-    invariant end <= rows.size and rows[..end] == batch[..at].flat_map(done => @row_for(text, done))
-
-    index = sheet.version else continue
-    cells = @cells[2 * scores[at] + Int(flags[at])]
-    end = @write_row<known>(text, sheet, index, cells, end, edit rows, edit counters)
-  }
-
-  end
-}
-
-// Returns the rows of review.csv for a batch, in the order of their lines.
-fn Reporter.queries_for(
-  self,
-  text: [u8],
-  batch: Batch,
-  scores: [Size],
-  doubts: [Doubt],
-) -> List<Query> {
-  proved require every doubt in doubts { doubt.sheet < batch.sheets.size }
-
-  claim result.size == doubts.size + batch.damaged.size
-  claim every line: Size {
-    is_listed(line, result)
-      == (doubts.any(doubt => batch.sheets[doubt.sheet].line == line)
-        or batch.damaged.any(damaged => damaged.line == line))
-  }
-
-  var queries = doubts.map(doubt => {
-    sheet = batch.sheets[doubt.sheet]
-    code_query(text, sheet, sheet.version.map(_ => scores[doubt.sheet]), doubt.best)
-  })
-
-  queries.append(batch.damaged.map(damaged => damage_query(text, damaged, @master.questions.size)))
-  queries.sort_by(query => query.line)
-  queries
-}
-
-// Adds the totals and the reviews of a batch to the part, and returns which sheets are in doubt.
-fn Reporter.review<known>(
-  self,
-  text: [u8],
-  batch: Batch,
-  scores: [Size],
-  edit part: Part,
-) -> List<Bool> {
-  proved require @marker.suits(known)
-  proved require keys.are_scores(scores, @all_keys.printed, text, batch.sheets)
-
-  claim result.size == batch.sheets.size
-  claim every at, sheet in batch.sheets { result[at] == @doubts(text, sheet) }
-  claim part.buffer == old part.buffer and part.rows_size == old part.rows_size
-  claim identical(part.roll, old part.roll)
-  claim part.lines_before == old part.lines_before and part.outcomes == old part.outcomes
-  claim @has_counted(text, batch.sheets, batch.damaged.size, old part.totals, part.totals)
-  claim @has_listed(
-    text,
-    batch.sheets,
-    batch.damaged.map(found => found.line),
-    old part.queries,
-    part.queries,
-  )
-
-  doubts = @checker.doubts<known>(@all_keys, text, batch.sheets, scores)
-  var flags = List.filled(batch.sheets.size, false), uncoded = 0
-  for done, doubt in doubts {
-    invariant every at, flag in flags {
-      flag == any i in 0..done { doubts[i].sheet == at }
-    }
-
-    invariant flags.count(flag => flag) == done
-    invariant uncoded == flagged_uncoded(flags, batch.sheets, batch.sheets.size)
-
-    proof one_more_flag(flags, batch.sheets, doubt.sheet, batch.sheets.size)
-    flags[doubt.sheet] = true
-    if batch.sheets[doubt.sheet].version is none { uncoded += 1 }
-  }
-
-  prove flags == batch.sheets.map(sheet => @doubts(text, sheet))
-  prove doubts.size == batch.sheets.count(sheet => @doubts(text, sheet))
-  prove every n in 0..=batch.sheets.size {
-    flagged_uncoded(flags, batch.sheets, n)
-      == batch.sheets[..n].count(sheet => sheet.version is none)
-  }
-
-  edit totals = part.totals
-  totals.marks_earned += scores.sum()
-  totals.scored += batch.sheets.size - uncoded
-  totals.flagged += doubts.size - uncoded
-  totals.unscored += uncoded + batch.damaged.size
-  part.queries.append(@queries_for(text, batch, scores, doubts))
-  flags
-}
-
-// The number of sheets before `end` that have their flag set, and no version.
-spec fn flagged_uncoded(flags: [Bool], batch: [Sheet], end: Int) -> Int {
-  range_list(0, end)
-    .count(at => flags.get(at) == true and batch.get(at) is some(sheet) and sheet.version is none)
-}
-
-proof fn one_more_flag(flags: [Bool], batch: [Sheet], at: Size, end: Size) {
-  require at < flags.size, flags.size == batch.size, not flags[at]
-  decreases end
-
-  claim flagged_uncoded(flags.with_item_at(at, true), batch, end)
-    == flagged_uncoded(flags, batch, end) + Int(at < end and batch[at].version is none)
-
-  if end > 0 { one_more_flag(flags, batch, at, end - 1) }
-}
 
 // Adds the sheets that are scored to the roll.
 fn enroll(text: [u8], batch: [Sheet], edit roll: Roll) {
@@ -522,56 +251,4 @@ pub fn Reporter.report_on(self, text: [u8], edit part: Part) {
     2 => @report_with<2>(text, edit part)
     else => @report_with<0>(text, edit part)
   }
-}
-
-fn outcome_name(outcome: u8) -> Text {
-  if outcome == marks.blank { return "blank" }
-  if outcome == marks.double { return "double" }
-  if outcome == marks.stray { return "stray" }
-  "{Char(outcome)}"
-}
-
-fn verdict_on(entry: scheme.Entry, outcome: u8) -> Str {
-  if entry.is_withdrawn() { return "withdrawn" }
-  if not marks.earns_mark(entry, outcome) { return "no" }
-  if entry.is_credited { "credited" } else { "yes" }
-}
-
-// Returns `total / count` to one decimal place, or nothing if there's nothing to divide among.
-fn average(total: Int, count: Int) -> Text {
-  if count == 0 { return "" }
-  tenths = (20 * total + count) / (2 * count)
-  "{tenths / 10}.{tenths % 10}"
-}
-
-pub fn Reporter.options_csv(self, totals: Totals) -> Text {
-  var csv = "question,option,right,sheets,percent\n"
-  for at, question in @master.questions {
-    counts = @marker.counts_of(totals.tally, at, question.options.size, totals.scored)
-    for i, outcome in marker.outcomes_of(question) {
-      count = counts[i]
-      is_right = verdict_on(@rulings.scheme.questions[at], outcome)
-      percent = average(100 * count, totals.scored)
-      csv.add("{at + 1},{outcome_name(outcome)},{is_right},{count},{percent}\n")
-    }
-  }
-
-  csv
-}
-
-// Unlike `with_noun`, this puts no commas in the number, as the summary's others have none.
-fn counted(count: Int, noun: Str) -> Text { "{count} {noun}{if count == 1 { "" } else { "s" }}" }
-
-pub fn Reporter.summary(self, totals: Totals) -> Text {
-  mean = ", with a mean of {average(totals.marks_earned, totals.scored)} out of {@rulings.scheme.full_marks()}"
-  var lines = "{totals.scored} scored{if totals.scored > 0 { mean } else { "" }}\n"
-    + "{totals.flagged} of those flagged, as another version gives at least {@checker.margin} more\n"
-    + "{totals.unscored} not scored"
-  if totals.repeated > 0 { lines.add("\n{totals.repeated} repeated") }
-  if @rulings.count is some(count) {
-    void = @rulings.on_sheets.count(ruling => ruling.version is none)
-    lines.add("\n{counted(count, "ruling")} applied, {counted(void, "sheet")} void")
-  }
-
-  lines
 }
