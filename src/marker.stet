@@ -196,11 +196,12 @@ pub simd fn Tally.add(edit self, other: Tally) {
 }
 
 // Returns all that an answer to the question can be: an option's letter, blank, double or stray.
-pub fn outcomes_of(question: exam.Question) -> List<u8> {
+pub fn possible_answers(question: exam.Question) -> List<u8> {
   List.filled_by(question.options.size, i => letter(i)) + [marks.blank, marks.double, marks.stray]
 }
 
-// Returns how often each of `outcomes_of` came up for master question `at`, among `sheet_count`.
+// Returns how often each of `possible_answers` came up for master question `at`, among
+// `sheet_count`.
 pub fn Marker.counts_of(
   self,
   tally: Tally,

@@ -26,8 +26,8 @@ fn expect_plain_results(sitting: Sitting) {
   tally.drain(edit counters)
   expect counters == marker.empty_counters()
   for at, question in sitting.master.questions {
-    outcomes = "ABCDEFGHIJKLMNOPQRSTUVWXYZ"[..question.options.size] + "-*?"
-    expected = outcomes.bytes.map(outcome => all_answers.count(answers => answers[at] == outcome))
+    possible = "ABCDEFGHIJKLMNOPQRSTUVWXYZ"[..question.options.size] + "-*?"
+    expected = possible.bytes.map(answer => all_answers.count(answers => answers[at] == answer))
     expect expected.sum() == all_answers.size
     expect marker.counts_of(tally, at, question.options.size, all_answers.size) == expected
   }

@@ -119,8 +119,8 @@ pub fn Reports.option_counts(self, master: Exam, ruled: Scheme) -> List<Text> {
   for at, question in master.questions {
     letters = List.filled_by(question.options.size, i => exam.letter(i))
     names = letters.map(letter => "{Char(letter)}") + ["blank", "double", "stray"]
-    for i, outcome in letters + ['-', '*', '?'] {
-      count = @answers.count(answers => answers[at] == outcome)
+    for i, answer in letters + ['-', '*', '?'] {
+      count = @answers.count(answers => answers[at] == answer)
       right = ruled.questions[at].right
       is_right = if ruled.questions[at].is_credited {
         if names[i] is "blank" | "double" { "no" } else { "credited" }
