@@ -175,15 +175,15 @@ locked port Texts = Spares
 // Makes a result for each piece of about `piece_size` bytes, and passes those to `add` in order. A
 // result begins as `start(lines_before)`, and `work` adds each of the piece's runs of whole lines
 // to it. A run is followed by `padding` bytes, which may hold anything. A file's `lines_before` is
-// 0 without `counts_lines`, which takes longer, as its pieces then have to be read one at a time.
-// It fails with `:changed` if a file has been written to since it was opened.
+// none without `counts_lines`, which takes longer, as its pieces then have to be read one at a
+// time. It fails with `:changed` if a file has been written to since it was opened.
 pub inline fn fold<S: Owned, R: Copy + Owned>(
   take input: Input,
   piece_size: Size,
   padding: Size,
   counts_lines: Bool,
   take initial: S,
-  start: concurrent fn(Size) -> R,
+  start: concurrent fn(Size?) -> R,
   work: concurrent fn(edit R, [u8]),
   add: concurrent fn(edit S, take R) fails io.Error,
 ) -> S {
@@ -214,7 +214,7 @@ pub inline fn fold<S: Owned, R: Copy + Owned>(
         (edit at) => next_span(file, file_size, piece_size, edit at),
         initial,
         (take span) => {
-          var done = start(0), buffer = Texts.get()
+          var done = start(none), buffer = Texts.get()
           each_run(file, span, padding, edit buffer, run => work(edit done, run))
           Texts.put_back(buffer)
           done

@@ -57,7 +57,7 @@ test "if lines are counted, each piece is told how many come before it" (
     1 + Int(piece_size),
     0,
     counts_lines: true,
-    List<(Size, List<u8>)>(),
+    List<(Size?, List<u8>)>(),
     lines_before => (lines_before, List<u8>()),
     (edit piece, run) => piece.1.extend(run),
     (edit all, take piece) => all.push(piece),

@@ -1,6 +1,6 @@
 // Takes a piece of a scanner's output, a batch of lines at a time, through the rulings and the
-// marking, and collects what it adds to the reports. Each part of this module writes one report,
-// except report_rules, which says what they have to hold.
+// marking, and collects what it adds to the reports. The files that are named below each write one
+// report, except report_rules.stet, which says what the reports have to hold.
 part report_options, report_review, report_rules, report_scores, report_summary
 
 import cpu/simd512
@@ -13,13 +13,10 @@ import ./row { lanes }
 import ./ruled { Outcome }
 import ./rulings { Rulings }
 import ./scheme
-import ./sheets { Batch, Damage, DamagedLine, Sheet, candidate_on, label }
+import ./sheets { Batch, Damage, DamagedLine, Sheet, candidate_of_sheet, label, padding }
 import ./source { Source }
 import ./suspects { Checker, Doubt, Margin }
 import ./version { Version }
-
-// The bytes that have to follow a text's last line, since lines are read a row at a time.
-pub const padding = lanes
 
 // A batch's lines and its rows of scores.csv stay in a core's nearest cache.
 const batch_lines = 128
@@ -97,11 +94,12 @@ pub fn Totals.add(edit self, other: Totals) {
   @tally.add(other.tally)
 }
 
-// What one piece of the input adds to the reports. Its rows of scores.csv are the first `rows_size`
-// bytes of `buffer`, and `roll` has its scored sheets, if the reporter finds repeats. `outcomes`
-// has what came of each ruling on its lines. Only those rulings need `lines_before`.
+// What one piece of the input adds to the reports. Its lines are numbered from the piece's start,
+// and `ruling_offset` is what has to be added to such a number to look up that line's ruling. Its
+// rows of scores.csv are the first `rows_size` bytes of `buffer`, and `roll` has its scored sheets,
+// if the reporter finds repeats. `outcomes` has what came of each ruling on its lines.
 pub type Part {
-  lines_before: Size,
+  ruling_offset: Size,
   pub readonly outcomes: List<Outcome>,
   pub readonly totals: Totals,
   pub readonly roll: Roll,
@@ -111,10 +109,16 @@ pub type Part {
 }
   claim @rows_size <= @buffer.size
 
-// `buffer` is one to use again, and may hold anything.
-pub fn Reporter.empty_part(self, take buffer: List<u8>, lines_before: Size = 0) -> Part {
+// Whether a piece can only be reported on once the lines before it have been counted.
+pub fn Reporter.needs_lines_counted(self) -> Bool { not @rulings.on_sheets.is_empty() }
+
+// `buffer` is one to use again, and may hold anything. `counted` is the number of lines before the
+// piece, if they were counted. If they weren't, no line has a ruling, so any offset will do.
+pub fn Reporter.empty_part(self, take buffer: List<u8>, counted: Size?) -> Part {
+  require counted is not none or not @needs_lines_counted()
+
   Part {
-    lines_before,
+    ruling_offset: counted else 0,
     outcomes: [],
     totals: @empty_totals(),
     roll: Roll.new(),
@@ -133,7 +137,7 @@ fn enroll(text: [u8], batch: [Sheet], edit roll: Roll) {
   for at, sheet in batch {
     invariant roll.sheets == old roll.sheets + batch[..at].flat_map(done => enrolled(text, done))
 
-    if sheet.version is not none { roll.add(sheet.line, candidate_on(text, sheet)) }
+    if sheet.version is not none { roll.add(sheet.line, candidate_of_sheet(text, sheet)) }
   }
 }
 
@@ -144,14 +148,14 @@ fn Reporter.rule_on(self, text: [u8], edit batch: Batch, edit part: Part) {
 
   claim identical(part, Part { ..old part, outcomes: part.outcomes })
   claim batch == Batch { ..old batch, sheets: batch.sheets, damaged: batch.damaged }
-  claim batch.sheets == ruled.sheets_left(old batch.sheets, @rulings.on_sheets, part.lines_before)
+  claim batch.sheets == ruled.sheets_left(old batch.sheets, @rulings.on_sheets, part.ruling_offset)
   claim batch.damaged.map(found => found.line) == ruled.lines_left(
     (old batch).damaged.map(found => found.line),
     @rulings.on_sheets,
-    part.lines_before,
+    part.ruling_offset,
   )
 
-  offset = part.lines_before
+  offset = part.ruling_offset
   given = @rulings.on_lines(offset + batch.from_line, offset + batch.line_count)
   proof ruled.only_own_rulings_matter(
     batch.sheets,
@@ -210,7 +214,8 @@ fn Reporter.report_with<known>(self, text: [u8], edit part: Part) {
     invariant batch.is_in(scanned) and @has_added(text, batch.line_count, old part, part)
 
     proof ruled.what_is_left_joins(
-      scanned, first_line, batch.from_line, batch.line_count, @rulings.on_sheets, part.lines_before,
+      scanned, first_line, batch.from_line, batch.line_count, @rulings.on_sheets,
+      part.ruling_offset,
     )
     @rule_on(text, edit batch, edit part)
     spec before = part
@@ -221,12 +226,12 @@ fn Reporter.report_with<known>(self, text: [u8], edit part: Part) {
       ruled.sheets_left(
         scanned.sheets(first_line, batch.from_line),
         @rulings.on_sheets,
-        part.lines_before,
+        part.ruling_offset,
       ),
       ruled.lines_left(
         scanned.damaged_lines(first_line, batch.from_line),
         @rulings.on_sheets,
-        part.lines_before,
+        part.ruling_offset,
       ),
       batch.sheets,
       batch.damaged.map(found => found.line),

@@ -16,7 +16,7 @@ fn small_reporter(margin: Margin, finds_repeats: Bool = true) -> Reporter {
 }
 
 fn Reporter.report_on_lines(self, lines: [u8]) -> Part {
-  var part = @empty_part("old rows".bytes.list())
+  var part = @empty_part("old rows".bytes.list(), counted: none)
   @report_on(concat([lines, "A".repeat(padding)]), edit part)
   part
 }
@@ -47,7 +47,7 @@ test "review has each flagged or unscored sheet, in order, with its line" {
 
 test "a piece's part doesn't depend on how its lines are cut into runs" {
   reporter = small_reporter(1)
-  var part = reporter.empty_part([])
+  var part = reporter.empty_part([], counted: none)
   for line in scanned.lines() {
     reporter.report_on("{line}\n{"A".repeat(padding)}", edit part)
   }

@@ -6,6 +6,8 @@ pub const review_header = "line,candidate,version,score,best_version,best_score,
 // A row of review.csv. Its line counts from its piece's start, as pieces are read side by side.
 type Query { line: Size, other_cells: List<u8> }
 
+// `lines_before` is the number of lines in the earlier pieces, which is known once they're added
+// up.
 pub fn Part.review_rows(self, lines_before: Int) -> List<u8> {
   claim result == @queries.flat_map(
     query => signed_decimal(lines_before + query.line + 1) + [','] + query.other_cells + ['\n']
@@ -48,7 +50,7 @@ fn describe(damage: Damage, question_count: Size) -> Text {
 fn damage_query(text: [u8], damaged: DamagedLine, question_count: Size) -> Query {
   claim result.line == damaged.line
 
-  candidate = sheets.candidate_at(text[..text.size - padding], damaged.start)
+  candidate = sheets.candidate_of_damaged_line(text, damaged)
   cells = ",,,,,not scored: {describe(damaged.damage, question_count)}"
   Query { line: damaged.line, other_cells: concat([candidate, cells]) }
 }
@@ -95,7 +97,7 @@ fn Reporter.review<known>(
   claim every at, sheet in batch.sheets { result[at] == @doubts(text, sheet) }
   claim part.buffer == old part.buffer and part.rows_size == old part.rows_size
   claim identical(part.roll, old part.roll)
-  claim part.lines_before == old part.lines_before and part.outcomes == old part.outcomes
+  claim part.ruling_offset == old part.ruling_offset and part.outcomes == old part.outcomes
   claim @has_counted(text, batch.sheets, batch.damaged.size, old part.totals, part.totals)
   claim @has_listed(
     text,

@@ -113,7 +113,7 @@ spec fn Reporter.has_gained(
 ) -> Bool {
   opaque
 
-  now.lines_before == was.lines_before
+  now.ruling_offset == was.ruling_offset
     and now.score_rows() == was.score_rows() + found.flat_map(sheet => @row_for(text, sheet))
     and @has_listed(text, found, damaged, was.queries, now.queries)
     and @has_counted(text, found, damaged.size, was.totals, now.totals)
@@ -145,9 +145,9 @@ spec fn Reporter.has_added(self, text: [u8], line_count: Size, was: Part, now: P
   require padding <= text.size <= 1 << 56
 
   (scanned, given) = (@lines_in(text, was.totals.lines), @rulings.on_sheets)
-  found = ruled.sheets_left(scanned.sheets(was.totals.lines, line_count), given, was.lines_before)
+  found = ruled.sheets_left(scanned.sheets(was.totals.lines, line_count), given, was.ruling_offset)
   damaged =
-    ruled.lines_left(scanned.damaged_lines(was.totals.lines, line_count), given, was.lines_before)
+    ruled.lines_left(scanned.damaged_lines(was.totals.lines, line_count), given, was.ruling_offset)
   @has_gained(text, found, damaged, was, now)
 }
 
@@ -198,14 +198,14 @@ pub proof fn no_sheet_goes_missing(
   text: [u8],
   from: Size,
   to: Size,
-  lines_before: Size,
+  offset: Size,
 ) {
   spec given = reporter.rulings.on_sheets
 
   require padding <= text.size <= 1 << 56
 
   claim every scanned in reporter.lines_in(text, from).sheets(from, to) {
-    if ruled.after_ruling(scanned, given, lines_before) is some(sheet) {
+    if ruled.after_ruling(scanned, given, offset) is some(sheet) {
       reporter.can_read(text, sheet)
         and if sheet.version is none {
           reporter.doubts(text, sheet)
@@ -214,7 +214,7 @@ pub proof fn no_sheet_goes_missing(
         }
     } else {
       any ruling in given {
-        ruling.line == lines_before + scanned.line and ruling.version is none
+        ruling.line == offset + scanned.line and ruling.version is none
       }
     }
   }
@@ -226,14 +226,14 @@ pub proof fn only_a_ruling_changes_a_sheet(
   reporter: Reporter,
   text: [u8],
   scanned: Sheet,
-  lines_before: Size,
+  offset: Size,
 ) {
   spec given = reporter.rulings.on_sheets
-  spec left = ruled.after_ruling(scanned, given, lines_before)
+  spec left = ruled.after_ruling(scanned, given, offset)
 
-  claim if every ruling in given { ruling.line != lines_before + scanned.line } { left == scanned }
+  claim if every ruling in given { ruling.line != offset + scanned.line } { left == scanned }
   claim every ruling in given {
-    if ruling.line == lines_before + scanned.line {
+    if ruling.line == offset + scanned.line {
       if left is some(sheet) {
         sheet.version == ruling.version and not reporter.doubts(text, sheet)
       } else {

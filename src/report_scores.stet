@@ -28,7 +28,7 @@ fn write_ruled_label(text: [u8], sheet: Sheet, index: Size, from: Size, edit row
   claim from + result <= rows.size
     and rows[..from + result] == (old rows)[..from] + label_for(text, sheet)
 
-  written = concat([candidate_on(text, sheet), ",{index + 1},"])
+  written = concat([candidate_of_sheet(text, sheet), ",{index + 1},"])
   rows[from..][..written.size].copy_from(written)
   written.size
 }

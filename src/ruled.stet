@@ -1,6 +1,6 @@
 // Applies the rulings on sheets, a batch at a time, and keeps the record of them for ruled.csv.
+// A batch has its own numbers for its lines, and `offset` is what turns those into the rulings'.
 import ./keys { Keys }
-import ./row
 import ./rulings { Mistake, Problem, SheetRuling }
 import ./sheets { Batch, Sheet }
 import ./source
@@ -28,7 +28,10 @@ pub fn outcome_of(
   claim if result is :applied(_) { fits(ruling, line, text, batch) }
 
   if batch.sheets.first_where(sheet => sheet.line == line) is some(sheet) {
-    if sheets.candidate_on(text, sheet) != ruling.candidate { return :refused(:other_candidate) }
+    if sheets.candidate_of_sheet(text, sheet) != ruling.candidate {
+      return :refused(:other_candidate)
+    }
+
     scanned = sheets.label(text, sheet)
     index = ruling.version else return :applied(concat([scanned, "void,"]))
     score = all_keys.score<0>(index, text[sheet.marks_at..])
@@ -36,7 +39,7 @@ pub fn outcome_of(
   }
 
   damaged = batch.damaged.first_where(found => found.line == line) else return :refused(:no_sheet)
-  if sheets.candidate_at(text[..text.size - row.lanes], damaged.start) != ruling.candidate {
+  if sheets.candidate_of_damaged_line(text, damaged) != ruling.candidate {
     return :refused(:other_candidate)
   }
 
@@ -49,26 +52,26 @@ fn ruling_on(line: Int, given: [SheetRuling]) -> read SheetRuling? {
 }
 
 // What the rulings leave of a sheet. It depends on no ruling but the one on its own line.
-pub spec fn after_ruling(sheet: Sheet, given: [SheetRuling], lines_before: Int) -> Sheet? {
-  ruling = rulings.on_line(lines_before + sheet.line, given) else return sheet
+pub spec fn after_ruling(sheet: Sheet, given: [SheetRuling], offset: Int) -> Sheet? {
+  ruling = rulings.on_line(offset + sheet.line, given) else return sheet
   index = ruling.version else return none
   Sheet { ..sheet, version: index, is_ruled: true }
 }
 
-pub spec fn sheets_left(found: [Sheet], given: [SheetRuling], lines_before: Int) -> List<Sheet> {
+pub spec fn sheets_left(found: [Sheet], given: [SheetRuling], offset: Int) -> List<Sheet> {
   opaque
 
   claim every sheet in result {
-    any scanned in found { after_ruling(scanned, given, lines_before) == sheet }
+    any scanned in found { after_ruling(scanned, given, offset) == sheet }
   }
 
-  found.filter_map(sheet => after_ruling(sheet, given, lines_before))
+  found.filter_map(sheet => after_ruling(sheet, given, offset))
 }
 
-pub spec fn lines_left(damaged: [Size], given: [SheetRuling], lines_before: Int) -> List<Size> {
+pub spec fn lines_left(damaged: [Size], given: [SheetRuling], offset: Int) -> List<Size> {
   opaque
 
-  damaged.filter(line => rulings.on_line(lines_before + line, given) is none)
+  damaged.filter(line => rulings.on_line(offset + line, given) is none)
 }
 
 pub proof fn what_is_left_joins(
@@ -77,16 +80,16 @@ pub proof fn what_is_left_joins(
   middle: Size,
   to: Size,
   given: [SheetRuling],
-  lines_before: Int,
+  offset: Int,
 ) {
   require from <= middle <= to
 
-  claim sheets_left(scanned.sheets(from, to), given, lines_before)
-    == sheets_left(scanned.sheets(from, middle), given, lines_before)
-      + sheets_left(scanned.sheets(middle, to), given, lines_before)
-  claim lines_left(scanned.damaged_lines(from, to), given, lines_before)
-    == lines_left(scanned.damaged_lines(from, middle), given, lines_before)
-      + lines_left(scanned.damaged_lines(middle, to), given, lines_before)
+  claim sheets_left(scanned.sheets(from, to), given, offset)
+    == sheets_left(scanned.sheets(from, middle), given, offset)
+      + sheets_left(scanned.sheets(middle, to), given, offset)
+  claim lines_left(scanned.damaged_lines(from, to), given, offset)
+    == lines_left(scanned.damaged_lines(from, middle), given, offset)
+      + lines_left(scanned.damaged_lines(middle, to), given, offset)
 
   source.lines_join(scanned, from, middle, to)
 }
@@ -97,34 +100,33 @@ pub proof fn only_own_rulings_matter(
   damaged: [Size],
   first: [SheetRuling],
   second: [SheetRuling],
-  lines_before: Int,
+  offset: Int,
 ) {
   require every sheet in found {
-    rulings.on_line(lines_before + sheet.line, first)
-      == rulings.on_line(lines_before + sheet.line, second)
+    rulings.on_line(offset + sheet.line, first) == rulings.on_line(offset + sheet.line, second)
   }
 
   require every line in damaged {
-    rulings.on_line(lines_before + line, first) == rulings.on_line(lines_before + line, second)
+    rulings.on_line(offset + line, first) == rulings.on_line(offset + line, second)
   }
 
-  claim sheets_left(found, first, lines_before) == sheets_left(found, second, lines_before)
-  claim lines_left(damaged, first, lines_before) == lines_left(damaged, second, lines_before)
+  claim sheets_left(found, first, offset) == sheets_left(found, second, offset)
+  claim lines_left(damaged, first, offset) == lines_left(damaged, second, offset)
 }
 
 // Takes the void lines out of a batch, and gives the other ruled sheets their versions.
-pub fn apply(given: [SheetRuling], lines_before: Size, edit batch: Batch) {
+pub fn apply(given: [SheetRuling], offset: Size, edit batch: Batch) {
   claim batch == Batch { ..old batch, sheets: batch.sheets, damaged: batch.damaged }
-  claim batch.sheets == sheets_left(old batch.sheets, given, lines_before)
+  claim batch.sheets == sheets_left(old batch.sheets, given, offset)
   claim batch.damaged.map(found => found.line)
-    == lines_left((old batch).damaged.map(found => found.line), given, lines_before)
+    == lines_left((old batch).damaged.map(found => found.line), given, offset)
 
   batch.sheets = batch.sheets.filter_map(sheet => {
-    ruling = ruling_on(lines_before + sheet.line, given) else return sheet
+    ruling = ruling_on(offset + sheet.line, given) else return sheet
     ruling.version.map(index => Sheet { ..sheet, version: index, is_ruled: true })
   })
 
-  batch.damaged.retain(found => ruling_on(lines_before + found.line, given) is none)
+  batch.damaged.retain(found => ruling_on(offset + found.line, given) is none)
 }
 
 pub const header = "line,candidate,scanned_version,version,score\n"

@@ -6,6 +6,7 @@ import ./pieces { Input, piece_bytes }
 import ./repeats { Register }
 import ./report { Part, Reporter, Totals }
 import ./ruled { Outcome }
+import ./sheets
 import ./spares { Spares }
 
 const report_names = ["scores.csv", "options.csv", "review.csv", "repeats.csv", "ruled.csv"]
@@ -90,10 +91,10 @@ fn write_rows(
     pieces.fold(
       input,
       piece_size,
-      report.padding,
-      counts_lines: not reporter.rulings.on_sheets.is_empty(),
+      sheets.padding,
+      counts_lines: reporter.needs_lines_counted(),
       empty,
-      lines_before => reporter.empty_part(Rows.get(), lines_before),
+      counted => reporter.empty_part(Rows.get(), counted),
       (edit part, text) => reporter.report_on(text, edit part),
       (edit so_far, take part) => {
         write(scores, edit so_far.scores, part.score_rows())

@@ -4,6 +4,9 @@ import ./marks
 import ./row { ByteSet, lanes }
 import ./source { Source, can_be_in_field, first_comma, second_comma }
 
+// The bytes that have to follow a text's last line, since lines are read a row at a time.
+pub const padding = lanes
+
 const header = "candidate,version,answers"
 const byte_order_mark = "\u{feff}"
 
@@ -295,15 +298,17 @@ pub fn Batch.scan<known>(
   }
 }
 
-// Returns the first field of the line at `start`, or nothing if it isn't a well-formed field.
-pub fn candidate_at(text: [u8], start: Size) -> [u8] {
-  require start <= text.size
+// Returns the line's first field, or nothing if that isn't well formed. The line may be the last
+// one, and have no comma, so the search leaves out the `padding` that ends `text`.
+pub fn candidate_of_damaged_line(text: [u8], damaged: DamagedLine) -> [u8] {
+  require damaged.start + padding <= text.size
 
-  rest = text[start..]
+  rest = text[damaged.start..text.size - padding]
   if field_end(rest, 0) is some(end) { rest[..end] } else { rest[..0] }
 }
 
-pub fn candidate_on(text: [u8], sheet: Sheet) -> [u8] {
+// A sheet's candidate is known to be well formed, so this only looks for its comma.
+pub fn candidate_of_sheet(text: [u8], sheet: Sheet) -> [u8] {
   claim result == text[sheet.start..source.find_from(text, sheet.start, ',')]
 
   text[sheet.start..].cut(',').0

@@ -18,7 +18,19 @@ test "finds each sheet, and skips headers and empty lines" {
     next: text.size + 1,
   }
 
-  expect candidate_at(text, 69) == "bo".bytes
+  expect candidate_of_sheet(text, batch.sheets[1]) == "bo".bytes
+}
+
+// The padding may hold anything, even what would end a field.
+fn damaged_candidate(line: Str) -> Text {
+  padded = concat([line, ",".repeat(padding)])
+  candidate_of_damaged_line(padded, scan(line, 3, 4).damaged[0]).utf8_lossy()
+}
+
+test damaged_candidate {
+  "bo,,ZZ"     => "bo"
+  "bo"         => ""
+  `"bo",1,ABC` => ""
 }
 
 fn version_named(code: Str) -> Size? { scan("Zoë,{code},ABC\n", 3, 4).sheets[0].version }
