@@ -211,4 +211,4 @@ pub fn with_any_line_ends(lines: [Str], edit rng: Rng) -> (Text, Int?) {
 }
 
 // Opens a file so that it's read as a pipe is.
-pub fn as_pipe(path: Path) -> Input { Input { file: io.open(path), opened: none } }
+pub fn as_pipe(path: Path) -> Input { Input { origin: :stream(io.open(path)), opened: none } }

@@ -13,9 +13,19 @@ pub const piece_bytes = 512 * 1024
 // A piece is read and worked on in runs of lines of about this size, to need less memory.
 const run_bytes = 64 * 1024
 
-// `file` is none for a standard input that has to be read in order. `opened` is how the input was
-// at first, if it's a regular file, as even that standard input may be.
-pub data Input { file: io.File?, opened: io.Stat? }
+// Where the bytes come from. Only a `file` can be read from anywhere, and so on all cores at once.
+// The others have to be read in order, as a pipe does.
+pub type Origin = file(io.File, size: Size) | stream(io.File) | standard_input
+
+// `opened` is how the input was at first, if it's a regular file, as any origin may be.
+pub data Input { origin: Origin, opened: io.Stat? }
+
+fn Origin.open_file(self) -> read io.File? {
+  match self {
+    :file(file, _) | :stream(file) => file
+    :standard_input => none
+  }
+}
 
 fn stat_of(file: read io.File?) -> io.Stat? {
   stat = if file is some(found) { found.stat() } else { try io.stat("/dev/stdin") }
@@ -26,15 +36,23 @@ fn stat_of(file: read io.File?) -> io.Stat? {
 pub fn open(path: Path?) -> Input {
   file = if path is some(named) { some(io.open(named)) } else { io.open_stdin() }
   opened = stat_of(file)
-  Input { file, opened }
+  origin: Origin = match (take file, opened) {
+    // Some files that the system makes up as they're read say that they're empty.
+    (some(found), some(stat)) if stat.size > 0 => :file(found, stat.size)
+    (some(found), _) => :stream(found)
+    (none, _) => :standard_input
+  }
+
+  Input { origin, opened }
 }
 
 // This asks the open file and not its name, so it doesn't matter if another has taken its place.
 fn Input.fail_if_changed(self) {
   opened = @opened else return
-  now = stat_of(@file)
+  file = @origin.open_file()
+  now = stat_of(file)
   if now?.size != opened.size or now?.modified != opened.modified {
-    fail io.Error { path: @file?.name else "standard input", reason: :changed }
+    fail io.Error { path: file?.name else "standard input", reason: :changed }
   }
 }
 
@@ -86,7 +104,7 @@ fn each_run(file: io.File, span: Span, padding: Size, edit buffer: List<u8>, wor
   }
 }
 
-// A piece that has been read. It's the first `size` bytes of `text`, and has padding after it.
+// A piece that has been read. It's the first `size` bytes of `text`.
 type Piece { lines_before: Size, size: Size, text: List<u8> }
 
 // How much of a file has been read, in bytes and in lines.
@@ -113,14 +131,15 @@ fn next_piece(
 
 type Stream { reader: io.Reader, lines: streams.LineReader }
 
-// Returns the number of lines before the next piece, and that piece.
-fn Stream.next(edit self) -> (Size, List<u8>)? {
+fn Stream.next_piece(edit self) -> Piece? {
   lines_before = @lines.number
   has_more = @lines.next(() => @reader.next()) catch streams.LineTooLong(_) {
     panic("lines have no limit")
   }
 
-  if has_more { (lines_before, @lines.take_line_with_ending()) } else { none }
+  if not has_more { return none }
+  text = @lines.take_line_with_ending()
+  Piece { lines_before, size: text.size, text }
 }
 
 // Counts how many more pieces may be started before an earlier one has been added.
@@ -172,13 +191,93 @@ inline fn fold_with_few_waiting<T: Owned, Q: Owned, S: Owned, R: Copy + Owned>(
 
 locked port Texts = Spares
 
+// The fastest way to `fold`. Each core reads its own pieces, so none knows the lines before its
+// own.
+inline fn fold_side_by_side<S: Owned, R: Copy + Owned>(
+  file: io.File,
+  file_size: Size,
+  piece_size: Size,
+  padding: Size,
+  take initial: S,
+  start: concurrent fn(Size?) -> R,
+  work: concurrent fn(edit R, [u8]),
+  add: concurrent fn(edit S, take R) fails io.Error,
+) -> S {
+  with Texts = Spares.new(run_bytes + padding) {
+    fold_with_few_waiting(
+      Size(0),
+      (edit at) => next_span(file, file_size, piece_size, edit at),
+      initial,
+      (take span) => {
+        var done = start(none), buffer = Texts.get()
+        each_run(file, span, padding, edit buffer, run => work(edit done, run))
+        Texts.put_back(buffer)
+        done
+      },
+      add,
+    )
+  }
+}
+
+// The cores take turns to read a file's next piece and count its lines.
+inline fn fold_in_turns<S: Owned, R: Copy + Owned>(
+  file: io.File,
+  file_size: Size,
+  piece_size: Size,
+  padding: Size,
+  take initial: S,
+  start: concurrent fn(Size?) -> R,
+  work: concurrent fn(edit R, [u8]),
+  add: concurrent fn(edit S, take R) fails io.Error,
+) -> S {
+  with Texts = Spares.new(2 * piece_size + padding) {
+    fold_with_few_waiting(
+      Progress {},
+      (edit so_far) => next_piece(file, file_size, piece_size, padding, edit so_far),
+      initial,
+      (take piece) => {
+        var done = start(piece.lines_before)
+        work(edit done, piece.text[..piece.size + padding])
+        Texts.put_back(take piece.text)
+        done
+      },
+      add,
+    )
+  }
+}
+
+// The cores take turns to read a stream, whose lines are always counted.
+inline fn fold_stream<S: Owned, R: Copy + Owned>(
+  take reader: io.Reader,
+  piece_size: Size,
+  padding: Size,
+  take initial: S,
+  start: concurrent fn(Size?) -> R,
+  work: concurrent fn(edit R, [u8]),
+  add: concurrent fn(edit S, take R) fails io.Error,
+) -> S {
+  fold_with_few_waiting(
+    Stream { reader, lines: streams.LineReader.new_batching(system.no_limit, piece_size) },
+    Stream.next_piece,
+    initial,
+    (take piece) => {
+      // Padding may move the text, so it's added here, where the other cores needn't wait for it.
+      piece.text.grow_by(padding, 0)
+      var done = start(piece.lines_before)
+      work(edit done, piece.text)
+      done
+    },
+    add,
+  )
+}
+
 // Makes a result for each piece of about `piece_size` bytes, and passes those to `add` in order. A
 // result begins as `start(lines_before)`, and `work` adds each of the piece's runs of whole lines
-// to it. A run is followed by `padding` bytes, which may hold anything. A file's `lines_before` is
-// none without `counts_lines`, which takes longer, as its pieces then have to be read one at a
-// time. It fails with `:changed` if a file has been written to since it was opened.
+// to it. A run is followed by `padding` bytes, which may hold anything. `lines_before` may be none
+// without `counts_lines`, which takes longer. It fails with `:changed` if a file has been written
+// to since it was opened.
 pub inline fn fold<S: Owned, R: Copy + Owned>(
-  take input: Input,
+  input: Input,
   piece_size: Size,
   padding: Size,
   counts_lines: Bool,
@@ -189,49 +288,13 @@ pub inline fn fold<S: Owned, R: Copy + Owned>(
 ) -> S {
   input.fail_if_changed()  // It may have been opened long ago, and then needn't be read in vain.
 
-  // Each core reads its own pieces of a file. Anything else, such as a pipe, is read in order. So
-  // is a file that says it's empty, as do some that the system makes up as they're read.
-  file_size: Size = input.opened?.size else 0
-  total = match input.file {
-    some(file) if file_size > 0 and counts_lines => with Texts =
-        Spares.new(2 * piece_size + padding) {
-      fold_with_few_waiting(
-        Progress {},
-        (edit so_far) => next_piece(file, file_size, piece_size, padding, edit so_far),
-        initial,
-        (take piece) => {
-          var done = start(piece.lines_before)
-          work(edit done, piece.text[..piece.size + padding])
-          Texts.put_back(take piece.text)
-          done
-        },
-        add,
-      )
-    }
-    some(file) if file_size > 0 => with Texts = Spares.new(run_bytes + padding) {
-      fold_with_few_waiting(
-        Size(0),
-        (edit at) => next_span(file, file_size, piece_size, edit at),
-        initial,
-        (take span) => {
-          var done = start(none), buffer = Texts.get()
-          each_run(file, span, padding, edit buffer, run => work(edit done, run))
-          Texts.put_back(buffer)
-          done
-        },
-        add,
-      )
-    }
-    else => {
-      reader = if input.file is some(file) { file.reader() } else { io.stdin() }
-      lines = streams.LineReader.new_batching(system.no_limit, piece_size)
-      fold_with_few_waiting(Stream { reader, lines }, Stream.next, initial, (take piece) => {
-        var done = start(piece.0), text = take piece.1
-        text.grow_by(padding, 0)
-        work(edit done, text)
-        done
-      }, add)
-    }
+  total = match input.origin {
+    :file(file, size) if counts_lines =>
+      fold_in_turns(file, size, piece_size, padding, initial, start, work, add)
+    :file(file, size) =>
+      fold_side_by_side(file, size, piece_size, padding, initial, start, work, add)
+    :stream(file) => fold_stream(file.reader(), piece_size, padding, initial, start, work, add)
+    :standard_input => fold_stream(io.stdin(), piece_size, padding, initial, start, work, add)
   }
 
   input.fail_if_changed()

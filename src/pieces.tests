@@ -3,7 +3,7 @@ import ./helpers { as_pipe }
 
 with Fs, Disk, FileInfo, FileControl = FakeDisk.new()
 
-fn runs_of(take input: Input, piece_size: Size) -> List<List<u8>> {
+fn runs_of(input: Input, piece_size: Size) -> List<List<u8>> {
   fold(
     input,
     piece_size,

@@ -72,7 +72,7 @@ fn write(file: io.File, edit blocks: Blocks, bytes: [u8]) {
 
 fn write_rows(
   reporter: Reporter,
-  take input: Input,
+  input: Input,
   piece_size: Size,
   scores: io.File,
   review: io.File,
@@ -142,17 +142,10 @@ fn is_wanted(name: Str, reporter: Reporter) -> Bool {
   }
 }
 
-fn write_drafts(reporter: Reporter, take input: Input, piece_size: Size, folder: Path) -> Totals {
+fn write_drafts(reporter: Reporter, input: Input, piece_size: Size, folder: Path) -> Totals {
   (scores, review) = (start_draft(folder, "scores.csv"), start_draft(folder, "review.csv"))
-  var unread: Input? = input
   output = tasks.cancel_when(
-    () => write_rows(
-      reporter,
-      unread.take() else panic("this runs once"),
-      piece_size,
-      scores,
-      review,
-    ),
+    () => write_rows(reporter, input, piece_size, scores, review),
     () => sync_as_it_grows(scores),
   )
 
@@ -183,7 +176,7 @@ fn write_drafts(reporter: Reporter, take input: Input, piece_size: Size, folder:
 // So the old scores.csv is the first to go, and the new one is the last to arrive.
 pub fn save_reports(
   reporter: Reporter,
-  take input: Input,
+  input: Input,
   folder: Path,
   piece_size: Size = piece_bytes,
 ) -> Totals {
