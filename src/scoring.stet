@@ -9,28 +9,72 @@ import ./ruled { Outcome }
 import ./sheets
 import ./spares { Spares }
 
-const report_names = ["scores.csv", "options.csv", "review.csv", "repeats.csv", "ruled.csv"]
+table ReportFile | file_name: Str {
+  scores         | "scores.csv"
+  options        | "options.csv"
+  review         | "review.csv"
+  repeats        | "repeats.csv"
+  ruled          | "ruled.csv"
+}
 
 const block_bytes = 64 * 1024
 const sync_bytes = 4 * 1024 * 1024
 
+fn ReportFile.path_in(self, folder: Path) -> Path { "{folder}/{@file_name}" }
+
 // A report is written under this name until all of them are complete.
-fn draft(folder: Path, name: Str) -> Path { "{folder}/.{name}.partial" }
+fn ReportFile.draft_in(self, folder: Path) -> Path { "{folder}/.{@file_name}.partial" }
 
 // Returns the report, if any, that would replace this file, either itself or with its draft.
 pub fn report_replacing(file: Path, folder: Path) -> Text? {
-  for name in report_names {
-    if io.is_same_file(file, "{folder}/{name}") or io.is_same_file(file, draft(folder, name)) {
-      return "{name}"
+  for which in ReportFile.all {
+    if io.is_same_file(file, which.path_in(folder))
+        or io.is_same_file(file, which.draft_in(folder)) {
+      return "{which.file_name}"
     }
   }
 
   none
 }
 
-fn start_draft(folder: Path, name: Str) -> io.File {
-  io.remove(draft(folder, name))
-  io.create_new(draft(folder, name), replacing: "{folder}/{name}")
+// The reports that a run has begun to write. It needn't write them all.
+type Drafts { folder: Path, started: List<ReportFile> = [] }
+
+fn Drafts.start(edit self, which: ReportFile) -> io.File {
+  @started.push(which)
+  io.remove(which.draft_in(@folder))
+  io.create_new(which.draft_in(@folder), replacing: which.path_in(@folder))
+}
+
+// An interrupted run may have left drafts of the reports that this one doesn't write.
+fn Drafts.remove_leftovers(self) {
+  for which in ReportFile.all {
+    if not @started.has(which) { io.remove(which.draft_in(@folder)) }
+  }
+}
+
+// This follows a failure, which is the one to report. The next run removes any draft that's left.
+fn Drafts.abandon(self) {
+  for which in ReportFile.all {
+    io.remove(which.draft_in(@folder)) catch _ {}
+  }
+}
+
+// Wherever this is stopped, the folder never has reports from two different runs, and if it has
+// scores.csv, it has them all. So the old scores.csv is the first to go, and the new one is the
+// last to arrive.
+fn Drafts.publish(self) {
+  scores = ReportFile.scores
+  io.remove(scores.path_in(@folder))
+  for which in ReportFile.all {
+    if which != scores { io.remove(which.path_in(@folder)) }
+  }
+
+  for which in @started {
+    if which != scores { io.rename(which.draft_in(@folder), which.path_in(@folder)) }
+  }
+
+  io.rename(scores.draft_in(@folder), scores.path_in(@folder))
 }
 
 // Syncs a file each time it has grown by `sync_bytes`, until the task is canceled. The disk then
@@ -134,46 +178,35 @@ fn write_ruled(reporter: Reporter, outcomes: [Outcome], file: io.File) {
   file.sync()
 }
 
-fn is_wanted(name: Str, reporter: Reporter) -> Bool {
-  match name {
-    "repeats.csv" => reporter.finds_repeats
-    "ruled.csv" => reporter.rulings.count is not none
-    else => true
-  }
-}
-
-fn write_drafts(reporter: Reporter, input: Input, piece_size: Size, folder: Path) -> Totals {
-  (scores, review) = (start_draft(folder, "scores.csv"), start_draft(folder, "review.csv"))
+fn write_drafts(reporter: Reporter, input: Input, piece_size: Size, edit drafts: Drafts) -> Totals {
+  (scores, review) = (drafts.start(:scores), drafts.start(:review))
   output = tasks.cancel_when(
     () => write_rows(reporter, input, piece_size, scores, review),
     () => sync_as_it_grows(scores),
   )
 
   if not output.has_sheets() { fail NoSheets {} }
-  if is_wanted("ruled.csv", reporter) {
-    write_ruled(reporter, output.outcomes, start_draft(folder, "ruled.csv"))
+  if reporter.rulings.count is not none {
+    write_ruled(reporter, output.outcomes, drafts.start(:ruled))
   }
 
   var totals = output.totals
-  if is_wanted("repeats.csv", reporter) {
-    totals.repeated = write_repeats(output.register, start_draft(folder, "repeats.csv"))
+  if reporter.finds_repeats {
+    totals.repeated = write_repeats(output.register, drafts.start(:repeats))
   }
 
-  // An interrupted run may have left drafts of the others.
-  for name in report_names {
-    if not is_wanted(name, reporter) { io.remove(draft(folder, name)) }
-  }
-
-  options = start_draft(folder, "options.csv")
+  options = drafts.start(:options)
   options.add(reporter.options_csv(totals))
+  drafts.remove_leftovers()
+
   options.sync()
   scores.sync()
   review.sync()
   totals
 }
 
-// The folder never has reports from two different runs, and if it has scores.csv, it has them all.
-// So the old scores.csv is the first to go, and the new one is the last to arrive.
+// Replaces the folder's reports, or fails and leaves them as they were if the sheets or the rulings
+// are refused. Runs into one folder take turns.
 pub fn save_reports(
   reporter: Reporter,
   input: Input,
@@ -183,19 +216,12 @@ pub fn save_reports(
   io.make_folders(folder)
   _lock = io.lock("{folder}/")
 
-  totals = write_drafts(reporter, input, piece_size, folder) catch e {
-    // The first failure is the one to report. The next run removes any draft that's left.
-    for name in report_names {
-      io.remove(draft(folder, name)) catch _ {}
-    }
-
+  var drafts = Drafts { folder }
+  totals = write_drafts(reporter, input, piece_size, edit drafts) catch e {
+    drafts.abandon()
     fail e
   }
 
-  for name in report_names { io.remove("{folder}/{name}") }
-  for _, name in reverse report_names {
-    if is_wanted(name, reporter) { io.rename(draft(folder, name), "{folder}/{name}") }
-  }
-
+  drafts.publish()
   totals
 }

@@ -25,8 +25,10 @@ fn sample_reporter(finds_repeats: Bool = true, ruled_by: List<u8>? = none) -> Re
 // These fit the sample's sheets twice over.
 const sample_rulings = concat(["void,16,gus\nwithdraw,7\nversion,6,eli,2\nversion,15,fay,1"])
 
+// The names are spelled out here, so that a slip in `ReportFile` would show.
 fn reports_in(folder: Str) -> List<List<u8>?> {
-  report_names.map(name => Fs.files.get("{folder}/{name}").map(bytes => copy bytes))
+  names = ["scores.csv", "options.csv", "review.csv", "repeats.csv", "ruled.csv"]
+  names.map(name => Fs.files.get("{folder}/{name}").map(bytes => copy bytes))
 }
 
 fn expect_any_order_to_agree(ruled_by: List<u8>?) {
