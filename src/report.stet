@@ -71,9 +71,11 @@ pub fn Reporter.new(
   }
 }
 
-// Flagged and repeated sheets are among the scored ones too. Repeats are only counted at the end.
+// `handed_in` counts the sheets and damaged lines before any ruling, so it has the void ones too.
+// Flagged and repeated sheets are among the scored ones. Repeats are only counted at the end.
 pub data Totals {
   lines: Size = 0,
+  handed_in: Int = 0,
   scored: Int = 0,
   flagged: Int = 0,
   unscored: Int = 0,
@@ -86,6 +88,7 @@ pub fn Reporter.empty_totals(self) -> Totals { Totals { tally: @marker.empty_tal
 
 pub fn Totals.add(edit self, other: Totals) {
   @lines += other.lines
+  @handed_in += other.handed_in
   @scored += other.scored
   @flagged += other.flagged
   @unscored += other.unscored
@@ -217,6 +220,7 @@ fn Reporter.report_with<known>(self, text: [u8], edit part: Part) {
       scanned, first_line, batch.from_line, batch.line_count, @rulings.on_sheets,
       part.ruling_offset,
     )
+    part.totals.handed_in += batch.sheets.size + batch.damaged.size
     @rule_on(text, edit batch, edit part)
     spec before = part
     @report_batch<known>(text, batch, edit part, edit counters)

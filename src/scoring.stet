@@ -104,12 +104,6 @@ type Output {
 // The input is empty, or has only empty lines and headers.
 pub data NoSheets {}
 
-// A damaged line counts as a sheet. A void one is in neither total, but its ruling has found it.
-fn Output.has_sheets(self) -> Bool {
-  @totals.scored + @totals.unscored > 0
-    or @outcomes.any(outcome => outcome is not :refused(:no_sheet))
-}
-
 fn write(file: io.File, edit blocks: Blocks, bytes: [u8]) {
   blocks.add(bytes, (at, block) => file.write_at(at, block))
 }
@@ -185,7 +179,7 @@ fn write_drafts(reporter: Reporter, input: Input, piece_size: Size, edit drafts:
     () => sync_as_it_grows(scores),
   )
 
-  if not output.has_sheets() { fail NoSheets {} }
+  if output.totals.handed_in == 0 { fail NoSheets {} }
   if reporter.rulings.count is not none {
     write_ruled(reporter, output.outcomes, drafts.start(:ruled))
   }

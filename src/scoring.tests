@@ -79,6 +79,7 @@ fn expect_plain_reports(
     == expected.option_counts(master, given.scheme)
 
   listed = expected.review.utf8_lossy()
+  expect totals.handed_in == expected.lines.size
   expect totals.scored == expected.answers.size
   expect totals.flagged == listed.count(",the version code may be wrong\n")
   expect totals.unscored == listed.count(",not scored: ")
