@@ -7,7 +7,7 @@ import ./guessing
 import ./paper
 import ./pieces
 import ./plan
-import ./report { Reporter }
+import ./report { Reporter, Totals }
 import ./rulings { Rulings }
 import ./scoring
 import ./seeds { Seed }
@@ -43,7 +43,8 @@ Command is cli.Cli
 Make is cli.Cli { versions as "-n --versions" }
 Score is cli.Cli { out as "-o --out FOLDER", rulings as "--rulings FILE" }
 
-// A reason to stop, in words for the user.
+// A reason to stop, in words for the user. Whichever function reads an input words what's wrong
+// with it, so the commands fail only with this or an `io.Error`, and `main` prints either.
 type Refusal { message: Text }
 
 // Unlike `Console.print`, this fails if the output is lost.
@@ -88,6 +89,14 @@ fn read_plan(master: Exam, file: cli.File) -> List<Version> {
     }
 
     fail Refusal { message: "{file.text()}: {reason}" }
+  }
+}
+
+fn read_rulings(given: cli.File?, master: Exam, version_count: Size) -> Rulings {
+  file = given else return Rulings.without_file(master)
+  text = io.read(file.path())
+  rulings.parse(file.text(), text, master, version_count) catch mistake {
+    fail Refusal { message: "{file.text()}: {mistake}" }
   }
 }
 
@@ -157,6 +166,22 @@ fn refuse_to_overwrite(input: Path, folder: Path) {
   }
 }
 
+// Saves the reports, and puts each reason that the run may be refused in the user's words.
+fn score_sheets(reporter: Reporter, sheets: cli.FileOrDash, folder: Path) -> Totals {
+  name = sheets.file()?.text() else "standard input"
+  scoring.save_reports(reporter, pieces.open(sheets.path()), folder) catch e {
+    message = match e {
+      io.Error { reason: :changed, .. } =>
+        "{name}: the sheets changed during this run, so score them again"
+      scoring.NoSheets(_) => "{name}: there are no sheets to score"
+      scoring.Misfit(misfit) => "{misfit.file_name}: {misfit.mistake}"
+      io.Error(other) => fail other
+    }
+
+    fail Refusal { message }
+  }
+}
+
 // Returns 1 if any sheet needs review or is a repeat, or the plan may be the wrong one.
 fn score(exam_file: cli.File, plan_file: cli.File, sheets: cli.FileOrDash, options: Score) -> u8 {
   // Sheets are only scored against the versions of a plan that was accepted for this exam.
@@ -170,12 +195,7 @@ fn score(exam_file: cli.File, plan_file: cli.File, sheets: cli.FileOrDash, optio
 
   master = read_exam(exam_file, exam.parse)
   versions = read_plan(master, plan_file)
-  ruled = if options.rulings is some(file) {
-    rulings.parse(io.read(file.path()), master, versions.size)
-  } else {
-    Rulings.without_file(master)
-  }
-
+  ruled = read_rulings(options.rulings, master, versions.size)
   margin = options.margin else suspects.default_margin(ruled.scheme.full_marks())
   reporter = Reporter.new(master, versions, ruled, margin, finds_repeats: not options.allow_repeats)
 
@@ -185,16 +205,7 @@ fn score(exam_file: cli.File, plan_file: cli.File, sheets: cli.FileOrDash, optio
   refuse_to_overwrite(sheets.path() else "/dev/stdin", folder)
   if options.rulings is some(file) { refuse_to_overwrite(file.path(), folder) }
 
-  totals = scoring.save_reports(reporter, pieces.open(sheets.path()), folder) catch e {
-    reason = match e {
-      io.Error { reason: :changed, .. } => "the sheets changed during this run, so score them again"
-      scoring.NoSheets(_) => "there are no sheets to score"
-      else => fail e
-    }
-
-    fail Refusal { message: "{sheets.file()?.text() else "standard input"}: {reason}" }
-  }
-
+  totals = score_sheets(reporter, sheets, folder)
   doubts_plan = guessing.is_close(reporter.rulings.scheme, totals.scored, totals.marks_earned)
   if doubts_plan {
     io.print_error(
@@ -212,13 +223,7 @@ fn run(command: Command) -> u8 {
     :check(exam_file) => check(exam_file)
     :make(exam_file, plan_file, options) => make(exam_file, plan_file, options)
     :paper(exam_file, plan_file, code) => print_paper(exam_file, plan_file, code)
-    :score(exam_file, plan_file, sheets, options) => {
-      // A ruling may be found wrong as it's read, or only once the sheets have been.
-      score(exam_file, plan_file, sheets, options) catch rulings.Mistake(mistake) {
-        file = options.rulings else panic("there are no rulings without a file")
-        fail Refusal { message: "{file.text()}: {mistake}" }
-      }
-    }
+    :score(exam_file, plan_file, sheets, options) => score(exam_file, plan_file, sheets, options)
   }
 }
 

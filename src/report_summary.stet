@@ -17,9 +17,9 @@ pub fn Reporter.summary(self, totals: Totals) -> Text {
     + "{totals.flagged} of those flagged, as another version gives at least {@checker.margin} more\n"
     + "{totals.unscored} not scored"
   if totals.repeated > 0 { lines.add("\n{totals.repeated} repeated") }
-  if @rulings.count is some(count) {
+  if @rulings.file is some(file) {
     void = @rulings.on_sheets.count(ruling => ruling.version is none)
-    lines.add("\n{counted(count, "ruling")} applied, {counted(void, "sheet")} void")
+    lines.add("\n{counted(file.count, "ruling")} applied, {counted(void, "sheet")} void")
   }
 
   lines

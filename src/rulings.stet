@@ -31,8 +31,10 @@ pub Mistake is Shown {
 // is the ruling's own line, as a `Mistake` gives it.
 pub data SheetRuling { line: Size, candidate: List<u8>, version: Size?, written_on: Int }
 
-// `count` is the number of rulings, and is none if there's no file of them.
-pub data Rulings { scheme: Scheme, on_sheets: List<SheetRuling> = [], count: Size? = none }
+// The file that rulings were read from. `name` is for messages, and `count` is how many it has.
+pub data RulingsFile { name: Text, count: Size }
+
+pub data Rulings { scheme: Scheme, on_sheets: List<SheetRuling> = [], file: RulingsFile? = none }
   where every at in 1..on_sheets.size { on_sheets[at - 1].line < on_sheets[at].line }
 
 // The ruling, if there is one, on this line of the sheets.
@@ -130,7 +132,8 @@ fn Draft.add(edit self, take ruling: Ruling) fails Problem {
   }
 }
 
-pub fn parse(text: [u8], master: Exam, version_count: Size) -> Rulings fails Mistake {
+pub fn parse(file_name: Str, text: [u8], master: Exam, version_count: Size) -> Rulings
+    fails Mistake {
   var draft = Draft { scheme: Scheme.of(master), remaining: master.questions.size }
   var line = 0, count: Size = 0
   for whole_line in text.split('\n') {
@@ -150,5 +153,5 @@ pub fn parse(text: [u8], master: Exam, version_count: Size) -> Rulings fails Mis
 
   var on_sheets = draft.by_line.values()
   on_sheets.sort_by_int(ruling => ruling.line)
-  Rulings { scheme: draft.scheme, on_sheets, count }
+  Rulings { scheme: draft.scheme, on_sheets, file: RulingsFile { name: file_name, count } }
 }

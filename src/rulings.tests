@@ -1,6 +1,8 @@
 const source = "question: One\n* a\n- b\nquestion: Two\n- c\n- d\n* e\n"
 
-fn parsed(text: Str) -> Rulings { parse(text, exam.parse(source), version_count: 2) }
+fn parsed(text: Str) -> Rulings {
+  parse("rulings.csv", text, exam.parse(source), version_count: 2)
+}
 
 // Returns the right options of each question, as in "A,CB".
 fn right_after(text: Str) -> Text {
@@ -20,15 +22,15 @@ test right_after {
 test "any questions may be credited, and they're among those that remain" {
   both = parsed("credit,2\r\ncredit,01")
   expect both.scheme.questions.all(entry => entry.is_credited)
-  expect both.count == 2 and both.scheme.full_marks() == 2
+  expect both.file?.count == 2 and both.scheme.full_marks() == 2
 
   one = parsed(each("credit,2\nwithdraw,1", "withdraw,1\ncredit,2")).scheme
   expect one.questions.map(entry => entry.is_credited) == [false, true] and one.full_marks() == 1
 }
 
 test "comments and empty lines aren't counted" {
-  expect parsed("").count == 0
-  expect parsed("# Agreed\n\naccept,2,A\naccept,2,B\n").count == 2
+  expect parsed("").file?.count == 0
+  expect parsed("# Agreed\n\naccept,2,A\naccept,2,B\n").file?.count == 2
 }
 
 fn mistake_in(text: Str) -> (Int, Problem)? {
@@ -95,7 +97,7 @@ test mistake_in {
 
 test "rulings on sheets are put in the order of the sheets, and keep their own lines" {
   given = parsed("void,8,\nwithdraw,1\nversion,6, Zoë ,02\r\n")
-  expect given.count == 3
+  expect given.file?.count == 3
     and given.on_sheets == [
       SheetRuling { line: 5, candidate: " Zoë ".bytes, version: 1, written_on: 3 },
       SheetRuling { line: 7, candidate: [], version: none, written_on: 1 },

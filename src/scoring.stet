@@ -6,6 +6,7 @@ import ./pieces { Input, piece_bytes }
 import ./repeats { Register }
 import ./report { Part, Reporter, Totals }
 import ./ruled { Outcome }
+import ./rulings
 import ./sheets
 import ./spares { Spares }
 
@@ -104,6 +105,9 @@ type Output {
 // The input is empty, or has only empty lines and headers.
 pub data NoSheets {}
 
+// A ruling in this file doesn't fit its line of the sheets.
+pub data Misfit { file_name: Text, mistake: rulings.Mistake }
+
 fn write(file: io.File, edit blocks: Blocks, bytes: [u8]) {
   blocks.add(bytes, (at, block) => file.write_at(at, block))
 }
@@ -180,8 +184,10 @@ fn write_drafts(reporter: Reporter, input: Input, piece_size: Size, edit drafts:
   )
 
   if output.totals.handed_in == 0 { fail NoSheets {} }
-  if reporter.rulings.count is not none {
-    write_ruled(reporter, output.outcomes, drafts.start(:ruled))
+  if reporter.rulings.file is some(given) {
+    write_ruled(reporter, output.outcomes, drafts.start(:ruled)) catch rulings.Mistake(mistake) {
+      fail Misfit { file_name: given.name, mistake }
+    }
   }
 
   var totals = output.totals

@@ -13,7 +13,7 @@ with Fs, Disk, FileInfo, FileControl = FakeDisk.new()
 
 fn rulings_from(text: List<u8>?, master: exam.Exam, version_count: Size) -> Rulings {
   written = text else return Rulings.without_file(master)
-  rulings.parse(written, master, version_count)
+  rulings.parse("rulings.csv", written, master, version_count)
 }
 
 fn sample_reporter(finds_repeats: Bool = true, ruled_by: List<u8>? = none) -> Reporter {
@@ -94,7 +94,8 @@ fn rows_without(candidate: [u8], report_path: Path) -> List<List<u8>> {
 
 // Returns the score and the answers of each sheet in the file "in".
 fn score_cells(master: exam.Exam, versions: [Version], ruled_by: [u8]) -> List<(Int, List<u8>)> {
-  reporter = Reporter.new(master, versions, rulings.parse(ruled_by, master, versions.size), 6)
+  reporter =
+    Reporter.new(master, versions, rulings.parse("rulings.csv", ruled_by, master, versions.size), 6)
   _ = save_reports(reporter, pieces.open("in"), "out")
   rows = io.read("out/scores.csv")
   rows.trim_end().split('\n').list()[1..].map(row => {
@@ -276,8 +277,8 @@ test "a ruling is refused just if it doesn't fit its line, and changes no other 
 
   reporter = sample_reporter(ruled_by: concat(["\n", ruling_on(at, named.candidate, version)]))
   if not fits {
-    expect save_reports(reporter, pieces.open("in"), "out", 1 + Int(piece_size)) fails Mistake {
-      line: 2,
+    expect save_reports(reporter, pieces.open("in"), "out", 1 + Int(piece_size)) fails Misfit {
+      mistake: Mistake { line: 2, .. },
       ..,
     }
 
