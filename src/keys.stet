@@ -9,14 +9,32 @@ import ./sheets { Sheet }
 // The version whose key gives a sheet the most marks, or the first of those that tie.
 pub data Fit { version: Size, score: Size }
 
+// What scoring has to look at: the first layers alone, all the layers, or the credits too.
+type Shape = plain | layered | credited
+
+// Whether scoring that looks at only this much would miss nothing in the key.
+spec fn Shape.covers(self, key: Key) -> Bool {
+  match self {
+    :plain => key.layers.size == 1 and not key.credited.has(true)
+    :layered => not key.credited.has(true)
+    :credited => true
+  }
+}
+
+fn shape_of(keys: [Key]) -> Shape {
+  claim every key in keys { result.covers(key) }
+
+  if keys.any(key => key.credited.has(true)) { return :credited }
+  if keys.any(key => key.layers.size > 1) { :layered } else { :plain }
+}
+
 // `rows` has the first layer of one version's key after another, and `more` has each one's others.
-// It's empty if the first layers are all that matters, so that scoring can tell at a glance.
-// `credits` has a bit for each key's credited places, a row at a time, or is empty if there are
-// none.
+// `credits` has a bit for each key's credited places, a row at a time.
 pub type Keys {
   pub readonly question_count: Size,
   pub readonly version_count: Size,
   pub readonly printed: ProofOnly<List<Key>>,
+  shape: Shape,
   rows: List<Row>,
   more: List<List<List<Row>>>,
   credits: List<List<u64>>,
@@ -30,19 +48,12 @@ pub type Keys {
       key.layers[0],
     )
   }
+  claim every key in @printed { @shape.covers(key) }
   claim every version, key in @printed {
-    if @more.is_empty() {
-      key.layers.size == 1 and @credits.is_empty()
-    } else {
-      @more.get(version) is some(others) and hold_other_layers(others, key)
-    }
+    @more.get(version) is some(others) and hold_other_layers(others, key)
   }
   claim every version, key in @printed {
-    if @credits.is_empty() {
-      not key.credited.has(true)
-    } else {
-      @credits.get(version) is some(bits) and hold_credits(bits, key)
-    }
+    @credits.get(version) is some(bits) and hold_credits(bits, key)
   }
 
 spec fn hold_other_layers(more: [List<Row>], key: Key) -> Bool {
@@ -89,15 +100,15 @@ pub fn Keys.new(keys: [Key]) -> Keys {
     rows.append(rows_for(key.layers[0]))
   }
 
-  var credits = List<List<u64>>()
-  if keys.any(key => key.credited.has(true)) { credits = keys.map(key => credits_for(key)) }
-
-  var more = List<List<List<Row>>>()
-  if not credits.is_empty() or keys.any(key => key.layers.size > 1) {
-    more = keys.map(key => key.layers[1..].map(layer => rows_for(layer)))
+  Keys {
+    question_count,
+    version_count: keys.size,
+    printed: proof_only(keys),
+    shape: shape_of(keys),
+    rows,
+    more: keys.map(key => key.layers[1..].map(layer => rows_for(layer))),
+    credits: keys.map(key => credits_for(key)),
   }
-
-  Keys { question_count, version_count: keys.size, printed: proof_only(keys), rows, more, credits }
 }
 
 // This reads whole rows of `sheet`, so it needs room after the last question.
@@ -106,23 +117,18 @@ pub inline fn Keys.score<known>(self, version: Size, sheet: [u8]) -> Size {
 
   claim result == matches(@printed[version], sheet)
 
-  if @more.is_empty() { return @score_with<known>(version, sheet, :plain) }
-  if @credits.is_empty() { return @score_with<known>(version, sheet, :layered) }
-  @score_with<known>(version, sheet, :credited)
-}
-
-// What scoring has to look at: the first layers alone, all the layers, or the credits too.
-type Shape = plain | layered | credited
-
-spec fn Keys.shape(self) -> Shape {
-  if @more.is_empty() { :plain } else if @credits.is_empty() { :layered } else { :credited }
+  match @shape {
+    :plain => @score_with<known>(version, sheet, :plain)
+    :layered => @score_with<known>(version, sheet, :layered)
+    :credited => @score_with<known>(version, sheet, :credited)
+  }
 }
 
 // `shape` is a constant at each call, so that each gets its own copy of the loops. Plain keys then
 // take less than half the time.
 inline fn Keys.score_with<known>(self, version: Size, sheet: [u8], shape: Shape) -> Size {
   proved require row.suits(known, @question_count), version < @version_count
-  proved require shape == @shape()
+  proved require shape == @shape
 
   claim result == matches(@printed[version], sheet)
 
@@ -199,13 +205,15 @@ pub inline fn Keys.best_fit<known>(self, sheet: [u8]) -> Fit {
 
   claim is_best_fit(result, @printed, sheet)
 
-  if @more.is_empty() { return @best_fit_with<known>(sheet, :plain) }
-  if @credits.is_empty() { return @best_fit_with<known>(sheet, :layered) }
-  @best_fit_with<known>(sheet, :credited)
+  match @shape {
+    :plain => @best_fit_with<known>(sheet, :plain)
+    :layered => @best_fit_with<known>(sheet, :layered)
+    :credited => @best_fit_with<known>(sheet, :credited)
+  }
 }
 
 inline fn Keys.best_fit_with<known>(self, sheet: [u8], shape: Shape) -> Fit {
-  proved require row.suits(known, @question_count), shape == @shape()
+  proved require row.suits(known, @question_count), shape == @shape
 
   claim is_best_fit(result, @printed, sheet)
 
@@ -231,8 +239,8 @@ pub simd fn Keys.scores<known>(self, text: [u8], batch: [Sheet]) -> List<Size> {
     if sheet.version is some(index) { index < @version_count }
   }
 
-  // Each sheet is scored by the version that its own code names, and by no other. One with none
-  // gets 0.
+  // Each sheet is scored by its version, whether that's from its code or from a ruling, and by no
+  // other. One with none gets 0.
   claim are_scores(result, @printed, text, batch)
 
   simd512.enable()

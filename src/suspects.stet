@@ -168,7 +168,8 @@ proof fn safe_sheet_is_not_in_doubt(
   }
 }
 
-// Returns the doubts about a batch, in its order. `scores` has what each sheet's own code gave it.
+// Returns the doubts about a batch, in its order. `scores` has what each sheet earned by its
+// version, whether that's from its code or from a ruling.
 pub simd fn Checker.doubts<known>(
   self,
   all_keys: Keys,
