@@ -1,6 +1,5 @@
 // The master copy of an exam, and the text that setters write it in. README.md has the format.
 import system
-import unicode
 import ./line_ends
 
 // A sheet names an option by one letter.
@@ -96,9 +95,12 @@ fn read_question(entries: [Entry], passage: Size?) -> Question {
   Question { text: entries[0].text, options, key, passage }
 }
 
-pub fn parse(source: Str) -> Exam fails Mistake {
+// `option_lines` has, for each question, the line where each of its options begins.
+pub data Parsed { exam: Exam, option_lines: List<List<Int>> }
+
+pub fn parse_with_lines(source: Str) -> Parsed fails Mistake {
   entries = read_entries(source)
-  var exam = Exam { title: "", passages: [], questions: [] }
+  var exam = Exam { title: "", passages: [], questions: [] }, option_lines = List<List<Int>>()
   var passage: Size? = none, passage_line = 0, at: Size = 0
   while entries.get(at) is some(entry) {
     line = entry.line
@@ -123,6 +125,7 @@ pub fn parse(source: Str) -> Exam fails Mistake {
       }
       :question => {
         question = read_question(entries[at..], passage)
+        option_lines.push(entries[at + 1..][..question.options.size].map(option => option.line))
         at += question.options.size
         exam.questions.push(question)
       }
@@ -134,56 +137,8 @@ pub fn parse(source: Str) -> Exam fails Mistake {
 
   if passage is not none { fail Mistake { line: passage_line, problem: :open_passage } }
   if exam.questions.is_empty() { fail Mistake { line: 1, problem: :no_questions } }
-  exam
+  Parsed { exam, option_lines }
 }
 
-// Reads an exam that has yet to be printed. `parse` lets a line have a lone carriage return, and
-// two of a question's options have the same text, since papers that were printed with them still
-// have to be scored.
-pub fn parse_new(source: Str) -> Exam fails Mistake {
-  // This comes first, as the lines that are lost can make others look wrong.
-  if source.lines().find_where(line => line_ends.has_lone_return(line)) is some(index) {
-    fail Mistake { line: index + 1, problem: :lone_return }
-  }
-
-  exam = parse(source)
-  var earlier = List<Text>()
-  for entry in read_entries(source) {
-    if entry.kind is not :option(_, _) {
-      earlier.clear()
-    } else if earlier.has(entry.text) {
-      fail Mistake { line: entry.line, problem: :repeated_option }
-    } else {
-      earlier.push(entry.text)
-    }
-  }
-
-  exam
-}
-
-// Returns the options whose letters are in the text, with no letter or digit beside them.
-fn named_in(text: Str, option_count: Size) -> Set<Int> {
-  var named = Set<Int>()
-  for word in unicode.split_where(text, c => not (unicode.is_letter(c) or unicode.is_digit(c))) {
-    if word.bytes is [only] and 'A' <= only < 'A' + option_count { named.add(only - 'A') }
-  }
-
-  named
-}
-
-// Returns the line of each option like "Both A and B", which names several, if any of those can
-// move.
-pub fn lines_naming_movable(source: Str) -> List<Int> fails Mistake {
-  var lines = List<Int>()
-  entries = read_entries(source)
-  for options in entries.split_where(entry => entry.kind is not :option(_, _)) {
-    for option in options {
-      named = named_in(option.text, options.size)
-      if named.size >= 2 and named.any(at => options[at].kind is :option(_, is_fixed: false)) {
-        lines.push(option.line)
-      }
-    }
-  }
-
-  lines
-}
+// Reads any exam that could have been printed. src/new_exam.stet asks more of one that hasn't been.
+pub fn parse(source: Str) -> Exam fails Mistake { parse_with_lines(source).exam }

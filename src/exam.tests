@@ -37,6 +37,11 @@ test "reads keys, fixed options, passages and continued lines" {
   }
 }
 
+test "gives the line where each option begins" {
+  source = "passage: P\n{yes_or_no}end\n\nquestion: R\n# A comment\n- a\n| and b\n* c\n"
+  expect parse_with_lines(source).option_lines == [[3, 4], [9, 11]]
+}
+
 test "reads a file that was saved on Windows" {
   expect parse("\u{feff}" + yes_or_no.replace("\n", "\r\n")) == parse(yes_or_no)
 }

@@ -4,6 +4,7 @@ import io
 import system
 import ./exam { Exam }
 import ./guessing
+import ./new_exam
 import ./paper
 import ./pieces
 import ./plan
@@ -50,24 +51,26 @@ type Refusal { message: Text }
 // Unlike `Console.print`, this fails if the output is lost.
 fn print(lines: Str) { io.write_stdout("{lines}\n") }
 
-fn read_exam(file: cli.File, parse: fn(Str) -> Exam fails exam.Mistake) -> Exam {
+fn read_exam(file: cli.File) -> Exam {
   source = io.read_text(file.path())
-  parse(source) catch mistake { fail Refusal { message: "{file.text()}: {mistake}" } }
+  exam.parse(source) catch mistake { fail Refusal { message: "{file.text()}: {mistake}" } }
 }
 
 // Reads an exam that has yet to be printed, and warns of options that a shuffle would spoil.
 fn read_new_exam(file: cli.File) -> Exam {
-  read_exam(file, source => {
-    master = exam.parse_new(source)
-    for line in exam.lines_naming_movable(source) {
-      io.print_error(
-        "unscramble: warning: {file.text()}: line {line}: this option names options by their "
-          + "letters, which can change between versions, so add ! to each one that it names"
-      )
-    }
+  source = io.read_text(file.path())
+  checked = new_exam.parse(source) catch mistake {
+    fail Refusal { message: "{file.text()}: {mistake}" }
+  }
 
-    master
-  })
+  for line in checked.lines_naming_movable {
+    io.print_error(
+      "unscramble: warning: {file.text()}: line {line}: this option names options by their "
+        + "letters, which can change between versions, so add ! to each one that it names"
+    )
+  }
+
+  checked.master
 }
 
 fn read_plan(master: Exam, file: cli.File) -> List<Version> {
@@ -150,7 +153,7 @@ fn print_paper(exam_file: cli.File, plan_file: cli.File, code: VersionCode) -> u
     }
   }
 
-  master = read_exam(exam_file, exam.parse)
+  master = read_exam(exam_file)
   versions = read_plan(master, plan_file)
   printed = versions.get(code - 1)
     else fail Refusal { message: "{plan_file.text()}: the last version is {versions.size}" }
@@ -193,7 +196,7 @@ fn score(exam_file: cli.File, plan_file: cli.File, sheets: cli.FileOrDash, optio
     any Reporter.new(_, _, _, _, _) returned made { identical(made, used) }
   }
 
-  master = read_exam(exam_file, exam.parse)
+  master = read_exam(exam_file)
   versions = read_plan(master, plan_file)
   ruled = read_rulings(options.rulings, master, versions.size)
   margin = options.margin else suspects.default_margin(ruled.scheme.full_marks())
