@@ -10,12 +10,13 @@ import ./rulings
 import ./sheets
 import ./spares { Spares }
 
-table ReportFile | file_name: Str {
-  scores         | "scores.csv"
-  options        | "options.csv"
-  review         | "review.csv"
-  repeats        | "repeats.csv"
-  ruled          | "ruled.csv"
+// A run may go without an optional report, and then leaves none of that name.
+table ReportFile | file_name: Str | is_optional: Bool {
+  scores         | "scores.csv"   | false
+  options        | "options.csv"  | false
+  review         | "review.csv"   | false
+  repeats        | "repeats.csv"  | true
+  ruled          | "ruled.csv"    | true
 }
 
 const block_bytes = 64 * 1024
@@ -38,7 +39,7 @@ pub fn report_replacing(file: Path, folder: Path) -> Text? {
   none
 }
 
-// The reports that a run has begun to write. It needn't write them all.
+// The reports that a run has begun to write.
 type Drafts { folder: Path, started: List<ReportFile> = [] }
 
 fn Drafts.start(edit self, which: ReportFile) -> io.File {
@@ -47,10 +48,10 @@ fn Drafts.start(edit self, which: ReportFile) -> io.File {
   io.create_new(which.draft_in(@folder), replacing: which.path_in(@folder))
 }
 
-// An interrupted run may have left drafts of the reports that this one doesn't write.
+// An interrupted run may have left drafts of the reports that this one goes without.
 fn Drafts.remove_leftovers(self) {
   for which in ReportFile.all {
-    if not @started.has(which) { io.remove(which.draft_in(@folder)) }
+    if which.is_optional and not @started.has(which) { io.remove(which.draft_in(@folder)) }
   }
 }
 
@@ -195,10 +196,10 @@ fn write_drafts(reporter: Reporter, input: Input, piece_size: Size, edit drafts:
     totals.repeated = write_repeats(output.register, drafts.start(:repeats))
   }
 
-  options = drafts.start(:options)
-  options.add(reporter.options_csv(totals))
   drafts.remove_leftovers()
 
+  options = drafts.start(:options)
+  options.add(reporter.options_csv(totals))
   options.sync()
   scores.sync()
   review.sync()
