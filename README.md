@@ -194,6 +194,8 @@ the input has only empty lines and headers. A run that's refused leaves the earl
 - `check` and `make` refuse a question with two options of exactly the same text (`Co` and `CO` differ).
   `paper` and `score` accept one, as it may be printed already, and then only the option with the `*` is right
   unless a ruling says otherwise.
+- Two options that only look the same pass `check`, as when one ends in a no-break space or an empty `|` line.
+- A line such as `#define N 3`, whose `|` was forgotten, is taken for a comment and left off the paper.
 - `check` and `make` refuse, and name, any line with something other than carriage returns after a carriage
   return, even a comment. `paper` and `score` still read it as one line, as it was printed.
 - An option *names* each option whose master letter is in its text, as a capital with no letter or digit
@@ -242,6 +244,12 @@ the input has only empty lines and headers. A run that's refused leaves the earl
   ruling may be lost in a last comment.
 - `score` refuses, and names, any line with something other than carriage returns after a carriage return,
   even a comment.
+
+### Files
+- A report keeps the permissions of the one that it replaces, but a first ruled.csv doesn't take the other
+  reports', so it may be readable by everyone when they're private.
+- With `--out .`, an input that's a link to a file outside the current folder is refused with "access is
+  denied", so choose another folder for the reports.
 
 ## Speed
 These times are all from one machine, with four cores and AVX-512, and a slow disk adds to them. They're for
