@@ -68,14 +68,14 @@ rules in NOTES.md.
 - **Scores are fair** (1, 3). Under any rulings, the same choices earn the same score on every version. A
   row of scores.csv shows what the candidate chose, and its score is the number of answers that the ruled
   key has as right. A blank or a double mark stays one, and earns nothing.
-- **Only a ruling changes a sheet** (4, 11), and only the one on its own line. Any other sheet is scored by
-  its scanned code, and is flagged exactly when another version gives it at least the margin more. A sheet
-  that's given a version shows that code, is scored by it, and is never flagged.
+- **Only a ruling changes a sheet** (4, 11), and only the one on its own line. Any other sheet keeps its
+  candidate and code, is scored by no other code, and is flagged exactly when another version gives it at least
+  the margin more. A sheet that's given a version shows that code, is scored by it, and is never flagged.
 - **No sheet goes missing** (5). Each one that has a version and isn't void gets one row of scores.csv, in
-  order. Just the flagged sheets and the unscored lines are listed for review, leaving out empty lines,
-  headers and void lines, and the counts are exact. Sheets that share a line count as one damaged line.
-- **A ruling on a sheet counts as applied only if it fits** (part of 10): its line has that candidate's
-  sheet, or is damaged and is being voided. The final check passes exactly when they all count as applied.
+  order. Just the flagged sheets and the unscored lines are listed for review, unless a line is empty, is a
+  header or has a ruling, and the counts are exact. Sheets that share a line count as one damaged line.
+- **A ruling on a sheet counts as applied only if it fits** (part of 10): its line has that candidate's sheet,
+  or is damaged and is being voided. A final check of those rulings passes exactly when they all count so.
 - **A credit lowers no score** (12), raises none by more than one, and changes neither full marks nor any
   other question's mark.
 - **The search for repeats lists the later of any two scored sheets with one candidate** (7, 8). It lists
@@ -92,20 +92,20 @@ every question and option once, keeps each passage together, and leaves fixed op
 
 The proofs don't show that the command never crashes or hangs, or that the plan is the one that was printed.
 
-**Everything else is only tested,** and that includes these:
+**Everything else is only tested:**
 - The proofs of scoring cover one chunk of lines, in memory. Cutting the input into chunks, numbering lines
   across them, adding up their counts, passing them all to the search for repeats and writing the reports
   are only tested.
-- Reading exams, plans and rulings is only tested, and so is accepting the good ones. So **nothing proves that
+- Reading exams, plans and rulings, and accepting the good ones, are only tested. So **nothing proves that
   every ruling that you give is applied** (10), or that scoring is given your exam's key and your options.
-- So is how `withdraw` and `accept` change the key, that later rulings leave a credit alone, that the final
-  check gets each ruling's own result, and that a voided damaged line is the named candidate's.
-- So are options.csv, ruled.csv (4), the order and cells of review.csv, the mean and the exit code, that no
-  repeat is listed twice, and that no question or option is printed without its text.
-- So are the warnings and the other refusals, such as those of an edited exam or plan, or of sheets that
-  change (5). Tests also show that a warning leaves the scores (8), and that earlier exams still score (9).
-- Tests alone show that versions differ, and that a printed seed makes the same ones or none.
-- Tests alone show that a plan or an input is never replaced, that a refusal leaves the earlier reports, and
+- Only tests show how `withdraw` and `accept` change the key, that later rulings leave a credit alone, that the
+  final check gets each ruling's own result, and that a voided damaged line is the named candidate's.
+- Only tests cover options.csv, ruled.csv (4), the order and cells of review.csv, the mean and the exit code.
+  They also show that no repeat is listed twice, and that no question or option is printed without its text.
+- The warnings and the other refusals are only tested, such as those of an edited exam or plan, or of sheets
+  that change (5). Tests show that a warning leaves the scores (8), and that earlier exams still score (9).
+- Only tests show that versions differ, and that a printed seed makes the same ones or none.
+- Only tests show that a plan or an input is never replaced, that a refusal leaves the earlier reports, and
   that neither a crash nor two runs at once leave a folder with reports from different runs.
 
 ## Formats
@@ -205,8 +205,8 @@ the input has only empty lines and headers. A run that's refused leaves the earl
 
 ### Plans
 - **A second plan of the same exam is accepted,** since a sheet doesn't say which plan its paper came from.
-  With `--seed 1`, the sample's mean falls from 8.6 to 2.6, and no sheet is flagged. So keep one plan for each
-  exam, and before you score, compare what `paper` prints with a paper that was handed out.
+  With one from `--seed 1`, the sample's mean falls from 8.6 to 2.6, and no sheet is flagged. So keep one plan
+  for each exam, and before you score, compare what `paper` prints with a paper that was handed out.
 - `score` warns on standard error if the scores are *close to guessing*, as they are then, and still writes
   its reports and summary. That takes at least five scored sheets, whose exact mean is less than a fifth of the
   way from the guessing score to full marks (under 5.0 for the sample). A weak class can set it off, and a few
